@@ -1,0 +1,115 @@
+// Reads the maker's notebook: lines of "key: value", first about the plate and then about each
+// session. README.md has the format.
+import ./notes { Hertz, Naming, Tuning }
+
+pub type Rate = Int where 100 <= it <= 1_000_000  // samples per second
+pub type Positive = F64 where it > 0.0
+
+// How to read the numbers in a recording. It can't hold a sample beyond `full_scale`.
+pub data Recorder { rate: Rate, full_scale: Positive }
+
+// One session. Each of `sources` is a recording, or a folder of them, inside the plate's folder.
+pub data Entry { label: Text, grams: Positive, recorder: Recorder, sources: List<Text> }
+
+pub data Notebook { title: Text, tuning: Tuning, entries: List<Entry> }
+
+pub data Mistake { line: Int, message: Text }
+
+const plate_keys: List<Text> = ["plate", "pitch", "notes", "rate", "full scale"]
+const session_keys: List<Text> = ["session", "weight", "taps", "rate", "full scale"]
+
+data Field { line: Int, key: Text, value: Text }
+
+// The lines about the plate, or those about one session.
+data Section { line: Int, subject: Text, fields: List<Field> = [] }
+
+// Reads a number that has a decimal point or, as in Italy, a decimal comma.
+pub fn parse_number(text: Str) -> F64? {
+  if text.has(',') { text.replace(",", ".").to_float() } else { text.to_float() }
+}
+
+fn Field.mistake(self, problem: Str) -> Mistake {
+  Mistake { line: @line, message: "\"{@key}\" {problem}" }
+}
+
+fn Field.positive(self) -> Positive {
+  number = parse_number(@value) else fail @mistake("has to be a number, with no unit")
+  Positive.of(number) else fail @mistake("has to be above 0")
+}
+
+fn Field.pitch(self) -> Hertz {
+  Hertz.of(@positive()) else fail @mistake("has to be from 1 to 1000000")
+}
+
+fn Field.rate(self) -> Rate {
+  number = @value.to_int() else fail @mistake("has to be a whole number, with no unit")
+  Rate.of(number) else fail @mistake("has to be from 100 to 1000000")
+}
+
+fn Field.naming(self) -> Naming {
+  Naming.from_name(@value.lower_ascii()) else fail @mistake("has to be italian or english")
+}
+
+fn Section.find(self, key: Str) -> Field? { @fields.first_where(field => field.key == key) }
+
+fn Section.lacks(self, key: Str) -> Mistake {
+  Mistake { line: @line, message: "{@subject} needs a \"{key}\" line" }
+}
+
+fn Section.need(self, key: Str) -> Field { @find(key) else fail @lacks(key) }
+
+fn Section.add(edit self, field: Field, keys: [Text]) {
+  if not keys.has(field.key) {
+    fail field.mistake("isn't a key of {@subject}, which has: {keys.join(", ")}")
+  }
+
+  if field.value.is_empty() { fail field.mistake("needs a value") }
+  if field.key != "taps" and @find(field.key) is not none { fail field.mistake("is given twice") }
+  @fields.push(field)
+}
+
+// Returns the plate's section, and then the sessions'.
+fn split_sections(text: Str) -> (Section, List<Section>) {
+  var plate = Section { line: 1, subject: "the plate" }, sessions = List<Section>()
+  for index, raw_line in text.trim_prefix("\u{feff}").lines() {
+    line = index + 1
+    if raw_line.is_blank() or raw_line.trim().starts_with("#") { continue }
+    (key, some(value)) = raw_line.cut(':')
+      else fail Mistake { line, message: "expected a line such as \"weight: 72,5\"" }
+
+    field = Field { line, key: key.trim().lower_ascii(), value: value.trim() }
+    if field.key == "session" { sessions.push(Section { line, subject: "this session" }) }
+    if sessions.is_empty() {
+      plate.add(field, plate_keys)
+    } else {
+      sessions[sessions.size - 1].add(field, session_keys)
+    }
+  }
+
+  (plate, sessions)
+}
+
+fn read_entry(session: Section, usual: Recorder) -> Entry {
+  var recorder = usual
+  if session.find("rate") is some(field) { recorder.rate = field.rate() }
+  if session.find("full scale") is some(field) { recorder.full_scale = field.positive() }
+
+  grams = session.need("weight").positive()
+  sources = session.fields.filter(field => field.key == "taps").map(field => field.value)
+  if sources.is_empty() { fail session.lacks("taps") }
+  Entry { label: session.need("session").value, grams, recorder, sources }
+}
+
+pub fn parse(text: Str) -> Notebook {
+  (plate, sessions) = split_sections(text)
+  title = plate.need("plate").value
+  pitch = plate.need("pitch").pitch()
+  naming = if plate.find("notes") is some(field) { field.naming() } else { Naming.italian }
+  rate = plate.need("rate").rate()
+  recorder = Recorder { rate, full_scale: plate.need("full scale").positive() }
+  if sessions.is_empty() { fail plate.lacks("session") }
+
+  var entries = List<Entry>()
+  for session in sessions { entries.push(read_entry(session, recorder)) }
+  Notebook { title, tuning: Tuning { pitch, naming }, entries }
+}

@@ -1,0 +1,83 @@
+const heading = "plate: Tavola\npitch: 442\nrate: 8000\nfull scale: 32768\n"
+
+test "a notebook is read as the maker writes it" {
+  text = """
+    \u{feff}# Abete della Val di Fiemme
+    Plate: Tavola n. 12
+    pitch: 415,3\r
+    notes: English
+    rate: 44100
+    full scale: 32768
+
+    session: 9 gennaio, ore 10:30
+      weight: 92,5
+      taps: 01
+      taps: extra/bordo.txt
+    session: 4 gennaio
+      weight: 88.25
+      rate: 48000
+      full scale: 1
+      taps: 02
+    session: 4 gennaio
+      weight: 80
+      taps: 03
+    """
+
+  usual = Recorder { rate: 44100, full_scale: 32768.0 }
+  borrowed = Recorder { rate: 48000, full_scale: 1.0 }
+  expect parse(text) == Notebook {
+    title: "Tavola n. 12",
+    tuning: Tuning { pitch: 415.3, naming: :english },
+    entries: [
+      Entry {
+        label: "9 gennaio, ore 10:30",
+        grams: 92.5,
+        recorder: usual,
+        sources: ["01", "extra/bordo.txt"],
+      },
+      Entry { label: "4 gennaio", grams: 88.25, recorder: borrowed, sources: ["02"] },
+      Entry { label: "4 gennaio", grams: 80.0, recorder: usual, sources: ["03"] },
+    ],
+  }
+}
+
+test "sessions keep their order, whatever their names and weights" (first: u8, rest: List<u8>) {
+  numbers = [first] + rest
+  sessions = numbers.map(n => "session: {n}\nweight: {Int(n) + 1}\ntaps: {n}\n")
+  entries = parse(heading + sessions.join("")).entries
+  expect entries.map(entry => entry.label) == numbers.map(n => "{n}")
+  for index, entry in entries { expect entry.grams == F64(numbers[index]) + 1.0 }
+}
+
+fn complaint(text: Str) -> Text {
+  _ = parse(text) catch mistake { return "{mistake.line}: {mistake.message}" }
+  "none"
+}
+
+test complaint {
+  ""                                  => `1: the plate needs a "plate" line`
+  "plate: a\nrate: 8000"              => `1: the plate needs a "pitch" line`
+  "plate: a\npitch: 0,5"              => `2: "pitch" has to be from 1 to 1000000`
+  "plate: a\npitch: 440\nrate: 44.1"  => `3: "rate" has to be a whole number, with no unit`
+  "plate: a\npitch: 440\nrate: 44"    => `3: "rate" has to be from 100 to 1000000`
+  "plate: a\npitch: 440\nrate: 8000"  => `1: the plate needs a "full scale" line`
+  "plate: a\npitch: 440\nnotes: dodo" => `3: "notes" has to be italian or english`
+  "plate a"                           => `1: expected a line such as "weight: 72,5"`
+  "plate:"                            => `1: "plate" needs a value`
+}
+
+fn session_complaint(lines: Str) -> Text { complaint(heading + lines) }
+
+test session_complaint {
+  ""                                   => `1: the plate needs a "session" line`
+  "session: a\ntaps: a"                => `5: this session needs a "weight" line`
+  "session: a\nweight: 70"             => `5: this session needs a "taps" line`
+  "session: a\nweight: 70 g"           => `6: "weight" has to be a number, with no unit`
+  "session: a\nweight: 0"              => `6: "weight" has to be above 0`
+  "session: a\nweight: 70\nweight: 69" => `7: "weight" is given twice`
+}
+
+test "the tuning pitch can't change partway through" {
+  expect session_complaint("session: a\npitch: 440")
+    == `6: "pitch" isn't a key of this session, which has: session, weight, taps, rate, full scale`
+}
