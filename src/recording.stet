@@ -1,0 +1,79 @@
+// Reads a list of samples, and splits it into its taps.
+import ./notebook { Rate, Recorder }
+
+// One tap, from just before its strike until the next. Full scale is 1, and `start` is the
+// position of its first sample in the recording.
+pub data Tap { rate: Rate, start: Size, samples: List<F64> }
+
+pub data BadSample { line: Int }
+
+// Strikes are found in blocks of this length.
+const blocks_per_second = 100
+
+// A strike is this many times as loud as the blocks that are remembered from just before it.
+const strike_rise = 3.0
+const remembered_blocks = 10
+
+// A sound below this share of the recording's loudest is handling noise, and not a strike.
+const faintest_strike = 0.05
+
+// Reads one number from each line, and scales it so that full scale is 1.
+pub fn parse_samples(text: Str, recorder: Recorder) -> List<F64> {
+  var samples = List<F64>(), line = 0
+  for raw_line in text.trim_prefix("\u{feff}").split('\n') {
+    line += 1
+    word = raw_line.trim()
+    if word.is_empty() or word.starts_with("#") { continue }
+    number = notebook.parse_number(word) else fail BadSample { line }
+
+    // A sample beyond full scale is just as clipped as one at it.
+    samples.push((number / recorder.full_scale).clamp(-1.0, 1.0))
+  }
+
+  samples
+}
+
+// The distance from the lowest sample to the highest, which a constant offset doesn't change.
+pub fn swing(samples: [F64]) -> F64 {
+  first = samples.first() else return 0.0
+  var lowest = first, highest = first
+  for sample in samples {
+    lowest = min(lowest, sample)
+    highest = max(highest, sample)
+  }
+
+  highest - lowest
+}
+
+// Returns the block at which each tap starts, given each block's swing.
+fn find_starts(levels: [F64]) -> List<Size> {
+  var starts = List<Size>()
+  if levels.is_empty() { return starts }
+  ranked = levels.sorted_by(level => level)
+  background = ranked[ranked.size / 10]
+  faintest = faintest_strike * ranked[ranked.size - 1]
+  for block, level in levels {
+    // The strike may have begun at the very end of the block before.
+    start = max(block - 1, 0)
+    if starts.last() is some(last) and start - last < remembered_blocks { continue }
+    before = levels[..start].last_items(remembered_blocks).max_by(each => each) else background
+    if level >= faintest and level > strike_rise * before { starts.push(start) }
+  }
+
+  starts
+}
+
+// A recording in which no strike stands out is taken as one tap, so none is dropped unheard.
+pub fn split_taps(samples: [F64], rate: Rate) -> List<Tap> {
+  claim not result.is_empty()
+
+  block_size = rate / blocks_per_second
+  starts = find_starts(samples.chunks(block_size).map(block => swing(block)))
+  if starts.is_empty() { return [Tap { rate, start: 0, samples: copy samples }] }
+
+  List.filled_by(starts.size, index => {
+    start = starts[index] * block_size
+    end = if starts.get(index + 1) is some(next) { next * block_size } else { samples.size }
+    Tap { rate, start, samples: copy samples[start..end] }
+  })
+}

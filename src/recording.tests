@@ -1,0 +1,49 @@
+import random
+import ./synth { Mode }
+
+const rate = 4000
+const sixteen_bit = Recorder { rate, full_scale: 32768.0 }
+
+test "samples are scaled to full scale" {
+  expect parse_samples("\u{feff}# take 1\r\n16384\r\n\n -8192,0 \n4.096e3\n-99999", sixteen_bit)
+    == [0.5, -0.25, 0.125, -1.0]
+}
+
+test "a line that isn't one number is refused" {
+  line = each("x", "1 2", "1,2,3", "1, 2", "1;2", "nan", "inf", "1e999")
+  expect parse_samples("0\n\n{line}\n", sixteen_bit) fails BadSample { line: 3 }
+}
+
+fn second_of_ringing(amplitude: F64) -> List<F64> {
+  synth.ring([Mode { hertz: 90.0, amplitude }, Mode { hertz: 350.0, amplitude }], rate, rate)
+}
+
+type Loudness = Int where 5 <= it <= 40
+type Loudnesses = List<Loudness> where 1 <= it.size <= 4
+
+test "each strike starts one tap" (loudnesses: Loudnesses, lead_in: u8, offset: Bool, seed: u8) {
+  var rng = random.new(seed), sound = List.filled(lead_in, 0.0)
+  for loudness in loudnesses { sound.append(second_of_ringing(F64(loudness) / 100.0)) }
+  samples = synth.with_noise(sound, 0.001, edit rng).map(x => if offset { x + 0.1 } else { x })
+
+  taps = split_taps(samples, rate)
+  expect taps.size == loudnesses.size
+  for index, tap in taps {
+    strike = Int(lead_in) + index * rate
+    expect strike - rate / 50 <= tap.start <= strike
+  }
+
+  expect taps.flat_map(tap => tap.samples) == samples[taps[0].start..]
+}
+
+test "two resonances that beat are still one tap" {
+  apart = F64(each(1..20))
+  samples = synth.ring([Mode { hertz: 170.0 }, Mode { hertz: 170.0 + apart }], rate, 2 * rate)
+  expect split_taps(samples, rate).size == 1
+}
+
+test "a recording with no strike is kept whole" {
+  steady = synth.ring([Mode { hertz: 200.0, quality: 1e9 }], rate, rate)
+  expect split_taps(steady, rate) == [Tap { rate, start: 0, samples: steady }]
+  expect split_taps([], rate) == [Tap { rate, start: 0, samples: [] }]
+}

@@ -1,0 +1,25 @@
+// Makes the sound of a tapped plate whose resonances are known.
+import math { tau }
+import random
+
+// A resonance rings for about `quality` cycles. For spruce, that's near 50.
+pub data Mode { hertz: F64, amplitude: F64 = 0.2, quality: F64 = 50.0 }
+
+// Returns `count` samples of the modes, all struck at the first sample.
+pub fn ring(modes: [Mode], rate: Int, count: Size) -> List<F64> {
+  var samples = List.filled(count, 0.0)
+  for mode in modes {
+    step = tau * mode.hertz / F64(rate)
+    for index, edit sample in samples {
+      phase = step * F64(index)
+      sample += mode.amplitude * (-phase / (2.0 * mode.quality)).exp() * phase.sin()
+    }
+  }
+
+  samples
+}
+
+pub fn with_noise(take samples: List<F64>, level: F64, edit rng: random.Rng) -> List<F64> {
+  for edit sample in samples { sample += level * rng.normal() }
+  samples
+}
