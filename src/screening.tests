@@ -1,0 +1,48 @@
+import random
+import ./synth { Mode }
+
+const rate = 8000
+
+fn tap_of(samples: [F64]) -> Tap { Tap { rate, start: 0, samples: copy samples } }
+
+fn ringing(amplitude: F64) -> List<F64> {
+  synth.ring([Mode { hertz: 170.0, amplitude }], rate, rate / 4)
+}
+
+test "a tap that reaches full scale, even once, is clipped" {
+  var samples = ringing(0.5)
+  samples[each(0, 700, samples.size - 1)] = each(1.0, -1.0, 32767.0 / 32768.0, 127.0 / 128.0)
+  expect fault(tap_of(samples)) == :full_scale
+}
+
+test "a loud tap that stays inside full scale is clean" {
+  expect fault(tap_of(ringing(0.98))) is none
+}
+
+test "a tap that was clipped below full scale is found on either side" {
+  (low, high) = each((-0.4, 0.4), (-1.0, 0.4), (-0.4, 1.0))
+  samples = ringing(each(0.45, 0.9)).map(sample => sample.clamp(low, high))
+  expect fault(tap_of(samples)) == :flat_top
+}
+
+test "rounding a quiet, low tap doesn't make it look clipped" (seed: u8) {
+  var rng = random.new(seed)
+  mode = Mode { hertz: 60.0 + 100.0 * rng.float(), amplitude: 10.0 + 3000.0 * rng.float() }
+  sound = List.filled(100, 0.0) + synth.ring([mode], 96_000, 10_000)
+  samples = synth.with_noise(sound, F64(rng.below(3)), edit rng).map(x => x.round() / 32768.0)
+  expect fault(Tap { rate: 96_000, start: 0, samples }) is none
+}
+
+test "silent and short taps are rejected" {
+  expect fault(tap_of([])) == :silent
+  expect fault(tap_of(List.filled(rate, 0.25))) == :silent
+  expect fault(tap_of(ringing(0.5)[..799])) == :too_short
+  expect fault(tap_of(ringing(0.5)[..800])) is none
+}
+
+test "a clipped tap is listed, and its neighbors are kept" {
+  clipped = Tap { rate, start: 12_000, samples: ringing(2.0).map(x => x.clamp(-1.0, 1.0)) }
+  screened = screen([tap_of(ringing(0.5)), clipped, tap_of(ringing(0.3))])
+  expect screened.rejected == [Rejection { number: 2, seconds: 1.5, reason: :full_scale }]
+  expect screened.clean.map(tap => tap.samples) == [ringing(0.5), ringing(0.3)]
+}
