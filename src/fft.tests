@@ -1,0 +1,31 @@
+// One bin of the Fourier transform, straight from its definition.
+fn plain_power(samples: [F64], size: Size, bin: Int) -> F64 {
+  var re = 0.0, im = 0.0
+  for index, sample in samples {
+    angle = tau * F64(bin * index) / F64(size)
+    re += sample * angle.cos()
+    im -= sample * angle.sin()
+  }
+
+  re * re + im * im
+}
+
+type Padding = Int where 0 <= it <= 200
+
+test "the fast transform agrees with the definition" (numbers: List<i8>, padding: Padding) {
+  samples = numbers.map(number => F64(number) / 128.0)
+  size = power_of_two_from(samples.size + padding)
+  found = powers(samples, size)
+  expect found.size == size / 2 + 1
+  for bin, power in found {
+    expect (power - plain_power(samples, size, bin)).abs() < 1e-8
+  }
+}
+
+test power_of_two_from {
+  0    => 1
+  1    => 1
+  3    => 4
+  1024 => 1024
+  1025 => 2048
+}
