@@ -1,0 +1,47 @@
+import ./recording { Tap }
+import ./synth { Mode }
+
+// 100, 200 and 400 Hz are points 240, 480 and 720.
+const band = Band { low: 50.0, high: 800.0 }
+
+fn tone(hertz: F64, amplitude: F64, rate: Rate = 2000, seconds: Int = 1) -> Tap {
+  Tap { rate, start: 0, samples: synth.ring([Mode { hertz, amplitude }], rate, rate * seconds) }
+}
+
+fn levels_of(taps: [Tap]) -> List<F64> {
+  var average = Average(band)
+  for tap in screening.screen(taps).clean { average.add(tap) }
+  average.levels()
+}
+
+test "a resonance is strongest at its own frequency, at any sample rate" {
+  (hertz, point) = each((100.0, 240), (200.0, 480), (400.0, 720))
+  levels = levels_of([tone(hertz, 0.5, each(2000, 11_025))])
+  expect levels.size == 961
+  expect levels[point] == 0.0
+  expect levels[point - 120] < -25.0 and levels[point + 120] < -25.0
+}
+
+test "taps are averaged by their power, whatever their rates and lengths" {
+  even = levels_of([tone(200.0, 0.4), tone(400.0, 0.4)])
+  doubled = levels_of([tone(200.0, 0.4), tone(400.0, 0.4), tone(200.0, 0.4, 8000, 2)])
+  halved = levels_of([tone(200.0, 0.4), tone(400.0, 0.2)])
+  expect (even[720] - doubled[720] - 3.01).abs() < 0.1
+  expect (even[720] - halved[720] - 6.02).abs() < 0.1
+}
+
+test "a constant offset changes nothing" {
+  plain = tone(200.0, 0.1)
+  raised = levels_of([Tap { ..plain, samples: plain.samples.map(sample => sample + 0.5) }])
+  for point, level in levels_of([plain]) { expect (level - raised[point]).abs() < 1e-6 }
+}
+
+test "a clipped tap changes nothing" {
+  expect levels_of([tone(200.0, 0.1), tone(400.0, 3.0)]) == levels_of([tone(200.0, 0.1)])
+  expect levels_of([tone(400.0, 3.0)]) == []
+}
+
+test "a band has to lie below half of the sample rate" {
+  expect band.fits(1601)
+  expect not band.fits(1600)
+}
