@@ -29,15 +29,6 @@ pub fn Band.hertz_at(self, point: F64) -> F64 { @low * (point / F64(points_per_o
 // A recording only holds frequencies below half of its sample rate.
 pub fn Band.fits(self, rate: Rate) -> Bool { 2.0 * @high < F64(rate) }
 
-// Removes any constant offset, and fades the tap out. The strike itself isn't faded in, since
-// that's where most of a tap's sound is.
-fn faded(samples: [F64]) -> List<F64> {
-  count = F64(samples.size)
-  fade = List.filled_by(samples.size, at => 0.5 + 0.5 * (pi * F64(at) / count).cos())
-  offset = math.dot(samples, fade) / math.sum(fade)
-  List.filled_by(samples.size, at => (samples[at] - offset) * fade[at])
-}
-
 // The mean of the bins within `reach` of `center`, in which the nearer ones count for more.
 fn smoothed(bins: [F64], center: F64, reach: F64) -> F64 {
   first = (center - reach).ceil().to_int_clamped(0, bins.size - 1)
@@ -52,40 +43,80 @@ fn smoothed(bins: [F64], center: F64, reach: F64) -> F64 {
   total / weights
 }
 
-fn powers_of(tap: CleanTap, band: Band) -> List<F64> {
-  heard = faded(tap.samples.first_items(tap.rate * listening_seconds))
+// Removes any constant offset from the samples, and shapes them by `window`.
+fn powers_of(samples: [F64], window: [F64], rate: Rate, band: Band) -> List<F64> {
+  offset = math.dot(samples, window) / math.sum(window)
+  shaped = List.filled_by(samples.size, at => (samples[at] - offset) * window[at])
 
   // The padding puts bins at most half a hertz apart, however short the tap is.
-  size = fft.power_of_two_from(2 * tap.rate * listening_seconds)
-  bins = fft.powers(heard, size)
-  rate = F64(tap.rate)
+  size = fft.power_of_two_from(2 * rate * listening_seconds)
+  bins = fft.powers(shaped, size)
   spread = (smoothing_cents / 1200.0).exp2() - 1.0
   List.filled_by(band.point_count(), point => {
-    center = band.hertz_at(F64(point)) * F64(size) / rate
-    smoothed(bins, center, max(center * spread, 2.0)) / (rate * rate)
+    center = band.hertz_at(F64(point)) * F64(size) / F64(rate)
+    smoothed(bins, center, max(center * spread, 2.0)) / F64(rate * rate)
   })
 }
 
-// The mean power of the taps that have been added.
-pub type Average { pub readonly band: Band, pub readonly tap_count: Size, totals: List<F64> }
+// A tap is only faded out, since most of its sound is at the start.
+fn fade_out(count: Size) -> List<F64> {
+  List.filled_by(count, at => (0.5 * pi * F64(at) / F64(count)).cos().powi(2))
+}
+
+fn fade_in_and_out(count: Size) -> List<F64> {
+  List.filled_by(count, at => (pi * (F64(at) + 0.5) / F64(count)).sin().powi(2))
+}
+
+// The second half of a tap, which is mostly the noise of the room and the recorder. Any silence
+// that pads its end is left out, or the recording would seem to have no noise.
+fn tail_of(samples: [F64]) -> [F64] {
+  padding = samples[samples.size - 1]
+  last_sound = samples.find_last_where(sample => sample != padding) else 0
+  samples[last_sound / 2..last_sound + 1]
+}
+
+// `levels` has the decibels at each point of the band, counted from the strongest, and `noise` has
+// what noise alone would give there. Both are empty if there were no clean taps.
+pub data Spectrum { band: Band, tap_count: Size, levels: List<F64>, noise: List<F64> }
+
+// The total power of the taps that have been added.
+pub type Average { band: Band, tap_count: Size, sound: List<F64>, noise: List<F64> }
 
 pub fn Average.new(band: Band) -> Average {
-  Average { band, tap_count: 0, totals: List.filled(band.point_count(), 0.0) }
+  zeros = List.filled(band.point_count(), 0.0)
+  Average { band, tap_count: 0, sound: zeros, noise: zeros }
 }
 
 pub fn Average.add(edit self, tap: CleanTap) {
   require @band.fits(tap.rate)
 
-  for point, power in powers_of(tap, @band) { @totals[point] += power }
+  heard = tap.samples.first_items(tap.rate * listening_seconds)
+  window = fade_out(heard.size)
+  for point, power in powers_of(heard, window, tap.rate, @band) { @sound[point] += power }
+
+  tail = tail_of(heard)
+  tail_window = fade_in_and_out(tail.size)
+  scale = math.dot(window, window) / math.dot(tail_window, tail_window)
+  for point, power in powers_of(tail, tail_window, tap.rate, @band) {
+    @noise[point] += scale * power
+  }
+
   @tap_count += 1
 }
 
-// Returns the level at each point, in decibels from the strongest. It's empty if there are no taps.
-pub fn Average.levels(self) -> List<F64> {
-  if @tap_count == 0 { return [] }
+// A power of 0 has no logarithm.
+fn decibels(power: F64) -> F64 { 10.0 * max(power, F64.smallest_normal()).log10() }
 
-  // A power of 0 has no logarithm.
-  decibels = @totals.map(total => 10.0 * max(total, F64.smallest_normal()).log10())
-  strongest = decibels.max_by(level => level) else panic("a band has at least one point")
-  decibels.map(level => level - strongest)
+pub fn Average.spectrum(self) -> Spectrum {
+  if @tap_count == 0 {
+    return Spectrum { band: @band, tap_count: 0, levels: [], noise: [] }
+  }
+
+  strongest = decibels(@sound.max_by(power => power) else panic("a band has at least one point"))
+  Spectrum {
+    band: @band,
+    tap_count: @tap_count,
+    levels: @sound.map(power => decibels(power) - strongest),
+    noise: @noise.map(power => decibels(power) - strongest),
+  }
 }

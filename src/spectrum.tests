@@ -1,3 +1,4 @@
+import random
 import ./recording { Tap }
 import ./synth { Mode }
 
@@ -8,11 +9,13 @@ fn tone(hertz: F64, amplitude: F64, rate: Rate = 2000, seconds: Int = 1) -> Tap 
   Tap { rate, start: 0, samples: synth.ring([Mode { hertz, amplitude }], rate, rate * seconds) }
 }
 
-fn levels_of(taps: [Tap]) -> List<F64> {
+fn spectrum_of(taps: [Tap]) -> Spectrum {
   var average = Average(band)
   for tap in screening.screen(taps).clean { average.add(tap) }
-  average.levels()
+  average.spectrum()
 }
+
+fn levels_of(taps: [Tap]) -> List<F64> { spectrum_of(taps).levels }
 
 test "a resonance is strongest at its own frequency, at any sample rate" {
   (hertz, point) = each((100.0, 240), (200.0, 480), (400.0, 720))
@@ -44,4 +47,22 @@ test "a clipped tap changes nothing" {
 test "a band has to lie below half of the sample rate" {
   expect band.fits(1601)
   expect not band.fits(1600)
+}
+
+test "noise is measured at its true level, even if silence pads the tap" {
+  var rng = random.new(1)
+  taps = List.filled_by(20, _ => {
+    hiss = synth.with_noise(List.filled(1500, 0.0), 0.01, edit rng)
+    Tap { rate: 2000, start: 0, samples: hiss + List.filled(500, 0.0) }
+  })
+
+  found = spectrum_of(taps)
+  expect (math.sum(found.levels) - math.sum(found.noise)).abs() / 961.0 < 1.0
+}
+
+test "a bare click has a spectrum" {
+  click = Tap { rate: 2000, start: 0, samples: List.filled(1, 0.5) + List.filled(999, 0.0) }
+  found = spectrum_of([click])
+  expect found.levels.all(level => -1.0 < level <= 0.0)
+  expect found.noise.all(level => level.is_finite())
 }

@@ -1,0 +1,71 @@
+// Picks the prominent resonances out of a spectrum.
+import ./spectrum { Band, Spectrum, points_per_octave }
+
+// `level` is in decibels from the strongest point of the same spectrum.
+pub data Peak { hertz: F64, level: F64 }
+
+// A peak rises at least this many decibels above the valleys on both sides of it.
+const least_prominence = 6.0
+
+// Nothing fainter than this is a peak, or is drawn.
+pub const faintest_level = -45.0
+
+// How many decibels a peak's rise has to clear the noise by. The noise in a single tap has tall
+// spikes of its own, which each further tap helps to average away.
+fn noise_margin(tap_count: Size) -> F64 { 6.0 + 13.0 / F64(tap_count).sqrt() }
+
+// The lower quartile of the surrounding octave, which passes over resonances that were still
+// ringing when the noise was measured.
+fn noise_floor(noise: [F64], point: Size) -> F64 {
+  around = noise[max(point - points_per_octave / 2, 0)..].first_items(points_per_octave)
+  around.sorted_by(level => level)[around.size / 4]
+}
+
+// The higher of the two valleys that part a point from higher ground, or from the ends of the band.
+// Of two equal summits, the left one counts as the higher.
+fn valley(levels: [F64], point: Size) -> F64 {
+  summit = levels[point]
+  var left_valley = summit, right_valley = summit
+  for _, level in reverse levels[..point] {
+    if level >= summit { break }
+    left_valley = min(left_valley, level)
+  }
+
+  for level in levels[point + 1..] {
+    if level > summit { break }
+    right_valley = min(right_valley, level)
+  }
+
+  max(left_valley, right_valley)
+}
+
+fn amplitude(decibels: F64) -> F64 { 10.0.pow(decibels / 20.0) }
+
+fn is_peak(sound: Spectrum, point: Size) -> Bool {
+  summit = sound.levels[point]
+  base = valley(sound.levels, point)
+  if summit < faintest_level or summit - base < least_prominence { return false }
+
+  // Noise ripples the slopes of a strong resonance too, so it's the rise that has to clear it.
+  tallest_noise = noise_floor(sound.noise, point) + noise_margin(sound.tap_count)
+  amplitude(summit) - amplitude(base) > amplitude(tallest_noise)
+}
+
+// Finds the summit between the points, from a parabola through the three highest. The frequency is
+// rounded here, so that the note name is that of the number which the maker reads.
+fn refined(levels: [F64], point: Size, band: Band) -> Peak {
+  rise = levels[point] - levels[point - 1]
+  fall = levels[point] - levels[point + 1]
+  offset = 0.5 * (rise - fall) / (rise + fall)
+  Peak { hertz: band.hertz_at(F64(point) + offset).round_to(1), level: levels[point] }
+}
+
+// Returns the peaks from the lowest frequency up.
+pub fn find(sound: Spectrum) -> List<Peak> {
+  var peaks = List<Peak>()
+  for point in 0..sound.levels.size {
+    if is_peak(sound, point) { peaks.push(refined(sound.levels, point, sound.band)) }
+  }
+
+  peaks
+}

@@ -1,0 +1,80 @@
+import random
+import ./notes
+import ./recording { Tap }
+import ./screening
+import ./synth { Mode }
+
+const band = Band { low: 60.0, high: 1000.0 }
+const rate = 2048
+
+fn peaks_heard(modes: [Mode], noise: F64, tap_count: Size, seed: Int) -> List<Peak> {
+  var rng = random.new(seed), average = spectrum.Average(band)
+  sound = synth.ring(modes, rate, rate)
+  for _ in 0..tap_count {
+    tap = Tap { rate, start: 0, samples: synth.with_noise(sound, noise, edit rng) }
+    for clean in screening.screen([tap]).clean { average.add(clean) }
+  }
+
+  find(average.spectrum())
+}
+
+fn expect_modes(peaks: [Peak], modes: [Mode], cents: Int) {
+  expect peaks.size == modes.size
+  for index, mode in modes {
+    expect notes.cents_between(mode.hertz, peaks[index].hertz).abs() <= cents
+  }
+}
+
+type TapCount = Int where 1 <= it <= 4
+
+test "a plate's resonances are found within 5 cents, and nothing else is" (
+  seed: u16,
+  taps: TapCount,
+) {
+  var rng = random.new(seed), modes = List<Mode>()
+  for near in [80.0, 160.0, 260.0, 350.0, 500.0, 700.0] {
+    hertz = near * (1.0 + 0.1 * rng.float())
+    modes.push(Mode { hertz, amplitude: 0.06 + 0.08 * rng.float() })
+  }
+
+  expect_modes(peaks_heard(modes, 0.0005, taps, seed), modes, 5)
+}
+
+test "crowded resonances are found in a single tap" {
+  modes = List.filled_by(10, step => Mode { hertz: 250.0 + 50.0 * F64(step), amplitude: 0.05 })
+  expect_modes(peaks_heard(modes, 0.0005, 1, 1), modes, 10)
+}
+
+test "resonances a semitone apart are told apart" {
+  modes = [Mode { hertz: 330.0 }, Mode { hertz: 349.6 }]
+  expect_modes(peaks_heard(modes, 0.0005, 3, 1), modes, 10)
+}
+
+test "a resonance is found in heavy noise" {
+  modes = [Mode { hertz: 170.0 }]
+  expect_modes(peaks_heard(modes, 0.02, 3, each(0..10)), modes, 10)
+}
+
+test "noise alone has no peaks" {
+  expect peaks_heard([], 0.05, each(1, 2, 5), each(0..20)) == []
+}
+
+test "there are no peaks without taps" { expect peaks_heard([], 0.0, 0, 0) == [] }
+
+fn floor_with(summits: [(Int, F64)]) -> Spectrum {
+  noise = List.filled(band.point_count(), -80.0)
+  var levels = noise
+  for (point, level) in summits { levels[point] = level }
+  Spectrum { band, tap_count: 1, levels, noise }
+}
+
+test "a faint peak, a shoulder and the ends of the band aren't peaks" {
+  ends = [(0, -3.0), (band.point_count() - 1, -3.0)]
+  shoulder = [(240, 0.0), (241, -10.0), (242, -4.1)]
+  sound = floor_with(ends[..] + shoulder + [(480, -45.1), (720, -45.0)])
+  expect find(sound).map(peak => peak.level) == [0.0, -45.0]
+}
+
+test "two equal points make one peak, between them" {
+  expect find(floor_with([(480, 0.0), (481, 0.0)])) == [Peak { hertz: 240.3, level: 0.0 }]
+}
