@@ -4,6 +4,10 @@ import ./spectrum { Band, Spectrum, points_per_octave }
 // `level` is in decibels from the strongest point of the same spectrum.
 pub data Peak { hertz: F64, level: F64 }
 
+pub fn Peak.level_text(self) -> Text {
+  if @level > -0.5 { "0 dB" } else { "−{(-@level).round()} dB" }
+}
+
 // A peak rises at least this many decibels above the valleys on both sides of it.
 const least_prominence = 6.0
 

@@ -1,0 +1,34 @@
+// All that's known about a plate once its recordings have been heard.
+import ./notes { Tuning }
+import ./peaks { Peak }
+import ./screening { Rejection }
+import ./spectrum { Band, Spectrum }
+
+pub data RejectedTap { file: Text, rejection: Rejection }
+
+pub data Session {
+  label: Text,
+  grams: F64,
+  sound: Spectrum,
+  peaks: List<Peak>,
+  rejected: List<RejectedTap>,
+}
+
+pub data Plate { title: Text, tuning: Tuning, band: Band, sessions: List<Session> }
+
+// Such as "03/a.txt, tap 2 at 1.5 s: clipped at full scale".
+pub fn RejectedTap.describe(self) -> Text {
+  Rejection { number, seconds, reason } = @rejection
+  "{@file}, tap {number} at {seconds.to_fixed(1)} s: {reason.text}"
+}
+
+// Such as "4 of 5 taps".
+pub fn Session.tap_summary(self) -> Text {
+  total = (@sound.tap_count + @rejected.size).with_noun("tap", "taps")
+  if @rejected.is_empty() { total } else { "{@sound.tap_count} of {total}" }
+}
+
+// One line for each rejected tap, in the order of the sessions.
+pub fn Plate.rejections(self) -> List<Text> {
+  @sessions.flat_map(session => session.rejected.map(tap => "{session.label}: {tap.describe()}"))
+}
