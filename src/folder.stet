@@ -87,5 +87,5 @@ fn read_sessions(folder: Path, entries: [Entry], band: Band) -> List<Session> {
 pub fn read_plate(folder: Path, band: Band) -> Plate {
   book = read_notebook(folder)
   sessions = read_sessions(folder, book.entries, band)
-  Plate { title: book.title, tuning: book.tuning, band, sessions }
+  Plate(book.title, book.tuning, band, sessions)
 }

@@ -47,13 +47,13 @@ test "the report lists the peaks and the rejected taps, in the notebook's order"
     Tavola (La3 = 442 Hz)
 
     marzo: 80 g, 2 of 3 taps
-      220.9 Hz  La2 −1    0 dB
-      371.8 Hz  Fa♯3 +1  −4 dB
+      a  220.9 Hz  La2 −1    0 dB
+      b  371.8 Hz  Fa♯3 +1  −4 dB
       rejected uno/a.txt, tap 2 at 0.5 s: clipped at full scale
 
     aprile: 76.5 g, 1 tap
-      214.9 Hz  La2 −48   0 dB
-      360.1 Hz  Fa3 +45  −4 dB
+      a  214.9 Hz  La2 −48   0 dB  ends: not found again
+      b  360.1 Hz  Fa3 +45  −4 dB  ends: not found again
 
     maggio: 75 g, 0 of 1 tap
       no clean taps

@@ -1,8 +1,10 @@
 // All that's known about a plate once its recordings have been heard.
+import ./matching { Snapshot }
 import ./notes { Tuning }
 import ./peaks { Peak }
 import ./screening { Rejection }
 import ./spectrum { Band, Spectrum }
+import ./tracks { Tracks }
 
 pub data RejectedTap { file: Text, rejection: Rejection }
 
@@ -14,7 +16,19 @@ pub data Session {
   rejected: List<RejectedTap>,
 }
 
-pub data Plate { title: Text, tuning: Tuning, band: Band, sessions: List<Session> }
+pub data Plate { title: Text, tuning: Tuning, band: Band, sessions: List<Session>, tracks: Tracks }
+
+fn Session.snapshot(self) -> Snapshot {
+  Snapshot {
+    weight: notes.cents_between(1.0, @grams),
+    pitches: @peaks.map(peak => notes.cents_between(1.0, peak.hertz)),
+  }
+}
+
+pub fn Plate.new(title: Str, tuning: Tuning, band: Band, take sessions: List<Session>) -> Plate {
+  followed = tracks.follow(sessions.map(session => session.snapshot()))
+  Plate { title, tuning, band, sessions, tracks: followed }
+}
 
 // Such as "03/a.txt, tap 2 at 1.5 s: clipped at full scale".
 pub fn RejectedTap.describe(self) -> Text {

@@ -1,0 +1,47 @@
+import random
+
+fn tracks_of(sessions: [List<Int>]) -> Tracks {
+  follow(List.filled_by(sessions.size, at => Snapshot { weight: -100 * at, pitches: sessions[at] }))
+}
+
+test "a doubtful match ends a track and begins others" {
+  found = tracks_of([[0, 1000, 2000], [-50, 920, 980], [-100, 830, 970]])
+  expect found.numbers == [[0, 1, 2], [0, 3, 4], [0, 3, 4]]
+  expect found.fate(0, 0) == :continues(0)
+  expect found.fate(0, 1) == :doubtful
+  expect found.fate(0, 2) == :lost
+  expect found.fate(2, 0) == :latest
+  expect found.begins(0, 0) and found.begins(1, 1) and not found.begins(1, 0)
+}
+
+test "no track crosses a session without peaks" {
+  expect tracks_of([[0], [], [0]]).numbers == [[0], [], [1]]
+  expect tracks_of([]).numbers.is_empty()
+}
+
+test "a track never strays from one resonance to another" (seed: u16) {
+  var rng = random.new(seed), snapshots = List<Snapshot>(), weight = 0
+  var pitches = List.filled_by(8, _ => rng.below(2000))
+  for _ in 0..6 {
+    snapshots.push(Snapshot { weight, pitches })
+    thinned = rng.below(200)
+    weight -= thinned
+    for edit pitch in pitches { pitch -= rng.between(0, thinned) }
+  }
+
+  // A resonance has the same position in every snapshot.
+  var resonance_of = Map<Int, Int>()
+  for numbers in follow(snapshots).numbers {
+    for resonance, number in numbers {
+      expect resonance_of.get_or_insert(number, resonance) == resonance
+    }
+  }
+}
+
+test name {
+  0   => "a"
+  25  => "z"
+  26  => "aa"
+  701 => "zz"
+  702 => "aaa"
+}
