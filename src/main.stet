@@ -2,6 +2,7 @@
 import cli
 import io
 import system
+import ./demo
 import ./folder { BadInput }
 import ./notes { Hertz }
 import ./plate { Plate }
@@ -17,8 +18,14 @@ data Options {
 
 type Command =
   | report(plate: cli.File)  // list each session's peaks and rejected taps
+  | demo(DemoOptions)        // make an invented plate to try
+
+data DemoOptions {
+  out: cli.File,  // a new folder for it
+}
 
 Options is cli.Cli { low as "--low HZ", high as "--high HZ", command as "COMMAND" }
+DemoOptions is cli.Cli { out as "-o --out FOLDER" }
 
 data Failure { exit_code: u8, message: Text }
 
@@ -37,6 +44,12 @@ fn not_written(problem: io.Error) -> Failure {
   Failure { exit_code: 3, message: "{problem.unquoted()}" }
 }
 
+fn save_demo(place: Path) {
+  io.make_folders(place)
+  if not io.list_names(place).is_empty() { fail io.error(place, :not_empty) }
+  for (name, text) in demo.files() { io.save_new("{place}/{name}", text) }
+}
+
 fn run(options: Options) {
   band = Band { low: options.low, high: options.high }
   match options.command {
@@ -44,6 +57,7 @@ fn run(options: Options) {
       text = report.write(read_plate(place.path(), band))
       io.with_stdout(add => add(text)) catch e { fail not_written(e) }
     }
+    :demo(wanted) => save_demo(wanted.out.path()) catch e { fail not_written(e) }
   }
 }
 

@@ -1,5 +1,5 @@
 // These tests run the real main on a simulated machine.
-import server/scenarios { CommandResult, run_command, start_command, write_file }
+import server/scenarios { CommandResult, read_file, run_command, start_command, write_file }
 import ./synth { Mode }
 
 const heading = "plate: Tavola\npitch: 442\nrate: 2048\nfull scale: 32768\n"
@@ -91,6 +91,14 @@ test "input that can't be read is named" with scenarios {
     write_file("p/notebook.txt", "{heading}session: a\n{session}")
     expect run_command("report p") == refusal(1, message)
     expect run_command("report q") == refusal(1, "q/notebook.txt: no such file or folder")
+  })
+}
+
+test "the demo isn't written over a real plate" with scenarios {
+  with_plate(() => {
+    before = read_file("p/notebook.txt")
+    expect run_command("demo -o p") == refusal(3, "p: the folder isn't empty")
+    expect read_file("p/notebook.txt") == before
   })
 }
 

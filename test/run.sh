@@ -35,5 +35,12 @@ expect_text out '207.5 Hz  La2  0 dB'
 expect_text out 'rejected taps.txt, tap 2 at 1.0 s: clipped at full scale'
 test "$(grep -c ' dB' out)" = 1
 
+"$PROGRAM" demo -o tavola
+"$PROGRAM" report tavola > out
+test "$(grep -c ' dB' out)" = 48
+test "$(grep -c 'clipped at full scale' out)" = 3
+test "$(grep -c 'ends: doubtful match' out)" = 2
+test "$(grep -c 'ends: not found again' out)" = 1
+
 "$PROGRAM" --help > out
 expect_text out usage
