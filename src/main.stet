@@ -2,6 +2,7 @@
 import cli
 import io
 import system
+import ./chart
 import ./demo
 import ./folder { BadInput }
 import ./notes { Hertz }
@@ -17,14 +18,20 @@ data Options {
 } where low < high, "--low has to be below --high"
 
 type Command =
-  | report(plate: cli.File)  // list each session's peaks and rejected taps
-  | demo(DemoOptions)        // make an invented plate to try
+  | chart(plate: cli.File, ChartOptions)  // draw the spectra and their tracks as SVG
+  | report(plate: cli.File)               // list each session's peaks and rejected taps
+  | demo(DemoOptions)                     // make an invented plate to try
+
+data ChartOptions {
+  out: cli.File?,  // save it here, and don't print it
+}
 
 data DemoOptions {
   out: cli.File,  // a new folder for it
 }
 
 Options is cli.Cli { low as "--low HZ", high as "--high HZ", command as "COMMAND" }
+ChartOptions is cli.Cli { out as "-o --out FILE" }
 DemoOptions is cli.Cli { out as "-o --out FOLDER" }
 
 data Failure { exit_code: u8, message: Text }
@@ -44,6 +51,23 @@ fn not_written(problem: io.Error) -> Failure {
   Failure { exit_code: 3, message: "{problem.unquoted()}" }
 }
 
+// Whether saving a chart there would destroy anything but an earlier chart.
+fn holds_other_data(path: Path) -> Bool {
+  stat = io.stat(path) else return false
+  if stat.kind != :file or stat.size == 0 { return false }
+  start = io.open(path).read_exact(0, 4) else return true
+  start != "<svg".bytes
+}
+
+fn write_chart(plate: Plate, out: Path?) {
+  if out is some(path) and holds_other_data(path) {
+    fail Failure { exit_code: 3, message: "{path.display()}: not replaced, since it isn't a chart" }
+  }
+
+  svg = chart.draw(plate)
+  io.save_or_print(out, add => add(svg))
+}
+
 fn save_demo(place: Path) {
   io.make_folders(place)
   if not io.list_names(place).is_empty() { fail io.error(place, :not_empty) }
@@ -53,6 +77,13 @@ fn save_demo(place: Path) {
 fn run(options: Options) {
   band = Band { low: options.low, high: options.high }
   match options.command {
+    :chart(place, wanted) => {
+      plate = read_plate(place.path(), band)
+      write_chart(plate, wanted.out?.path()) catch io.Error(e) { fail not_written(e) }
+      for rejection in plate.rejections() {
+        Log.line("tapchart: rejected {system.unquoted_line(rejection)}")
+      }
+    }
     :report(place) => {
       text = report.write(read_plate(place.path(), band))
       io.with_stdout(add => add(text)) catch e { fail not_written(e) }

@@ -94,6 +94,33 @@ test "input that can't be read is named" with scenarios {
   })
 }
 
+test "the chart is printed or saved, and rejected taps are listed beside it" with scenarios {
+  stderr = """
+    tapchart: rejected marzo: uno/a.txt, tap 2 at 0.5 s: clipped at full scale
+    tapchart: rejected maggio: tre.txt, tap 1 at 0.0 s: silent
+
+    """
+
+  with_plate(() => {
+    printed = run_command("chart p")
+    expect printed.stdout.starts_with("<svg") and printed.stderr == stderr
+    write_file("p.svg", "<svg>an earlier chart</svg>")
+    expect run_command("chart p -o p.svg") == CommandResult { stderr }
+    expect read_file("p.svg") == printed.stdout
+    expect run_command("chart p -o missing/p.svg").exit_code == 3
+  })
+}
+
+test "a chart is never saved over the notebook or a recording" with scenarios {
+  path = each("p/notebook.txt", "p/due.txt", "p/uno/a.wav")
+  with_plate(() => {
+    before = read_file("./{path}")
+    expect run_command("chart p -o {path}")
+      == refusal(3, "{path}: not replaced, since it isn't a chart")
+    expect read_file("./{path}") == before
+  })
+}
+
 test "the demo isn't written over a real plate" with scenarios {
   with_plate(() => {
     before = read_file("p/notebook.txt")

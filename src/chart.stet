@@ -1,0 +1,172 @@
+// Draws a plate as an SVG picture.
+import markup
+import unicode
+import unicode/wrapping
+import ./axis { Axis, Key }
+import ./layout { floor_y, level_y, margin, plot_left, plot_right, plot_top, px, width }
+import ./notes { Tuning }
+import ./peaks { faintest_level }
+import ./plate { Plate }
+import ./spectrum { Spectrum }
+
+const style: Html = embed "style.html"
+
+const line_height = 17.0
+const key_height = 20.0
+
+// How many letters fit in the title, beside a row, and across the page.
+const title_columns = 80
+const label_columns = 24
+const page_columns = 170
+
+fn text_at(x: F64, y: F64, class: Str, words: Str) -> Html {
+  "<text class=\"{class}\" x=\"{px(x)}\" y=\"{px(y)}\">{words}</text>\n"
+}
+
+fn line(class: Str, x1: F64, y1: F64, x2: F64, y2: F64) -> Html {
+  "<line class=\"{class}\" x1=\"{px(x1)}\" y1=\"{px(y1)}\" x2=\"{px(x2)}\" y2=\"{px(y2)}\"/>\n"
+}
+
+fn wrapped(words: Str, columns: Int) -> List<Text> {
+  wrapping.at_spaces(words, F64(columns), word => F64(unicode.display_width(word)))
+}
+
+fn draw_key(key: Key, top: F64) -> Html {
+  is_black = key.note.is_sharp()
+  class = if key.note.semitones == 0 {
+    "tuning-key"
+  } else if is_black {
+    "black-key"
+  } else {
+    "white-key"
+  }
+
+  """
+    <rect class="{class}" x="{px(key.left)}" y="{top}" width="{px(key.right - key.left)}" height="{key_height}"/>
+    """
+}
+
+fn draw_keyboard(axis: Axis, tuning: Tuning, top: F64) -> Html {
+  keys = axis.keys(tuning)
+  shapes = keys.map(key => draw_key(key, top))
+  names = keys.filter(key => key.is_labeled).map(key => {
+    class = if key.note.is_sharp() { "note on-black" } else { "note" }
+    text_at(key.center, top + 13.5, class, key.note.name(tuning.naming))
+  })
+
+  "{shapes}{names}"
+}
+
+fn draw_hertz_labels(axis: Axis, y: F64) -> Html {
+  labels = axis.ticks().map(hertz => text_at(axis.x(hertz), y, "hertz", "{hertz}"))
+  "{text_at(plot_left - 24.0, y, "unit", "Hz")}{labels}"
+}
+
+// The labels are above the rows and below them, with the grid between.
+fn draw_axis(axis: Axis, tuning: Tuning, bottom: F64) -> Html {
+  var svg = draw_hertz_labels(axis, plot_top - key_height - 7.0)
+  for hertz in axis.ticks() {
+    svg.add(line("grid", axis.x(hertz), plot_top, axis.x(hertz), bottom))
+  }
+
+  if axis.band.low <= tuning.pitch <= axis.band.high {
+    svg.add(line("tuning", axis.x(tuning.pitch), plot_top, axis.x(tuning.pitch), bottom))
+  }
+
+  svg.add(draw_keyboard(axis, tuning, plot_top - key_height))
+  svg.add(draw_keyboard(axis, tuning, bottom))
+  svg.add(draw_hertz_labels(axis, bottom + key_height + 15.0))
+  svg
+}
+
+fn draw_spectrum(sound: Spectrum, axis: Axis, row: Int) -> Html {
+  floor = floor_y(row)
+  base = line("floor", plot_left, floor, plot_right, floor)
+  if sound.levels.is_empty() {
+    return "{base}{text_at(plot_left + 10.0, floor - 12.0, "rejected", "No clean taps")}"
+  }
+
+  xs = List.filled_by(sound.levels.size, point => px(axis.x(sound.band.hertz_at(F64(point)))))
+  points = List.filled_by(xs.size, at => "{xs[at]},{px(level_y(row, sound.levels[at]))}").join(" ")
+  """
+    <polygon class="wood" points="{xs[0]},{floor} {points} {xs[xs.size - 1]},{floor}"/>
+    <polyline class="spectrum" points="{points}"/>
+    {base}
+    """
+}
+
+// Such as "89.2 g (−8.8)".
+fn weight_text(plate: Plate, row: Size) -> Text {
+  grams = plate.sessions[row].grams
+  if row == 0 { return "{grams} g" }
+  change = (grams - plate.sessions[row - 1].grams).round_to(3)
+  "{grams} g ({if change < 0.0 { "−" } else { "+" }}{change.abs()})"
+}
+
+fn draw_session_label(plate: Plate, row: Size) -> Html {
+  session = plate.sessions[row]
+  var names = wrapped(session.label, label_columns)
+  if names.size > 3 { names = names[..2] + [names[2..].join(" ")] }
+
+  var svg: Html = "", y = floor_y(row) - 12.0 - line_height * F64(names.size + 1)
+  for name in names {
+    svg.add(text_at(margin, y, "session", unicode.truncate(name, label_columns)))
+    y += line_height
+  }
+
+  svg.add(text_at(margin, y, "weight", weight_text(plate, row)))
+  class = if session.rejected.is_empty() { "quiet" } else { "rejected" }
+  svg.add(text_at(margin, y + line_height, class, session.tap_summary()))
+  svg
+}
+
+fn draw_heading(plate: Plate) -> Html {
+  facts = [
+    plate.tuning.caption(),
+    plate.sessions.size.with_noun("session", "sessions"),
+    "each spectrum shows the {-faintest_level} dB below its own strongest point",
+  ]
+
+  title = text_at(margin, 46.0, "title", unicode.truncate(plate.title, title_columns))
+  "{title}{text_at(margin, 68.0, "quiet", facts.join("  ·  "))}"
+}
+
+// Returns the list of rejected taps, and the height at which it ends.
+fn draw_rejections(plate: Plate, top: F64) -> (Html, F64) {
+  rejections = plate.rejections()
+  if rejections.is_empty() {
+    return (text_at(margin, top, "quiet", "No taps were rejected."), top)
+  }
+
+  var svg = text_at(margin, top, "session", "Rejected taps"), y = top
+  for words in rejections.flat_map(rejection => wrapped(rejection, page_columns)) {
+    y += line_height
+    svg.add(text_at(margin, y, "rejected", words))
+  }
+
+  (svg, y)
+}
+
+pub fn draw(plate: Plate) -> Text {
+  scale = layout.axis_for(plate.band)
+  bottom = floor_y(plate.sessions.size - 1) + 14.0
+  var body = List<Html>()
+  body.push(draw_heading(plate))
+  body.push(draw_axis(scale, plate.tuning, bottom))
+  for row, session in plate.sessions {
+    body.push(draw_session_label(plate, row))
+    body.push(draw_spectrum(session.sound, scale, row))
+  }
+
+  (rejections, end) = draw_rejections(plate, bottom + 72.0)
+  height = end + margin
+  svg: Html = """
+    <svg xmlns="http://www.w3.org/2000/svg" width="{width}" height="{height}" viewBox="0 0 {width} {height}">
+    <title>{plate.title}</title>
+    {style}<rect class="paper" width="{width}" height="{height}"/>
+    {body}{rejections}</svg>
+
+    """
+
+  svg.xml()
+}

@@ -1,0 +1,94 @@
+import html
+import ./peaks { Peak }
+import ./plate { RejectedTap, Session }
+import ./screening { Rejection }
+import ./spectrum { Band }
+
+const band = Band { low: 100.0, high: 800.0 }
+
+// A session with a flat spectrum, and these peaks.
+fn session(label: Str, grams: F64, frequencies: [F64]) -> Session {
+  levels = List.filled(band.point_count(), -20.0)
+  Session {
+    label,
+    grams,
+    sound: Spectrum { band, tap_count: 2, levels, noise: levels },
+    peaks: frequencies.map(hertz => Peak { hertz, level: 0.0 }),
+    rejected: [],
+  }
+}
+
+fn chart_of(sessions: [Session], pitch: notes.Hertz = 440.0) -> Text {
+  draw(Plate("Tavola", Tuning { pitch, naming: :italian }, band, copy sessions))
+}
+
+// An element of the picture, with the text that follows its opening tag.
+data Element { tag: html.Tag, words: Text = "" }
+
+fn Element.number(self, name: Str) -> F64 {
+  @tag.get(name)?.to_float() else panic("the element has that number")
+}
+
+fn elements(svg: Str, class: Str) -> List<Element> {
+  var found = List<Element>()
+  for token in html.tokens(svg) {
+    if token is :start(tag) { found.push(Element { tag }) }
+    if token is :text(words) and found.size > 0 {
+      found[found.size - 1].words += words.trim_chars("\n")
+    }
+  }
+
+  found.filter(element => element.tag.get("class") == class)
+}
+
+fn words_of(svg: Str, class: Str) -> List<Text> { elements(svg, class).map(each => each.words) }
+
+test "sessions are stacked in their recorded order" {
+  svg = chart_of([session("marzo", 70.0, []), session("aprile", 74.5, []), session("a", 68.2, [])])
+  expect words_of(svg, "session") == ["marzo", "aprile", "a"]
+  expect words_of(svg, "weight") == ["70 g", "74.5 g (+4.5)", "68.2 g (−6.3)"]
+  floors = elements(svg, "floor").map(floor => floor.number("y1"))
+  for row, label in elements(svg, "session") {
+    expect floors[row] - 120.0 < label.number("y") < floors[row]
+  }
+
+  expect floors[0] < floors[1] < floors[2]
+  expect elements(svg, "spectrum").size == 3
+}
+
+test "the tuning note is named at the tuning pitch" {
+  pitch = each(415.0, 432.0, 440.0, 466.0)
+  svg = chart_of([session("a", 70.0, [])], pitch)
+  names = elements(svg, "note").filter(name => name.words == "La3")
+  expect names.size == 2
+  for name in names {
+    expect (name.number("x") - 250.0 - 400.0 * (pitch / 100.0).log2()).abs() < 0.1
+  }
+
+  expect svg.contains("La3 = {pitch} Hz")
+}
+
+test "a session of clipped taps keeps its row, and they're listed" {
+  rejection = Rejection { number: 2, seconds: 1.5, reason: :flat_top }
+  svg = chart_of([
+    Session {
+      ..session("marzo", 70.0, []),
+      sound: spectrum.Average(band).spectrum(),
+      rejected: [RejectedTap { file: "a.txt", rejection }],
+    },
+  ])
+
+  expect elements(svg, "spectrum").is_empty()
+  expect words_of(svg, "rejected")
+    == ["0 of 1 tap", "No clean taps", "marzo: a.txt, tap 2 at 1.5 s: clipped, with a flat top"]
+}
+
+test "a name can't break the picture" {
+  svg = chart_of([session("<b>più</b> & \u{1}", 70.0, [])])
+  expect words_of(svg, "session") == ["<b>più</b> & \u{fffd}"]
+}
+
+test "a long name stays beside its row" {
+  names = words_of(chart_of([session("rasiera ".repeat(40), 70.0, [])]), "session")
+  expect names.size == 3 and names[2].ends_with("…")
+}
