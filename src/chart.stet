@@ -5,8 +5,10 @@ import unicode/wrapping
 import ./axis { Axis, Key }
 import ./layout { floor_y, level_y, margin, plot_left, plot_right, plot_top, px, width }
 import ./notes { Tuning }
+import ./overlay
 import ./peaks { faintest_level }
 import ./plate { Plate }
+import ./shapes { line, text_at }
 import ./spectrum { Spectrum }
 
 const style: Html = embed "style.html"
@@ -18,14 +20,6 @@ const key_height = 20.0
 const title_columns = 80
 const label_columns = 24
 const page_columns = 170
-
-fn text_at(x: F64, y: F64, class: Str, words: Str) -> Html {
-  "<text class=\"{class}\" x=\"{px(x)}\" y=\"{px(y)}\">{words}</text>\n"
-}
-
-fn line(class: Str, x1: F64, y1: F64, x2: F64, y2: F64) -> Html {
-  "<line class=\"{class}\" x1=\"{px(x1)}\" y1=\"{px(y1)}\" x2=\"{px(x2)}\" y2=\"{px(y2)}\"/>\n"
-}
 
 fn wrapped(words: Str, columns: Int) -> List<Text> {
   wrapping.at_spaces(words, F64(columns), word => F64(unicode.display_width(word)))
@@ -48,13 +42,13 @@ fn draw_key(key: Key, top: F64) -> Html {
 
 fn draw_keyboard(axis: Axis, tuning: Tuning, top: F64) -> Html {
   keys = axis.keys(tuning)
-  shapes = keys.map(key => draw_key(key, top))
+  outlines = keys.map(key => draw_key(key, top))
   names = keys.filter(key => key.is_labeled).map(key => {
     class = if key.note.is_sharp() { "note on-black" } else { "note" }
     text_at(key.center, top + 13.5, class, key.note.name(tuning.naming))
   })
 
-  "{shapes}{names}"
+  "{outlines}{names}"
 }
 
 fn draw_hertz_labels(axis: Axis, y: F64) -> Html {
@@ -158,7 +152,9 @@ pub fn draw(plate: Plate) -> Text {
     body.push(draw_spectrum(session.sound, scale, row))
   }
 
-  (rejections, end) = draw_rejections(plate, bottom + 72.0)
+  body.push(overlay.draw_tracks(plate, scale))
+  body.push(overlay.draw_legend(bottom + 70.0))
+  (rejections, end) = draw_rejections(plate, bottom + 112.0)
   height = end + margin
   svg: Html = """
     <svg xmlns="http://www.w3.org/2000/svg" width="{width}" height="{height}" viewBox="0 0 {width} {height}">

@@ -92,3 +92,38 @@ test "a long name stays beside its row" {
   names = words_of(chart_of([session("rasiera ".repeat(40), 70.0, [])]), "session")
   expect names.size == 3 and names[2].ends_with("…")
 }
+
+// The lines of a class, outside the legend, as the frequencies and the rows at their two ends.
+fn lines_of(svg: Str, class: Str) -> List<Text> {
+  elements(svg.cut_text("<g id=\"legend\"").0, class).map(drawn => {
+    ends = ["1", "2"].map(end => {
+      hertz = 100.0 * ((drawn.number("x{end}") - 250.0) / 400.0).exp2()
+      "{hertz.round()} in {((drawn.number("y{end}") - 130.0) / 120.0).floor()}"
+    })
+
+    ends.join(" to ")
+  })
+}
+
+test "only sure matches are joined, and each break is marked" {
+  svg = chart_of([
+    session("a", 80.0, [170.0, 350.0, 600.0]),
+    session("b", 76.0, [164.0, 336.0, 346.0]),
+    session("c", 76.0, [164.0, 336.0, 346.0]),
+  ])
+
+  expect lines_of(svg, "track") == [
+    "170 in 0 to 164 in 1",
+    "164 in 1 to 164 in 2",
+    "336 in 1 to 336 in 2",
+    "346 in 1 to 346 in 2",
+  ]
+
+  expect lines_of(svg, "stub") == ["350 in 0 to 350 in 0", "600 in 0 to 600 in 0"]
+  expect lines_of(svg, "lost") == ["595 in 0 to 605 in 0"]
+
+  // The legend has one of each too.
+  expect elements(svg, "doubt").size == 1 + 1
+  expect elements(svg, "peak first").size == 5 + 1
+  expect elements(svg, "peak").size == 4
+}

@@ -17,4 +17,18 @@
   .floor { stroke: #bfae95 }
   .wood { fill: #e6c690; fill-opacity: 0.5 }
   .spectrum { fill: none; stroke: #8a5f2e; stroke-width: 1.1; stroke-linejoin: round }
+  .track, .lost { stroke: currentColor; stroke-width: 2 }
+  .stub { stroke: currentColor; stroke-width: 1.5; stroke-dasharray: 2 2.5 }
+  .peak { fill: currentColor; stroke: #fcf8ef }
+  .first, .badge { fill: #fcf8ef; stroke: currentColor; stroke-width: 1.6 }
+  .doubt { font-size: 11px; font-weight: bold; text-anchor: middle; fill: currentColor }
+  .hue0 { color: #1f6fb2 }
+  .hue1 { color: #c2451e }
+  .hue2 { color: #1c7c54 }
+  .hue3 { color: #8c2f8f }
+  .hue4 { color: #a06a00 }
+  .hue5 { color: #0f8290 }
+  .hue6 { color: #5a4fcf }
+  .hue7 { color: #c0266b }
+  .hue8 { color: #5d7a12 }
 </style>
