@@ -153,6 +153,7 @@ pub fn draw(plate: Plate) -> Text {
   }
 
   body.push(overlay.draw_tracks(plate, scale))
+  body.push(overlay.draw_labels(plate, scale))
   body.push(overlay.draw_legend(bottom + 70.0))
   (rejections, end) = draw_rejections(plate, bottom + 112.0)
   height = end + margin

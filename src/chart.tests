@@ -127,3 +127,15 @@ test "only sure matches are joined, and each break is marked" {
   expect elements(svg, "peak first").size == 5 + 1
   expect elements(svg, "peak").size == 4
 }
+
+test "peaks are labeled with their track, frequency and note" {
+  svg = chart_of([session("a", 80.0, [103.8, 415.0]), session("b", 78.0, [411.0])], 415.0)
+  expect words_of(svg, "reading") == ["a 103.8", "b 415.0", "b 411.0"]
+  expect words_of(svg, "pitch") == ["La1 +1", "La3", "La3 −17"]
+}
+
+test "a label never stands over another peak, and a hemmed-in peak keeps its tooltip" {
+  svg = chart_of([session("a", 80.0, [300.0, 310.0, 320.0])])
+  expect words_of(svg, "reading") == ["a 300.0", "c 320.0"]
+  expect svg.contains("<title>b: 310.0 Hz, Re♯3 −6, 0 dB</title>")
+}

@@ -3,6 +3,7 @@ import markup
 import ./axis { Axis }
 import ./layout { level_y, px }
 import ./peaks { Peak }
+import ./placing { Area, Space }
 import ./plate { Plate }
 import ./shapes { line, text_at }
 import ./tracks
@@ -12,6 +13,10 @@ const hue_count = 9
 
 // A broken track trails off for this many pixels, which never reaches the next row.
 const stub_length = 20.0
+
+// A label has two lines, and its letters are about this wide.
+const label_height = 24.0
+const letter_width = 6.6
 
 data Point { x: F64, y: F64 }
 
@@ -66,6 +71,52 @@ pub fn draw_tracks(plate: Plate, axis: Axis) -> Html {
   }
 
   svg
+}
+
+// Tracks mostly run down to the left, so a label is clear of its own on the upper left of a peak,
+// or else lower on the right.
+fn places_beside(at: Point, width: F64) -> List<Area> {
+  left = at.x - 8.0 - width
+  right = at.x + 11.0
+  corners = [(left, at.y - 26.0), (right, at.y - 14.0), (right, at.y - 26.0), (left, at.y - 50.0)]
+  corners.map(((x, y)) => Area { left: x, top: y, right: x + width, bottom: y + label_height })
+}
+
+// Each peak keeps the whole height of its row clear, or a label above it would seem to be its own.
+fn space_in_row(plate: Plate, row: Size, axis: Axis) -> Space {
+  top = layout.floor_y(row - 1)
+  bottom = layout.floor_y(row)
+  taken = plate.sessions[row].peaks.map(peak => {
+    x = axis.x(peak.hertz)
+    Area { left: x - 5.0, top, right: x + 5.0, bottom }
+  })
+
+  Space { bounds: Area { left: axis.left, top, right: axis.right, bottom }, taken }
+}
+
+// The strongest peaks are labeled first. One that finds no room still has its tooltip.
+fn draw_row_labels(plate: Plate, row: Size, axis: Axis) -> Html {
+  peaks = plate.sessions[row].peaks
+  var svg: Html = "", space = space_in_row(plate, row, axis)
+  for index in List.filled_by(peaks.size, at => at).sorted_by(at => -peaks[at].level) {
+    number = plate.tracks.numbers[row][index]
+    reading = "{tracks.name(number)} {peaks[index].hertz.to_fixed(1)}"
+    note = plate.tuning.describe(peaks[index].hertz)
+    at = point_of(peaks[index], row, axis)
+    width = letter_width * F64(max(reading.char_count() + 1, note.char_count()))
+    area = space.take_first(places_beside(at, width)) else continue
+
+    (x, side) = if area.left < at.x { (area.right, "end") } else { (area.left, "start") }
+    first = text_at(x, area.top + 10.0, "reading", reading)
+    second = text_at(x, area.top + 22.0, "pitch", note)
+    svg.add("<g class=\"label {side} hue{number % hue_count}\">{first}{second}</g>\n")
+  }
+
+  svg
+}
+
+pub fn draw_labels(plate: Plate, axis: Axis) -> Html {
+  Html.join(List.filled_by(plate.sessions.size, row => draw_row_labels(plate, row, axis)))
 }
 
 pub fn draw_legend(y: F64) -> Html {

@@ -22,6 +22,10 @@
   .peak { fill: currentColor; stroke: #fcf8ef }
   .first, .badge { fill: #fcf8ef; stroke: currentColor; stroke-width: 1.6 }
   .doubt { font-size: 11px; font-weight: bold; text-anchor: middle; fill: currentColor }
+  .label { stroke: #fcf8ef; stroke-width: 3; stroke-linejoin: round; paint-order: stroke }
+  .end { text-anchor: end }
+  .reading { font-size: 11px; font-weight: bold; fill: currentColor }
+  .pitch { font-size: 10px; fill: #5c4d40 }
   .hue0 { color: #1f6fb2 }
   .hue1 { color: #c2451e }
   .hue2 { color: #1c7c54 }
