@@ -9,7 +9,7 @@ pub fn Peak.level_text(self) -> Text {
 }
 
 // A peak rises at least this many decibels above the valleys on both sides of it.
-const least_prominence = 6.0
+const least_prominence = 4.0
 
 // Nothing fainter than this is a peak, or is drawn.
 pub const faintest_level = -45.0

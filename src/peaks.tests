@@ -70,9 +70,9 @@ fn floor_with(summits: [(Int, F64)]) -> Spectrum {
 
 test "a faint peak, a shoulder and the ends of the band aren't peaks" {
   ends = [(0, -3.0), (band.point_count() - 1, -3.0)]
-  shoulder = [(240, 0.0), (241, -10.0), (242, -4.1)]
+  shoulder = [(240, 0.0), (241, -10.0), (242, -6.1), (239, -10.0), (238, -6.0)]
   sound = floor_with(ends[..] + shoulder + [(480, -45.1), (720, -45.0)])
-  expect find(sound).map(peak => peak.level) == [0.0, -45.0]
+  expect find(sound).map(peak => peak.level) == [-6.0, 0.0, -45.0]
 }
 
 test "two equal points make one peak, between them" {
