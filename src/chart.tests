@@ -139,3 +139,8 @@ test "a label never stands over another peak, and a hemmed-in peak keeps its too
   expect words_of(svg, "reading") == ["a 300.0", "c 320.0"]
   expect svg.contains("<title>b: 310.0 Hz, Re♯3 −6, 0 dB</title>")
 }
+
+test "a peak with no room beside it has its frequency above it" {
+  svg = chart_of([session("a", 80.0, [300.0, 325.0, 350.0])])
+  expect words_of(svg, "reading") == ["a 300.0", "325.0", "c 350.0"]
+}

@@ -1,7 +1,7 @@
 // Draws each resonance's history through the stacked spectra, and the legend that explains it.
 import markup
 import ./axis { Axis }
-import ./layout { level_y, px }
+import ./layout { floor_y, level_y, px }
 import ./peaks { Peak }
 import ./placing { Area, Space }
 import ./plate { Plate }
@@ -82,34 +82,56 @@ fn places_beside(at: Point, width: F64) -> List<Area> {
   corners.map(((x, y)) => Area { left: x, top: y, right: x + width, bottom: y + label_height })
 }
 
-// Each peak keeps the whole height of its row clear, or a label above it would seem to be its own.
-fn space_in_row(plate: Plate, row: Size, axis: Axis) -> Space {
-  top = layout.floor_y(row - 1)
-  bottom = layout.floor_y(row)
-  taken = plate.sessions[row].peaks.map(peak => {
-    x = axis.x(peak.hertz)
-    Area { left: x - 5.0, top, right: x + 5.0, bottom }
+fn places_above(at: Point, width: F64) -> List<Area> {
+  [at.y - 19.0, at.y - 32.0].map(top => Area {
+    left: at.x - width / 2.0,
+    top,
+    right: at.x + width / 2.0,
+    bottom: top + label_height / 2.0,
   })
-
-  Space { bounds: Area { left: axis.left, top, right: axis.right, bottom }, taken }
 }
 
-// The strongest peaks are labeled first. One that finds no room still has its tooltip.
-fn draw_row_labels(plate: Plate, row: Size, axis: Axis) -> Html {
-  peaks = plate.sessions[row].peaks
-  var svg: Html = "", space = space_in_row(plate, row, axis)
-  for index in List.filled_by(peaks.size, at => at).sorted_by(at => -peaks[at].level) {
-    number = plate.tracks.numbers[row][index]
-    reading = "{tracks.name(number)} {peaks[index].hertz.to_fixed(1)}"
-    note = plate.tuning.describe(peaks[index].hertz)
-    at = point_of(peaks[index], row, axis)
-    width = letter_width * F64(max(reading.char_count() + 1, note.char_count()))
-    area = space.take_first(places_beside(at, width)) else continue
+// A peak keeps the whole height of its row clear of the others' labels, which would seem to be its
+// own.
+fn columns_of_others(peaks: [Peak], own: Size, row: Size, axis: Axis) -> List<Area> {
+  (peaks[..own] + peaks[own + 1..]).map(peak => {
+    x = axis.x(peak.hertz)
+    Area { left: x - 5.0, top: floor_y(row - 1), right: x + 5.0, bottom: floor_y(row) }
+  })
+}
 
+fn label(side: Str, track: Int, lines: [Html]) -> Html {
+  "<g class=\"label {side} hue{track % hue_count}\">{Html.join(lines)}</g>\n"
+}
+
+// In a crowd, a peak gets its frequency alone, or else just its tooltip.
+fn draw_label(plate: Plate, row: Size, index: Size, axis: Axis, edit space: Space) -> Html {
+  peaks = plate.sessions[row].peaks
+  track = plate.tracks.numbers[row][index]
+  at = point_of(peaks[index], row, axis)
+  others = columns_of_others(peaks, index, row, axis)
+  hertz = peaks[index].hertz.to_fixed(1)
+  reading = "{tracks.name(track)} {hertz}"
+  note = plate.tuning.describe(peaks[index].hertz)
+  width = letter_width * F64(max(reading.size + 1, note.char_count()))
+  if space.take_first(places_beside(at, width), others) is some(area) {
     (x, side) = if area.left < at.x { (area.right, "end") } else { (area.left, "start") }
     first = text_at(x, area.top + 10.0, "reading", reading)
-    second = text_at(x, area.top + 22.0, "pitch", note)
-    svg.add("<g class=\"label {side} hue{number % hue_count}\">{first}{second}</g>\n")
+    return label(side, track, [first, text_at(x, area.top + 22.0, "pitch", note)])
+  }
+
+  area =
+    space.take_first(places_above(at, letter_width * F64(hertz.size) + 4.0), others) else return ""
+  label("middle", track, [text_at(at.x, area.top + 10.0, "reading", hertz)])
+}
+
+// The strongest peaks get the first choice of places.
+fn draw_row_labels(plate: Plate, row: Size, axis: Axis) -> Html {
+  peaks = plate.sessions[row].peaks
+  bounds = Area { left: axis.left, top: floor_y(row - 1), right: axis.right, bottom: floor_y(row) }
+  var svg: Html = "", space = Space { bounds, taken: [] }
+  for index in List.filled_by(peaks.size, at => at).sorted_by(at => -peaks[at].level) {
+    svg.add(draw_label(plate, row, index, axis, edit space))
   }
 
   svg

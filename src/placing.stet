@@ -14,9 +14,10 @@ fn Area.holds(self, other: Area) -> Bool {
 pub data Space { bounds: Area, taken: List<Area> }
 
 // Takes the first of the choices that's free, or returns none if it's too crowded for any.
-pub fn Space.take_first(edit self, choices: [Area]) -> Area? {
+pub fn Space.take_first(edit self, choices: [Area], avoided: [Area] = []) -> Area? {
   for choice in choices {
-    if @bounds.holds(choice) and not @taken.any(other => other.overlaps(choice)) {
+    is_free = not (@taken + avoided).any(other => other.overlaps(choice))
+    if is_free and @bounds.holds(choice) {
       @taken.push(choice)
       return choice
     }
@@ -29,6 +30,7 @@ test "each label takes the first free place" {
   places =
     [-5.0, 0.0, 5.0, 10.0].map(left => Area { left, top: 0.0, right: left + 10.0, bottom: 9.0 })
   var space = Space { bounds: Area { left: 0.0, top: 0.0, right: 20.0, bottom: 20.0 }, taken: [] }
+  expect space.take_first(places, [places[2]]) is none
   expect space.take_first(places) == places[1]
   expect space.take_first(places) == places[3]
   expect space.take_first(places) is none

@@ -24,6 +24,7 @@
   .doubt { font-size: 11px; font-weight: bold; text-anchor: middle; fill: currentColor }
   .label { stroke: #fcf8ef; stroke-width: 3; stroke-linejoin: round; paint-order: stroke }
   .end { text-anchor: end }
+  .middle { text-anchor: middle }
   .reading { font-size: 11px; font-weight: bold; fill: currentColor }
   .pitch { font-size: 10px; fill: #5c4d40 }
   .hue0 { color: #1f6fb2 }
