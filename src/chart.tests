@@ -144,3 +144,8 @@ test "a peak with no room beside it has its frequency above it" {
   svg = chart_of([session("a", 80.0, [300.0, 325.0, 350.0])])
   expect words_of(svg, "reading") == ["a 300.0", "325.0", "c 350.0"]
 }
+
+test "a peak that has risen is labeled on its right, away from its track" {
+  labels = elements(chart_of([session("a", 70.0, [190.0]), session("b", 74.0, [200.0])]), "reading")
+  expect labels[0].number("x") < 620.0 and labels[1].number("x") > 650.0
+}

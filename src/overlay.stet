@@ -60,7 +60,7 @@ fn draw_peak(plate: Plate, row: Size, index: Size, axis: Axis) -> Html {
 
   number = plate.tracks.numbers[row][index]
   tooltip = "{tracks.name(number)}: {peak.hertz.to_fixed(1)} Hz, {plate.tuning.describe(peak.hertz)}, {peak.level_text()}"
-  marker = dot(at, plate.tracks.begins(row, index), tooltip)
+  marker = dot(at, plate.tracks.previous(row, index) is none, tooltip)
   "<g class=\"hue{number % hue_count}\">{onward}{marker}</g>\n"
 }
 
@@ -73,12 +73,17 @@ pub fn draw_tracks(plate: Plate, axis: Axis) -> Html {
   svg
 }
 
-// Tracks mostly run down to the left, so a label is clear of its own on the upper left of a peak,
-// or else lower on the right.
-fn places_beside(at: Point, width: F64) -> List<Area> {
-  left = at.x - 8.0 - width
-  right = at.x + 11.0
-  corners = [(left, at.y - 26.0), (right, at.y - 14.0), (right, at.y - 26.0), (left, at.y - 50.0)]
+// A label is kept clear of the line that arrives at its peak, which mostly comes from the right.
+fn places_beside(at: Point, width: F64, has_risen: Bool) -> List<Area> {
+  upper_left = (at.x - 8.0 - width, at.y - 26.0)
+  upper_right = (at.x + 11.0, at.y - 26.0)
+  right = (at.x + 11.0, at.y - 14.0)
+  corners = if has_risen {
+    [upper_right, right, upper_left]
+  } else {
+    [upper_left, right, upper_right]
+  }
+
   corners.map(((x, y)) => Area { left: x, top: y, right: x + width, bottom: y + label_height })
 }
 
@@ -114,7 +119,9 @@ fn draw_label(plate: Plate, row: Size, index: Size, axis: Axis, edit space: Spac
   reading = "{tracks.name(track)} {hertz}"
   note = plate.tuning.describe(peaks[index].hertz)
   width = letter_width * F64(max(reading.size + 1, note.char_count()))
-  if space.take_first(places_beside(at, width), others) is some(area) {
+  has_risen = plate.tracks.previous(row, index) is some(from)
+    and plate.sessions[row - 1].peaks[from].hertz < peaks[index].hertz
+  if space.take_first(places_beside(at, width, has_risen), others) is some(area) {
     (x, side) = if area.left < at.x { (area.right, "end") } else { (area.left, "start") }
     first = text_at(x, area.top + 10.0, "reading", reading)
     return label(side, track, [first, text_at(x, area.top + 22.0, "pitch", note)])

@@ -2,9 +2,11 @@
 
 pub data Area { left: F64, top: F64, right: F64, bottom: F64 }
 
-pub fn Area.overlaps(self, other: Area) -> Bool {
+fn Area.overlaps(self, other: Area) -> Bool {
   @left < other.right and other.left < @right and @top < other.bottom and other.top < @bottom
 }
+
+fn Area.is_clear_of(self, others: [Area]) -> Bool { not others.any(other => @overlaps(other)) }
 
 fn Area.holds(self, other: Area) -> Bool {
   @left <= other.left and other.right <= @right and @top <= other.top and other.bottom <= @bottom
@@ -16,8 +18,7 @@ pub data Space { bounds: Area, taken: List<Area> }
 // Takes the first of the choices that's free, or returns none if it's too crowded for any.
 pub fn Space.take_first(edit self, choices: [Area], avoided: [Area] = []) -> Area? {
   for choice in choices {
-    is_free = not (@taken + avoided).any(other => other.overlaps(choice))
-    if is_free and @bounds.holds(choice) {
+    if @bounds.holds(choice) and choice.is_clear_of(@taken) and choice.is_clear_of(avoided) {
       @taken.push(choice)
       return choice
     }

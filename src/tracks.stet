@@ -50,8 +50,9 @@ pub fn Tracks.fate(self, session: Size, peak: Size) -> Fate {
   if is_doubtful { :doubtful } else { :lost }
 }
 
-pub fn Tracks.begins(self, session: Size, peak: Size) -> Bool {
-  session == 0 or not @numbers[session - 1].has(@numbers[session][peak])
+// The same track's peak in the session before, or none if the track begins here.
+pub fn Tracks.previous(self, session: Size, peak: Size) -> Int? {
+  if session == 0 { none } else { @numbers[session - 1].find(@numbers[session][peak]) }
 }
 
 // Tracks are called a, b, … z, aa, ab and so on, since makers already number a plate's modes in

@@ -11,7 +11,7 @@ test "a doubtful match ends a track and begins others" {
   expect found.fate(0, 1) == :doubtful
   expect found.fate(0, 2) == :lost
   expect found.fate(2, 0) == :latest
-  expect found.begins(0, 0) and found.begins(1, 1) and not found.begins(1, 0)
+  expect found.previous(0, 0) is none and found.previous(1, 1) is none and found.previous(2, 1) == 1
 }
 
 test "no track crosses a session without peaks" {
