@@ -16,8 +16,30 @@ const widest_doubt = 200
 // A session's weight and its peaks' frequencies, all in cents, so that a ratio is a difference.
 pub data Snapshot { weight: Int, pitches: List<Int> }
 
+// The rule for joining peak `from` of one session to peak `to` of the next.
+pub spec fn is_match(before: Snapshot, from: Int, after: Snapshot, to: Int) -> Bool {
+  if not (0 <= from < before.pitches.size and 0 <= to < after.pitches.size) { return false }
+  thinned = after.weight - before.weight
+  own = outside(after.pitches[to] - before.pitches[from], thinned)
+  own <= 100
+    and every at, rival in before.pitches {
+      at == from or outside(after.pitches[to] - rival, thinned) >= 2 * own + 25
+    }
+    and every at, rival in after.pitches {
+      at == to or outside(rival - before.pitches[from], thinned) >= 2 * own + 25
+    }
+}
+
+// How far `moved` is from the span between 0 and `thinned`.
+pub spec fn outside(moved: Int, thinned: Int) -> Int {
+  if 0 <= moved <= thinned or thinned <= moved <= 0 { return 0 }
+  min(moved.abs(), (moved - thinned).abs())
+}
+
 // The miss of peak `from` in one session and peak `to` in the next.
 pub fn miss(before: Snapshot, from: Int, after: Snapshot, to: Int) -> Int {
+  claim result == outside(after.pitches[to] - before.pitches[from], after.weight - before.weight)
+
   moved = after.pitches[to] - before.pitches[from]
   thinned = after.weight - before.weight
   max(max(min(thinned, 0) - moved, moved - max(thinned, 0)), 0)
@@ -25,6 +47,8 @@ pub fn miss(before: Snapshot, from: Int, after: Snapshot, to: Int) -> Int {
 
 // Whether the two peaks are close enough, and neither has a rival for the other.
 pub fn is_sure(before: Snapshot, from: Int, after: Snapshot, to: Int) -> Bool {
+  claim result == is_match(before, from, after, to)
+
   own = miss(before, from, after, to)
   if own > widest_miss { return false }
 
@@ -42,6 +66,12 @@ pub fn is_sure(before: Snapshot, from: Int, after: Snapshot, to: Int) -> Bool {
 
 // The peak in `before` that peak `to` surely continues.
 pub fn predecessor(before: Snapshot, after: Snapshot, to: Int) -> Int? {
+  claim every from in 0..before.pitches.size {
+    (result == some(from)) == is_match(before, from, after, to)
+  }
+
+  claim if result is some(from) { 0 <= from < before.pitches.size }
+
   for from in 0..before.pitches.size {
     if is_sure(before, from, after, to) { return from }
   }
@@ -56,4 +86,22 @@ pub fn has_candidate(before: Snapshot, from: Int, after: Snapshot) -> Bool {
   }
 
   false
+}
+
+// If a resonance was heard in both sessions and moved as thinning can move it, then neither of its
+// peaks is ever joined to some other peak.
+pub proof fn never_strays(before: Snapshot, from: Int, after: Snapshot, to: Int) {
+  require 0 <= from < before.pitches.size, 0 <= to < after.pitches.size
+  require after.weight - before.weight <= after.pitches[to] - before.pitches[from] <= 0
+
+  claim every other: Int { other == to or not is_match(before, from, after, other) }
+  claim every other: Int { other == from or not is_match(before, other, after, to) }
+}
+
+// Lines never cross, since nobody could tell that two resonances had changed places.
+pub proof fn never_cross(before: Snapshot, a: Int, b: Int, after: Snapshot, x: Int, y: Int) {
+  require is_match(before, a, after, x), is_match(before, b, after, y)
+  require before.pitches[a] < before.pitches[b]
+
+  claim after.pitches[x] < after.pitches[y]
 }

@@ -26,6 +26,8 @@ fn Session.snapshot(self) -> Snapshot {
 }
 
 pub fn Plate.new(title: Str, tuning: Tuning, band: Band, take sessions: List<Session>) -> Plate {
+  claim identical(result.sessions, old sessions)
+
   followed = tracks.follow(sessions.map(session => session.snapshot()))
   Plate { title, tuning, band, sessions, tracks: followed }
 }

@@ -1,11 +1,32 @@
 // Strings sure matches together into tracks, which are numbered from 0 as they begin.
-import ./matching { Snapshot }
+import ./matching { Snapshot, is_match }
 
 // What becomes of a peak after its session.
 pub type Fate = continues(to: Int) | doubtful | lost | latest
 
 // For each session, the track of each of its peaks.
-pub type Tracks { pub readonly numbers: List<List<Int>>, snapshots: List<Snapshot> }
+pub type Tracks { pub readonly numbers: List<List<Int>>, pub readonly snapshots: List<Snapshot> }
+  claim @numbers.size == @snapshots.size
+  claim every at in 0..@numbers.size { is_numbered(@snapshots[at], @numbers[at]) }
+  claim every at in 1..@numbers.size {
+    is_joined(@snapshots[at - 1], @numbers[at - 1], @snapshots[at], @numbers[at])
+  }
+
+// Each peak has one track, and no two of them have the same one.
+spec fn is_numbered(snapshot: Snapshot, numbers: [Int]) -> Bool {
+  numbers.size == snapshot.pitches.size and every a in 0..numbers.size {
+    every b in 0..a { numbers[a] != numbers[b] }
+  }
+}
+
+// Peaks of neighboring sessions share a track if they match, and only then.
+spec fn is_joined(before: Snapshot, earlier: [Int], after: Snapshot, later: [Int]) -> Bool {
+  every from in 0..earlier.size {
+    every to in 0..later.size {
+      (earlier[from] == later[to]) == is_match(before, from, after, to)
+    }
+  }
+}
 
 // Gives each peak of `after` its predecessor's track, or else a new one.
 fn continue_tracks(
@@ -14,8 +35,22 @@ fn continue_tracks(
   after: Snapshot,
   edit count: Int,
 ) -> List<Int> {
+  proved require is_numbered(before, numbers), every number in numbers { number < count }
+
+  claim is_numbered(after, result) and is_joined(before, numbers, after, result)
+  claim every number in result { number < count }
+
   var next = List<Int>()
   for to in 0..after.pitches.size {
+    invariant next.size == to and count >= old count
+    invariant every number in next { number < count }
+    invariant every at in 0..to { next[at] >= old count or numbers.has(next[at]) }
+    invariant every a in 0..to {
+      every b in 0..a { next[a] != next[b] }
+    }
+
+    invariant is_joined(before, numbers, after, next)
+
     if matching.predecessor(before, after, to) is some(from) {
       next.push(numbers[from])
     } else {
@@ -28,10 +63,23 @@ fn continue_tracks(
 }
 
 fn number_peaks(snapshots: [Snapshot]) -> List<List<Int>> {
+  claim result.size == snapshots.size
+  claim every at in 0..result.size { is_numbered(snapshots[at], result[at]) }
+  claim every at in 1..result.size {
+    is_joined(snapshots[at - 1], result[at - 1], snapshots[at], result[at])
+  }
+
   first = snapshots.first() else return []
   var count = first.pitches.size
   var numbers: List<List<Int>> = [List.filled_by(count, peak => peak)]
   for at in 1..snapshots.size {
+    invariant numbers.size == at
+    invariant every number in numbers[at - 1] { number < count }
+    invariant every done in 0..at { is_numbered(snapshots[done], numbers[done]) }
+    invariant every done in 1..at {
+      is_joined(snapshots[done - 1], numbers[done - 1], snapshots[done], numbers[done])
+    }
+
     next = continue_tracks(snapshots[at - 1], numbers[at - 1], snapshots[at], edit count)
     numbers.push(next)
   }
@@ -40,10 +88,21 @@ fn number_peaks(snapshots: [Snapshot]) -> List<List<Int>> {
 }
 
 pub fn follow(take snapshots: List<Snapshot>) -> Tracks {
+  claim result.snapshots == old snapshots
+
   Tracks { numbers: number_peaks(snapshots), snapshots }
 }
 
 pub fn Tracks.fate(self, session: Size, peak: Size) -> Fate {
+  // A line is drawn on to a peak's match, and to nothing else.
+  claim (result is :latest) == (session + 1 == @snapshots.size)
+  claim if result is not :latest {
+    every to in 0..@snapshots[session + 1].pitches.size {
+      (result is :continues(next) and next == to)
+        == is_match(@snapshots[session], peak, @snapshots[session + 1], to)
+    }
+  }
+
   if session + 1 == @numbers.size { return :latest }
   if @numbers[session + 1].find(@numbers[session][peak]) is some(to) { return :continues(to) }
   is_doubtful = matching.has_candidate(@snapshots[session], peak, @snapshots[session + 1])
