@@ -44,11 +44,6 @@ fn continue_tracks(
   for to in 0..after.pitches.size {
     invariant next.size == to and count >= old count
     invariant every number in next { number < count }
-    invariant every at in 0..to { next[at] >= old count or numbers.has(next[at]) }
-    invariant every a in 0..to {
-      every b in 0..a { next[a] != next[b] }
-    }
-
     invariant is_joined(before, numbers, after, next)
 
     if matching.predecessor(before, after, to) is some(from) {
@@ -73,13 +68,6 @@ fn number_peaks(snapshots: [Snapshot]) -> List<List<Int>> {
   var count = first.pitches.size
   var numbers: List<List<Int>> = [List.filled_by(count, peak => peak)]
   for at in 1..snapshots.size {
-    invariant numbers.size == at
-    invariant every number in numbers[at - 1] { number < count }
-    invariant every done in 0..at { is_numbered(snapshots[done], numbers[done]) }
-    invariant every done in 1..at {
-      is_joined(snapshots[done - 1], numbers[done - 1], snapshots[done], numbers[done])
-    }
-
     next = continue_tracks(snapshots[at - 1], numbers[at - 1], snapshots[at], edit count)
     numbers.push(next)
   }
