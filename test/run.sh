@@ -42,5 +42,18 @@ test "$(grep -c 'clipped at full scale' out)" = 3
 test "$(grep -c 'ends: doubtful match' out)" = 2
 test "$(grep -c 'ends: not found again' out)" = 1
 
+"$PROGRAM" chart tavola -o tavola.svg 2> err
+test "$(grep -c '^tapchart: rejected' err)" = 3
+test "$(grep -c 'class="spectrum"' tavola.svg)" = 7
+"$PROGRAM" chart tavola 2> err | cmp - tavola.svg
+
+# A link to the notebook is no way around the rule that only a chart is replaced.
+cp tavola/notebook.txt kept
+ln -s tavola/notebook.txt link.svg
+code=0
+"$PROGRAM" chart tavola -o link.svg 2> err || code=$?
+test "$code" = 3
+cmp kept tavola/notebook.txt
+
 "$PROGRAM" --help > out
 expect_text out usage
