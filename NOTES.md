@@ -14,3 +14,28 @@
 5. My sessions stay in the order that I wrote them down.
 6. A peak is shown at the frequency at which the plate rang.
 7. My notebook and my recordings are never overwritten.
+
+## Other rules
+- A strike is a sound three times as loud as the tenth of a second before it, and at least 5% of the
+  recording's loudest. A recording with no strike counts as one tap.
+- A tap is clipped if a sample reaches 99% of full scale, or if it holds its highest or lowest value
+  for three samples and then falls away sharply. Soft distortion below full scale isn't noticed.
+- Silent taps, and those shorter than 0.1 s, are rejected and listed too. Rejected taps don't change
+  the exit code, but a file that can't be read stops the run.
+- The first second of each clean tap is averaged by power, so a harder tap counts for more.
+- Levels are counted from each session's own strongest point, and can't be compared between rows.
+- A peak rises at least 4 dB above the valleys beside it, clears the recording's noise, and is
+  within 45 dB of the strongest. A steady hum in the band counts as a peak.
+- Only the band is searched, so a resonance outside it or at its very edge is neither a peak nor a
+  rival for a match. The band has to end below half of the sample rate.
+- A resonance is expected to move by anything from nothing up to the weight's own proportion. Two
+  peaks are joined if they miss that span by at most 100 cents, and every rival for either of them
+  misses it by at least twice as much plus 25 cents.
+- A peak that isn't joined is marked as doubtful if a peak of the next session misses by at most 200
+  cents, and otherwise as not found.
+- A broken track never resumes. A session with no clean taps keeps its row and breaks every track.
+- A frequency that's halfway between two notes takes the upper one. Black keys are named as sharps.
+- A crowded peak's label shrinks to its frequency, or is left to its tooltip and the report. Long
+  titles and session names are cut short on the chart.
+- `chart -o` replaces only an empty file or one that starts with `<svg`. `demo` needs a new or empty
+  folder.
