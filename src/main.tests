@@ -1,13 +1,17 @@
 // These tests run the real main on a simulated machine.
+import random
 import server/scenarios { CommandResult, read_file, run_command, start_command, write_file }
 import ./synth { Mode }
 
 const heading = "plate: Tavola\npitch: 442\nrate: 2048\nfull scale: 32768\n"
 
+fn as_16_bit(samples: [F64]) -> Text {
+  samples.map(sample => "{(sample * 32768.0).round().to_int_clamped(-32768, 32767)}\n").join("")
+}
+
 // Half a second of a 16-bit recording, which clips if the modes are loud enough.
 fn tap_of(frequencies: [F64], amplitude: F64 = 0.2) -> Text {
-  samples = synth.ring(frequencies.map(hertz => Mode { hertz, amplitude }), 2048, 1024)
-  samples.map(sample => "{(sample * 32768.0).round().to_int_clamped(-32768, 32767)}\n").join("")
+  as_16_bit(synth.ring(frequencies.map(hertz => Mode { hertz, amplitude }), 2048, 1024))
 }
 
 // The second session's name sorts before the first's, and the third has no clean tap.
@@ -135,4 +139,183 @@ test "a reader that goes away ends the tool with 141" with scenarios {
     process.close_output()
     expect process.wait_for_exit(1m) == 141
   })
+}
+
+// A tone whose amplitude is negative starts in the opposite direction.
+fn tones(frequencies: [F64], amplitudes: [Int], quality: F64 = 50.0) -> List<Mode> {
+  List.filled_by(frequencies.size, at => Mode {
+    hertz: frequencies[at],
+    amplitude: F64(amplitudes[at]),
+    quality,
+  })
+}
+
+fn six_tones(amplitudes: [Int]) -> List<Mode> {
+  tones([90.0, 170.0, 260.0, 350.0, 470.0, 610.0], amplitudes)
+}
+
+// A tap at 2400 samples a second, scaled so that its loudest sample is `loudest`.
+fn struck(modes: [Mode], count: Size = 1800, loudest: F64 = 0.5) -> List<F64> {
+  samples = synth.ring(modes, 2400, count)
+  top = samples.max_by(sample => sample.abs()) else panic("a tap has samples")
+  samples.map(sample => sample * loudest / top.abs())
+}
+
+// Each session is its name, its weight and its recording.
+fn expect_report(sessions: [(Str, Int, List<F64>)], expected: Str, options: Str = "") {
+  scenarios.run(main, autostart: false, () => {
+    var notebook = "plate: Tavola\npitch: 442\nrate: 2400\nfull scale: 32768\n"
+    for at, (label, grams, samples) in sessions {
+      notebook += "session: {label}\nweight: {grams}\ntaps: {at + 1}.txt\n"
+      write_file("p/{at + 1}.txt", as_16_bit(samples))
+    }
+
+    write_file("p/notebook.txt", notebook)
+    expect run_command("report p {options}")
+      == CommandResult { stdout: "Tavola (La3 = 442 Hz)\n\n{expected}" }
+
+    // Each peak's dot has a tooltip that ends with its level.
+    expect run_command("chart p {options}").stdout.count(" dB</title>") == expected.count(" dB")
+  })
+}
+
+test "a hump between two resonances isn't a peak" with scenarios {
+  expected = """
+    lunedì: 72 g, 1 tap
+      a   89.7 Hz  Fa1 +39   −10 dB
+      b  170.8 Hz  Fa2 −46   −13 dB
+      c  259.8 Hz  Do3 −20     0 dB
+      d  349.9 Hz  Fa3 −5     −1 dB
+      e  470.1 Hz  La♯3 +7    −5 dB
+      f  610.6 Hz  Re♯4 −41   −7 dB
+
+    """
+
+  expect_report([("lunedì", 72, struck(six_tones([1, -1, 8, 10, 8, 8])))], expected)
+}
+
+test "a hump isn't a peak in a band that holds nothing else" with scenarios {
+  sound = struck(six_tones([1, -1, 8, 10, 8, 8]))
+  expected = "lunedì: 72 g, 1 tap\n  no prominent peaks\n"
+  expect_report([("lunedì", 72, sound)], expected, "--low 100 --high 165")
+}
+
+test "a hump above the last resonance isn't a peak" with scenarios {
+  expected = """
+    lunedì: 72 g, 1 tap
+      a   90.2 Hz  Fa1 +49    −7 dB
+      b  170.0 Hz  Mi2 +46     0 dB
+      c  260.2 Hz  Do3 −17    −6 dB
+      d  349.7 Hz  Fa3 −6     −6 dB
+      e  470.1 Hz  La♯3 +7    −2 dB
+      f  607.3 Hz  Re♯4 −50  −21 dB
+
+    """
+
+  expect_report([("lunedì", 72, struck(six_tones([1, -4, 3, -4, -8, 1])))], expected)
+}
+
+test "a hump isn't a peak in a noisy recording of several taps" with scenarios {
+  expected = """
+    lunedì: 72 g, 2 of 3 taps
+      a   89.9 Hz  Fa1 +43    −5 dB
+      b  169.8 Hz  Mi2 +44    −9 dB
+      c  260.9 Hz  Do3 −13   −12 dB
+      d  349.8 Hz  Fa3 −5      0 dB
+      e  469.9 Hz  La♯3 +6    −8 dB
+      f  610.2 Hz  Re♯4 −42   −2 dB
+      rejected 1.txt, tap 2 at 1.1 s: clipped at full scale
+
+    """
+
+  var rng = random.new(1), sound = List.filled(480, 0.0)
+  for loudest in [0.5, 1.5, 0.4] {
+    sound.append(struck(six_tones([1, 1, -1, 6, 3, 8]), 2160, loudest))
+  }
+
+  expect_report([("lunedì", 72, synth.with_noise(sound, 0.0002, edit rng))], expected)
+}
+
+test "a hump is no rival in a match" with scenarios {
+  expected = """
+    lunedì: 90 g, 1 tap
+      a   96.9 Hz  Sol1 −27    0 dB
+      b  182.9 Hz  Fa♯2 −28    0 dB
+      c  265.8 Hz  Do3 +20    −5 dB
+      d  380.0 Hz  Fa♯3 +38    0 dB
+      e  515.3 Hz  Do4 −34    −7 dB
+      f  670.9 Hz  Mi4 +22   −11 dB
+
+    martedì: 79 g, 1 tap
+      a   90.3 Hz  Fa♯1 −49   −9 dB
+      b  169.8 Hz  Mi2 +44    −2 dB
+      c  261.3 Hz  Do3 −10   −16 dB
+      d  349.8 Hz  Fa3 −5      0 dB
+      e  470.1 Hz  La♯3 +7    −4 dB
+      f  610.5 Hz  Re♯4 −41   −7 dB
+
+    """
+
+  before = struck(tones([97.0, 183.0, 266.0, 380.0, 515.0, 670.0], [3, 5, 4, 10, 6, 5]))
+  after = struck(six_tones([-1, 4, -1, 10, 8, 8]))
+  expect_report([("lunedì", 90, before), ("martedì", 79, after)], expected)
+}
+
+test "a resonance that isn't heard again isn't joined to a hump" with scenarios {
+  expected = """
+    lunedì: 75 g, 1 tap
+      a   92.8 Hz  Fa♯1 −2     0 dB
+      b  174.8 Hz  Fa2 −6      0 dB
+      c  230.7 Hz  La♯2 −26   −4 dB  ends: not found again
+      d  268.0 Hz  Do3 +34    −5 dB
+      e  361.0 Hz  Fa♯3 −50    0 dB
+      f  484.4 Hz  Si3 −41    −7 dB
+      g  628.9 Hz  Re♯4 +11  −11 dB
+
+    martedì: 72 g, 1 tap
+      a   89.8 Hz  Fa1 +41    −5 dB
+      b  169.7 Hz  Mi2 +43   −10 dB
+      d  260.9 Hz  Do3 −13   −12 dB
+      e  349.8 Hz  Fa3 −5      0 dB
+      f  469.9 Hz  La♯3 +6    −8 dB
+      g  610.2 Hz  Re♯4 −42   −2 dB
+
+    """
+
+  before = struck(tones([93.0, 175.0, 231.0, 268.0, 361.0, 484.0, 628.0], [3, 5, 4, 4, 10, 6, 5]))
+  after = struck(six_tones([1, 1, -1, 6, 3, 8]))
+  expect_report([("lunedì", 75, before), ("martedì", 72, after)], expected)
+}
+
+test "faint resonances are peaks" with scenarios {
+  expected = """
+    lunedì: 72 g, 1 tap
+      a   90.0 Hz  Fa1 +45     0 dB
+      b  170.3 Hz  Mi2 +49   −24 dB
+      c  350.4 Hz  Fa3 −2    −33 dB
+      d  800.4 Hz  Sol4 +28  −37 dB
+
+    """
+
+  modes = tones([90.0, 170.0, 350.0], [100, 10, 7]) + tones([800.0], [9], 60.0)
+  expect_report([("lunedì", 72, struck(modes))], expected)
+}
+
+test "resonances that are heavily damped or cut short are peaks" with scenarios {
+  expected = """
+    smorzata: 72 g, 1 tap
+      a   89.7 Hz  Fa1 +39  −1 dB
+      b  169.9 Hz  Mi2 +45   0 dB
+      c  350.3 Hz  Fa3 −3   −6 dB
+
+    breve: 72 g, 1 tap
+      a   89.4 Hz  Fa1 +33  −4 dB
+      b  169.9 Hz  Mi2 +45   0 dB
+      c  350.1 Hz  Fa3 −4   −4 dB
+
+    """
+
+  damped = struck(tones([90.0, 170.0, 350.0], [1, 2, 2], 20.0))
+  short = struck(tones([90.0, 170.0, 350.0], [1, 2, 2]), 480)
+  expect_report([("smorzata", 72, damped), ("breve", 72, short)], expected)
 }
