@@ -1,3 +1,4 @@
+import math { pi, tau }
 import random
 import ./notes
 import ./recording { Tap }
@@ -38,6 +39,66 @@ test "a plate's resonances are found within 5 cents, and nothing else is" (
   }
 
   expect_modes(peaks_heard(modes, 0.0005, taps, seed), modes, 5)
+}
+
+// What may happen to a plate's sound before it's in a file.
+type Handling = as_it_rang | damped | cut_short | cut_and_padded | offset_and_noisy | at_a_high_rate
+
+// Six resonances of uneven strength. Half of the plates start each one up or down, and the rest at
+// any phase.
+fn drawn_plate(handling: Handling, edit rng: random.Rng) -> List<Mode> {
+  var modes = List<Mode>()
+  is_up_or_down = rng.chance(0.5)
+  for near in [85.0, 160.0, 250.0, 350.0, 480.0, 650.0] {
+    modes.push(Mode {
+      hertz: near * (1.0 + 0.1 * rng.float()),
+      amplitude: near / 3000.0 * 0.1.pow(rng.float()),
+      quality: (if handling is :damped { 15.0 } else { 35.0 }) * (1.0 + rng.float()),
+      start: if is_up_or_down { pi * F64(rng.below(2)) } else { tau * rng.float() },
+    })
+  }
+
+  modes
+}
+
+// Taps the plate up to three times, each after a moment of silence.
+fn heard(modes: [Mode], handling: Handling, edit rng: random.Rng) -> spectrum.Average {
+  tap_rate = if handling is :at_a_high_rate { 16_000 } else { rate }
+  is_cut = handling is :cut_short | :cut_and_padded
+  sound = synth.ring(modes, tap_rate, if is_cut { tap_rate / 5 } else { tap_rate * 3 / 4 })
+  var average = spectrum.Average(band)
+  for _ in 0..=rng.below(3) {
+    var samples = List.filled(rng.below(tap_rate / 50), 0.0) + sound
+    match handling {
+      :cut_and_padded => samples.grow_to(tap_rate, 0.0)
+      :offset_and_noisy => samples = synth.with_noise(samples.map(x => x + 0.2), 0.0001, edit rng)
+      :as_it_rang | :damped | :cut_short | :at_a_high_rate => {}
+    }
+
+    tap = Tap { rate: tap_rate, start: 0, samples }
+    for clean in screening.screen([tap]).clean { average.add(clean) }
+  }
+
+  average
+}
+
+// The slopes of its neighbors can push a weak resonance's summit aside by about its own width.
+fn is_reading_of(peak: Peak, mode: Mode) -> Bool {
+  (peak.hertz - mode.hertz).abs() <= 2.0 + 1.5 * mode.hertz / mode.quality
+}
+
+// A resonance's summit is as high as its amplitude times the time for which it rings.
+fn height(mode: Mode) -> F64 { mode.amplitude * mode.quality / mode.hertz }
+
+test "every peak is a resonance, and every strong resonance is a peak, at any phase" {
+  handling = each(Handling.all)
+  var rng = random.new(each(0..300))
+  modes = drawn_plate(handling, edit rng)
+  peaks = find(heard(modes, handling, edit rng).spectrum())
+  expect peaks.filter(peak => not modes.any(mode => is_reading_of(peak, mode))) == []
+
+  strong = modes.filter(mode => modes.all(other => height(mode) > 0.5 * height(other)))
+  expect strong.filter(mode => not peaks.any(peak => is_reading_of(peak, mode))) == []
 }
 
 test "crowded resonances are found in a single tap" {

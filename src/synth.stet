@@ -2,8 +2,9 @@
 import math { tau }
 import random
 
-// A resonance rings for about `quality` cycles. For spruce, that's near 50.
-pub data Mode { hertz: F64, amplitude: F64 = 0.2, quality: F64 = 50.0 }
+// A resonance rings for about `quality` cycles. For spruce, that's near 50. `start` is the phase
+// at which the microphone first hears it, in radians.
+pub data Mode { hertz: F64, amplitude: F64 = 0.2, quality: F64 = 50.0, start: F64 = 0.0 }
 
 // Returns `count` samples of the modes, all struck at the first sample.
 pub fn ring(modes: [Mode], rate: Int, count: Size) -> List<F64> {
@@ -12,7 +13,7 @@ pub fn ring(modes: [Mode], rate: Int, count: Size) -> List<F64> {
     step = tau * mode.hertz / F64(rate)
     for index, edit sample in samples {
       phase = step * F64(index)
-      sample += mode.amplitude * (-phase / (2.0 * mode.quality)).exp() * phase.sin()
+      sample += mode.amplitude * (-phase / (2.0 * mode.quality)).exp() * (mode.start + phase).sin()
     }
   }
 
