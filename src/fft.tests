@@ -12,13 +12,14 @@ fn plain_power(samples: [F64], size: Size, bin: Int) -> F64 {
 
 type Padding = Int where 0 <= it <= 200
 
-test "the fast transform agrees with the definition" (numbers: List<i8>, padding: Padding) {
+test "both transforms agree with the definition" (numbers: List<i8>, padding: Padding) {
   samples = numbers.map(number => F64(number) / 128.0)
   size = power_of_two_from(samples.size + padding)
   found = powers(samples, size)
   expect found.size == size / 2 + 1
   for bin, power in found {
     expect (power - plain_power(samples, size, bin)).abs() < 1e-8
+    expect (power_at(samples, F64(bin) / F64(size)) - plain_power(samples, size, bin)).abs() < 1e-8
   }
 }
 

@@ -1,4 +1,5 @@
-// Reads a plate's folder. Recordings are heard one at a time, and only their spectra are kept.
+// Reads a plate's folder. Recordings are heard one at a time, and only a session's spectrum and
+// peaks outlast it.
 import io
 import ./notebook { Entry, Notebook, Recorder }
 import ./peaks
@@ -68,7 +69,7 @@ fn read_session(folder: Path, entry: Entry, band: Band) -> Session {
   }
 
   sound = average.spectrum()
-  Session { label: entry.label, grams: entry.grams, sound, peaks: peaks.find(sound), rejected }
+  Session { label: entry.label, grams: entry.grams, sound, peaks: peaks.find(average), rejected }
 }
 
 fn read_sessions(folder: Path, entries: [Entry], band: Band) -> List<Session> {

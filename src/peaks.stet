@@ -1,5 +1,5 @@
 // Picks the prominent resonances out of a spectrum.
-import ./spectrum { Band, Spectrum, points_per_octave }
+import ./spectrum { Average, Band, Spectrum, Strike, points_per_octave }
 
 // `level` is in decibels from the strongest point of the same spectrum.
 pub data Peak { hertz: F64, level: F64 }
@@ -13,6 +13,18 @@ const least_prominence = 4.0
 
 // Nothing fainter than this is a peak, or is drawn.
 pub const faintest_level = -45.0
+
+// A summit that holds this share of all the sound is too strong to be a hump.
+const sure_share = 0.125
+
+// Even a steady tone's half width is 0.44 Hz, divided by the seconds that it lasts. What's narrower
+// may be a ripple, from a tap that's cut off into silence, so it has to top both of its sides.
+const least_width_times_seconds = 0.4
+
+// With the strike left out, a resonance loses about 11 decibels. It may lose this many, and has to
+// stay this far above the mean of the levels on its two sides.
+const most_ringing_loss = 22.0
+const least_ringing_rise = 0.5
 
 // How many decibels a peak's rise has to clear the noise by. The noise in a single tap has tall
 // spikes of its own, which each further tap helps to average away.
@@ -45,7 +57,7 @@ fn valley(levels: [F64], point: Size) -> F64 {
 
 fn amplitude(decibels: F64) -> F64 { 10.0.pow(decibels / 20.0) }
 
-fn is_peak(sound: Spectrum, point: Size) -> Bool {
+fn is_prominent(sound: Spectrum, point: Size) -> Bool {
   summit = sound.levels[point]
   base = valley(sound.levels, point)
   if summit < faintest_level or summit - base < least_prominence { return false }
@@ -53,6 +65,36 @@ fn is_peak(sound: Spectrum, point: Size) -> Bool {
   // Noise ripples the slopes of a strong resonance too, so it's the rise that has to clear it.
   tallest_noise = noise_floor(sound.noise, point) + noise_margin(sound.tap_count)
   amplitude(summit) - amplitude(base) > amplitude(tallest_noise)
+}
+
+// How many hertz it is from a prominent summit down to half of its power, on the steeper side. The
+// other may be the slope of a neighbor.
+fn half_width(sound: Spectrum, point: Size) -> F64 {
+  half = sound.levels[point] - 3.0
+  below = sound.levels[..point].find_last_where(level => level < half) else panic("it's prominent")
+  above = sound.levels[point..].find_where(level => level < half) else panic("it's prominent")
+  hertz = sound.band.hertz_at(F64(point))
+  min(hertz - sound.band.hertz_at(F64(below)), sound.band.hertz_at(F64(point + above)) - hertz)
+}
+
+// Where the slopes of resonances cancel in two places, they leave a hump between the dips. Those
+// slopes come from the suddenness of the strike, so without it a hump sinks or turns into a hollow,
+// while a resonance still stands out. A wider summit dies sooner, and is listened to for less time.
+fn is_ringing(average: Average, sound: Spectrum, point: Size) -> Bool {
+  width = half_width(sound, point)
+  if average.share_at(point, width) >= sure_share { return true }
+
+  may_be_ripple = width * average.longest_seconds() < least_width_times_seconds
+  hertz = sound.band.hertz_at(F64(point))
+  seconds = 2.0 / width
+  Strike.all.any(strike => {
+    middle = average.ringing_level(hertz, strike, seconds)
+    below = average.ringing_level(hertz - 1.5 * width, strike, seconds)
+    above = average.ringing_level(hertz + 1.5 * width, strike, seconds)
+    sound.levels[point] - middle <= most_ringing_loss
+      and middle - (below + above) / 2.0 >= least_ringing_rise
+      and (not may_be_ripple or middle > max(below, above))
+  })
 }
 
 // Finds the summit between the points, from a parabola through the three highest. The frequency is
@@ -64,12 +106,20 @@ fn refined(levels: [F64], point: Size, band: Band) -> Peak {
   Peak { hertz: band.hertz_at(F64(point) + offset).round_to(1), level: levels[point] }
 }
 
-// Returns the peaks from the lowest frequency up.
-pub fn find(sound: Spectrum) -> List<Peak> {
+// Returns the prominent summits whose points are wanted, from the lowest frequency up.
+fn summits(sound: Spectrum, is_wanted: fn(Size) -> Bool) -> List<Peak> {
   var peaks = List<Peak>()
   for point in 0..sound.levels.size {
-    if is_peak(sound, point) { peaks.push(refined(sound.levels, point, sound.band)) }
+    if is_prominent(sound, point) and is_wanted(point) {
+      peaks.push(refined(sound.levels, point, sound.band))
+    }
   }
 
   peaks
+}
+
+// Returns the peaks from the lowest frequency up.
+pub fn find(average: Average) -> List<Peak> {
+  sound = average.spectrum()
+  summits(sound, point => is_ringing(average, sound, point))
 }

@@ -9,15 +9,17 @@ const band = Band { low: 60.0, high: 1000.0 }
 const rate = 2048
 
 fn peaks_heard(modes: [Mode], noise: F64, tap_count: Size, seed: Int) -> List<Peak> {
-  var rng = random.new(seed), average = spectrum.Average(band)
+  var rng = random.new(seed), average = Average(band)
   sound = synth.ring(modes, rate, rate)
   for _ in 0..tap_count {
     tap = Tap { rate, start: 0, samples: synth.with_noise(sound, noise, edit rng) }
     for clean in screening.screen([tap]).clean { average.add(clean) }
   }
 
-  find(average.spectrum())
+  find(average)
 }
+
+fn prominent(sound: Spectrum) -> List<Peak> { summits(sound, _ => true) }
 
 fn expect_modes(peaks: [Peak], modes: [Mode], cents: Int) {
   expect peaks.size == modes.size
@@ -62,11 +64,11 @@ fn drawn_plate(handling: Handling, edit rng: random.Rng) -> List<Mode> {
 }
 
 // Taps the plate up to three times, each after a moment of silence.
-fn heard(modes: [Mode], handling: Handling, edit rng: random.Rng) -> spectrum.Average {
+fn heard(modes: [Mode], handling: Handling, edit rng: random.Rng) -> Average {
   tap_rate = if handling is :at_a_high_rate { 16_000 } else { rate }
   is_cut = handling is :cut_short | :cut_and_padded
   sound = synth.ring(modes, tap_rate, if is_cut { tap_rate / 5 } else { tap_rate * 3 / 4 })
-  var average = spectrum.Average(band)
+  var average = Average(band)
   for _ in 0..=rng.below(3) {
     var samples = List.filled(rng.below(tap_rate / 50), 0.0) + sound
     match handling {
@@ -90,15 +92,31 @@ fn is_reading_of(peak: Peak, mode: Mode) -> Bool {
 // A resonance's summit is as high as its amplitude times the time for which it rings.
 fn height(mode: Mode) -> F64 { mode.amplitude * mode.quality / mode.hertz }
 
-test "every peak is a resonance, and every strong resonance is a peak, at any phase" {
-  handling = each(Handling.all)
-  var rng = random.new(each(0..300))
+fn expect_true_peaks(handling: Handling, seed: Int) {
+  var rng = random.new(seed)
   modes = drawn_plate(handling, edit rng)
-  peaks = find(heard(modes, handling, edit rng).spectrum())
+  average = heard(modes, handling, edit rng)
+  peaks = find(average)
   expect peaks.filter(peak => not modes.any(mode => is_reading_of(peak, mode))) == []
 
   strong = modes.filter(mode => modes.all(other => height(mode) > 0.5 * height(other)))
   expect strong.filter(mode => not peaks.any(peak => is_reading_of(peak, mode))) == []
+
+  // However faint it is, a summit that's close to a resonance is kept, with its reading.
+  plain = prominent(average.spectrum()).filter(peak => {
+    modes.any(mode => notes.cents_between(mode.hertz, peak.hertz).abs() <= 40)
+  })
+
+  expect plain.filter(peak => not peaks.has(peak)) == []
+}
+
+test "every peak is a resonance, and every strong resonance is a peak, at any phase" {
+  expect_true_peaks(each(Handling.all), each(0..300))
+}
+
+test "a summit that keeps its shape without the strike, but not its level, isn't a peak" {
+  expect_true_peaks(:cut_and_padded, 1120)
+  expect_true_peaks(:offset_and_noisy, 3579)
 }
 
 test "crowded resonances are found in a single tap" {
@@ -109,6 +127,39 @@ test "crowded resonances are found in a single tap" {
 test "resonances a semitone apart are told apart" {
   modes = [Mode { hertz: 330.0 }, Mode { hertz: 349.6 }]
   expect_modes(peaks_heard(modes, 0.0005, 3, 1), modes, 10)
+}
+
+test "a damped resonance is kept beside one that rings on" {
+  modes = [
+    Mode { hertz: 300.0, quality: 8.0 },
+    Mode { hertz: 330.0, amplitude: 0.05, quality: 100.0 },
+  ]
+  expect_modes(peaks_heard(modes, 0.0, 1, 1), modes, 40)
+}
+
+test "a damped resonance is kept where two others start by canceling" {
+  modes = [
+    Mode { hertz: 100.0, amplitude: 0.4 },
+    Mode { hertz: 105.0, amplitude: -0.4 },
+    Mode { hertz: 700.0, amplitude: 0.1, quality: 15.0 },
+  ]
+
+  // The two are too close to be told apart.
+  expect_modes(peaks_heard(modes, 0.0, 1, 1), [modes[0], modes[2]], 10)
+}
+
+test "a damped resonance is kept where a loud hum comes before the strike" {
+  damped = Mode { hertz: 500.0, amplitude: 0.4, quality: 10.0 }
+  var samples = List.filled(rate / 4, 0.0) + synth.ring([damped], rate, rate * 3 / 4)
+  for at, edit sample in samples { sample += 0.15 * (tau * 50.0 * F64(at) / F64(rate)).sin() }
+  var average = Average(band)
+  for clean in screening.screen([Tap { rate, start: 0, samples }]).clean { average.add(clean) }
+  expect_modes(find(average), [damped], 10)
+}
+
+test "a faint steady hum is a peak" {
+  modes = [Mode { hertz: 100.0, amplitude: 0.001, quality: 1e9 }, Mode { hertz: 350.0 }]
+  expect_modes(peaks_heard(modes, 0.0, 1, 1), modes, 10)
 }
 
 test "a resonance is found in heavy noise" {
@@ -133,9 +184,9 @@ test "a faint peak, a shoulder and the ends of the band aren't peaks" {
   ends = [(0, -3.0), (band.point_count() - 1, -3.0)]
   shoulder = [(240, 0.0), (241, -10.0), (242, -6.1), (239, -10.0), (238, -6.0)]
   sound = floor_with(ends[..] + shoulder + [(480, -45.1), (720, -45.0)])
-  expect find(sound).map(peak => peak.level) == [-6.0, 0.0, -45.0]
+  expect prominent(sound).map(peak => peak.level) == [-6.0, 0.0, -45.0]
 }
 
 test "two equal points make one peak, between them" {
-  expect find(floor_with([(480, 0.0), (481, 0.0)])) == [Peak { hertz: 240.3, level: 0.0 }]
+  expect prominent(floor_with([(480, 0.0), (481, 0.0)])) == [Peak { hertz: 240.3, level: 0.0 }]
 }

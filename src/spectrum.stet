@@ -44,13 +44,15 @@ fn smoothed(bins: [F64], center: F64, reach: F64) -> F64 {
 }
 
 // Removes any constant offset from the samples, and shapes them by `window`.
-fn powers_of(samples: [F64], window: [F64], rate: Rate, band: Band) -> List<F64> {
+fn shaped(samples: [F64], window: [F64]) -> List<F64> {
   offset = math.dot(samples, window) / math.sum(window)
-  shaped = List.filled_by(samples.size, at => (samples[at] - offset) * window[at])
+  List.filled_by(samples.size, at => (samples[at] - offset) * window[at])
+}
 
+fn powers_of(samples: [F64], rate: Rate, band: Band) -> List<F64> {
   // The padding puts bins at most half a hertz apart, however short the tap is.
   size = fft.power_of_two_from(2 * rate * listening_seconds)
-  bins = fft.powers(shaped, size)
+  bins = fft.powers(samples, size)
   spread = (smoothing_cents / 1200.0).exp2() - 1.0
   List.filled_by(band.point_count(), point => {
     center = band.hertz_at(F64(point)) * F64(size) / F64(rate)
@@ -67,24 +69,81 @@ fn fade_in_and_out(count: Size) -> List<F64> {
   List.filled_by(count, at => (pi * (F64(at) + 0.5) / F64(count)).sin().powi(2))
 }
 
-// The second half of a tap, which is mostly the noise of the room and the recorder. Any silence
-// that pads its end is left out, or the recording would seem to have no noise.
-fn tail_of(samples: [F64]) -> [F64] {
+// Rises gently enough to mute the strike, but is fully open, at 1, by a third of the way, before a
+// damped resonance has died away.
+fn fade_in_early(count: Size) -> List<F64> {
+  List.filled_by(count, at => {
+    gone = (F64(at) + 0.5) / F64(count)
+    (6.75 * gone * (1.0 - gone) * (1.0 - gone)).powi(2)
+  })
+}
+
+// Leaves out any silence that pads the end of a tap.
+fn unpadded(samples: [F64]) -> [F64] {
   padding = samples[samples.size - 1]
   last_sound = samples.find_last_where(sample => sample != padding) else 0
-  samples[last_sound / 2..last_sound + 1]
+  samples[..last_sound + 1]
+}
+
+// The second half of a tap, which is mostly the noise of the room and the recorder. With its
+// padding, the recording would seem to have no noise.
+fn tail_of(samples: [F64]) -> [F64] {
+  sound = unpadded(samples)
+  sound[(sound.size - 1) / 2..]
+}
+
+// The moments that may be a tap's strike: when it first reaches this share of its loudest. The
+// first sound may be only a hum, and beats may put off the loudest until a resonance has died.
+pub table Strike | share: F64 {
+  first_sound    | 0.1
+  loudest        | 1.0
+}
+
+// A tap that's kept to be listened to again. `strikes` has the position of each Strike.
+data KeptTap { rate: F64, samples: List<F64>, strikes: List<Size> }
+
+// The rate is lowered to save memory, but only to eight times the top of the band, or of a plate's
+// strong resonances if that's higher, so that what folds back into the band is faint.
+fn KeptTap.new(sound: [F64], rate: Rate, band: Band) -> KeptTap {
+  step = (F64(rate) / (8.0 * max(band.high, 1000.0))).to_int_clamped(1, rate)
+  count = sound.size.ceil_div(step)
+  samples = List.filled_by(count, at => smoothed(sound, F64(at * step), F64(step)))
+
+  offset = math.sum(samples) / F64(samples.size)
+  loudness = samples.map(sample => (sample - offset).abs())
+  loudest = loudness.max_by(each => each) else panic("a clean tap has samples")
+  strikes: List<Size> = Strike.all.map(strike => {
+    loudness.find_where(each => each >= strike.share * loudest) else panic("no share is above 1")
+  })
+
+  KeptTap { rate: F64(rate) / F64(step), samples, strikes }
+}
+
+fn KeptTap.from(self, strike: Strike) -> [F64] { @samples[@strikes[Int(strike)]..] }
+
+fn KeptTap.ringing_power(self, hertz: F64, strike: Strike, seconds: F64) -> F64 {
+  rest = @from(strike)
+  heard = rest[..(seconds * @rate).to_int_clamped(1, rest.size)]
+  fft.power_at(shaped(heard, fade_in_early(heard.size)), hertz / @rate) / (@rate * @rate)
 }
 
 // `levels` has the decibels at each point of the band, counted from the strongest, and `noise` has
 // what noise alone would give there. Both are empty if there were no clean taps.
 pub data Spectrum { band: Band, tap_count: Size, levels: List<F64>, noise: List<F64> }
 
-// The total power of the taps that have been added.
-pub type Average { band: Band, tap_count: Size, sound: List<F64>, noise: List<F64> }
+// The total power of the taps that have been added. `energy` is the area under their whole
+// spectrum, inside the band and outside it.
+pub type Average {
+  band: Band,
+  taps: List<KeptTap>,
+  sound: List<F64>,
+  noise: List<F64>,
+  energy: F64,
+}
 
 pub fn Average.new(band: Band) -> Average {
   zeros = List.filled(band.point_count(), 0.0)
-  Average { band, tap_count: 0, sound: zeros, noise: zeros }
+  Average { band, taps: [], sound: zeros, noise: zeros, energy: 0.0 }
 }
 
 pub fn Average.add(edit self, tap: CleanTap) {
@@ -92,31 +151,54 @@ pub fn Average.add(edit self, tap: CleanTap) {
 
   heard = tap.samples.first_items(tap.rate * listening_seconds)
   window = fade_out(heard.size)
-  for point, power in powers_of(heard, window, tap.rate, @band) { @sound[point] += power }
+  faded = shaped(heard, window)
+  for point, power in powers_of(faded, tap.rate, @band) { @sound[point] += power }
+  @energy += math.dot(faded, faded) / F64(2 * tap.rate)
 
   tail = tail_of(heard)
   tail_window = fade_in_and_out(tail.size)
   scale = math.dot(window, window) / math.dot(tail_window, tail_window)
-  for point, power in powers_of(tail, tail_window, tap.rate, @band) {
+  for point, power in powers_of(shaped(tail, tail_window), tap.rate, @band) {
     @noise[point] += scale * power
   }
 
-  @tap_count += 1
+  @taps.push(KeptTap(unpadded(heard), tap.rate, @band))
 }
 
 // A power of 0 has no logarithm.
 fn decibels(power: F64) -> F64 { 10.0 * max(power, F64.smallest_normal()).log10() }
 
+fn Average.strongest(self) -> F64 {
+  decibels(@sound.max_by(power => power) else panic("a band has at least one point"))
+}
+
 pub fn Average.spectrum(self) -> Spectrum {
-  if @tap_count == 0 {
+  if @taps.is_empty() {
     return Spectrum { band: @band, tap_count: 0, levels: [], noise: [] }
   }
 
-  strongest = decibels(@sound.max_by(power => power) else panic("a band has at least one point"))
+  strongest = @strongest()
   Spectrum {
     band: @band,
-    tap_count: @tap_count,
+    tap_count: @taps.size,
     levels: @sound.map(power => decibels(power) - strongest),
     noise: @noise.map(power => decibels(power) - strongest),
   }
+}
+
+// The level at `hertz` of the `seconds` after each tap's strike, faded in so that the strike itself
+// isn't heard. It's on the same scale as the spectrum's levels.
+pub fn Average.ringing_level(self, hertz: F64, strike: Strike, seconds: F64) -> F64 {
+  decibels(math.sum_of(@taps, tap => tap.ringing_power(hertz, strike, seconds))) - @strongest()
+}
+
+// The share of all the sound that a resonance would hold, if it had its summit at `point` and fell
+// to half of that power `half_width` hertz to either side.
+pub fn Average.share_at(self, point: Size, half_width: F64) -> F64 {
+  pi * half_width * @sound[point] / @energy
+}
+
+// How long the longest tap sounds for, without the silence before and after it.
+pub fn Average.longest_seconds(self) -> F64 {
+  @taps.map(tap => F64(tap.from(:first_sound).size) / tap.rate).max_by(each => each) else 0.0
 }
