@@ -1,10 +1,7 @@
 # Notes
 
 ## Open questions
-- The spec gives no file format. A plate is a folder with a hand-written notebook, and a recording
-  is a text file with one sample on each line. Does the maker's recorder export something else?
-- The spec doesn't say when a match is doubtful. The rule here prefers a break to a guess, and its
-  margins haven't been tried on a real plate.
+None.
 
 ## Rules that must always hold
 1. A clipped tap never shapes a spectrum, and I'm always told which one it was.
@@ -12,8 +9,10 @@
 3. If a peak could as well be another resonance, its line breaks where I can see it.
 4. Every note name agrees with my tuning pitch.
 5. My sessions stay in the order that I wrote them down.
-6. A peak is shown at the frequency at which the plate rang.
-7. My notebook and my recordings are never overwritten.
+6. A peak is shown only at a frequency at which the plate rang.
+7. A plain resonance is found, even if it's faint, heavily damped or cut short, and telling it from
+   a hump never changes its reading.
+8. My notebook and my recordings are never overwritten.
 
 ## Other rules
 - A strike is a sound three times as loud as the tenth of a second before it, and at least 5% of the
@@ -26,6 +25,12 @@
 - Levels are counted from each session's own strongest point, and can't be compared between rows.
 - A peak rises at least 4 dB above the valleys beside it, clears the recording's noise, and is
   within 45 dB of the strongest. A steady hum in the band counts as a peak.
+- A peak also has to ring on after the strike. With the strike faded out, it loses at most 22 dB,
+  and stays 0.5 dB above the mean of the levels 1.5 half widths to either side. One that's narrower
+  than so short a tap can ring has to top both sides. A summit that holds an eighth of all the
+  sound is spared this test.
+- A hump that fails the test is still drawn in the spectrum. It has no report line, dot, label or
+  track, and plays no part in a match.
 - Only the band is searched, so a resonance outside it or at its very edge is neither a peak nor a
   rival for a match. The band has to end below half of the sample rate.
 - A resonance is expected to move by anything from nothing up to the weight's own proportion. Two
