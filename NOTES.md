@@ -16,7 +16,8 @@ None.
 
 ## Other rules
 - A strike is a sound three times as loud as the tenth of a second before it, and at least 5% of the
-  recording's loudest. A recording with no strike counts as one tap.
+  recording's loudest. A recording with no strike counts as one tap. What comes before the first
+  strike is left out, unless it's clipped, and then it's listed as tap 1.
 - A tap is clipped if a sample reaches 99% of full scale, or if it holds its highest or lowest value
   for three samples and then falls away sharply. Soft distortion below full scale isn't noticed.
 - Silent taps, and those shorter than 0.1 s, are rejected and listed too. Rejected taps don't change

@@ -319,3 +319,17 @@ test "resonances that are heavily damped or cut short are peaks" with scenarios 
   short = struck(tones([90.0, 170.0, 350.0], [1, 2, 2]), 480)
   expect_report([("smorzata", 72, damped), ("breve", 72, short)], expected)
 }
+
+test "a clipped tap is listed even if a hum hides its strike" with scenarios {
+  expected = """
+    lunedì: 72 g, 1 of 2 taps
+      a  350.0 Hz  Fa3 −4  0 dB
+      rejected 1.txt, tap 1 at 0.0 s: clipped at full scale
+
+    """
+
+  modes = tones([350.0], [1])
+  var sound = synth.ring([Mode { hertz: 100.0, amplitude: 0.4, quality: 1e9 }], 2400, 9600)
+  for at, sample in struck(modes, 1800, 3.0) { sound[2400 + at] += sample }
+  expect_report([("lunedì", 72, sound + List.filled(480, 0.0) + struck(modes, 600))], expected)
+}

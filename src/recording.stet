@@ -1,4 +1,5 @@
 // Reads a list of samples, and splits it into its taps.
+import ./clipping { has_flat_top, reaches_full_scale }
 import ./notebook { Rate, Recorder }
 
 // One tap, from just before its strike until the next. Full scale is 1, and `start` is the
@@ -45,8 +46,8 @@ pub fn swing(samples: [F64]) -> F64 {
   highest - lowest
 }
 
-// Returns the block at which each tap starts, given each block's swing.
-fn find_starts(levels: [F64]) -> List<Size> {
+// Returns the block at which each strike starts, given each block's swing.
+fn find_strikes(levels: [F64]) -> List<Size> {
   var starts = List<Size>()
   if levels.is_empty() { return starts }
   ranked = levels.sorted_by(level => level)
@@ -63,17 +64,27 @@ fn find_starts(levels: [F64]) -> List<Size> {
   starts
 }
 
-// A recording in which no strike stands out is taken as one tap, so none is dropped unheard.
+// Returns the sample at which each tap starts. A recording in which no strike stands out is taken
+// as one tap, so none is dropped unheard.
+fn find_starts(samples: [F64], rate: Rate) -> List<Size> {
+  block_size = rate / blocks_per_second
+  strikes = find_strikes(samples.chunks(block_size).map(block => swing(block)))
+  var starts: List<Size> = strikes.map(block => block * block_size)
+  first = starts.first() else return [0]
+
+  // Noise can hide the strike of a clipped tap, and the maker still has to be told of that one.
+  lead_in = samples[..first]
+  if reaches_full_scale(lead_in) or has_flat_top(lead_in) { starts.insert(0, 0) }
+  starts
+}
+
 pub fn split_taps(samples: [F64], rate: Rate) -> List<Tap> {
   claim not result.is_empty()
 
-  block_size = rate / blocks_per_second
-  starts = find_starts(samples.chunks(block_size).map(block => swing(block)))
-  if starts.is_empty() { return [Tap { rate, start: 0, samples: copy samples }] }
-
+  starts = find_starts(samples, rate)
   List.filled_by(starts.size, index => {
-    start = starts[index] * block_size
-    end = if starts.get(index + 1) is some(next) { next * block_size } else { samples.size }
+    start = starts[index]
+    end = starts.get(index + 1) else samples.size
     Tap { rate, start, samples: copy samples[start..end] }
   })
 }

@@ -47,3 +47,16 @@ test "a recording with no strike is kept whole" {
   expect split_taps(steady, rate) == [Tap { rate, start: 0, samples: steady }]
   expect split_taps([], rate) == [Tap { rate, start: 0, samples: [] }]
 }
+
+test "what comes before the first strike is a tap only if it's clipped" {
+  (loudest, ceiling, starts) =
+    each((0.9, 1.0, "[7960]"), (1.3, 1.0, "[0, 7960]"), (1.3, 0.6, "[0, 7960]"))
+
+  // A tone that swells too slowly to be a strike, and dies away.
+  swell = List.filled_by(2 * rate, at => {
+    envelope = loudest * (-8.0 * F64((at - rate).abs()) / F64(rate)).exp()
+    (envelope * (0.3 * F64(at)).sin()).clamp(-ceiling, ceiling)
+  })
+
+  expect "{split_taps(swell + second_of_ringing(0.2), rate).map(tap => tap.start)}" == starts
+}

@@ -1,9 +1,7 @@
 // Sorts a recording's taps into the clean ones and those that are rejected.
+import ./clipping { has_flat_top, reaches_full_scale }
 import ./notebook { Rate }
 import ./recording { Tap }
-
-// This leaves room for a recorder whose highest sample is one step short of full scale.
-const clipping_level = 0.99
 
 // A shorter tap can't tell two low resonances apart.
 const shortest_tap_ms = 100
@@ -25,44 +23,8 @@ pub data Rejection { number: Int, seconds: F64, reason: Reason }
 
 pub data Screened { clean: List<CleanTap>, rejected: List<Rejection> }
 
-// The smallest step between neighboring samples, which shows how finely they were rounded.
-fn finest_step(samples: [F64]) -> F64 {
-  var finest = F64.infinity()
-  for at in 1..samples.size {
-    step = (samples[at] - samples[at - 1]).abs()
-    if step > 0.0 { finest = min(finest, step) }
-  }
-
-  finest
-}
-
-// Finds clipping below full scale, as from a preamplifier or a recording that was turned down
-// afterward: the wave holds its highest or lowest value for three samples, and then falls away
-// sharply. Rounding flattens a quiet crest too, but that one falls away a step at a time.
-pub fn has_flat_top(samples: [F64]) -> Bool {
-  highest = samples.max_by(sample => sample) else return false
-  lowest = samples.min_by(sample => sample) else return false
-  sharp_fall = max(8.0 * finest_step(samples), 0.001 * (highest - lowest))
-
-  // The run has to start inside the tap, since silence before a strike isn't a crest.
-  var run = 0
-  for at in 1..samples.size {
-    held = samples[at - 1]
-    if samples[at] == held {
-      if run > 0 { run += 1 }
-      continue
-    }
-
-    is_crest = held == highest or held == lowest
-    if run >= 3 and is_crest and (samples[at] - held).abs() > sharp_fall { return true }
-    run = 1
-  }
-
-  false
-}
-
 fn fault(tap: Tap) -> Reason? {
-  if not tap.samples.all(sample => sample.abs() < clipping_level) { return :full_scale }
+  if reaches_full_scale(tap.samples) { return :full_scale }
   if has_flat_top(tap.samples) { return :flat_top }
   if recording.swing(tap.samples) == 0.0 { return :silent }
   if tap.samples.size < tap.rate * shortest_tap_ms / 1000 { return :too_short }
