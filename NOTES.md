@@ -43,5 +43,5 @@ None.
 - A frequency that's halfway between two notes takes the upper one. Black keys are named as sharps.
 - A crowded peak's label shrinks to its frequency, or is left to its tooltip and the report. Long
   titles and session names are cut short on the chart.
-- `chart -o` replaces only an empty file or one that starts with `<svg`. `demo` needs a new or empty
-  folder.
+- `chart -o` replaces only a file that starts with `<svg`, or an empty one that isn't a recording of
+  the plate. `demo` needs a new or empty folder.

@@ -90,3 +90,13 @@ pub fn read_plate(folder: Path, band: Band) -> Plate {
   sessions = read_sessions(folder, book.entries, band)
   Plate(book.title, book.tuning, band, sessions)
 }
+
+// Whether `path` leads to a recording with a rejected tap. That includes each empty recording,
+// which is rejected as silent.
+pub fn is_rejected_recording(folder: Path, plate: Plate, path: Path) -> Bool {
+  plate.sessions.any(session => {
+    session.rejected.any(
+      tap => folder.inside(tap.file) is some(file) and io.is_same_file(file, path)
+    )
+  })
+}

@@ -59,8 +59,10 @@ fn holds_other_data(path: Path) -> Bool {
   start != "<svg".bytes
 }
 
-fn write_chart(plate: Plate, out: Path?) {
-  if out is some(path) and holds_other_data(path) {
+fn write_chart(place: Path, plate: Plate, out: Path?) {
+  // An empty recording can't be told by what it holds.
+  if out is some(path)
+      and (holds_other_data(path) or folder.is_rejected_recording(place, plate, path)) {
     fail Failure { exit_code: 3, message: "{path.display()}: not replaced, since it isn't a chart" }
   }
 
@@ -79,7 +81,7 @@ fn run(options: Options) {
   match options.command {
     :chart(place, wanted) => {
       plate = read_plate(place.path(), band)
-      write_chart(plate, wanted.out?.path()) catch io.Error(e) { fail not_written(e) }
+      write_chart(place.path(), plate, wanted.out?.path()) catch io.Error(e) { fail not_written(e) }
       for rejection in plate.rejections() {
         Log.line("tapchart: rejected {system.unquoted_line(rejection)}")
       }

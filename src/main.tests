@@ -116,12 +116,22 @@ test "the chart is printed or saved, and rejected taps are listed beside it" wit
 }
 
 test "a chart is never saved over the notebook or a recording" with scenarios {
-  path = each("p/notebook.txt", "p/due.txt", "p/uno/a.wav")
+  path = each("p/notebook.txt", "p/due.txt", "p/tre.txt", "p/uno/a.wav", "p/short.txt")
   with_plate(() => {
+    write_file("p/short.txt", "1\n")
     before = read_file("./{path}")
+    expect before is not none
     expect run_command("chart p -o {path}")
       == refusal(3, "{path}: not replaced, since it isn't a chart")
     expect read_file("./{path}") == before
+  })
+}
+
+test "a chart is saved over an empty file that isn't a recording" with scenarios {
+  with_plate(() => {
+    write_file("p/new.svg", "")
+    expect run_command("chart p -o p/new.svg").exit_code == 0
+    expect read_file("p/new.svg") == run_command("chart p").stdout
   })
 }
 
