@@ -63,24 +63,54 @@ fn drawn_plate(handling: Handling, edit rng: random.Rng) -> List<Mode> {
   modes
 }
 
+fn with_offset_and_noise(samples: [F64], edit rng: random.Rng) -> List<F64> {
+  synth.with_noise(samples.map(x => x + 0.2), 0.0001, edit rng)
+}
+
 // Taps the plate up to three times, each after a moment of silence.
-fn heard(modes: [Mode], handling: Handling, edit rng: random.Rng) -> Average {
+fn tapped(modes: [Mode], handling: Handling, edit rng: random.Rng) -> List<Tap> {
   tap_rate = if handling is :at_a_high_rate { 16_000 } else { rate }
   is_cut = handling is :cut_short | :cut_and_padded
   sound = synth.ring(modes, tap_rate, if is_cut { tap_rate / 5 } else { tap_rate * 3 / 4 })
-  var average = Average(band)
+  var taps = List<Tap>()
   for _ in 0..=rng.below(3) {
     var samples = List.filled(rng.below(tap_rate / 50), 0.0) + sound
     match handling {
       :cut_and_padded => samples.grow_to(tap_rate, 0.0)
-      :offset_and_noisy => samples = synth.with_noise(samples.map(x => x + 0.2), 0.0001, edit rng)
+      :offset_and_noisy => samples = with_offset_and_noise(samples, edit rng)
       :as_it_rang | :damped | :cut_short | :at_a_high_rate => {}
     }
 
-    tap = Tap { rate: tap_rate, start: 0, samples }
-    for clean in screening.screen([tap]).clean { average.add(clean) }
+    taps.push(Tap { rate: tap_rate, start: 0, samples })
   }
 
+  taps
+}
+
+// Joins taps into a 16-bit recording, after up to half a second of waiting, and splits that again.
+fn recorded(taps: [Tap], handling: Handling, edit rng: random.Rng) -> List<Tap> {
+  tap_rate = taps[0].rate
+  var sound = List.filled(rng.below(tap_rate / 2), 0.0)
+  if handling is :offset_and_noisy { sound = with_offset_and_noise(sound, edit rng) }
+  for tap in taps { sound.extend(tap.samples) }
+  recording.split_taps(sound.map(sample => (sample * 32768.0).round() / 32768.0), tap_rate)
+}
+
+// How the taps reach the screening.
+type Route = ready_cut | a_recording_each | one_recording
+
+fn heard(modes: [Mode], handling: Handling, route: Route, edit rng: random.Rng) -> Average {
+  struck = tapped(modes, handling, edit rng)
+  var taps = List<Tap>(), average = Average(band)
+  match route {
+    :ready_cut => taps.extend(struck)
+    :a_recording_each => for tap in struck { taps.append(recorded([tap], handling, edit rng)) }
+    :one_recording => taps = recorded(struck, handling, edit rng)
+  }
+
+  expect taps.size == struck.size
+  for clean in screening.screen(taps).clean { average.add(clean) }
+  expect average.spectrum().tap_count == struck.size
   average
 }
 
@@ -92,10 +122,10 @@ fn is_reading_of(peak: Peak, mode: Mode) -> Bool {
 // A resonance's summit is as high as its amplitude times the time for which it rings.
 fn height(mode: Mode) -> F64 { mode.amplitude * mode.quality / mode.hertz }
 
-fn expect_true_peaks(handling: Handling, seed: Int) {
+fn expect_true_peaks(handling: Handling, seed: Int, route: Route = :ready_cut) {
   var rng = random.new(seed)
   modes = drawn_plate(handling, edit rng)
-  average = heard(modes, handling, edit rng)
+  average = heard(modes, handling, route, edit rng)
   peaks = find(average)
   expect peaks.filter(peak => not modes.any(mode => is_reading_of(peak, mode))) == []
 
@@ -112,6 +142,31 @@ fn expect_true_peaks(handling: Handling, seed: Int) {
 
 test "every peak is a resonance, and every strong resonance is a peak, at any phase" {
   expect_true_peaks(each(Handling.all), each(0..300))
+}
+
+test "the same plates are heard as well when their taps have to be split out of recordings" {
+  expect_true_peaks(each(Handling.all), each(0..300), each(:a_recording_each, :one_recording))
+}
+
+test "a clipped tap is listed under its number, and lends no peak to its recording" {
+  var rng = random.new(each(0..50))
+  (ceiling, reason) = each((1.0, screening.Reason.full_scale), (0.7, screening.Reason.flat_top))
+  modes = drawn_plate(:at_a_high_rate, edit rng)
+  var struck = tapped(modes, :at_a_high_rate, edit rng)
+
+  // No drawn plate rings near 120 Hz.
+  loud = synth.ring([Mode { hertz: 120.0, amplitude: 1.5 + rng.float() }], 16_000, 16_000)
+  position = rng.below(struck.size + 1)
+  struck.insert(position, Tap { ..struck[0], samples: loud.map(x => x.clamp(-ceiling, ceiling)) })
+
+  screened = screening.screen(recorded(struck, :at_a_high_rate, edit rng))
+  expect screened.rejected.map(tap => (tap.number, tap.reason)) == [(position + 1, reason)]
+  expect screened.clean.size == struck.size - 1
+
+  var average = Average(band)
+  for clean in screened.clean { average.add(clean) }
+  peaks = find(average)
+  expect not peaks.is_empty() and peaks.all(peak => modes.any(mode => is_reading_of(peak, mode)))
 }
 
 test "a summit that keeps its shape without the strike, but not its level, isn't a peak" {
