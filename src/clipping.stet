@@ -3,7 +3,15 @@
 // This leaves room for a recorder whose highest sample is one step short of full scale.
 const clipping_level = 0.99
 
+pub spec fn is_inside_scale(sample: F64) -> Bool { -0.99 < sample < 0.99 }
+
+pub spec fn is_unclipped(samples: [F64]) -> Bool {
+  every sample in samples { is_inside_scale(sample) } and not has_flat_top(samples)
+}
+
 pub fn reaches_full_scale(samples: [F64]) -> Bool {
+  claim result == any sample in samples { not is_inside_scale(sample) }
+
   not samples.all(sample => sample.abs() < clipping_level)
 }
 

@@ -1,10 +1,12 @@
 // Reads a list of samples, and splits it into its taps.
-import ./clipping { has_flat_top, reaches_full_scale }
+import ./clipping { has_flat_top, is_inside_scale, is_unclipped, reaches_full_scale }
 import ./notebook { Rate, Recorder }
 
 // One tap, from just before its strike until the next. Full scale is 1, and `start` is the
 // position of its first sample in the recording.
 pub data Tap { rate: Rate, start: Size, samples: List<F64> }
+
+pub spec fn Tap.end(self) -> Int { @start + @samples.size }
 
 pub data BadSample { line: Int }
 
@@ -18,8 +20,22 @@ const remembered_blocks = 10
 // A sound below this share of the recording's loudest is handling noise, and not a strike.
 const faintest_strike = 0.05
 
+spec fn sample_lines(text: Str) -> [[u8]] {
+  text.trim_prefix("\u{feff}")
+    .parts('\n')
+    .filter(line => not (line.trim().is_empty() or line.trim().starts_with("#")))
+}
+
 // Reads one number from each line, and scales it so that full scale is 1.
 pub fn parse_samples(text: Str, recorder: Recorder) -> List<F64> {
+  // Each line that isn't blank or a comment gives one sample, in order.
+  claim if succeeds {
+    result.size == sample_lines(text).size and every at, line in sample_lines(text) {
+      notebook.parse_number(line.trim()) is some(number)
+        and identical(result[at], (number / recorder.full_scale).clamp(-1.0, 1.0))
+    }
+  }
+
   var samples = List<F64>(), line = 0
   for raw_line in text.trim_prefix("\u{feff}").split('\n') {
     line += 1
@@ -48,6 +64,9 @@ pub fn swing(samples: [F64]) -> F64 {
 
 // Returns the block at which each strike starts, given each block's swing.
 fn find_strikes(levels: [F64]) -> List<Size> {
+  claim every block in result { block < levels.size }
+  claim every at in 1..result.size { result[at - 1] < result[at] }
+
   var starts = List<Size>()
   if levels.is_empty() { return starts }
   ranked = levels.sorted_by(level => level)
@@ -67,6 +86,10 @@ fn find_strikes(levels: [F64]) -> List<Size> {
 // Returns the sample at which each tap starts. A recording in which no strike stands out is taken
 // as one tap, so none is dropped unheard.
 fn find_starts(samples: [F64], rate: Rate) -> List<Size> {
+  claim not result.is_empty() and every start in result { start <= samples.size }
+  claim every at in 1..result.size { result[at - 1] <= result[at] }
+  claim is_unclipped(samples[..result[0]])
+
   block_size = rate / blocks_per_second
   strikes = find_strikes(samples.chunks(block_size).map(block => swing(block)))
   var starts: List<Size> = strikes.map(block => block * block_size)
@@ -79,7 +102,18 @@ fn find_starts(samples: [F64], rate: Rate) -> List<Size> {
 }
 
 pub fn split_taps(samples: [F64], rate: Rate) -> List<Tap> {
-  claim not result.is_empty()
+  // The taps are the recording's own samples, one after another up to its end.
+  claim not result.is_empty() and result[result.size - 1].end() == samples.size
+  claim every at in 1..result.size { result[at - 1].end() == result[at].start }
+  claim every tap in result {
+    tap.rate == rate and identical(tap.samples, samples[tap.start..tap.end()])
+  }
+
+  // Nothing that's clipped is left out.
+  claim is_unclipped(samples[..result[0].start])
+  claim every at, sample in samples {
+    is_inside_scale(sample) or any tap in result { tap.start <= at < tap.end() }
+  }
 
   starts = find_starts(samples, rate)
   List.filled_by(starts.size, index => {
