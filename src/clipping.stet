@@ -26,25 +26,69 @@ fn finest_step(samples: [F64]) -> F64 {
   finest
 }
 
+// A sound's extremes, and the fall from one that's too sharp to come from rounding.
+data Crests { highest: F64, lowest: F64, sharp_fall: F64 }
+
+fn crests_of(samples: [F64]) -> Crests? {
+  highest = try samples.max_by(sample => sample)
+  lowest = try samples.min_by(sample => sample)
+  Crests {
+    highest,
+    lowest,
+    sharp_fall: max(8.0 * finest_step(samples), 0.001 * (highest - lowest)),
+  }
+}
+
+// The three samples before `at` hold a crest that the sound didn't start on, and then it falls
+// away.
+spec fn ends_flat_top(samples: [F64], at: Int, crests: Crests) -> Bool {
+  require 3 <= at < samples.size
+
+  held = samples[at - 1]
+  (held == crests.highest or held == crests.lowest)
+    and samples[at - 2] == held
+    and samples[at - 3] == held
+    and samples[at] != held
+    and any earlier in 1..at - 2 { samples[earlier] != samples[earlier - 1] }
+    and (samples[at] - held).abs() > crests.sharp_fall
+}
+
 // Finds clipping below full scale, as from a preamplifier or a recording that was turned down
 // afterward: the wave holds its highest or lowest value for three samples, and then falls away
 // sharply. Rounding flattens a quiet crest too, but that one falls away a step at a time.
 pub fn has_flat_top(samples: [F64]) -> Bool {
-  highest = samples.max_by(sample => sample) else return false
-  lowest = samples.min_by(sample => sample) else return false
-  sharp_fall = max(8.0 * finest_step(samples), 0.001 * (highest - lowest))
+  claim result
+    == (crests_of(samples) is some(found)
+      and any at in 3..samples.size { ends_flat_top(samples, at, found) })
+
+  crests = crests_of(samples) else return false
 
   // The run has to start inside the tap, since silence before a strike isn't a crest.
   var run = 0
   for at in 1..samples.size {
+    invariant every earlier in 3..at { not ends_flat_top(samples, earlier, crests) }
+    invariant 0 <= run < at
+    invariant every same in at - run..at - 1 { samples[same] == samples[at - 1] }
+    invariant if run == 0 {
+      every earlier in 1..at { samples[earlier] == samples[earlier - 1] }
+    } else {
+      samples[at - run] != samples[at - run - 1]
+    }
+
     held = samples[at - 1]
     if samples[at] == held {
       if run > 0 { run += 1 }
       continue
     }
 
-    is_crest = held == highest or held == lowest
-    if run >= 3 and is_crest and (samples[at] - held).abs() > sharp_fall { return true }
+    is_crest = held == crests.highest or held == crests.lowest
+    if run >= 3 and is_crest and (samples[at] - held).abs() > crests.sharp_fall {
+      prove samples[at - 2] == held and samples[at - 3] == held
+      prove 1 <= at - run < at - 2
+      prove ends_flat_top(samples, at, crests)
+      return true
+    }
+
     run = 1
   }
 

@@ -1,5 +1,5 @@
 // Sorts a recording's taps into the clean ones and those that are rejected.
-import ./clipping { has_flat_top, reaches_full_scale }
+import ./clipping { has_flat_top, is_inside_scale, is_unclipped, reaches_full_scale }
 import ./notebook { Rate }
 import ./recording { Tap }
 
@@ -23,10 +23,28 @@ pub data Rejection { number: Int, seconds: F64, reason: Reason }
 
 pub data Screened { clean: List<CleanTap>, rejected: List<Rejection> }
 
+// Why a tap has to be rejected, or none if it has to be kept.
+pub spec fn verdict(tap: Tap) -> Reason? {
+  if any sample in tap.samples { not is_inside_scale(sample) } { return :full_scale }
+  if has_flat_top(tap.samples) { return :flat_top }
+  if every sample in tap.samples { sample == tap.samples[0] } { return :silent }
+  if tap.samples.size < tap.rate / 10 { :too_short } else { none }
+}
+
+pub spec fn kept(taps: [Tap]) -> [Tap] { taps.filter(tap => verdict(tap) is none) }
+
+// Whether it gives the number, the time and the fault of one of the taps.
+pub spec fn Rejection.is_true_of(self, taps: [Tap]) -> Bool {
+  tap = taps.get(@number - 1) else return false
+  verdict(tap) == @reason and identical(@seconds, F64(tap.start) / F64(tap.rate))
+}
+
 fn fault(tap: Tap) -> Reason? {
+  claim result == verdict(tap)
+
   if reaches_full_scale(tap.samples) { return :full_scale }
   if has_flat_top(tap.samples) { return :flat_top }
-  if recording.swing(tap.samples) == 0.0 { return :silent }
+  if tap.samples.all(sample => sample == tap.samples[0]) { return :silent }
   if tap.samples.size < tap.rate * shortest_tap_ms / 1000 { return :too_short }
   none
 }
@@ -38,6 +56,23 @@ pub fn screen(taps: [Tap]) -> Screened {
     if tap.samples.any(sample => sample.abs() >= 0.99) {
       result.rejected.any(listed => listed.number == index + 1 and listed.reason is :full_scale)
     }
+  }
+
+  // The clean taps are those that have no fault, in order and unchanged.
+  claim result.clean.size == kept(taps).size and every at, tap in kept(taps) {
+    result.clean[at].rate == tap.rate and identical(result.clean[at].samples, tap.samples)
+  }
+
+  // Each of the others is listed once, in order, under its own number.
+  claim every index, tap in taps {
+    if verdict(tap) is some(reason) {
+      any listed in result.rejected { listed.number == index + 1 and listed.reason == reason }
+    }
+  }
+
+  claim every listed in result.rejected { listed.is_true_of(taps) }
+  claim every at in 1..result.rejected.size {
+    result.rejected[at - 1].number < result.rejected[at].number
   }
 
   var clean = List<CleanTap>(), rejected = List<Rejection>()
