@@ -36,6 +36,13 @@ pub spec fn outside(moved: Int, thinned: Int) -> Int {
   min(moved.abs(), (moved - thinned).abs())
 }
 
+// Some peak of the next session might be peak `from`.
+pub spec fn may_continue(before: Snapshot, from: Int, after: Snapshot) -> Bool {
+  any pitch in after.pitches {
+    outside(pitch - before.pitches[from], after.weight - before.weight) <= 200
+  }
+}
+
 // The miss of peak `from` in one session and peak `to` in the next.
 pub fn miss(before: Snapshot, from: Int, after: Snapshot, to: Int) -> Int {
   claim result == outside(after.pitches[to] - before.pitches[from], after.weight - before.weight)
@@ -81,6 +88,8 @@ pub fn predecessor(before: Snapshot, after: Snapshot, to: Int) -> Int? {
 
 // Whether any peak in `after` might be peak `from`.
 pub fn has_candidate(before: Snapshot, from: Int, after: Snapshot) -> Bool {
+  claim result == may_continue(before, from, after)
+
   for to in 0..after.pitches.size {
     if miss(before, from, after, to) <= widest_doubt { return true }
   }

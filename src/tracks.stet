@@ -1,5 +1,5 @@
 // Strings sure matches together into tracks, which are numbered from 0 as they begin.
-import ./matching { Snapshot, is_match }
+import ./matching { Snapshot, is_match, may_continue }
 
 // What becomes of a peak after its session.
 pub type Fate = continues(to: Int) | doubtful | lost | latest
@@ -11,6 +11,8 @@ pub type Tracks { pub readonly numbers: List<List<Int>>, pub readonly snapshots:
   claim every at in 1..@numbers.size {
     is_joined(@snapshots[at - 1], @numbers[at - 1], @snapshots[at], @numbers[at])
   }
+
+  claim never_resumes(@numbers)
 
 // Each peak has one track, and no two of them have the same one.
 spec fn is_numbered(snapshot: Snapshot, numbers: [Int]) -> Bool {
@@ -28,6 +30,15 @@ spec fn is_joined(before: Snapshot, earlier: [Int], after: Snapshot, later: [Int
   }
 }
 
+// A track that isn't in the session before has never been in any earlier one.
+spec fn never_resumes(numbers: [List<Int>]) -> Bool {
+  every at in 1..numbers.size {
+    every number in numbers[at] {
+      numbers[at - 1].has(number) or every earlier in 0..at { not numbers[earlier].has(number) }
+    }
+  }
+}
+
 // Gives each peak of `after` its predecessor's track, or else a new one.
 fn continue_tracks(
   before: Snapshot,
@@ -39,6 +50,7 @@ fn continue_tracks(
 
   claim is_numbered(after, result) and is_joined(before, numbers, after, result)
   claim every number in result { number < count }
+  claim count >= old count and every number in result { numbers.has(number) or number >= old count }
 
   var next = List<Int>()
   for to in 0..after.pitches.size {
@@ -64,10 +76,17 @@ fn number_peaks(snapshots: [Snapshot]) -> List<List<Int>> {
     is_joined(snapshots[at - 1], result[at - 1], snapshots[at], result[at])
   }
 
+  claim never_resumes(result)
+
   first = snapshots.first() else return []
   var count = first.pitches.size
   var numbers: List<List<Int>> = [List.filled_by(count, peak => peak)]
   for at in 1..snapshots.size {
+    invariant numbers.size == at and never_resumes(numbers)
+    invariant every row in numbers {
+      every number in row { number < count }
+    }
+
     next = continue_tracks(snapshots[at - 1], numbers[at - 1], snapshots[at], edit count)
     numbers.push(next)
   }
@@ -91,6 +110,13 @@ pub fn Tracks.fate(self, session: Size, peak: Size) -> Fate {
     }
   }
 
+  claim if result is :continues(next) { 0 <= next < @snapshots[session + 1].pitches.size }
+
+  // A break is doubtful if any peak of the next session might be this one, and only then.
+  claim if result is :doubtful | :lost {
+    (result is :doubtful) == may_continue(@snapshots[session], peak, @snapshots[session + 1])
+  }
+
   if session + 1 == @numbers.size { return :latest }
   if @numbers[session + 1].find(@numbers[session][peak]) is some(to) { return :continues(to) }
   is_doubtful = matching.has_candidate(@snapshots[session], peak, @snapshots[session + 1])
@@ -99,6 +125,11 @@ pub fn Tracks.fate(self, session: Size, peak: Size) -> Fate {
 
 // The same track's peak in the session before, or none if the track begins here.
 pub fn Tracks.previous(self, session: Size, peak: Size) -> Int? {
+  claim every from: Int {
+    (result == some(from))
+      == (session > 0 and is_match(@snapshots[session - 1], from, @snapshots[session], peak))
+  }
+
   if session == 0 { none } else { @numbers[session - 1].find(@numbers[session][peak]) }
 }
 

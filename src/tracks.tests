@@ -45,3 +45,7 @@ test name {
   701 => "zz"
   702 => "aaa"
 }
+
+test "no two tracks have the same name" {
+  expect Set.of(List.filled_by(20_000, number => name(number))).size == 20_000
+}
