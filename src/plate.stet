@@ -16,7 +16,24 @@ pub data Session {
   rejected: List<RejectedTap>,
 }
 
-pub data Plate { title: Text, tuning: Tuning, band: Band, sessions: List<Session>, tracks: Tracks }
+pub type Plate {
+  pub readonly title: Text,
+  pub readonly tuning: Tuning,
+  pub readonly band: Band,
+  pub readonly sessions: List<Session>,
+  pub readonly tracks: Tracks,
+}
+  // The tracks were made from these sessions' own weights and peaks.
+  claim @tracks.snapshots.size == @sessions.size
+  claim every at, session in @sessions { is_snapshot_of(@tracks.snapshots[at], session) }
+
+spec fn is_snapshot_of(snapshot: Snapshot, session: Session) -> Bool {
+  snapshot.weight == notes.cents_between(1.0, session.grams)
+    and snapshot.pitches.size == session.peaks.size
+    and every at, peak in session.peaks {
+      snapshot.pitches[at] == notes.cents_between(1.0, peak.hertz)
+    }
+}
 
 fn Session.snapshot(self) -> Snapshot {
   Snapshot {
@@ -27,6 +44,7 @@ fn Session.snapshot(self) -> Snapshot {
 
 pub fn Plate.new(title: Str, tuning: Tuning, band: Band, take sessions: List<Session>) -> Plate {
   claim identical(result.sessions, old sessions)
+  claim result.title == title and identical(result.tuning, tuning) and identical(result.band, band)
 
   followed = tracks.follow(sessions.map(session => session.snapshot()))
   Plate { title, tuning, band, sessions, tracks: followed }
