@@ -30,6 +30,30 @@ test "a note's own frequency is named as that note, at any pitch" (pitch: Hertz,
   expect tuning.nearest(tuning.hertz(note)) == (note, 0)
 }
 
+// The ratios of a semitone and a cent, so that this shares no logarithm with the code.
+const semitone = 1.0594630943592953
+const cent = 1.0005777895065548
+
+fn expect_in_tune(pitch: Hertz, hertz: Hertz) {
+  tuning = Tuning { pitch, naming: :italian }
+  (note, cents) = tuning.nearest(hertz)
+  exact = pitch * semitone.powi(note.semitones)
+  expect (tuning.hertz(note) / exact - 1.0).abs() < 1e-9
+  expect (exact * cent.powi(cents) / hertz - 1.0).abs() <= (cent - 1.0) / 2.0
+}
+
+test "a note and its cents give back the frequency, within half a cent" (
+  pitch: Hertz,
+  hertz: Hertz,
+) {
+  expect_in_tune(pitch, hertz)
+}
+
+test "every reading in the usual band is in tune, at the usual pitches" {
+  pitch = each(392.0, 415.0, 415.3, 430.0, 432.0, 435.0, 440.0, 442.0, 443.0, 466.0)
+  for tenths in 600..=10_000 { expect_in_tune(pitch, F64(tenths) / 10.0) }
+}
+
 test "the caption names the tuning note" {
   expect Tuning { pitch: 442.0, naming: :italian }.caption() == "La3 = 442 Hz"
   expect Tuning { pitch: 415.3, naming: :english }.caption() == "A4 = 415.3 Hz"
