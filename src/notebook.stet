@@ -1,5 +1,7 @@
 // Reads the maker's notebook: lines of "key: value", first about the plate and then about each
 // session. README.md has the format.
+part written
+
 import ./notes { Hertz, Naming, Tuning }
 
 pub type Rate = Int where 100 <= it <= 1_000_000  // samples per second
@@ -33,6 +35,8 @@ fn Field.mistake(self, problem: Str) -> Mistake {
 }
 
 fn Field.positive(self) -> Positive {
+  claim if succeeds { parse_number(@value) == F64(result) }
+
   number = parse_number(@value) else fail @mistake("has to be a number, with no unit")
   Positive.of(number) else fail @mistake("has to be above 0")
 }
@@ -50,7 +54,15 @@ fn Field.naming(self) -> Naming {
   Naming.from_name(@value.lower_ascii()) else fail @mistake("has to be italian or english")
 }
 
-fn Section.find(self, key: Str) -> Field? { @fields.first_where(field => field.key == key) }
+fn Section.find(self, key: Str) -> Field? {
+  claim if result is some(found) {
+    @values(key).first() == found.value.bytes
+  } else {
+    @values(key).is_empty()
+  }
+
+  @fields.first_where(field => field.key == key)
+}
 
 fn Section.lacks(self, key: Str) -> Mistake {
   Mistake { line: @line, message: "{@subject} needs a \"{key}\" line" }
@@ -59,6 +71,17 @@ fn Section.lacks(self, key: Str) -> Mistake {
 fn Section.need(self, key: Str) -> Field { @find(key) else fail @lacks(key) }
 
 fn Section.add(edit self, field: Field, keys: [Text]) {
+  claim if succeeds {
+    every key: Text {
+      @values(key)
+        == if key == field.key {
+          (old self).values(key) + [field.value.bytes]
+        } else {
+          (old self).values(key)
+        }
+    }
+  }
+
   if not keys.has(field.key) {
     fail field.mistake("isn't a key of {@subject}, which has: {keys.join(", ")}")
   }
@@ -70,14 +93,44 @@ fn Section.add(edit self, field: Field, keys: [Text]) {
 
 // Returns the plate's section, and then the sessions'.
 fn split_sections(text: Str) -> (Section, List<Section>) {
+  spec lines = lines_of(text)
+  claim if succeeds {
+    result.0.is_copy_of(lines, 0) and result.1.size == session_count(lines)
+  }
+
+  claim if succeeds {
+    every at, session in result.1 { session.is_copy_of(lines, at + 1) }
+  }
+
   var plate = Section { line: 1, subject: "the plate" }, sessions = List<Section>()
   for index, raw_line in text.trim_prefix("\u{feff}").lines() {
+    invariant sessions.size == session_count(lines[..index])
+    invariant plate.is_copy_of(lines[..index], 0)
+    invariant every at, session in sessions { session.is_copy_of(lines[..index], at + 1) }
+
     line = index + 1
     if raw_line.is_blank() or raw_line.trim().starts_with("#") { continue }
     (key, some(value)) = raw_line.cut(':')
       else fail Mistake { line, message: "expected a line such as \"weight: 72,5\"" }
 
     field = Field { line, key: key.trim().lower_ascii(), value: value.trim() }
+    prove every other: Text {
+      value_on(raw_line, other) == if other == field.key { some(field.value.bytes) } else { none }
+    }
+
+    prove session_count(lines[..index + 1])
+      == sessions.size + if field.key == "session" { 1 } else { 0 }
+    prove every at in 0..sessions.size + 2 {
+      every other: Text {
+        written(lines[..index + 1], at, other)
+          == if at == session_count(lines[..index + 1]) and other == field.key {
+            written(lines[..index], at, other) + [field.value.bytes]
+          } else {
+            written(lines[..index], at, other)
+          }
+      }
+    }
+
     if field.key == "session" { sessions.push(Section { line, subject: "this session" }) }
     if sessions.is_empty() {
       plate.add(field, plate_keys)
@@ -90,6 +143,30 @@ fn split_sections(text: Str) -> (Section, List<Section>) {
 }
 
 fn read_entry(session: Section, usual: Recorder) -> Entry {
+  spec rates = session.values("rate")
+  spec scales = session.values("full scale")
+  claim if succeeds {
+    session.values("session").first() == result.label.bytes
+      and gives_number(session.values("weight"), result.grams)
+      and session.values("taps") == result.sources.map(source => source.bytes)
+  }
+
+  claim if succeeds {
+    if rates.is_empty() {
+      result.recorder.rate == usual.rate
+    } else {
+      gives_rate(rates, result.recorder.rate)
+    }
+  }
+
+  claim if succeeds {
+    if scales.is_empty() {
+      identical(result.recorder.full_scale, usual.full_scale)
+    } else {
+      gives_number(scales, result.recorder.full_scale)
+    }
+  }
+
   var recorder = usual
   if session.find("rate") is some(field) { recorder.rate = field.rate() }
   if session.find("full scale") is some(field) { recorder.full_scale = field.positive() }
@@ -101,6 +178,8 @@ fn read_entry(session: Section, usual: Recorder) -> Entry {
 }
 
 pub fn parse(text: Str) -> Notebook {
+  claim if succeeds { result.is_as_written(text) }
+
   (plate, sessions) = split_sections(text)
   title = plate.need("plate").value
   pitch = plate.need("pitch").pitch()
@@ -110,6 +189,15 @@ pub fn parse(text: Str) -> Notebook {
   if sessions.is_empty() { fail plate.lacks("session") }
 
   var entries = List<Entry>()
-  for session in sessions { entries.push(read_entry(session, recorder)) }
+  prove gives_rate(written(lines_of(text), 0, "rate"), recorder.rate)
+  prove gives_number(written(lines_of(text), 0, "full scale"), recorder.full_scale)
+  prove gives_number(written(lines_of(text), 0, "pitch"), pitch)
+  for done, session in sessions {
+    invariant entries.size == done
+    invariant every at, entry in entries { entry.is_as_written(lines_of(text), at + 1) }
+
+    entries.push(read_entry(session, recorder))
+  }
+
   Notebook { title, tuning: Tuning { pitch, naming }, entries }
 }
