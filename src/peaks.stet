@@ -40,6 +40,13 @@ fn noise_floor(noise: [F64], point: Size) -> F64 {
 // The higher of the two valleys that part a point from higher ground, or from the ends of the band.
 // Of two equal summits, the left one counts as the higher.
 fn valley(levels: [F64], point: Size) -> F64 {
+  claim if point == 0
+      or point == levels.size - 1
+      or levels[point - 1] >= levels[point]
+      or levels[point + 1] > levels[point] {
+    not (result < levels[point])
+  }
+
   summit = levels[point]
   var left_valley = summit, right_valley = summit
   for _, level in reverse levels[..point] {
@@ -57,10 +64,20 @@ fn valley(levels: [F64], point: Size) -> F64 {
 
 fn amplitude(decibels: F64) -> F64 { 10.0.pow(decibels / 20.0) }
 
+// It isn't at an end of the band, neither neighbor is higher, and it isn't too faint to draw.
+spec fn is_summit(levels: [F64], point: Int) -> Bool {
+  0 < point < levels.size - 1
+    and not (levels[point - 1] >= levels[point]
+      or levels[point + 1] > levels[point]
+      or levels[point] < -45.0)
+}
+
 fn is_prominent(sound: Spectrum, point: Size) -> Bool {
+  claim if result { is_summit(sound.levels, point) }
+
   summit = sound.levels[point]
   base = valley(sound.levels, point)
-  if summit < faintest_level or summit - base < least_prominence { return false }
+  if not (summit >= faintest_level and summit - base >= least_prominence) { return false }
 
   // Noise ripples the slopes of a strong resonance too, so it's the rise that has to clear it.
   tallest_noise = noise_floor(sound.noise, point) + noise_margin(sound.tap_count)
@@ -106,20 +123,41 @@ fn refined(levels: [F64], point: Size, band: Band) -> Peak {
   Peak { hertz: band.hertz_at(F64(point) + offset).round_to(1), level: levels[point] }
 }
 
-// Returns the prominent summits whose points are wanted, from the lowest frequency up.
-fn summits(sound: Spectrum, is_wanted: fn(Size) -> Bool) -> List<Peak> {
-  var peaks = List<Peak>()
+// Returns the points of the prominent summits, from the lowest frequency up.
+fn summits(sound: Spectrum) -> List<Size> {
+  claim every at in 1..result.size { result[at - 1] < result[at] }
+  claim every point in result { is_summit(sound.levels, point) }
+  claim every point in 0..sound.levels.size { result.has(point) == is_prominent(sound, point) }
+
+  var points = List<Size>()
   for point in 0..sound.levels.size {
-    if is_prominent(sound, point) and is_wanted(point) {
-      peaks.push(refined(sound.levels, point, sound.band))
-    }
+    if is_prominent(sound, point) { points.push(point) }
   }
 
-  peaks
+  points
+}
+
+pub fn rise_within(peaks: [Peak], band: Band) -> Bool {
+  peaks.all(peak => band.low <= peak.hertz <= band.high)
+    and every at in 1..peaks.size { peaks[at - 1].hertz < peaks[at].hertz }
 }
 
 // Returns the peaks from the lowest frequency up.
 pub fn find(average: Average) -> List<Peak> {
+  // The test for humps only removes summits. Each reading comes from the spectrum alone.
+  spec heard = average.spectrum()
+  spec kept = summits(heard).filter(point => is_ringing(average, heard, point))
+  claim result.size == kept.size and every at, point in kept {
+    identical(result[at], refined(heard.levels, point, heard.band))
+      and identical(result[at].level, heard.levels[point])
+  }
+
+  // This is checked on every call, since a proof can't follow the power that turns points to hertz.
+  claim rise_within(result, heard.band)
+
   sound = average.spectrum()
-  summits(sound, point => is_ringing(average, sound, point))
+  ringing = summits(sound).filter(point => is_ringing(average, sound, point))
+  peaks = ringing.map(point => refined(sound.levels, point, sound.band))
+  if not rise_within(peaks, sound.band) { panic("a summit is wider than its reading's rounding") }
+  peaks
 }

@@ -19,7 +19,9 @@ fn peaks_heard(modes: [Mode], noise: F64, tap_count: Size, seed: Int) -> List<Pe
   find(average)
 }
 
-fn prominent(sound: Spectrum) -> List<Peak> { summits(sound, _ => true) }
+fn prominent(sound: Spectrum) -> List<Peak> {
+  summits(sound).map(point => refined(sound.levels, point, sound.band))
+}
 
 fn expect_modes(peaks: [Peak], modes: [Mode], cents: Int) {
   expect peaks.size == modes.size
@@ -244,4 +246,23 @@ test "a faint peak, a shoulder and the ends of the band aren't peaks" {
 
 test "two equal points make one peak, between them" {
   expect prominent(floor_with([(480, 0.0), (481, 0.0)])) == [Peak { hertz: 240.3, level: 0.0 }]
+}
+
+test "peaks rise and stay inside a band that's low, narrow or ends beside a resonance" {
+  var rng = random.new(each(0..400))
+  center = 2.0 * 400.0.pow(rng.float())
+  modes = List.filled_by(3, step => Mode {
+    hertz: center + 2.0 * F64(step) * rng.float(),
+    quality: 10.0.pow(1.0 + 4.0 * rng.float()),
+    start: tau * rng.float(),
+  })
+
+  reach = (3.0 + center / 50.0) * each(0.3, 1.0, 3.0)
+  narrow = Band { low: max(center - reach * rng.float(), 1.0), high: center + reach * rng.float() }
+  var average = Average(narrow)
+  tap = Tap { rate, start: 0, samples: synth.ring(modes, rate, rate) }
+  for clean in screening.screen([tap]).clean { average.add(clean) }
+
+  readings = [F64(narrow.low)] + find(average).map(peak => peak.hertz) + [F64(narrow.high)]
+  for at in 1..readings.size { expect readings[at - 1] < readings[at] }
 }
