@@ -1,7 +1,8 @@
 // Reads a plate's folder. Recordings are heard one at a time, and only a session's spectrum and
 // peaks outlast it.
 import io
-import ./notebook { Entry, Notebook, Recorder }
+import ./clipping
+import ./notebook { Entry, Notebook, Rate, Recorder }
 import ./peaks
 import ./plate { Plate, RejectedTap, Session }
 import ./recording
@@ -18,6 +19,10 @@ fn path_of(folder: Path, name: Str) -> Path {
 }
 
 fn read_notebook(folder: Path) -> Notebook {
+  claim if succeeds {
+    any io.read_text(_, _) returned text { result.is_as_written(text) }
+  }
+
   notebook.parse(io.read_text("{folder}/{notebook_name}")) catch notebook.Mistake(mistake) {
     fail BadInput { message: "{notebook_name}, line {mistake.line}: {mistake.message}" }
   }
@@ -42,16 +47,117 @@ fn recordings_in(folder: Path, source: Str) -> List<Text> {
   files.map(file => "{name}/{file}")
 }
 
-fn screen_recording(folder: Path, file: Str, recorder: Recorder) -> Screened {
-  text = io.read_text(path_of(folder, file))
-  samples = recording.parse_samples(text, recorder) catch bad {
-    fail BadInput { message: "{file}, line {bad.line}: expected one number" }
+fn read_samples(folder: Path, file: Str, recorder: Recorder) -> List<F64> {
+  claim if succeeds {
+    any io.read_text(path, _) returned text {
+      folder.inside(file) == path and identical(result, recording.parse_samples(text, recorder))
+    }
   }
 
-  screening.screen(recording.split_taps(samples, recorder.rate))
+  text = io.read_text(path_of(folder, file))
+  recording.parse_samples(text, recorder) catch bad {
+    fail BadInput { message: "{file}, line {bad.line}: expected one number" }
+  }
+}
+
+fn screen_samples(samples: [F64], rate: Rate) -> Screened {
+  claim identical(result, screening.screen(recording.split_taps(samples, rate)))
+
+  // No recording reaches full scale without the maker being told.
+  claim every sample in samples {
+    clipping.is_inside_scale(sample)
+      or any listed in result.rejected { listed.reason is :full_scale }
+  }
+
+  screening.screen(recording.split_taps(samples, rate))
+}
+
+fn screen_recording(folder: Path, file: Str, recorder: Recorder) -> Screened {
+  claim if succeeds {
+    any read_samples(_, name, used) returned samples {
+      name == file
+        and identical(used, recorder)
+        and identical(result, screen_samples(samples, recorder.rate))
+    }
+  }
+
+  screen_samples(read_samples(folder, file, recorder), recorder.rate)
+}
+
+spec fn lists_all(rejected: [RejectedTap], file: Str, screened: Screened) -> Bool {
+  every rejection in screened.rejected {
+    any tap in rejected { tap.file == file and identical(tap.rejection, rejection) }
+  }
+}
+
+// Each tap that has been rejected so far is listed, under its file's name.
+spec fn lists_every_rejection(rejected: [RejectedTap]) -> Bool {
+  every screen_recording(_, file, _) returned screened { lists_all(rejected, file, screened) }
+}
+
+// A session's taps so far.
+data Heard { average: spectrum.Average, rejected: List<RejectedTap> }
+
+fn Heard.add(edit self, file: Str, screened: Screened) {
+  claim @average.tap_count() == (old @average).tap_count() + screened.clean.size
+  claim identical(
+    @rejected,
+    old @rejected + screened.rejected.map(rejection => RejectedTap { file, rejection }),
+  )
+
+  for tap in screened.clean { @average.add(tap) }
+  @rejected.append(screened.rejected.map(rejection => RejectedTap { file, rejection }))
+}
+
+fn Heard.read(edit self, folder: Path, files: [Text], recorder: Recorder) {
+  claim if succeeds {
+    screen_recording.calls.size == files.size and every file in files {
+      any screen_recording(_, name, _) returned _ { name == file }
+    }
+  }
+
+  claim if succeeds { lists_every_rejection(@rejected) }
+  claim @rejected.size >= old @rejected.size
+    and identical(@rejected[..old @rejected.size], old @rejected)
+
+  for done, file in files {
+    invariant screen_recording.calls.size == done
+    invariant every earlier in files[..done] {
+      any screen_recording(_, name, _) returned _ { name == earlier }
+    }
+
+    invariant lists_every_rejection(@rejected)
+    invariant @rejected.size >= old @rejected.size
+      and identical(@rejected[..old @rejected.size], old @rejected)
+
+    @add(file, screen_recording(folder, file, recorder))
+  }
 }
 
 fn read_session(folder: Path, entry: Entry, band: Band) -> Session {
+  claim if succeeds {
+    result.label == entry.label and identical(result.grams, entry.grams)
+  }
+
+  // Each of the session's recordings is screened, with the session's own rate and full scale.
+  claim if succeeds {
+    every source in entry.sources {
+      any recordings_in(_, asked) returned _ { asked == source }
+    }
+  }
+
+  claim after recordings_in(_, _) returned found { Heard.read(files: found) called }
+  claim before screen_recording(_, _, recorder) { identical(recorder, entry.recorder) }
+
+  claim if succeeds { lists_every_rejection(result.rejected) }
+
+  // Its peaks are those of its own spectrum.
+  claim if succeeds {
+    any peaks.find(average) returned found {
+      identical(result.peaks, found) and identical(result.sound, average.spectrum())
+    }
+  }
+
   rate = entry.recorder.rate
   if not band.fits(rate) {
     fail BadInput {
@@ -59,33 +165,54 @@ fn read_session(folder: Path, entry: Entry, band: Band) -> Session {
     }
   }
 
-  var average = spectrum.Average(band), rejected = List<RejectedTap>()
+  var heard = Heard { average: spectrum.Average(band), rejected: [] }
   for source in entry.sources {
-    for file in recordings_in(folder, source) {
-      screened = screen_recording(folder, file, entry.recorder)
-      for tap in screened.clean { average.add(tap) }
-      for rejection in screened.rejected { rejected.push(RejectedTap { file, rejection }) }
-    }
+    invariant lists_every_rejection(heard.rejected)
+
+    heard.read(folder, recordings_in(folder, source), entry.recorder)
   }
 
+  Heard { average, rejected } = take heard
   sound = average.spectrum()
   Session { label: entry.label, grams: entry.grams, sound, peaks: peaks.find(average), rejected }
 }
 
+spec fn follows(sessions: [Session], entries: [Entry]) -> Bool {
+  sessions.size == entries.size and every at, entry in entries {
+    sessions[at].label == entry.label and identical(sessions[at].grams, entry.grams)
+  }
+}
+
+spec fn hold_every_rejection(sessions: [Session]) -> Bool {
+  every screen_recording(_, file, _) returned screened {
+    any session in sessions { lists_all(session.rejected, file, screened) }
+  }
+}
+
 fn read_sessions(folder: Path, entries: [Entry], band: Band) -> List<Session> {
   // Every session is kept, in the notebook's order.
-  claim if succeeds {
-    result.size == entries.size and every at, entry in entries {
-      result[at].label == entry.label and identical(result[at].grams, entry.grams)
-    }
-  }
+  claim if succeeds { follows(result, entries) }
+  claim if succeeds { hold_every_rejection(result) }
 
   var sessions = List<Session>()
-  for entry in entries { sessions.push(read_session(folder, entry, band)) }
+  for entry in entries {
+    invariant hold_every_rejection(sessions)
+
+    sessions.push(read_session(folder, entry, band))
+  }
+
   sessions
 }
 
 pub fn read_plate(folder: Path, band: Band) -> Plate {
+  claim if succeeds {
+    any read_notebook(_) returned found {
+      follows(result.sessions, found.entries) and identical(result.tuning, found.tuning)
+    }
+  }
+
+  claim if succeeds { hold_every_rejection(result.sessions) }
+
   book = read_notebook(folder)
   sessions = read_sessions(folder, book.entries, band)
   Plate(book.title, book.tuning, band, sessions)

@@ -141,13 +141,18 @@ pub type Average {
   energy: F64,
 }
 
+pub spec fn Average.tap_count(self) -> Int { @taps.size }
+
 pub fn Average.new(band: Band) -> Average {
+  claim result.tap_count() == 0
+
   zeros = List.filled(band.point_count(), 0.0)
   Average { band, taps: [], sound: zeros, noise: zeros, energy: 0.0 }
 }
 
 pub fn Average.add(edit self, tap: CleanTap) {
   require @band.fits(tap.rate)
+  claim @tap_count() == (old self).tap_count() + 1
 
   heard = tap.samples.first_items(tap.rate * listening_seconds)
   window = fade_out(heard.size)
@@ -173,6 +178,8 @@ fn Average.strongest(self) -> F64 {
 }
 
 pub fn Average.spectrum(self) -> Spectrum {
+  claim result.tap_count == @tap_count()
+
   if @taps.is_empty() {
     return Spectrum { band: @band, tap_count: 0, levels: [], noise: [] }
   }
