@@ -10,6 +10,16 @@ import ./plate { Plate }
 import ./report
 import ./spectrum { Band }
 
+// Files are written in just two ways: the demo's new ones, and a chart whose place was checked.
+claim never uses files except [files.read, io.make_folders, io.save_new, save_chart]
+
+claim before save_chart(out, _) {
+  if out is some(path) {
+    last holds_other_data(path) returned false
+      and last folder.is_rejected_recording(_, _, path) returned false
+  }
+}
+
 // Follows a violin plate's resonances from one carving session to the next.
 data Options {
   low: Hertz = 60.0,     // the lowest frequency
@@ -37,6 +47,10 @@ DemoOptions is cli.Cli { out as "-o --out FOLDER" }
 data Failure { exit_code: u8, message: Text }
 
 fn read_plate(path: Path, band: Band) -> Plate {
+  claim if succeeds {
+    last folder.read_plate returned plate and identical(result, plate)
+  }
+
   folder.read_plate(path, band) catch e {
     message = match e {
       BadInput(bad) => bad.message
@@ -59,15 +73,25 @@ fn holds_other_data(path: Path) -> Bool {
   start != "<svg".bytes
 }
 
+fn save_chart(out: Path?, svg: Str) {
+  claim never uses files except [io.save_or_print]
+  claim before io.save_or_print(target, _) { target == out }
+
+  io.save_or_print(out, add => add(svg))
+}
+
 fn write_chart(place: Path, plate: Plate, out: Path?) {
+  claim if succeeds {
+    any save_chart(target, svg) returned _ { target == out and svg == chart.draw(plate) }
+  }
+
   // An empty recording can't be told by what it holds.
   if out is some(path)
       and (holds_other_data(path) or folder.is_rejected_recording(place, plate, path)) {
     fail Failure { exit_code: 3, message: "{path.display()}: not replaced, since it isn't a chart" }
   }
 
-  svg = chart.draw(plate)
-  io.save_or_print(out, add => add(svg))
+  save_chart(out, chart.draw(plate))
 }
 
 fn save_demo(place: Path) {
@@ -77,6 +101,16 @@ fn save_demo(place: Path) {
 }
 
 fn run(options: Options) {
+  // What's printed or saved is the report or the chart of the plate that was read.
+  claim if succeeds and options.command is :report(_) {
+    last read_plate returned plate and io.printed() == report.write(plate).bytes
+  }
+
+  claim if succeeds and options.command is :chart(_, _) { write_chart returned _ }
+  claim before write_chart(_, drawn, _) {
+    last read_plate returned plate and identical(drawn, plate)
+  }
+
   band = Band { low: options.low, high: options.high }
   match options.command {
     :chart(place, wanted) => {

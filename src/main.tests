@@ -297,6 +297,22 @@ test "a resonance that isn't heard again isn't joined to a hump" with scenarios 
   expect_report([("lunedì", 75, before), ("martedì", 72, after)], expected)
 }
 
+test "a resonance that may have become either of two is reported as doubtful" with scenarios {
+  // The two overlap, which moves each summit 0.4 Hz away from the other.
+  expected = """
+    lunedì: 80 g, 1 tap
+      a  350.0 Hz  Fa3 −4  0 dB  ends: doubtful match
+
+    martedì: 70 g, 1 tap
+      b  314.6 Hz  Re♯3 +11   0 dB
+      c  345.4 Hz  Fa3 −27   −1 dB
+
+    """
+
+  after = struck(tones([315.0, 345.0], [1, 1]))
+  expect_report([("lunedì", 80, struck(tones([350.0], [1]))), ("martedì", 70, after)], expected)
+}
+
 test "faint resonances are peaks" with scenarios {
   expected = """
     lunedì: 72 g, 1 tap

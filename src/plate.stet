@@ -62,7 +62,13 @@ pub fn Session.tap_summary(self) -> Text {
   if @rejected.is_empty() { total } else { "{@sound.tap_count} of {total}" }
 }
 
+pub fn Session.describe(self, tap: RejectedTap) -> Text { "{@label}: {tap.describe()}" }
+
 // One line for each rejected tap, in the order of the sessions.
 pub fn Plate.rejections(self) -> List<Text> {
-  @sessions.flat_map(session => session.rejected.map(tap => "{session.label}: {tap.describe()}"))
+  claim every session in @sessions {
+    every tap in session.rejected { result.has(session.describe(tap)) }
+  }
+
+  @sessions.flat_map(session => session.rejected.map(tap => session.describe(tap)))
 }

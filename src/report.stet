@@ -1,13 +1,19 @@
 // A plate's peaks, tracks and rejected taps, as plain text.
 import printf
 import unicode
-import ./plate { Plate }
+import ./plate { Plate, RejectedTap, Session }
 import ./tracks
 
 // Names come from files, so they mustn't be able to control the terminal.
 fn line(text: Str) -> Text { "{printf.replace_control_chars(text)}\n" }
 
 fn peak_row(plate: Plate, session: Size, index: Size) -> List<Text> {
+  // The note is the peak's own, at the maker's pitch, and a track's end is given with its reason.
+  spec fate = plate.tracks.fate(session, index)
+  claim result[3] == plate.tuning.describe(plate.sessions[session].peaks[index].hertz)
+  claim (result.get(5) == "ends: doubtful match") == (fate is :doubtful)
+  claim (result.get(5) == "ends: not found again") == (fate is :lost)
+
   peak = plate.sessions[session].peaks[index]
   var row: List<Text> = [
     "",
@@ -35,13 +41,35 @@ fn peak_table(plate: Plate, at: Size) -> Text {
   unicode.format_table(rows, [:left, :left, :right, :left, :right])
 }
 
-pub fn write(plate: Plate) -> Text {
-  var text = line("{plate.title} ({plate.tuning.caption()})")
-  for at, session in plate.sessions {
-    text += "\n" + line("{session.label}: {session.grams} g, {session.tap_summary()}")
-    text += peak_table(plate, at)
-    for tap in session.rejected { text += line("  rejected {tap.describe()}") }
-  }
+fn heading(session: Session) -> Text {
+  "\n" + line("{session.label}: {session.grams} g, {session.tap_summary()}")
+}
 
+fn rejection_line(tap: RejectedTap) -> Text { line("  rejected {tap.describe()}") }
+
+fn rejection_lines(session: Session) -> Text {
+  claim result == session.rejected.flat_map(tap => rejection_line(tap).bytes)
+
+  var text = ""
+  for tap in session.rejected { text += rejection_line(tap) }
+  text
+}
+
+fn section(plate: Plate, at: Size) -> Text {
+  claim result.starts_with(heading(plate.sessions[at]))
+  claim result.ends_with(rejection_lines(plate.sessions[at]))
+
+  heading(plate.sessions[at]) + peak_table(plate, at) + rejection_lines(plate.sessions[at])
+}
+
+fn title(plate: Plate) -> Text { line("{plate.title} ({plate.tuning.caption()})") }
+
+pub fn write(plate: Plate) -> Text {
+  // Each session has a section, in order.
+  claim result
+    == title(plate) + range_list(0, plate.sessions.size).flat_map(at => section(plate, at).bytes)
+
+  var text = title(plate)
+  for at in 0..plate.sessions.size { text += section(plate, at) }
   text
 }
