@@ -125,15 +125,33 @@ fn draw_heading(plate: Plate) -> Html {
   "{title}{text_at(margin, 68.0, "quiet", facts.join("  ·  "))}"
 }
 
+fn rejection_rows(plate: Plate) -> List<Text> {
+  claim every rejection in plate.rejections() {
+    every words in wrapped(rejection, page_columns) { result.has(words) }
+  }
+
+  plate.rejections().flat_map(rejection => wrapped(rejection, page_columns))
+}
+
+spec fn shows_in_red(svg: Html, words: Str) -> Bool {
+  any y: F64 {
+    svg.text().contains(text_at(margin, y, "rejected", words).text())
+  }
+}
+
 // Returns the list of rejected taps, and the height at which it ends.
 fn draw_rejections(plate: Plate, top: F64) -> (Html, F64) {
-  rejections = plate.rejections()
-  if rejections.is_empty() {
+  claim every words in rejection_rows(plate) { shows_in_red(result.0, words) }
+
+  rows = rejection_rows(plate)
+  if rows.is_empty() {
     return (text_at(margin, top, "quiet", "No taps were rejected."), top)
   }
 
   var svg = text_at(margin, top, "session", "Rejected taps"), y = top
-  for words in rejections.flat_map(rejection => wrapped(rejection, page_columns)) {
+  for done, words in rows {
+    invariant every earlier in rows[..done] { shows_in_red(svg, earlier) }
+
     y += line_height
     svg.add(text_at(margin, y, "rejected", words))
   }
@@ -141,29 +159,49 @@ fn draw_rejections(plate: Plate, top: F64) -> (Html, F64) {
   (svg, y)
 }
 
-pub fn draw(plate: Plate) -> Text {
-  scale = layout.axis_for(plate.band)
-  bottom = floor_y(plate.sessions.size - 1) + 14.0
-  var body = List<Html>()
-  body.push(draw_heading(plate))
-  body.push(draw_axis(scale, plate.tuning, bottom))
+// Draws all that lies under the tracks.
+fn draw_ground(plate: Plate, axis: Axis, bottom: F64) -> Html {
+  var svg = draw_heading(plate)
+  svg.add(draw_axis(axis, plate.tuning, bottom))
   for row, session in plate.sessions {
-    body.push(draw_session_label(plate, row))
-    body.push(draw_spectrum(session.sound, scale, row))
+    svg.add(draw_session_label(plate, row))
+    svg.add(draw_spectrum(session.sound, axis, row))
   }
 
-  body.push(overlay.draw_tracks(plate, scale))
-  body.push(overlay.draw_labels(plate, scale))
-  body.push(overlay.draw_legend(bottom + 70.0))
-  (rejections, end) = draw_rejections(plate, bottom + 112.0)
-  height = end + margin
-  svg: Html = """
+  svg
+}
+
+fn framed(title: Str, height: F64, body: Html) -> Html {
+  claim every shown: List<u8> {
+    if body.text().bytes.contains(shown) { result.text().bytes.contains(shown) }
+  }
+
+  """
     <svg xmlns="http://www.w3.org/2000/svg" width="{width}" height="{height}" viewBox="0 0 {width} {height}">
-    <title>{plate.title}</title>
+    <title>{title}</title>
     {style}<rect class="paper" width="{width}" height="{height}"/>
-    {body}{rejections}</svg>
+    {body}</svg>
 
     """
-
-  svg.xml()
 }
+
+fn picture(plate: Plate) -> Html {
+  // It holds the whole list of rejected taps, and the tracks with their breaks.
+  claim every words in rejection_rows(plate) { shows_in_red(result, words) }
+  claim result.text().contains(overlay.draw_tracks(plate, layout.axis_for(plate.band)).text())
+
+  scale = layout.axis_for(plate.band)
+  bottom = floor_y(plate.sessions.size - 1) + 14.0
+  ground = draw_ground(plate, scale, bottom)
+  tracks = overlay.draw_tracks(plate, scale)
+  labels = overlay.draw_labels(plate, scale)
+  legend = overlay.draw_legend(bottom + 70.0)
+  (rejections, end) = draw_rejections(plate, bottom + 112.0)
+  body: Html = "{ground}{tracks}{labels}{legend}{rejections}"
+  prove identical(tracks, overlay.draw_tracks(plate, layout.axis_for(plate.band)))
+  prove appears_at(body.text(), tracks.text(), ground.text().size)
+  prove body.text().contains(tracks.text())
+  framed(plate.title, end + margin, body)
+}
+
+pub fn draw(plate: Plate) -> Text { picture(plate).xml() }

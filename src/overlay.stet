@@ -47,17 +47,37 @@ fn dot(at: Point, begins_track: Bool, tooltip: Str) -> Html {
     """
 }
 
-// Draws a peak, over whatever leads on from it.
-fn draw_peak(plate: Plate, row: Size, index: Size, axis: Axis) -> Html {
-  peak = plate.sessions[row].peaks[index]
-  at = point_of(peak, row, axis)
-  onward: Html = match plate.tracks.fate(row, index) {
-    :continues(next) => join(at, point_of(plate.sessions[row + 1].peaks[next], row + 1, axis))
+fn place_of(plate: Plate, row: Size, index: Size, axis: Axis) -> Point {
+  point_of(plate.sessions[row].peaks[index], row, axis)
+}
+
+// Draws whatever leads on from a peak.
+fn draw_onward(plate: Plate, row: Size, index: Size, axis: Axis) -> Html {
+  spec fate = plate.tracks.fate(row, index)
+  spec from = place_of(plate, row, index, axis)
+  claim if fate is :continues(to) {
+    identical(result, join(from, place_of(plate, row + 1, to, axis)))
+  }
+
+  claim if fate is :doubtful { identical(result, doubt_mark(from)) }
+  claim if fate is :lost { identical(result, loss_mark(from)) }
+
+  at = place_of(plate, row, index, axis)
+  match plate.tracks.fate(row, index) {
+    :continues(next) => join(at, place_of(plate, row + 1, next, axis))
     :doubtful => doubt_mark(at)
     :lost => loss_mark(at)
     :latest => ""
   }
+}
 
+// Draws a peak, over whatever leads on from it.
+fn draw_peak(plate: Plate, row: Size, index: Size, axis: Axis) -> Html {
+  claim result.text().contains(draw_onward(plate, row, index, axis).text())
+
+  peak = plate.sessions[row].peaks[index]
+  at = point_of(peak, row, axis)
+  onward = draw_onward(plate, row, index, axis)
   number = plate.tracks.numbers[row][index]
   tooltip = "{tracks.name(number)}: {peak.hertz.to_fixed(1)} Hz, {plate.tuning.describe(peak.hertz)}, {peak.level_text()}"
   marker = dot(at, plate.tracks.previous(row, index) is none, tooltip)
@@ -65,6 +85,12 @@ fn draw_peak(plate: Plate, row: Size, index: Size, axis: Axis) -> Html {
 }
 
 pub fn draw_tracks(plate: Plate, axis: Axis) -> Html {
+  claim every row, session in plate.sessions {
+    every index in 0..session.peaks.size {
+      result.text().contains(draw_peak(plate, row, index, axis).text())
+    }
+  }
+
   var svg: Html = ""
   for row, session in plate.sessions {
     for index in 0..session.peaks.size { svg.add(draw_peak(plate, row, index, axis)) }
