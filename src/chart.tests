@@ -1,4 +1,5 @@
 import html
+import random
 import ./peaks { Peak }
 import ./plate { RejectedTap, Session }
 import ./screening { Rejection }
@@ -93,12 +94,19 @@ test "a long name stays beside its row" {
   expect names.size == 3 and names[2].ends_with("…")
 }
 
+// The elements of a class, outside the legend.
+fn marks(svg: Str, class: Str) -> List<Element> {
+  elements(svg.cut_text("<g id=\"legend\"").0, class)
+}
+
+fn hertz_at(x: F64) -> F64 { (100.0 * ((x - 250.0) / 400.0).exp2()).round() }
+
 // The lines of a class, outside the legend, as the frequencies and the rows at their two ends.
 fn lines_of(svg: Str, class: Str) -> List<Text> {
-  elements(svg.cut_text("<g id=\"legend\"").0, class).map(drawn => {
+  marks(svg, class).map(drawn => {
     ends = ["1", "2"].map(end => {
-      hertz = 100.0 * ((drawn.number("x{end}") - 250.0) / 400.0).exp2()
-      "{hertz.round()} in {((drawn.number("y{end}") - 130.0) / 120.0).floor()}"
+      hertz = hertz_at(drawn.number("x{end}"))
+      "{hertz} in {((drawn.number("y{end}") - 130.0) / 120.0).floor()}"
     })
 
     ends.join(" to ")
@@ -148,4 +156,89 @@ test "a peak with no room beside it has its frequency above it" {
 test "a peak that has risen is labeled on its right, away from its track" {
   labels = elements(chart_of([session("a", 70.0, [190.0]), session("b", 74.0, [200.0])]), "reading")
   expect labels[0].number("x") < 620.0 and labels[1].number("x") > 650.0
+}
+
+// Up to five sessions, with peaks of any level that are close enough to be rivals.
+fn drawn_sessions(seed: Int) -> List<Session> {
+  var rng = random.new(seed), sessions = List<Session>()
+  for _ in 0..=rng.below(5) {
+    var drawn = session("giorno {rng.below(4)}", F64(70 + rng.below(8)), [])
+    var hertz = 200
+    for _ in 0..rng.below(6) {
+      hertz += 1 + rng.below(90)
+      drawn.peaks.push(Peak { hertz: F64(hertz), level: -F64(rng.below(45)) })
+    }
+
+    for number in 1..=rng.below(3) {
+      rejection = Rejection { number, seconds: F64(number), reason: :full_scale }
+      drawn.rejected.push(RejectedTap { file: "{"colpi ".repeat(rng.below(40))}a.txt", rejection })
+    }
+
+    sessions.push(drawn)
+  }
+
+  sessions
+}
+
+fn plain_cents(value: F64) -> F64 { (1200.0 * value.ln() / 2.0.ln()).round() }
+
+// How far a pair is from the move that the weights allow, straight from NOTES.md.
+fn plain_miss(before: Session, from: Peak, after: Session, to: Peak) -> F64 {
+  moved = plain_cents(to.hertz) - plain_cents(from.hertz)
+  thinned = plain_cents(after.grams) - plain_cents(before.grams)
+  (moved - moved.clamp(min(thinned, 0.0), max(thinned, 0.0))).abs()
+}
+
+fn plain_match(before: Session, from: Peak, after: Session) -> Peak? {
+  after.peaks.first_where(to => {
+    own = plain_miss(before, from, after, to)
+    own <= 100.0
+      and before.peaks.count(rival => plain_miss(before, rival, after, to) < 2.0 * own + 25.0) == 1
+      and after.peaks.count(rival => plain_miss(before, from, after, rival) < 2.0 * own + 25.0) == 1
+  })
+}
+
+test "a chart's lines and breaks are those of a plain reading of the rule" {
+  sessions = drawn_sessions(each(0..100))
+  var joins = List<Text>(), doubtful = List<F64>(), lost = List<F64>()
+  for row in 1..sessions.size {
+    before = sessions[row - 1]
+    after = sessions[row]
+    for from in before.peaks {
+      if plain_match(before, from, after) is some(to) {
+        joins.push("{from.hertz} in {row - 1} to {to.hertz} in {row}")
+      } else if after.peaks.any(to => plain_miss(before, from, after, to) <= 200.0) {
+        doubtful.push(from.hertz)
+      } else {
+        lost.push(from.hertz)
+      }
+    }
+  }
+
+  svg = chart_of(sessions)
+  expect lines_of(svg, "track") == joins
+  expect marks(svg, "doubt").map(mark => hertz_at(mark.number("x"))) == doubtful
+  expect marks(svg, "doubt").all(mark => mark.words == "?")
+  expect marks(svg, "lost").map(mark => hertz_at(mark.number("x1") + 5.0)) == lost
+}
+
+test "a chart has its rows in order, and every rejected tap on the page, however long its name" {
+  sessions = drawn_sessions(each(0..100))
+  svg = chart_of(sessions)
+  rows = marks(svg, "session").sorted_by(name => name.number("y"))
+  expect rows.map(name => name.words) == sessions.map(drawn => drawn.label)
+
+  var expected = List<Text>()
+  for drawn in sessions {
+    for at, tap in drawn.rejected {
+      expected.push(
+        "{drawn.label}: {tap.file}, tap {at + 1} at {at + 1}.0 s: clipped at full scale"
+      )
+    }
+  }
+
+  listed = elements(svg.cut_text("<g id=\"legend\"").1 else "", "rejected")
+  expect listed.map(row => row.words).join(" ") == expected.join(" ")
+  heights = listed.map(row => row.number("y")) + [elements(svg, "paper")[0].number("height")]
+  for at in 1..heights.size { expect heights[at] - heights[at - 1] >= 12.0 }
 }
