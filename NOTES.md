@@ -41,7 +41,7 @@ None.
   cents, and otherwise as not found.
 - A broken track never resumes. A session with no clean taps keeps its row and breaks every track.
 - A frequency that's halfway between two notes takes the upper one. Black keys are named as sharps.
-- A crowded peak's label shrinks to its frequency, or is left to its tooltip and the report. Long
-  titles and session names are cut short on the chart.
+- A crowded peak's label shrinks to its frequency, or is left to its tooltip and the report. No
+  label covers a break from the row above. Long titles and session names are cut short on the chart.
 - `chart -o` replaces only a file that starts with `<svg`, or an empty one that isn't a recording of
   the plate. `demo` needs a new or empty folder.

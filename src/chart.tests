@@ -242,3 +242,14 @@ test "a chart has its rows in order, and every rejected tap on the page, however
   heights = listed.map(row => row.number("y")) + [elements(svg, "paper")[0].number("height")]
   for at in 1..heights.size { expect heights[at] - heights[at - 1] >= 12.0 }
 }
+
+test "the break of a faint peak isn't covered by a label in the row below" {
+  faint = Session { ..session("a", 70.0, []), peaks: [Peak { hertz: 375.0, level: -44.0 }] }
+  svg = chart_of([faint, session("b", 70.0, [400.0])])
+
+  // The mark hangs where the label would be, to the left of the peak at 1050.
+  mark = marks(svg, "doubt")[0]
+  expect 1000.0 < mark.number("x") < 1042.0 and mark.number("y") > 260.0
+  label = marks(svg, "reading")[1]
+  expect label.words == "b 400.0" and label.number("x") > 1050.0
+}

@@ -11,8 +11,9 @@ import ./tracks
 // style.html has this many colors for tracks, which take them in turn.
 const hue_count = 9
 
-// A broken track trails off for this many pixels, which never reaches the next row.
+// A broken track trails off for this many pixels, which never reaches the next row's peaks.
 const stub_length = 20.0
+const badge_radius = 7.0
 
 // A label has two lines, and its letters are about this wide.
 const label_height = 24.0
@@ -29,7 +30,7 @@ fn join(from: Point, to: Point) -> Html { line("track", from.x, from.y, to.x, to
 fn doubt_mark(at: Point) -> Html {
   end = at.y + stub_length
   """
-    {line("stub", at.x, at.y, at.x, end)}<circle class="badge" cx="{px(at.x)}" cy="{px(end)}" r="7"/>
+    {line("stub", at.x, at.y, at.x, end)}<circle class="badge" cx="{px(at.x)}" cy="{px(end)}" r="{badge_radius}"/>
     {text_at(at.x, end + 4.0, "doubt", "?")}
     """
 }
@@ -158,11 +159,25 @@ fn draw_label(plate: Plate, row: Size, index: Size, axis: Axis, edit space: Spac
   label("middle", track, [text_at(at.x, area.top + 10.0, "reading", hertz)])
 }
 
+// The break of a faint peak hangs down into the next row, where a label would hide it.
+fn breaks_above(plate: Plate, row: Size, axis: Axis) -> List<Area> {
+  var areas = List<Area>()
+  if row == 0 { return areas }
+  for index in 0..plate.sessions[row - 1].peaks.size {
+    if plate.tracks.fate(row - 1, index) is :continues(_) { continue }
+    at = place_of(plate, row - 1, index, axis)
+    bottom = at.y + stub_length + badge_radius
+    areas.push(Area { left: at.x - badge_radius, top: at.y, right: at.x + badge_radius, bottom })
+  }
+
+  areas
+}
+
 // The strongest peaks get the first choice of places.
 fn draw_row_labels(plate: Plate, row: Size, axis: Axis) -> Html {
   peaks = plate.sessions[row].peaks
   bounds = Area { left: axis.left, top: floor_y(row - 1), right: axis.right, bottom: floor_y(row) }
-  var svg: Html = "", space = Space { bounds, taken: [] }
+  var svg: Html = "", space = Space { bounds, taken: breaks_above(plate, row, axis) }
   for index in List.filled_by(peaks.size, at => at).sorted_by(at => -peaks[at].level) {
     svg.add(draw_label(plate, row, index, axis, edit space))
   }
