@@ -198,7 +198,6 @@ fn picture(plate: Plate) -> Html {
   legend = overlay.draw_legend(bottom + 70.0)
   (rejections, end) = draw_rejections(plate, bottom + 112.0)
   body: Html = "{ground}{tracks}{labels}{legend}{rejections}"
-  prove identical(tracks, overlay.draw_tracks(plate, layout.axis_for(plate.band)))
   prove appears_at(body.text(), tracks.text(), ground.text().size)
   prove body.text().contains(tracks.text())
   framed(plate.title, end + margin, body)

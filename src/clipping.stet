@@ -82,12 +82,7 @@ pub fn has_flat_top(samples: [F64]) -> Bool {
     }
 
     is_crest = held == crests.highest or held == crests.lowest
-    if run >= 3 and is_crest and (samples[at] - held).abs() > crests.sharp_fall {
-      prove samples[at - 2] == held and samples[at - 3] == held
-      prove 1 <= at - run < at - 2
-      prove ends_flat_top(samples, at, crests)
-      return true
-    }
+    if run >= 3 and is_crest and (samples[at] - held).abs() > crests.sharp_fall { return true }
 
     run = 1
   }

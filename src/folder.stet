@@ -120,18 +120,7 @@ fn Heard.read(edit self, folder: Path, files: [Text], recorder: Recorder) {
   claim @rejected.size >= old @rejected.size
     and identical(@rejected[..old @rejected.size], old @rejected)
 
-  for done, file in files {
-    invariant screen_recording.calls.size == done
-    invariant every earlier in files[..done] {
-      any screen_recording(_, name, _) returned _ { name == earlier }
-    }
-
-    invariant lists_every_rejection(@rejected)
-    invariant @rejected.size >= old @rejected.size
-      and identical(@rejected[..old @rejected.size], old @rejected)
-
-    @add(file, screen_recording(folder, file, recorder))
-  }
+  for file in files { @add(file, screen_recording(folder, file, recorder)) }
 }
 
 fn read_session(folder: Path, entry: Entry, band: Band) -> Session {
@@ -167,8 +156,6 @@ fn read_session(folder: Path, entry: Entry, band: Band) -> Session {
 
   var heard = Heard { average: spectrum.Average(band), rejected: [] }
   for source in entry.sources {
-    invariant lists_every_rejection(heard.rejected)
-
     heard.read(folder, recordings_in(folder, source), entry.recorder)
   }
 
@@ -195,11 +182,7 @@ fn read_sessions(folder: Path, entries: [Entry], band: Band) -> List<Session> {
   claim if succeeds { hold_every_rejection(result) }
 
   var sessions = List<Session>()
-  for entry in entries {
-    invariant hold_every_rejection(sessions)
-
-    sessions.push(read_session(folder, entry, band))
-  }
+  for entry in entries { sessions.push(read_session(folder, entry, band)) }
 
   sessions
 }

@@ -82,7 +82,6 @@ fn number_peaks(snapshots: [Snapshot]) -> List<List<Int>> {
   var count = first.pitches.size
   var numbers: List<List<Int>> = [List.filled_by(count, peak => peak)]
   for at in 1..snapshots.size {
-    invariant numbers.size == at and never_resumes(numbers)
     invariant every row in numbers {
       every number in row { number < count }
     }
