@@ -95,6 +95,10 @@ spec fn lists_every_rejection(rejected: [RejectedTap]) -> Bool {
   every screen_recording(_, file, _) returned screened { lists_all(rejected, file, screened) }
 }
 
+spec fn clean_count() -> Int {
+  screen_recording.calls.sum(call => call.result?.clean.size else 0)
+}
+
 // A session's taps so far.
 data Heard { average: spectrum.Average, rejected: List<RejectedTap> }
 
@@ -114,6 +118,11 @@ fn Heard.read(edit self, folder: Path, files: [Text], recorder: Recorder) {
     screen_recording.calls.size == files.size and every file in files {
       any screen_recording(_, name, _) returned _ { name == file }
     }
+  }
+
+  // As many taps are averaged as were clean, and the rest are added to the list.
+  claim if succeeds {
+    @average.tap_count() == (old @average).tap_count() + clean_count()
   }
 
   claim if succeeds { lists_every_rejection(@rejected) }
@@ -139,6 +148,7 @@ fn read_session(folder: Path, entry: Entry, band: Band) -> Session {
   claim before screen_recording(_, _, recorder) { identical(recorder, entry.recorder) }
 
   claim if succeeds { lists_every_rejection(result.rejected) }
+  claim if succeeds { result.sound.tap_count == clean_count() }
 
   // Its peaks are those of its own spectrum.
   claim if succeeds {
@@ -156,6 +166,8 @@ fn read_session(folder: Path, entry: Entry, band: Band) -> Session {
 
   var heard = Heard { average: spectrum.Average(band), rejected: [] }
   for source in entry.sources {
+    invariant heard.average.tap_count() == clean_count()
+
     heard.read(folder, recordings_in(folder, source), entry.recorder)
   }
 
@@ -179,6 +191,14 @@ spec fn hold_every_rejection(sessions: [Session]) -> Bool {
 fn read_sessions(folder: Path, entries: [Entry], band: Band) -> List<Session> {
   // Every session is kept, in the notebook's order.
   claim if succeeds { follows(result, entries) }
+  claim if succeeds {
+    every at, entry in entries {
+      any read_session(_, given, _) returned session {
+        identical(given, entry) and identical(result[at], session)
+      }
+    }
+  }
+
   claim if succeeds { hold_every_rejection(result) }
 
   var sessions = List<Session>()
@@ -192,6 +212,14 @@ pub fn read_plate(folder: Path, band: Band) -> Plate {
     any read_notebook(_) returned found {
       follows(result.sessions, found.entries) and identical(result.tuning, found.tuning)
     }
+  }
+
+  claim before read_sessions(_, entries, _) {
+    last read_notebook returned found and identical(entries, found.entries)
+  }
+
+  claim if succeeds {
+    last read_sessions returned found and identical(result.sessions, found)
   }
 
   claim if succeeds { hold_every_rejection(result.sessions) }
