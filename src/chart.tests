@@ -253,3 +253,22 @@ test "the break of a faint peak isn't covered by a label in the row below" {
   label = marks(svg, "reading")[1]
   expect label.words == "b 400.0" and label.number("x") > 1050.0
 }
+
+test "the keys, the label and the tooltip all name a peak by the maker's tuning" {
+  (naming, name) = each((notes.Naming.italian, "La3"), (notes.Naming.english, "A4"))
+  svg = draw(Plate("Tavola", Tuning { pitch: 415.0, naming }, band, [session("a", 70.0, [415.0])]))
+  x = marks(svg, "peak first")[0].number("cx")
+  expect marks(svg, "note").filter(key => key.number("x") == x).map(key => key.words)
+    == [name, name]
+  expect words_of(svg, "pitch") == [name]
+  expect svg.contains("<title>a: 415.0 Hz, {name}, 0 dB</title>")
+}
+
+test "a peak's dot stands on its summit in the drawn spectrum" {
+  var drawn = session("b", 70.0, [400.0])
+  drawn.sound.levels[480] = 0.0
+  svg = chart_of([session("a", 70.0, []), drawn])
+  dot = marks(svg, "peak first")[0]
+  points = marks(svg, "spectrum")[1].tag.get("points") else ""
+  expect points.contains(" {dot.number("cx")},{dot.number("cy")} ")
+}

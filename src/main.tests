@@ -70,6 +70,24 @@ test "the report lists the peaks and the rejected taps, in the notebook's order"
   })
 }
 
+test "every recording in a folder is heard, at its session's own rate and full scale"
+    with scenarios {
+  with_plate(() => {
+    for number in 1..=5 {
+      write_file("p/tutti/{number}.txt", tap_of([221.0]) + tap_of([221.0], 0.6))
+    }
+
+    settings = "weight: 1\nrate: 4096\nfull scale: 16384\n"
+    write_file("p/notebook.txt", "{heading}session: a\n{settings}taps: tutti\ntaps: tre.txt")
+
+    printed = run_command("report p").stdout
+    expect printed.contains("5 of 11 taps") and printed.contains("442.0 Hz  La3 ")
+    for number in 1..=5 {
+      expect printed.contains("rejected tutti/{number}.txt, tap 2 at 0.2 s: clipped at full scale")
+    }
+  })
+}
+
 test "only the chosen band is searched" with scenarios {
   with_plate(() => {
     upper = run_command("report p --low 300").stdout
@@ -116,8 +134,9 @@ test "the chart is printed or saved, and rejected taps are listed beside it" wit
 }
 
 test "a chart is never saved over the notebook or a recording" with scenarios {
-  path = each("p/notebook.txt", "p/due.txt", "p/tre.txt", "p/uno/a.wav", "p/short.txt")
+  path = each("p/notebook.txt", "p/due.txt", "p/tre.txt", "p/uno/a.wav", "p/short.txt", "p/a.html")
   with_plate(() => {
+    write_file("p/a.html", "<span>")
     write_file("p/short.txt", "1\n")
     before = read_file("./{path}")
     expect before is not none

@@ -60,3 +60,8 @@ test "what comes before the first strike is a tap only if it's clipped" {
 
   expect "{split_taps(swell + second_of_ringing(0.2), rate).map(tap => tap.start)}" == starts
 }
+
+test "a sound below 5% of the loudest isn't a strike" {
+  (share, count) = each((0.049, 1), (0.051, 2))
+  expect split_taps(second_of_ringing(0.4 * share) + second_of_ringing(0.4), rate).size == count
+}
