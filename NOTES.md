@@ -19,7 +19,8 @@ None.
   recording's loudest. A recording with no strike counts as one tap. What comes before the first
   strike is left out, unless it's clipped, and then it's listed as tap 1.
 - A tap is clipped if a sample reaches 99% of full scale, or if it holds its highest or lowest value
-  for three samples and then falls away sharply. Soft distortion below full scale isn't noticed.
+  for three samples and then falls away sharply. A value that's held from the tap's very start is
+  silence, and not a flat top. Soft distortion below full scale isn't noticed.
 - Silent taps, and those shorter than 0.1 s, are rejected and listed too. Rejected taps don't change
   the exit code, but a file that can't be read stops the run.
 - The first second of each clean tap is averaged by power, so a harder tap counts for more.
