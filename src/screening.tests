@@ -46,3 +46,16 @@ test "a clipped tap is listed, and its neighbors are kept" {
   expect screened.rejected == [Rejection { number: 2, seconds: 1.5, reason: :full_scale }]
   expect screened.clean.map(tap => tap.samples) == [ringing(0.5), ringing(0.3)]
 }
+
+test "a flat top is found at a high rate, where the wave leaves it by small steps" {
+  (fast, ceiling, overdrive) = each((44_100, 0.02, 1.5), (96_000, 0.02, 2.0), (192_000, 0.7, 1.2))
+  sound = synth.ring([Mode { hertz: 90.3, amplitude: ceiling * overdrive }], fast, fast / 4)
+  samples = sound.map(x => (x.clamp(-ceiling, ceiling) * 32768.0).round() / 32768.0)
+  expect fault(Tap { rate: fast, start: 0, samples }) == :flat_top
+}
+
+test "a flat top is found under the hiss that the recorder adds to it" {
+  var rng = random.new(1)
+  clipped = ringing(2.0).map(x => x.clamp(-0.6, 0.6))
+  expect fault(tap_of(synth.with_noise(clipped, each(0.00002, 0.0002), edit rng))) == :flat_top
+}
