@@ -1,3 +1,4 @@
+import math { tau }
 import random
 import ./synth { Mode }
 
@@ -58,4 +59,33 @@ test "a flat top is found under the hiss that the recorder adds to it" {
   var rng = random.new(1)
   clipped = ringing(2.0).map(x => x.clamp(-0.6, 0.6))
   expect fault(tap_of(synth.with_noise(clipped, each(0.00002, 0.0002), edit rng))) == :flat_top
+}
+
+// Up to four resonances in any phase, scaled so that the loudest sample is 1.
+fn drawn_sound(tap_rate: Int, edit rng: random.Rng) -> List<F64> {
+  modes = List.filled_by(1 + rng.below(4), _ => Mode {
+    hertz: 60.0 * 12.0.pow(rng.float()),
+    amplitude: 0.1.pow(rng.float()),
+    quality: 20.0 + 80.0 * rng.float(),
+    start: tau * rng.float(),
+  })
+
+  sound = synth.ring(modes, tap_rate, tap_rate / 8)
+  loudest = sound.max_by(x => x.abs()) else panic("a tap has samples")
+  List.filled(tap_rate / 100, 0.0) + sound.map(x => x / loudest.abs())
+}
+
+test "at any rate, level and hiss, a tap that was cut off is rejected, and one that wasn't is kept" {
+  var rng = random.new(each(0..150))
+  tap_rate = each(16_000, 44_100, 96_000, 192_000)
+  sound = drawn_sound(tap_rate, edit rng)
+  ceiling = 0.9 * 0.02.pow(rng.float())
+  hiss = if rng.chance(0.5) { 0.0 } else { 0.001 * ceiling * rng.float() }
+  is_clipped = each(true, false)
+  gain = ceiling * if is_clipped { 2.0 + 3.0 * rng.float() } else { 1.0 }
+
+  limited = sound.map(x => (gain * x).clamp(-ceiling, ceiling))
+  samples = synth.with_noise(limited, hiss, edit rng).map(x => (x * 32768.0).round() / 32768.0)
+  expect fault(Tap { rate: tap_rate, start: 0, samples })
+    == if is_clipped { some(Reason.flat_top) } else { none }
 }
