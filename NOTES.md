@@ -18,9 +18,11 @@ None.
 - A strike is a sound three times as loud as the tenth of a second before it, and at least 5% of the
   recording's loudest. A recording with no strike counts as one tap. What comes before the first
   strike is left out, unless it's clipped, and then it's listed as tap 1.
-- A tap is clipped if a sample reaches 99% of full scale, or if it holds its highest or lowest value
-  for three samples and then falls away sharply. A value that's held from the tap's very start is
-  silence, and not a flat top. Soft distortion below full scale isn't noticed.
+- A tap is clipped if a sample reaches 99% of full scale, or if it has a flat top. That is, it holds
+  its highest or lowest value for three samples and then falls away sharply, or it stays close to
+  that value for far longer than a round crest would. Silence isn't a flat top.
+- Below full scale, soft distortion isn't noticed. Nor is a flat top that's shorter than three
+  samples, or a slight one under heavy hiss.
 - Silent taps, and those shorter than 0.1 s, are rejected and listed too. Rejected taps don't change
   the exit code, but a file that can't be read stops the run.
 - The first second of each clean tap is averaged by power, so a harder tap counts for more.

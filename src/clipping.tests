@@ -17,3 +17,9 @@ test is_flat {
 test "silence before a strike isn't a flat top" {
   expect not has_flat_top([0.0, 0.0, 0.0, 0.0, 0.5, 0.499])
 }
+
+test "silence after a thump that only goes one way isn't a flat top" {
+  lasting = each(1.0, 20.0, 80.0)
+  thump = List.filled_by(1000, at => (16384.0 * (-F64(at) / lasting).exp()).round() / 32768.0)
+  expect not has_flat_top(thump)
+}
