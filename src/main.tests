@@ -378,3 +378,9 @@ test "a clipped tap is listed even if a hum hides its strike" with scenarios {
   for at, sample in struck(modes, 1800, 3.0) { sound[2400 + at] += sample }
   expect_report([("lunedì", 72, sound + List.filled(480, 0.0) + struck(modes, 600))], expected)
 }
+
+test "a resonance is still found in a narrow band around it" with scenarios {
+  sound = struck(tones([90.0, 170.0, 350.0], [1, 2, 2]), 480)
+  expected = "breve: 72 g, 1 tap\n  a  89.4 Hz  Fa1 +33  0 dB\n"
+  expect_report([("breve", 72, sound)], expected, "--low 80 --high 100")
+}
