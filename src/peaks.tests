@@ -266,3 +266,27 @@ test "peaks rise and stay inside a band that's low, narrow or ends beside a reso
   readings = [F64(narrow.low)] + find(average).map(peak => peak.hertz) + [F64(narrow.high)]
   for at in 1..readings.size { expect readings[at - 1] < readings[at] }
 }
+
+fn peaks_in(shown: Band, taps: [Tap]) -> List<Peak> {
+  var average = Average(shown)
+  for clean in screening.screen(taps).clean { average.add(clean) }
+  find(average)
+}
+
+test "a narrower band keeps each peak that lies in it, with its reading" {
+  var rng = random.new(each(0..40))
+  handling = each(Handling.all)
+  taps = tapped(drawn_plate(handling, edit rng), handling, edit rng)
+  readings = peaks_in(band, taps).map(peak => peak.hertz)
+
+  // The narrow band starts at one of the wide one's points, so that the two are read alike.
+  chosen = rng.choice(readings) else panic("a drawn plate has a peak")
+  point = (F64(points_per_octave) * (chosen / band.low).log2()).floor()
+  narrow = Band {
+    low: band.hertz_at(point - F64(1 + rng.below(60))),
+    high: band.hertz_at(point + F64(1 + rng.below(60))),
+  }
+
+  expect peaks_in(narrow, taps).map(peak => peak.hertz)
+    == readings.filter(hertz => narrow.low <= hertz <= narrow.high)
+}
