@@ -26,7 +26,8 @@ None.
 - Silent taps, and those shorter than 0.1 s, are rejected and listed too. Rejected taps don't change
   the exit code, but a file that can't be read stops the run.
 - The first second of each clean tap is averaged by power, so a harder tap counts for more.
-- Levels are counted from each session's own strongest point, and can't be compared between rows.
+- Levels are counted from each session's own strongest point in the band, and can't be compared
+  between rows.
 - A peak rises at least 4 dB above the valleys beside it, clears the recording's noise, and is
   within 45 dB of the strongest. A steady hum in the band counts as a peak.
 - A peak also has to ring on after the strike. With the strike faded out, it loses at most 22 dB,
@@ -35,8 +36,8 @@ None.
   sound is spared this test.
 - A hump that fails the test is still drawn in the spectrum. It has no report line, dot, label or
   track, and plays no part in a match.
-- Only the band is searched, so a resonance outside it or at its very edge is neither a peak nor a
-  rival for a match. The band has to end below half of the sample rate.
+- An octave on each side of the band is searched too, as far as the sample rate allows, but only the
+  peaks in the band are shown or matched. The band has to end below half of the sample rate.
 - A resonance is expected to move by anything from nothing up to the weight's own proportion. Two
   peaks are joined if they miss that span by at most 100 cents, and every rival for either of them
   misses it by at least twice as much plus 25 cents.

@@ -74,7 +74,7 @@ test "a session of clipped taps keeps its row, and they're listed" {
   svg = chart_of([
     Session {
       ..session("marzo", 70.0, []),
-      sound: spectrum.Average(band).spectrum(),
+      sound: spectrum.Average(band, 8000).spectrum(),
       rejected: [RejectedTap { file: "a.txt", rejection }],
     },
   ])

@@ -164,7 +164,7 @@ fn read_session(folder: Path, entry: Entry, band: Band) -> Session {
     }
   }
 
-  var heard = Heard { average: spectrum.Average(band), rejected: [] }
+  var heard = Heard { average: spectrum.Average(band, rate), rejected: [] }
   for source in entry.sources {
     invariant heard.average.tap_count() == clean_count()
 

@@ -1,7 +1,7 @@
 // Picks the prominent resonances out of a spectrum.
 import ./spectrum { Average, Band, Spectrum, Strike, points_per_octave }
 
-// `level` is in decibels from the strongest point of the same spectrum.
+// `level` is in decibels from the strongest charted point of the same spectrum.
 pub data Peak { hertz: F64, level: F64 }
 
 pub fn Peak.level_text(self) -> Text {
@@ -142,10 +142,10 @@ pub fn rise_within(peaks: [Peak], band: Band) -> Bool {
     and every at in 1..peaks.size { peaks[at - 1].hertz < peaks[at].hertz }
 }
 
-// Returns the peaks from the lowest frequency up.
-pub fn find(average: Average) -> List<Peak> {
+// Returns the peaks in the charted band and around it, from the lowest frequency up.
+fn search(average: Average) -> List<Peak> {
   // The test for humps only removes summits. Each reading comes from the spectrum alone.
-  spec heard = average.spectrum()
+  spec heard = average.searched_spectrum()
   spec kept = summits(heard).filter(point => is_ringing(average, heard, point))
   claim result.size == kept.size and every at, point in kept {
     identical(result[at], refined(heard.levels, point, heard.band))
@@ -155,9 +155,17 @@ pub fn find(average: Average) -> List<Peak> {
   // This is checked on every call, since a proof can't follow the power that turns points to hertz.
   claim rise_within(result, heard.band)
 
-  sound = average.spectrum()
+  sound = average.searched_spectrum()
   ringing = summits(sound).filter(point => is_ringing(average, sound, point))
   peaks = ringing.map(point => refined(sound.levels, point, sound.band))
   if not rise_within(peaks, sound.band) { panic("a summit is wider than its reading's rounding") }
   peaks
+}
+
+// Returns the peaks in the charted band, from the lowest frequency up.
+pub fn find(average: Average) -> List<Peak> {
+  spec band = average.band
+  claim identical(result, search(average).filter(peak => band.low <= peak.hertz <= band.high))
+
+  search(average).filter(peak => average.band.has(peak.hertz))
 }

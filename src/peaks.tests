@@ -9,7 +9,7 @@ const band = Band { low: 60.0, high: 1000.0 }
 const rate = 2048
 
 fn peaks_heard(modes: [Mode], noise: F64, tap_count: Size, seed: Int) -> List<Peak> {
-  var rng = random.new(seed), average = Average(band)
+  var rng = random.new(seed), average = Average(band, rate)
   sound = synth.ring(modes, rate, rate)
   for _ in 0..tap_count {
     tap = Tap { rate, start: 0, samples: synth.with_noise(sound, noise, edit rng) }
@@ -103,7 +103,7 @@ type Route = ready_cut | a_recording_each | one_recording
 
 fn heard(modes: [Mode], handling: Handling, route: Route, edit rng: random.Rng) -> Average {
   struck = tapped(modes, handling, edit rng)
-  var taps = List<Tap>(), average = Average(band)
+  var taps = List<Tap>(), average = Average(band, struck[0].rate)
   match route {
     :ready_cut => taps.extend(struck)
     :a_recording_each => for tap in struck { taps.append(recorded([tap], handling, edit rng)) }
@@ -165,7 +165,7 @@ test "a clipped tap is listed under its number, and lends no peak to its recordi
   expect screened.rejected.map(tap => (tap.number, tap.reason)) == [(position + 1, reason)]
   expect screened.clean.size == struck.size - 1
 
-  var average = Average(band)
+  var average = Average(band, rate)
   for clean in screened.clean { average.add(clean) }
   peaks = find(average)
   expect not peaks.is_empty() and peaks.all(peak => modes.any(mode => is_reading_of(peak, mode)))
@@ -209,7 +209,7 @@ test "a damped resonance is kept where a loud hum comes before the strike" {
   damped = Mode { hertz: 500.0, amplitude: 0.4, quality: 10.0 }
   var samples = List.filled(rate / 4, 0.0) + synth.ring([damped], rate, rate * 3 / 4)
   for at, edit sample in samples { sample += 0.15 * (tau * 50.0 * F64(at) / F64(rate)).sin() }
-  var average = Average(band)
+  var average = Average(band, rate)
   for clean in screening.screen([Tap { rate, start: 0, samples }]).clean { average.add(clean) }
   expect_modes(find(average), [damped], 10)
 }
@@ -259,7 +259,7 @@ test "peaks rise and stay inside a band that's low, narrow or ends beside a reso
 
   reach = (3.0 + center / 50.0) * each(0.3, 1.0, 3.0)
   narrow = Band { low: max(center - reach * rng.float(), 1.0), high: center + reach * rng.float() }
-  var average = Average(narrow)
+  var average = Average(narrow, rate)
   tap = Tap { rate, start: 0, samples: synth.ring(modes, rate, rate) }
   for clean in screening.screen([tap]).clean { average.add(clean) }
 
@@ -268,7 +268,7 @@ test "peaks rise and stay inside a band that's low, narrow or ends beside a reso
 }
 
 fn peaks_in(shown: Band, taps: [Tap]) -> List<Peak> {
-  var average = Average(shown)
+  var average = Average(shown, taps[0].rate)
   for clean in screening.screen(taps).clean { average.add(clean) }
   find(average)
 }

@@ -26,8 +26,18 @@ pub fn Band.point_count(self) -> Size {
 
 pub fn Band.hertz_at(self, point: F64) -> F64 { @low * (point / F64(points_per_octave)).exp2() }
 
+pub fn Band.has(self, hertz: F64) -> Bool { @low <= hertz <= @high }
+
 // A recording only holds frequencies below half of its sample rate.
 pub fn Band.fits(self, rate: Rate) -> Bool { 2.0 * @high < F64(rate) }
+
+// The band with an octave more on each side, as far as the recording has them, and the number of
+// points that this adds below it.
+fn Band.widened(self, rate: Rate) -> (Band, Size) {
+  added = (@low.log2() * F64(points_per_octave)).to_int_clamped(0, points_per_octave)
+  low = max(@hertz_at(-F64(added)), 1.0)
+  (Band { low, high: (0.49 * F64(rate)).clamp(@high, 2.0 * @high) }, added)
+}
 
 // The mean of the bins within `reach` of `center`, in which the nearer ones count for more.
 fn smoothed(bins: [F64], center: F64, reach: F64) -> F64 {
@@ -49,12 +59,12 @@ fn shaped(samples: [F64], window: [F64]) -> List<F64> {
   List.filled_by(samples.size, at => (samples[at] - offset) * window[at])
 }
 
-fn powers_of(samples: [F64], rate: Rate, band: Band) -> List<F64> {
+fn powers_of(samples: [F64], rate: Rate, band: Band, count: Size) -> List<F64> {
   // The padding puts bins at most half a hertz apart, however short the tap is.
   size = fft.power_of_two_from(2 * rate * listening_seconds)
   bins = fft.powers(samples, size)
   spread = (smoothing_cents / 1200.0).exp2() - 1.0
-  List.filled_by(band.point_count(), point => {
+  List.filled_by(count, point => {
     center = band.hertz_at(F64(point)) * F64(size) / F64(rate)
     smoothed(bins, center, max(center * spread, 2.0)) / F64(rate * rate)
   })
@@ -127,14 +137,17 @@ fn KeptTap.ringing_power(self, hertz: F64, strike: Strike, seconds: F64) -> F64 
   fft.power_at(shaped(heard, fade_in_early(heard.size)), hertz / @rate) / (@rate * @rate)
 }
 
-// `levels` has the decibels at each point of the band, counted from the strongest, and `noise` has
-// what noise alone would give there. Both are empty if there were no clean taps.
+// `levels` has the decibels at each point of the band, counted from the strongest that's charted,
+// and `noise` has what noise alone would give there. Both are empty if there were no clean taps.
 pub data Spectrum { band: Band, tap_count: Size, levels: List<F64>, noise: List<F64> }
 
-// The total power of the taps that have been added. `energy` is the area under their whole
-// spectrum, inside the band and outside it.
+// The total power of the taps that have been added, at each point of `searched`. That's wider than
+// the charted `band`, which starts at `first_charted`, since a peak is judged by what lies around
+// it. `energy` is the area under the whole spectrum, searched or not.
 pub type Average {
-  band: Band,
+  pub readonly band: Band,
+  searched: Band,
+  first_charted: Size,
   taps: List<KeptTap>,
   sound: List<F64>,
   noise: List<F64>,
@@ -143,27 +156,31 @@ pub type Average {
 
 pub spec fn Average.tap_count(self) -> Int { @taps.size }
 
-pub fn Average.new(band: Band) -> Average {
+// `rate` is the lowest that its taps may have.
+pub fn Average.new(band: Band, rate: Rate) -> Average {
   claim result.tap_count() == 0
 
-  zeros = List.filled(band.point_count(), 0.0)
-  Average { band, taps: [], sound: zeros, noise: zeros, energy: 0.0 }
+  (searched, first_charted) = band.widened(rate)
+
+  // Where the two bands end together, rounding mustn't lose the last charted point.
+  zeros = List.filled(max(searched.point_count(), first_charted + band.point_count()), 0.0)
+  Average { band, searched, first_charted, taps: [], sound: zeros, noise: zeros, energy: 0.0 }
 }
 
 pub fn Average.add(edit self, tap: CleanTap) {
-  require @band.fits(tap.rate)
+  require @searched.fits(tap.rate)
   claim @tap_count() == (old self).tap_count() + 1
 
   heard = tap.samples.first_items(tap.rate * listening_seconds)
   window = fade_out(heard.size)
   faded = shaped(heard, window)
-  for point, power in powers_of(faded, tap.rate, @band) { @sound[point] += power }
+  for point, power in powers_of(faded, tap.rate, @searched, @sound.size) { @sound[point] += power }
   @energy += math.dot(faded, faded) / F64(2 * tap.rate)
 
   tail = tail_of(heard)
   tail_window = fade_in_and_out(tail.size)
   scale = math.dot(window, window) / math.dot(tail_window, tail_window)
-  for point, power in powers_of(shaped(tail, tail_window), tap.rate, @band) {
+  for point, power in powers_of(shaped(tail, tail_window), tap.rate, @searched, @noise.size) {
     @noise[point] += scale * power
   }
 
@@ -174,24 +191,35 @@ pub fn Average.add(edit self, tap: CleanTap) {
 fn decibels(power: F64) -> F64 { 10.0 * max(power, F64.smallest_normal()).log10() }
 
 fn Average.strongest(self) -> F64 {
-  decibels(@sound.max_by(power => power) else panic("a band has at least one point"))
+  charted = @sound[@first_charted..@first_charted + @band.point_count()]
+  decibels(charted.max_by(power => power) else panic("a band has at least one point"))
 }
 
-pub fn Average.spectrum(self) -> Spectrum {
+fn Average.part(self, band: Band, first: Size) -> Spectrum {
   claim result.tap_count == @tap_count()
 
   if @taps.is_empty() {
-    return Spectrum { band: @band, tap_count: 0, levels: [], noise: [] }
+    return Spectrum { band, tap_count: 0, levels: [], noise: [] }
   }
 
   strongest = @strongest()
+  end = first + band.point_count()
   Spectrum {
-    band: @band,
+    band,
     tap_count: @taps.size,
-    levels: @sound.map(power => decibels(power) - strongest),
-    noise: @noise.map(power => decibels(power) - strongest),
+    levels: @sound[first..end].map(power => decibels(power) - strongest),
+    noise: @noise[first..end].map(power => decibels(power) - strongest),
   }
 }
+
+// The spectrum that's charted.
+pub fn Average.spectrum(self) -> Spectrum {
+  claim result.tap_count == @tap_count()
+
+  @part(@band, @first_charted)
+}
+
+pub fn Average.searched_spectrum(self) -> Spectrum { @part(@searched, 0) }
 
 // The level at `hertz` of the `seconds` after each tap's strike, faded in so that the strike itself
 // isn't heard. It's on the same scale as the spectrum's levels.

@@ -10,7 +10,7 @@ fn tone(hertz: F64, amplitude: F64, rate: Rate = 2000, seconds: Int = 1) -> Tap 
 }
 
 fn spectrum_of(taps: [Tap]) -> Spectrum {
-  var average = Average(band)
+  var average = Average(band, 2000)
   for tap in screening.screen(taps).clean { average.add(tap) }
   average.spectrum()
 }
@@ -65,4 +65,12 @@ test "a bare click has a spectrum" {
   found = spectrum_of([click])
   expect found.levels.all(level => -1.0 < level <= 0.0)
   expect found.noise.all(level => level.is_finite())
+}
+
+test "any band that a recording holds is charted whole" (shown: Band, tap_rate: Rate) {
+  if not shown.fits(tap_rate) { return }
+  average = Average(shown, tap_rate)
+  expect average.searched.fits(tap_rate)
+  expect average.first_charted + shown.point_count() <= average.sound.size
+  expect (average.searched.hertz_at(F64(average.first_charted)) / shown.low - 1.0).abs() < 1e-12
 }
