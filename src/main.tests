@@ -384,3 +384,18 @@ test "a resonance is still found in a narrow band around it" with scenarios {
   expected = "breve: 72 g, 1 tap\n  a  89.4 Hz  Fa1 +33  0 dB\n"
   expect_report([("breve", 72, sound)], expected, "--low 80 --high 100")
 }
+
+test "a rival just outside the band still makes a match doubtful" with scenarios {
+  expected = """
+    lunedì: 75 g, 1 tap
+      a  477.3 Hz  La♯3 +33  0 dB  ends: doubtful match
+
+    martedì: 70 g, 1 tap
+      b  480.7 Hz  La♯3 +45  0 dB
+
+    """
+
+  before = struck(tones([478.0, 511.0], [1, 1]))
+  after = struck(tones([449.0, 480.0], [1, 1]))
+  expect_report([("lunedì", 75, before), ("martedì", 70, after)], expected, "--low 460 --high 500")
+}
