@@ -399,3 +399,42 @@ test "a rival just outside the band still makes a match doubtful" with scenarios
   after = struck(tones([449.0, 480.0], [1, 1]))
   expect_report([("lunedì", 75, before), ("martedì", 70, after)], expected, "--low 460 --high 500")
 }
+
+// The frequencies at the two ends of each line, in the report of a plate with two sessions.
+fn joins_in(options: Str) -> List<(F64, F64)> {
+  var starts = Map<Text, F64>(), joins = List<(F64, F64)>()
+  for line in run_command("report p {options}").stdout.lines() {
+    [track, reading, "Hz", ..] = line.words().list() else continue
+    hertz = reading.to_float() else panic("a reading is a number")
+    if starts.get(track) is some(start) {
+      joins.push((start, hertz))
+    } else {
+      starts[track] = hertz
+    }
+  }
+
+  joins
+}
+
+test "a narrower band has just those joins of the wider one that lie in it" with scenarios {
+  var rng = random.new(each(0..60)), before = List<F64>(), hertz = 250.0
+  for _ in 0..7 {
+    hertz *= 1.06 + 0.12 * rng.float()
+    before.push(hertz)
+  }
+
+  grams = 88 + rng.below(12)
+  after = before.map(start => start * (F64(grams) / 100.0).pow(rng.float()))
+
+  // It starts at one of the usual band's points, so that the two are read alike.
+  low = 60.0 * (F64(500 + rng.below(200)) / 240.0).exp2()
+  high = low * (1.05 + 0.3 * rng.float())
+  scenarios.run(main, autostart: false, () => {
+    sessions = "session: a\nweight: 100\ntaps: a.txt\nsession: b\nweight: {grams}\ntaps: b.txt"
+    write_file("p/notebook.txt", heading + sessions)
+    write_file("p/a.txt", tap_of(before, 0.1))
+    write_file("p/b.txt", tap_of(after, 0.1))
+    expect joins_in("--low {low} --high {high}")
+      == joins_in("").filter(((from, to)) => low <= from <= high and low <= to <= high)
+  })
+}
