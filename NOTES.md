@@ -36,8 +36,9 @@ None.
   sound is spared this test.
 - A hump that fails the test is still drawn in the spectrum. It has no report line, dot, label or
   track, and plays no part in a match.
-- An octave on each side of the band is searched too, as far as the sample rate allows, but only the
-  peaks in the band are shown or matched. The band has to end below half of the sample rate.
+- An octave on each side of the band is searched too, as far as the sample rate allows, and a peak
+  there is a rival for a match. It's never shown or joined, so the track of a resonance that leaves
+  the band ends as if it had gone unheard. The band has to end below half of the sample rate.
 - A resonance is expected to move by anything from nothing up to the weight's own proportion. Two
   peaks are joined if they miss that span by at most 100 cents, and every rival for either of them
   misses it by at least twice as much plus 25 cents.

@@ -15,6 +15,7 @@ fn session(label: Str, grams: F64, frequencies: [F64]) -> Session {
     grams,
     sound: Spectrum { band, tap_count: 2, levels, noise: levels },
     peaks: frequencies.map(hertz => Peak { hertz, level: 0.0 }),
+    uncharted: [],
     rejected: [],
   }
 }

@@ -153,7 +153,9 @@ fn read_session(folder: Path, entry: Entry, band: Band) -> Session {
   // Its peaks are those of its own spectrum.
   claim if succeeds {
     any peaks.find(average) returned found {
-      identical(result.peaks, found) and identical(result.sound, average.spectrum())
+      identical(result.peaks, found.charted)
+        and identical(result.uncharted, found.uncharted)
+        and identical(result.sound, average.spectrum())
     }
   }
 
@@ -173,7 +175,8 @@ fn read_session(folder: Path, entry: Entry, band: Band) -> Session {
 
   Heard { average, rejected } = take heard
   sound = average.spectrum()
-  Session { label: entry.label, grams: entry.grams, sound, peaks: peaks.find(average), rejected }
+  peaks.Found { charted, uncharted } = peaks.find(average)
+  Session { label: entry.label, grams: entry.grams, sound, peaks: charted, uncharted, rejected }
 }
 
 spec fn follows(sessions: [Session], entries: [Entry]) -> Bool {

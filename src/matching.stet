@@ -14,7 +14,8 @@ const rival_margin = 25
 const widest_doubt = 200
 
 // A session's weight and its peaks' frequencies, all in cents, so that a ratio is a difference.
-pub data Snapshot { weight: Int, pitches: List<Int> }
+// The `uncharted` ones lie outside the band. They're never joined, but they're still rivals.
+pub data Snapshot { weight: Int, pitches: List<Int>, uncharted: List<Int> = [] }
 
 // The rule for joining peak `from` of one session to peak `to` of the next.
 pub spec fn is_match(before: Snapshot, from: Int, after: Snapshot, to: Int) -> Bool {
@@ -27,6 +28,12 @@ pub spec fn is_match(before: Snapshot, from: Int, after: Snapshot, to: Int) -> B
     }
     and every at, rival in after.pitches {
       at == to or outside(rival - before.pitches[from], thinned) >= 2 * own + 25
+    }
+    and every rival in before.uncharted {
+      outside(after.pitches[to] - rival, thinned) >= 2 * own + 25
+    }
+    and every rival in after.uncharted {
+      outside(rival - before.pitches[from], thinned) >= 2 * own + 25
     }
 }
 
@@ -43,11 +50,11 @@ pub spec fn may_continue(before: Snapshot, from: Int, after: Snapshot) -> Bool {
   }
 }
 
-// The miss of peak `from` in one session and peak `to` in the next.
-pub fn miss(before: Snapshot, from: Int, after: Snapshot, to: Int) -> Int {
-  claim result == outside(after.pitches[to] - before.pitches[from], after.weight - before.weight)
+// The miss of the pitch `start` in one session and the pitch `end` in the next.
+fn miss(before: Snapshot, start: Int, after: Snapshot, end: Int) -> Int {
+  claim result == outside(end - start, after.weight - before.weight)
 
-  moved = after.pitches[to] - before.pitches[from]
+  moved = end - start
   thinned = after.weight - before.weight
   max(max(min(thinned, 0) - moved, moved - max(thinned, 0)), 0)
 }
@@ -56,19 +63,22 @@ pub fn miss(before: Snapshot, from: Int, after: Snapshot, to: Int) -> Int {
 pub fn is_sure(before: Snapshot, from: Int, after: Snapshot, to: Int) -> Bool {
   claim result == is_match(before, from, after, to)
 
-  own = miss(before, from, after, to)
+  start = before.pitches[from]
+  end = after.pitches[to]
+  own = miss(before, start, after, end)
   if own > widest_miss { return false }
 
   clear = 2 * own + rival_margin
-  for rival in 0..before.pitches.size {
-    if rival != from and miss(before, rival, after, to) < clear { return false }
+  for at, rival in before.pitches {
+    if at != from and miss(before, rival, after, end) < clear { return false }
   }
 
-  for rival in 0..after.pitches.size {
-    if rival != to and miss(before, from, after, rival) < clear { return false }
+  for at, rival in after.pitches {
+    if at != to and miss(before, start, after, rival) < clear { return false }
   }
 
-  true
+  before.uncharted.all(rival => miss(before, rival, after, end) >= clear)
+    and after.uncharted.all(rival => miss(before, start, after, rival) >= clear)
 }
 
 // The peak in `before` that peak `to` surely continues.
@@ -90,8 +100,8 @@ pub fn predecessor(before: Snapshot, after: Snapshot, to: Int) -> Int? {
 pub fn has_candidate(before: Snapshot, from: Int, after: Snapshot) -> Bool {
   claim result == may_continue(before, from, after)
 
-  for to in 0..after.pitches.size {
-    if miss(before, from, after, to) <= widest_doubt { return true }
+  for end in after.pitches {
+    if miss(before, before.pitches[from], after, end) <= widest_doubt { return true }
   }
 
   false
@@ -105,6 +115,19 @@ pub proof fn never_strays(before: Snapshot, from: Int, after: Snapshot, to: Int)
 
   claim every other: Int { other == to or not is_match(before, from, after, other) }
   claim every other: Int { other == from or not is_match(before, other, after, to) }
+}
+
+// Nor is a resonance that fell out of the band, or into it, joined to another in its place.
+pub proof fn never_strays_at_an_edge(before: Snapshot, from: Int, after: Snapshot, to: Int) {
+  require is_match(before, from, after, to)
+
+  claim every end in after.uncharted {
+    not (after.weight - before.weight <= end - before.pitches[from] <= 0)
+  }
+
+  claim every start in before.uncharted {
+    not (after.weight - before.weight <= after.pitches[to] - start <= 0)
+  }
 }
 
 // Lines never cross, since nobody could tell that two resonances had changed places.

@@ -162,10 +162,18 @@ fn search(average: Average) -> List<Peak> {
   peaks
 }
 
-// Returns the peaks in the charted band, from the lowest frequency up.
-pub fn find(average: Average) -> List<Peak> {
-  spec band = average.band
-  claim identical(result, search(average).filter(peak => band.low <= peak.hertz <= band.high))
+// The peaks in the charted band, and those around it, each from the lowest frequency up.
+pub data Found { charted: List<Peak>, uncharted: List<Peak> }
 
-  search(average).filter(peak => average.band.has(peak.hertz))
+pub fn find(average: Average) -> Found {
+  spec band = average.band
+  spec all = search(average)
+  claim identical(result.charted, all.filter(peak => band.low <= peak.hertz <= band.high))
+  claim identical(result.uncharted, all.filter(peak => not (band.low <= peak.hertz <= band.high)))
+
+  peaks = search(average)
+  Found {
+    charted: peaks.filter(peak => average.band.has(peak.hertz)),
+    uncharted: peaks.filter(peak => not average.band.has(peak.hertz)),
+  }
 }

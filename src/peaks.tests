@@ -16,7 +16,7 @@ fn peaks_heard(modes: [Mode], noise: F64, tap_count: Size, seed: Int) -> List<Pe
     for clean in screening.screen([tap]).clean { average.add(clean) }
   }
 
-  find(average)
+  find(average).charted
 }
 
 fn prominent(sound: Spectrum) -> List<Peak> {
@@ -128,7 +128,8 @@ fn expect_true_peaks(handling: Handling, seed: Int, route: Route = :ready_cut) {
   var rng = random.new(seed)
   modes = drawn_plate(handling, edit rng)
   average = heard(modes, handling, route, edit rng)
-  peaks = find(average)
+  Found { charted: peaks, uncharted } = find(average)
+  expect uncharted == []
   expect peaks.filter(peak => not modes.any(mode => is_reading_of(peak, mode))) == []
 
   strong = modes.filter(mode => modes.all(other => height(mode) > 0.5 * height(other)))
@@ -167,7 +168,7 @@ test "a clipped tap is listed under its number, and lends no peak to its recordi
 
   var average = Average(band, rate)
   for clean in screened.clean { average.add(clean) }
-  peaks = find(average)
+  peaks = find(average).charted
   expect not peaks.is_empty() and peaks.all(peak => modes.any(mode => is_reading_of(peak, mode)))
 }
 
@@ -211,7 +212,7 @@ test "a damped resonance is kept where a loud hum comes before the strike" {
   for at, edit sample in samples { sample += 0.15 * (tau * 50.0 * F64(at) / F64(rate)).sin() }
   var average = Average(band, rate)
   for clean in screening.screen([Tap { rate, start: 0, samples }]).clean { average.add(clean) }
-  expect_modes(find(average), [damped], 10)
+  expect_modes(find(average).charted, [damped], 10)
 }
 
 test "a faint steady hum is a peak" {
@@ -263,14 +264,14 @@ test "peaks rise and stay inside a band that's low, narrow or ends beside a reso
   tap = Tap { rate, start: 0, samples: synth.ring(modes, rate, rate) }
   for clean in screening.screen([tap]).clean { average.add(clean) }
 
-  readings = [F64(narrow.low)] + find(average).map(peak => peak.hertz) + [F64(narrow.high)]
+  readings = [F64(narrow.low)] + find(average).charted.map(peak => peak.hertz) + [F64(narrow.high)]
   for at in 1..readings.size { expect readings[at - 1] < readings[at] }
 }
 
 fn peaks_in(shown: Band, taps: [Tap]) -> List<Peak> {
   var average = Average(shown, taps[0].rate)
   for clean in screening.screen(taps).clean { average.add(clean) }
-  find(average)
+  find(average).charted
 }
 
 test "a narrower band keeps each peak that lies in it, with its reading" {

@@ -13,6 +13,7 @@ pub data Session {
   grams: F64,
   sound: Spectrum,
   peaks: List<Peak>,
+  uncharted: List<Peak>,  // the peaks around the band
   rejected: List<RejectedTap>,
 }
 
@@ -33,12 +34,17 @@ spec fn is_snapshot_of(snapshot: Snapshot, session: Session) -> Bool {
     and every at, peak in session.peaks {
       snapshot.pitches[at] == notes.cents_between(1.0, peak.hertz)
     }
+    and snapshot.uncharted.size == session.uncharted.size
+    and every at, peak in session.uncharted {
+      snapshot.uncharted[at] == notes.cents_between(1.0, peak.hertz)
+    }
 }
 
 fn Session.snapshot(self) -> Snapshot {
   Snapshot {
     weight: notes.cents_between(1.0, @grams),
     pitches: @peaks.map(peak => notes.cents_between(1.0, peak.hertz)),
+    uncharted: @uncharted.map(peak => notes.cents_between(1.0, peak.hertz)),
   }
 }
 
