@@ -291,3 +291,16 @@ test "a narrower band keeps each peak that lies in it, with its reading" {
   expect peaks_in(narrow, taps).map(peak => peak.hertz)
     == readings.filter(hertz => narrow.low <= hertz <= narrow.high)
 }
+
+fn tap_with_hiss(sound: [F64], level: F64, edit rng: random.Rng) -> Tap {
+  Tap { rate, start: 0, samples: synth.with_noise(copy sound, level, edit rng) }
+}
+
+test "one noisy tap among quiet ones adds no peak" {
+  var rng = random.new(1)
+  modes = [Mode { hertz: 700.0 }]
+  sound = synth.ring(modes, rate, rate)
+  var taps: List<Tap> = [tap_with_hiss(sound, 0.02, edit rng)]
+  for _ in 0..9 { taps.push(tap_with_hiss(sound, 0.0005, edit rng)) }
+  expect_modes(peaks_in(band, taps), modes, 10)
+}
