@@ -304,3 +304,25 @@ test "one noisy tap among quiet ones adds no peak" {
   for _ in 0..9 { taps.push(tap_with_hiss(sound, 0.0005, edit rng)) }
   expect_modes(peaks_in(band, taps), modes, 10)
 }
+
+// Noise that's mostly below 150 Hz, as from a passing truck.
+fn rumble(level: F64, edit rng: random.Rng) -> List<F64> {
+  var samples = synth.with_noise(List.filled(rate, 0.0), level, edit rng)
+  for at in 1..rate { samples[at] += 0.65 * samples[at - 1] }
+  samples
+}
+
+test "however unevenly noise falls on the taps, the resonance is their only peak" {
+  var rng = random.new(each(0..100)), taps = List<Tap>()
+  modes = [Mode { hertz: 300.0 + 500.0 * rng.float(), amplitude: 0.4 }]
+  for _ in 0..2 + rng.below(12) {
+    var tap = tap_with_hiss(synth.ring(modes, rate, rate), 0.01 * 0.01.pow(rng.float()), edit rng)
+    if rng.chance(0.15) {
+      for at, sample in rumble(0.01, edit rng) { tap.samples[at] += sample }
+    }
+
+    taps.push(tap)
+  }
+
+  expect_modes(peaks_in(band, taps), modes, 10)
+}
