@@ -30,6 +30,7 @@ None.
   between rows.
 - A peak rises at least 4 dB above the valleys beside it, clears the recording's noise, and is
   within 45 dB of the strongest. A steady hum in the band counts as a peak.
+- More taps let a peak stand closer to the noise, but only as far as they're about equally noisy.
 - A peak also has to ring on after the strike. With the strike faded out, it loses at most 22 dB,
   and stays 0.5 dB above the mean of the levels 1.5 half widths to either side. One that's narrower
   than so short a tap can ring has to top both sides. A summit that holds an eighth of all the

@@ -13,7 +13,7 @@ fn session(label: Str, grams: F64, frequencies: [F64]) -> Session {
   Session {
     label,
     grams,
-    sound: Spectrum { band, tap_count: 2, levels, noise: levels },
+    sound: Spectrum { band, tap_count: 2, levels, noise: levels, tap_noises: [levels, levels] },
     peaks: frequencies.map(hertz => Peak { hertz, level: 0.0 }),
     uncharted: [],
     rejected: [],

@@ -1,4 +1,5 @@
 // Picks the prominent resonances out of a spectrum.
+import math
 import ./spectrum { Average, Band, Spectrum, Strike, points_per_octave }
 
 // `level` is in decibels from the strongest charted point of the same spectrum.
@@ -28,13 +29,24 @@ const least_ringing_rise = 0.5
 
 // How many decibels a peak's rise has to clear the noise by. The noise in a single tap has tall
 // spikes of its own, which each further tap helps to average away.
-fn noise_margin(tap_count: Size) -> F64 { 6.0 + 13.0 / F64(tap_count).sqrt() }
+fn noise_margin(tap_count: F64) -> F64 { 6.0 + 13.0 / tap_count.sqrt() }
 
 // The lower quartile of the surrounding octave, which passes over resonances that were still
 // ringing when the noise was measured.
 fn noise_floor(noise: [F64], point: Size) -> F64 {
   around = noise[max(point - points_per_octave / 2, 0)..].first_items(points_per_octave)
   around.sorted_by(level => level)[around.size / 4]
+}
+
+// How many equally noisy taps would average as well as these do near `point`. It's close to 1 if
+// one tap's noise drowns that of the others.
+fn even_tap_count(sound: Spectrum, point: Size) -> F64 {
+  total = noise_floor(sound.noise, point)
+  shares = sound.tap_noises.map(own => amplitude(noise_floor(own, point) - total).powi(2))
+  measured = math.sum(shares).powi(2) / math.dot(shares, shares)
+
+  // A single tap's floor is measured roughly, so even equal taps come out up to a third short.
+  min(1.0 + 1.5 * (measured - 1.0), F64(sound.tap_count))
 }
 
 // The higher of the two valleys that part a point from higher ground, or from the ends of the band.
@@ -80,7 +92,7 @@ fn is_prominent(sound: Spectrum, point: Size) -> Bool {
   if not (summit >= faintest_level and summit - base >= least_prominence) { return false }
 
   // Noise ripples the slopes of a strong resonance too, so it's the rise that has to clear it.
-  tallest_noise = noise_floor(sound.noise, point) + noise_margin(sound.tap_count)
+  tallest_noise = noise_floor(sound.noise, point) + noise_margin(even_tap_count(sound, point))
   amplitude(summit) - amplitude(base) > amplitude(tallest_noise)
 }
 

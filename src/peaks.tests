@@ -235,7 +235,7 @@ fn floor_with(summits: [(Int, F64)]) -> Spectrum {
   noise = List.filled(band.point_count(), -80.0)
   var levels = noise
   for (point, level) in summits { levels[point] = level }
-  Spectrum { band, tap_count: 1, levels, noise }
+  Spectrum { band, tap_count: 1, levels, noise, tap_noises: [noise] }
 }
 
 test "a faint peak, a shoulder and the ends of the band aren't peaks" {
@@ -325,4 +325,11 @@ test "however unevenly noise falls on the taps, the resonance is their only peak
   }
 
   expect_modes(peaks_in(band, taps), modes, 10)
+}
+
+test "more taps in the same noise bring out a resonance that one tap can't show" {
+  modes = [Mode { hertz: 350.0, amplitude: 0.05 }]
+  seed = each(0..10)
+  expect peaks_heard(modes, 0.02, 1, seed) == []
+  expect_modes(peaks_heard(modes, 0.02, 12, seed), modes, 10)
 }

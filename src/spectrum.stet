@@ -138,8 +138,15 @@ fn KeptTap.ringing_power(self, hertz: F64, strike: Strike, seconds: F64) -> F64 
 }
 
 // `levels` has the decibels at each point of the band, counted from the strongest that's charted,
-// and `noise` has what noise alone would give there. Both are empty if there were no clean taps.
-pub data Spectrum { band: Band, tap_count: Size, levels: List<F64>, noise: List<F64> }
+// and `noise` has what noise alone would give there. `tap_noises` has each tap's part of that. All
+// are empty if there were no clean taps.
+pub data Spectrum {
+  band: Band,
+  tap_count: Size,
+  levels: List<F64>,
+  noise: List<F64>,
+  tap_noises: List<List<F64>>,
+}
 
 // The total power of the taps that have been added, at each point of `searched`. That's wider than
 // the charted `band`, which starts at `first_charted`, since a peak is judged by what lies around
@@ -150,7 +157,7 @@ pub type Average {
   first_charted: Size,
   taps: List<KeptTap>,
   sound: List<F64>,
-  noise: List<F64>,
+  tap_noises: List<List<F64>>,
   energy: F64,
 }
 
@@ -164,7 +171,7 @@ pub fn Average.new(band: Band, rate: Rate) -> Average {
 
   // Where the two bands end together, rounding mustn't lose the last charted point.
   zeros = List.filled(max(searched.point_count(), first_charted + band.point_count()), 0.0)
-  Average { band, searched, first_charted, taps: [], sound: zeros, noise: zeros, energy: 0.0 }
+  Average { band, searched, first_charted, taps: [], sound: zeros, tap_noises: [], energy: 0.0 }
 }
 
 pub fn Average.add(edit self, tap: CleanTap) {
@@ -180,9 +187,8 @@ pub fn Average.add(edit self, tap: CleanTap) {
   tail = tail_of(heard)
   tail_window = fade_in_and_out(tail.size)
   scale = math.dot(window, window) / math.dot(tail_window, tail_window)
-  for point, power in powers_of(shaped(tail, tail_window), tap.rate, @searched, @noise.size) {
-    @noise[point] += scale * power
-  }
+  noise = powers_of(shaped(tail, tail_window), tap.rate, @searched, @sound.size)
+  @tap_noises.push(noise.map(power => scale * power))
 
   @taps.push(KeptTap(unpadded(heard), tap.rate, @band))
 }
@@ -199,16 +205,18 @@ fn Average.part(self, band: Band, first: Size) -> Spectrum {
   claim result.tap_count == @tap_count()
 
   if @taps.is_empty() {
-    return Spectrum { band, tap_count: 0, levels: [], noise: [] }
+    return Spectrum { band, tap_count: 0, levels: [], noise: [], tap_noises: [] }
   }
 
   strongest = @strongest()
   end = first + band.point_count()
+  noise = List.filled_by(@sound.size, point => math.sum_of(@tap_noises, own => own[point]))
   Spectrum {
     band,
     tap_count: @taps.size,
     levels: @sound[first..end].map(power => decibels(power) - strongest),
-    noise: @noise[first..end].map(power => decibels(power) - strongest),
+    noise: noise[first..end].map(power => decibels(power) - strongest),
+    tap_noises: @tap_noises.map(own => own[first..end].map(power => decibels(power) - strongest)),
   }
 }
 
