@@ -1,7 +1,20 @@
 # Notes
 
 ## Open questions
-None.
+- Should a steady hum be left out? It counts as a peak, against rule 6, and a resonance at 104 Hz
+  that isn't heard again can be joined to a mains hum at 100 Hz. Dropping what doesn't fade could
+  also drop a resonance that lies under the hum, against rule 7.
+- Should a tap that bounces be rejected and listed? A second strike within 0.1 s stays in the same
+  tap, and more often than not it gives false peaks.
+- Does the recorder suppress noise, or are the files edited? If the hiss stops partway through a
+  tap, its spikes pass for peaks. And samples that are saved to three significant digits can make a
+  clean tap look flat-topped. The tool assumes that recordings are untouched.
+- Should a clipped tap count as the loudest sound, when strikes below 5% of that are left out? It
+  does, so very gentle taps beside it are lost without a word. If it didn't, a rustle in a recording
+  whose taps all clipped would be charted as the session's spectrum.
+- Should a recording that a session names twice be refused? It's counted and averaged twice.
+- Should `chart -o` spare a drawing that isn't one of its charts? It replaces any that starts with
+  `<svg`. It could mark its own, but would then refuse to replace those that were saved earlier.
 
 ## Rules that must always hold
 1. A clipped tap never shapes a spectrum, and I'm always told which one it was.
