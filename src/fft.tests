@@ -30,3 +30,8 @@ test power_of_two_from {
   1024 => 1024
   1025 => 2048
 }
+
+test "a long, level sound keeps its precision at a low frequency" {
+  samples = List.filled(400, 87.0 / 128.0)
+  expect (power_at(samples, 1.0 / 1024.0) - plain_power(samples, 1024, 1)).abs() < 1e-8
+}
