@@ -60,15 +60,14 @@ pub fn powers(samples: [F64], size: Size) -> List<F64> {
   values[..size / 2 + 1].map(value => value.re * value.re + value.im * value.im)
 }
 
-// Returns the power at a single frequency, in cycles per sample, by Goertzel's recurrence.
+// Returns the power at a single frequency, in cycles per sample, by Horner's rule.
 pub fn power_at(samples: [F64], frequency: F64) -> F64 {
-  feedback = 2.0 * (tau * frequency).cos()
-  var latest = 0.0, earlier = 0.0
+  turn = Complex { re: (tau * frequency).cos(), im: (tau * frequency).sin() }
+  var total = Complex { re: 0.0, im: 0.0 }
   for sample in samples {
-    next = sample - earlier + feedback * latest
-    earlier = latest
-    latest = next
+    total = total.times(turn)
+    total.re += sample
   }
 
-  latest * latest + earlier * earlier - feedback * latest * earlier
+  total.re * total.re + total.im * total.im
 }
