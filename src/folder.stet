@@ -103,6 +103,7 @@ spec fn clean_count() -> Int {
 data Heard { average: spectrum.Average, rejected: List<RejectedTap> }
 
 fn Heard.add(edit self, file: Str, screened: Screened) {
+  claim identical(@average.band, old @average.band)
   claim @average.tap_count() == (old @average).tap_count() + screened.clean.size
   claim identical(
     @rejected,
@@ -125,6 +126,7 @@ fn Heard.read(edit self, folder: Path, files: [Text], recorder: Recorder) {
     @average.tap_count() == (old @average).tap_count() + clean_count()
   }
 
+  claim identical(@average.band, old @average.band)
   claim if succeeds { lists_every_rejection(@rejected) }
   claim @rejected.size >= old @rejected.size
     and identical(@rejected[..old @rejected.size], old @rejected)
@@ -157,6 +159,10 @@ fn read_session(folder: Path, entry: Entry, band: Band) -> Session {
         and identical(result.uncharted, found.uncharted)
         and identical(result.sound, average.spectrum())
     }
+  }
+
+  claim if succeeds {
+    every peak in result.peaks { band.low <= peak.hertz <= band.high }
   }
 
   rate = entry.recorder.rate

@@ -165,7 +165,7 @@ pub spec fn Average.tap_count(self) -> Int { @taps.size }
 
 // `rate` is the lowest that its taps may have.
 pub fn Average.new(band: Band, rate: Rate) -> Average {
-  claim result.tap_count() == 0
+  claim result.tap_count() == 0 and identical(result.band, band)
 
   (searched, first_charted) = band.widened(rate)
 
@@ -176,7 +176,7 @@ pub fn Average.new(band: Band, rate: Rate) -> Average {
 
 pub fn Average.add(edit self, tap: CleanTap) {
   require @searched.fits(tap.rate)
-  claim @tap_count() == (old self).tap_count() + 1
+  claim @tap_count() == (old self).tap_count() + 1 and identical(@band, old @band)
 
   heard = tap.samples.first_items(tap.rate * listening_seconds)
   window = fade_out(heard.size)
