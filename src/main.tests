@@ -146,6 +146,27 @@ test "a chart is never saved over the notebook or a recording" with scenarios {
   })
 }
 
+fn expect_not_replaced(drawing: Str) {
+  write_file("forma.svg", drawing)
+  expect run_command("chart p -o forma.svg")
+    == refusal(3, "forma.svg: not replaced, since it isn't a chart")
+  expect read_file("forma.svg") == drawing
+}
+
+const outline = `<path d="M105 0C10 0 0 356 105 356" fill="none" stroke="black"/>`
+
+test "a chart is never saved over a drawing of the plate's outline" with scenarios {
+  drawing = """
+    <svg xmlns="http://www.w3.org/2000/svg" width="210" height="356" viewBox="0 0 210 356">
+    <title>Tavola</title>
+    {outline}
+    </svg>
+
+    """
+
+  with_plate(() => expect_not_replaced(drawing))
+}
+
 test "a chart is saved over an empty file that isn't a recording" with scenarios {
   with_plate(() => {
     write_file("p/new.svg", "")
