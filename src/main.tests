@@ -167,6 +167,37 @@ test "a chart is never saved over a drawing of the plate's outline" with scenari
   with_plate(() => expect_not_replaced(drawing))
 }
 
+test "a drawing is spared, even if it starts as a chart does or holds a whole one" with scenarios {
+  with_plate(() => {
+    svg = run_command("chart p").stdout
+    lines = svg.lines()
+    paper = lines.find_where(line => line.starts_with("<rect")) else panic("a chart has paper")
+    for count in 0..=paper + 2 {
+      expect_not_replaced("{lines[..count].join("\n")}\n{outline}\n<text>Tavola</text>\n</svg>\n")
+    }
+
+    expect_not_replaced("<svg>\n{outline}\n{svg}<text>Tavola</text>\n</svg>\n")
+    expect_not_replaced("{lines[0]}\n{outline}\n{svg}<text>Tavola</text>\n</svg>\n")
+    expect_not_replaced(svg.replace("</svg>", "{outline}\n</svg>"))
+    expect_not_replaced("{svg}Da assottigliare ancora.\n")
+  })
+}
+
+test "the chart of any plate, in any band, is replaced" with scenarios {
+  title = each("Fondo", `<svg> & "è" </title>`).repeat(each(1, 2000))
+  session = "session: <svg>\nweight: 70\ntaps: {each("due.txt", "tre.txt")}"
+  band = each("", "--low 300 --high 400")
+  with_plate(() => {
+    notebook = read_file("p/notebook.txt") else panic("the plate has a notebook")
+    write_file("p/notebook.txt", heading.replace("Tavola", title) + session)
+    expect run_command("chart p -o vecchia.svg {band}").exit_code == 0
+
+    write_file("p/notebook.txt", notebook)
+    expect run_command("chart p -o vecchia.svg").exit_code == 0
+    expect read_file("vecchia.svg") == run_command("chart p").stdout
+  })
+}
+
 test "a chart is saved over an empty file that isn't a recording" with scenarios {
   with_plate(() => {
     write_file("p/new.svg", "")
