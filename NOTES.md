@@ -13,8 +13,6 @@
   does, so very gentle taps beside it are lost without a word. If it didn't, a rustle in a recording
   whose taps all clipped would be charted as the session's spectrum.
 - Should a recording that a session names twice be refused? It's counted and averaged twice.
-- Should `chart -o` spare a drawing that isn't one of its charts? It replaces any that starts with
-  `<svg`. It could mark its own, but would then refuse to replace those that were saved earlier.
 
 ## Rules that must always hold
 1. A clipped tap never shapes a spectrum, and I'm always told which one it was.
@@ -25,7 +23,8 @@
 6. A peak is shown only at a frequency at which the plate rang.
 7. A plain resonance is found, even if it's faint, heavily damped or cut short, and telling it from
    a hump never changes its reading.
-8. My notebook and my recordings are never overwritten.
+8. My notebook and my recordings are never overwritten, and saving a chart never destroys anything
+   but an earlier chart.
 
 ## Other rules
 - A strike is a sound three times as loud as the tenth of a second before it, and at least 5% of the
@@ -62,5 +61,5 @@
 - A frequency that's halfway between two notes takes the upper one. Black keys are named as sharps.
 - A crowded peak's label shrinks to its frequency, or is left to its tooltip and the report. No
   label covers a break from the row above. Long titles and session names are cut short on the chart.
-- `chart -o` replaces only a file that starts with `<svg`, or an empty one that isn't a recording of
-  the plate. `demo` needs a new or empty folder.
+- `chart -o` also replaces an empty file, unless it's a recording of the plate. `demo` needs a new
+  or empty folder.

@@ -204,3 +204,14 @@ fn picture(plate: Plate) -> Html {
 }
 
 pub fn draw(plate: Plate) -> Text { picture(plate).xml() }
+
+pub const opening = `<svg xmlns="http://www.w3.org/2000/svg" width="1480" height="`
+
+// Whether a file is one picture, with the opening, the caption and the ending that every chart has.
+// They're spelled out here, since charts that are already saved keep them if the drawing changes.
+pub fn is_chart(file: [u8]) -> Bool {
+  rest = file.strip_prefix(opening) else return false
+  not rest.contains("<svg")
+    and rest.contains(" dB below its own strongest point</text>")
+    and rest.trim_end().ends_with("</text>\n</svg>")
+}

@@ -69,8 +69,10 @@ fn not_written(problem: io.Error) -> Failure {
 fn holds_other_data(path: Path) -> Bool {
   stat = io.stat(path) else return false
   if stat.kind != :file or stat.size == 0 { return false }
-  start = io.open(path).read_exact(0, 4) else return true
-  start != "<svg".bytes
+
+  // A file of another kind may be too large to read whole.
+  start = io.open(path).read_exact(0, chart.opening.size) else return true
+  start != chart.opening.bytes or not chart.is_chart(io.read(path))
 }
 
 fn save_chart(out: Path?, svg: Str) {

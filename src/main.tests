@@ -126,7 +126,7 @@ test "the chart is printed or saved, and rejected taps are listed beside it" wit
   with_plate(() => {
     printed = run_command("chart p")
     expect printed.stdout.starts_with("<svg") and printed.stderr == stderr
-    write_file("p.svg", "<svg>an earlier chart</svg>")
+    write_file("p.svg", run_command("chart p --low 300").stdout)
     expect run_command("chart p -o p.svg") == CommandResult { stderr }
     expect read_file("p.svg") == printed.stdout
     expect run_command("chart p -o missing/p.svg").exit_code == 3
