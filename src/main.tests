@@ -116,6 +116,17 @@ test "input that can't be read is named" with scenarios {
   })
 }
 
+test "a recording that's named again beside its folder is refused" with scenarios {
+  with_plate(() => {
+    write_file("p/colpi/1.txt", tap_of([90.0, 170.0, 350.0]))
+    session = "session: lunedì\nweight: 72\ntaps: colpi\ntaps: ./colpi/1.txt"
+    write_file("p/notebook.txt", heading + session)
+    expect run_command(each("report p", "chart p", "chart p -o p.svg"))
+      == refusal(1, "lunedì: colpi/1.txt is named twice")
+    expect read_file("p.svg") is none
+  })
+}
+
 test "the chart is printed or saved, and rejected taps are listed beside it" with scenarios {
   stderr = """
     tapchart: rejected marzo: uno/a.txt, tap 2 at 0.5 s: clipped at full scale
