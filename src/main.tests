@@ -127,6 +127,36 @@ test "a recording that's named again beside its folder is refused" with scenario
   })
 }
 
+// What a "taps" line may say, and the recordings that it names.
+const namings: List<(Text, List<Text>)> = [
+  ("colpi", ["colpi/1.txt", "colpi/2.txt"]),
+  ("./colpi/", ["colpi/1.txt", "colpi/2.txt"]),
+  ("colpi/1.txt", ["colpi/1.txt"]),
+  ("./colpi/2.txt", ["colpi/2.txt"]),
+  ("colpi/altri", ["colpi/altri/1.txt"]),
+  ("1.txt", ["1.txt"]),
+]
+
+test "each session counts each of its recordings once, or else is refused" with scenarios {
+  chosen = List.filled_by(each(2, 3), _ => namings[each(0..6)])
+  lines = chosen.map(naming => "taps: {naming.0}\n").join("")
+  files = chosen.flat_map(naming => naming.1)
+  repeats = List.filled_by(files.size, at => files[..at].has(files[at]))
+  scenarios.run(main, autostart: false, () => {
+    // All hold the same samples, and the sessions share one.
+    for file in files { write_file("p/{file}", tap_of([221.0])) }
+    sessions = "session: a\nweight: 2\ntaps: {files[0]}\nsession: b\nweight: 1\n{lines}"
+    write_file("p/notebook.txt", heading + sessions)
+
+    printed = run_command("report p")
+    if repeats.find(true) is some(at) {
+      expect printed == refusal(1, "b: {files[at]} is named twice")
+    } else {
+      expect printed.stdout.contains("b: 1 g, {files.size} taps\n")
+    }
+  })
+}
+
 test "the chart is printed or saved, and rejected taps are listed beside it" with scenarios {
   stderr = """
     tapchart: rejected marzo: uno/a.txt, tap 2 at 0.5 s: clipped at full scale

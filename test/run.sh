@@ -55,5 +55,13 @@ code=0
 test "$code" = 3
 cmp kept tavola/notebook.txt
 
+# Nor does a link let a recording count twice.
+ln -s taps.txt plate/again.txt
+echo 'taps: again.txt' >> plate/notebook.txt
+code=0
+"$PROGRAM" report plate > out 2> err || code=$?
+test "$code" = 1
+expect_text err 'lunedì: again.txt is named twice, first as taps.txt'
+
 "$PROGRAM" --help > out
 expect_text out usage
