@@ -12,7 +12,6 @@
 - Should a clipped tap count as the loudest sound, when strikes below 5% of that are left out? It
   does, so very gentle taps beside it are lost without a word. If it didn't, a rustle in a recording
   whose taps all clipped would be charted as the session's spectrum.
-- Should a recording that a session names twice be refused? It's counted and averaged twice.
 
 ## Rules that must always hold
 1. A clipped tap never shapes a spectrum, and I'm always told which one it was.
@@ -37,6 +36,7 @@
   samples, or a slight one under heavy hiss.
 - Silent taps, and those shorter than 0.1 s, are rejected and listed too. Rejected taps don't change
   the exit code, but a file that can't be read stops the run.
+- A link to a recording is that same recording, so a session can't name both.
 - The first second of each clean tap is averaged by power, so a harder tap counts for more.
 - Levels are counted from each session's own strongest point in the band, and can't be compared
   between rows.

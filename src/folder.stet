@@ -47,6 +47,36 @@ fn recordings_in(folder: Path, source: Str) -> List<Text> {
   files.map(file => "{name}/{file}")
 }
 
+// Returns the recordings that a session names. They're told apart as files and not by their names,
+// since a link, or a disk that ignores case, gives one file several.
+fn recordings_of(folder: Path, entry: Entry) -> List<Text> {
+  claim if succeeds {
+    every source in entry.sources {
+      any recordings_in(_, asked) returned found {
+        asked == source and every file in found { result.has(file) }
+      }
+    }
+  }
+
+  var files = List<Text>()
+  for source in entry.sources { files.append(recordings_in(folder, source)) }
+
+  var first_names = Map<(Int, Int), Text>()
+  for file in files {
+    // One that's missing is reported when it's read.
+    stat = io.stat(path_of(folder, file)) else continue
+    identity = (stat.device, stat.inode)
+    if first_names.get(identity) is some(first) {
+      alias = if first == file { "" } else { ", first as {first}" }
+      fail BadInput { message: "{entry.label}: {file} is named twice{alias}" }
+    }
+
+    first_names[identity] = file
+  }
+
+  files
+}
+
 fn read_samples(folder: Path, file: Str, recorder: Recorder) -> List<F64> {
   claim if succeeds {
     any io.read_text(path, _) returned text {
@@ -141,12 +171,10 @@ fn read_session(folder: Path, entry: Entry, band: Band) -> Session {
 
   // Each of the session's recordings is screened, with the session's own rate and full scale.
   claim if succeeds {
-    every source in entry.sources {
-      any recordings_in(_, asked) returned _ { asked == source }
-    }
+    any recordings_of(_, asked) returned _ { identical(asked, entry) }
   }
 
-  claim after recordings_in(_, _) returned found { Heard.read(files: found) called }
+  claim after recordings_of(_, _) returned found { Heard.read(files: found) called }
   claim before screen_recording(_, _, recorder) { identical(recorder, entry.recorder) }
 
   claim if succeeds { lists_every_rejection(result.rejected) }
@@ -173,11 +201,7 @@ fn read_session(folder: Path, entry: Entry, band: Band) -> Session {
   }
 
   var heard = Heard { average: spectrum.Average(band, rate), rejected: [] }
-  for source in entry.sources {
-    invariant heard.average.tap_count() == clean_count()
-
-    heard.read(folder, recordings_in(folder, source), entry.recorder)
-  }
+  heard.read(folder, recordings_of(folder, entry), entry.recorder)
 
   Heard { average, rejected } = take heard
   sound = average.spectrum()
