@@ -493,6 +493,27 @@ test "a rival just outside the band still makes a match doubtful" with scenarios
   expect_report([("lunedì", 75, before), ("martedì", 70, after)], expected, "--low 460 --high 500")
 }
 
+// The taps one after another, with 0.3 s of waiting before them and a faint hiss.
+fn in_a_quiet_room(taps: [List<F64>]) -> List<F64> {
+  var rng = random.new(1)
+  synth.with_noise(List.filled(720, 0.0) + taps.flat_map(tap => tap), 0.0001, edit rng)
+}
+
+test "gentle taps beside a loud one are counted and listed" with scenarios {
+  expected = """
+    lunedì: 72 g, 0 of 3 taps
+      no clean taps
+      rejected 1.txt, tap 1 at 0.3 s: too faint
+      rejected 1.txt, tap 2 at 2.7 s: clipped at full scale
+      rejected 1.txt, tap 3 at 3.9 s: too faint
+
+    """
+
+  modes = tones([90.0, 170.0, 350.0], [1, 2, 3])
+  taps = [0.03, 0.0035, 1.8, 0.03].map(loudest => struck(modes, 2880, loudest))
+  expect_report([("lunedì", 72, in_a_quiet_room(taps))], expected)
+}
+
 // The frequencies at the two ends of each line, in the report of a plate with two sessions.
 fn joins_in(options: Str) -> List<(F64, F64)> {
   var starts = Map<Text, F64>(), joins = List<(F64, F64)>()
