@@ -89,3 +89,25 @@ test "at any rate, level and hiss, a tap that was cut off is rejected, and one t
   expect fault(Tap { rate: tap_rate, start: 0, samples })
     == if is_clipped { some(Reason.flat_top) } else { none }
 }
+
+test "each strike from 1% of the loudest sound is numbered, and is kept only from 5%" {
+  var rng = random.new(each(0..100))
+  modes = [Mode { hertz: 150.0 + 50.0 * rng.float() }, Mode { hertz: 300.0 + 99.0 * rng.float() }]
+  is_clipped = rng.chance(0.3)
+  tap = synth.ring(modes, rate, rate).map(x => 2.4 * x)
+  var shares = List.filled_by(rng.below(5), _ => [0.007, 0.015, 0.04, 0.07, 0.5][rng.below(5)])
+  shares.insert(rng.below(shares.size + 1), if is_clipped { 3.0 } else { 1.0 })
+
+  sound = List.filled(rng.below(rate), 0.0)
+    + shares.flat_map(share => tap.map(x => (share * x).clamp(-1.0, 1.0)))
+  screened = screen(recording.split_taps(synth.with_noise(sound, 0.0001, edit rng), rate))
+
+  var expected = List<Text>()
+  for at, share in shares.filter(share => share >= 0.01) {
+    if share < 0.05 { expected.push("{at + 1}: too faint") }
+    if share > 1.0 { expected.push("{at + 1}: clipped at full scale") }
+  }
+
+  expect screened.rejected.map(listed => "{listed.number}: {listed.reason.text}") == expected
+  expect screened.clean.size == shares.count(share => 0.05 <= share <= 1.0)
+}
