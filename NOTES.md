@@ -9,12 +9,10 @@
 - Does the recorder suppress noise, or are the files edited? If the hiss stops partway through a
   tap, its spikes pass for peaks. And samples that are saved to three significant digits can make a
   clean tap look flat-topped. The tool assumes that recordings are untouched.
-- Should a clipped tap count as the loudest sound, when strikes below 5% of that are left out? It
-  does, so very gentle taps beside it are lost without a word. If it didn't, a rustle in a recording
-  whose taps all clipped would be charted as the session's spectrum.
 
 ## Rules that must always hold
-1. A clipped tap never shapes a spectrum, and I'm always told which one it was.
+1. A tap that's rejected, for any reason, never shapes a spectrum, and I'm always told which it was
+   and why. A clipped tap is always rejected.
 2. Each peak is in at most one track, and a track has at most one peak in each session.
 3. If a peak could as well be another resonance, its line breaks where I can see it.
 4. Every note name agrees with my tuning pitch.
@@ -26,9 +24,12 @@
    but an earlier chart.
 
 ## Other rules
-- A strike is a sound three times as loud as the tenth of a second before it, and at least 5% of the
+- A strike is a sound three times as loud as the tenth of a second before it, and at least 1% of the
   recording's loudest. A recording with no strike counts as one tap. What comes before the first
   strike is left out, unless it's clipped, and then it's listed as tap 1.
+- Loudness is the swing from the lowest sample to the highest within 0.01 s. A sound below 5% that
+  comes just before a strike doesn't change that strike's tap. It's listed as a tap of its own if
+  it's more than about 0.02 s ahead.
 - A tap is clipped if a sample reaches 99% of full scale, or if it has a flat top. That is, it holds
   its highest or lowest value for three samples and then falls away sharply, or it stays close to
   that value for far longer than a round crest would. Silence isn't a flat top.

@@ -3,8 +3,9 @@ import ./clipping { has_flat_top, is_inside_scale, is_unclipped, reaches_full_sc
 import ./notebook { Rate, Recorder }
 
 // One tap, from just before its strike until the next. Full scale is 1, and `start` is the
-// position of its first sample in the recording.
-pub data Tap { rate: Rate, start: Size, samples: List<F64> }
+// position of its first sample in the recording. `loudness` is the share of the recording's loudest
+// sound that it reaches.
+pub data Tap { rate: Rate, start: Size, samples: List<F64>, loudness: F64 = 1.0 }
 
 pub spec fn Tap.end(self) -> Int { @start + @samples.size }
 
@@ -18,7 +19,13 @@ const strike_rise = 3.0
 const remembered_blocks = 10
 
 // A sound below this share of the recording's loudest is handling noise, and not a strike.
-const faintest_strike = 0.05
+const faintest_strike = 0.01
+
+// A tap has to reach this share to be measured.
+pub const least_loudness = 0.05
+
+// A strike may take this many blocks to build up from the one share to the other.
+const building_blocks = 2
 
 spec fn sample_lines(text: Str) -> [[u8]] {
   text.trim_prefix("\u{feff}")
@@ -62,16 +69,20 @@ fn swing(samples: [F64]) -> F64 {
   highest - lowest
 }
 
-// Returns the block at which each strike starts, given each block's swing.
-fn find_strikes(levels: [F64]) -> List<Size> {
+fn block_swings(samples: [F64], rate: Rate) -> List<F64> {
+  samples.chunks(rate / blocks_per_second).map(block => swing(block))
+}
+
+fn loudest(levels: [F64]) -> F64 { levels.max_by(level => level) else 0.0 }
+
+// Returns the block at which each sudden rise to `faintest` or more starts.
+fn find_rises(levels: [F64], faintest: F64) -> List<Size> {
   claim every block in result { block < levels.size }
   claim every at in 1..result.size { result[at - 1] < result[at] }
 
   var starts = List<Size>()
   if levels.is_empty() { return starts }
-  ranked = levels.sorted_by(level => level)
-  background = ranked[ranked.size / 10]
-  faintest = faintest_strike * ranked[ranked.size - 1]
+  background = levels.sorted_by(level => level)[levels.size / 10]
   for block, level in levels {
     // The strike may have begun at the very end of the block before.
     start = max(block - 1, 0)
@@ -83,6 +94,31 @@ fn find_strikes(levels: [F64]) -> List<Size> {
   starts
 }
 
+// Returns the block at which each strike starts, given each block's swing. The firm strikes are
+// found by themselves, so that a faint sound just before one can't move it or swallow it.
+fn find_strikes(levels: [F64]) -> List<Size> {
+  claim every block in result { block < levels.size }
+  claim every at in 1..result.size { result[at - 1] < result[at] }
+
+  firm = Set.of(find_rises(levels, least_loudness * loudest(levels)))
+
+  // A hum's swing varies from block to block, which could pass for a rise as the recording starts.
+  stretches = levels.chunks(remembered_blocks).filter(each => each.size == remembered_blocks)
+  quietest = stretches.map(stretch => loudest(stretch)).min_by(level => level) else 0.0
+  faint = Set.of(find_rises(levels, max(faintest_strike * loudest(levels), strike_rise * quietest)))
+
+  var starts = List<Size>()
+  for block in 0..levels.size {
+    if firm.has(block) or (faint.has(block) and is_apart_from(firm, block)) { starts.push(block) }
+  }
+
+  starts
+}
+
+fn is_apart_from(strikes: Set<Size>, block: Size) -> Bool {
+  strikes.all(strike => block < strike - building_blocks or block >= strike + remembered_blocks)
+}
+
 // Returns the sample at which each tap starts. A recording in which no strike stands out is taken
 // as one tap, so none is dropped unheard.
 fn find_starts(samples: [F64], rate: Rate) -> List<Size> {
@@ -91,7 +127,7 @@ fn find_starts(samples: [F64], rate: Rate) -> List<Size> {
   claim is_unclipped(samples[..result[0]])
 
   block_size = rate / blocks_per_second
-  strikes = find_strikes(samples.chunks(block_size).map(block => swing(block)))
+  strikes = find_strikes(block_swings(samples, rate))
   var starts: List<Size> = strikes.map(block => block * block_size)
   first = starts.first() else return [0]
 
@@ -116,9 +152,12 @@ pub fn split_taps(samples: [F64], rate: Rate) -> List<Tap> {
   }
 
   starts = find_starts(samples, rate)
+  loudest_sound = loudest(block_swings(samples, rate))
   List.filled_by(starts.size, index => {
     start = starts[index]
     end = starts.get(index + 1) else samples.size
-    Tap { rate, start, samples: copy samples[start..end] }
+    reached = loudest(block_swings(samples[start..end], rate))
+    loudness = if reached < loudest_sound { reached / loudest_sound } else { 1.0 }
+    Tap { rate, start, samples: copy samples[start..end], loudness }
   })
 }

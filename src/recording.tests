@@ -61,7 +61,31 @@ test "what comes before the first strike is a tap only if it's clipped" {
   expect "{split_taps(swell + second_of_ringing(0.2), rate).map(tap => tap.start)}" == starts
 }
 
-test "a sound below 5% of the loudest isn't a strike" {
-  (share, count) = each((0.049, 1), (0.051, 2))
-  expect split_taps(second_of_ringing(0.4 * share) + second_of_ringing(0.4), rate).size == count
+test "a sound below 1% of the loudest isn't a strike, and a louder one's share is known" {
+  share = each(0.0099, 0.0101, 0.049, 0.051)
+  taps = split_taps(second_of_ringing(0.4 * share) + second_of_ringing(0.4), rate)
+  expect taps.map(tap => tap.loudness.round_to(6)) == [share, 1.0].filter(each => each >= 0.01)
+}
+
+test "a faint sound just before a strike doesn't move the start of its tap" {
+  blocks = each(1..=20)
+  touch = second_of_ringing(0.012)[..40 * blocks]
+  taps = split_taps(List.filled(rate - touch.size, 0.0) + touch + second_of_ringing(0.4), rate)
+  expect taps.last()?.start == rate - 40
+  expect taps.size == if blocks <= 2 { 1 } else { 2 }
+}
+
+test "a hum that's there from the start isn't a faint strike" {
+  var rng = random.new(each(0..200))
+  mains = each(25.0, 50.0, 60.0)
+  hum = List.filled_by(4, at => Mode {
+    hertz: mains * F64(at + 1),
+    amplitude: 0.003 * rng.float(),
+    quality: 1e9,
+    start: 6.3 * rng.float(),
+  })
+
+  var sound = synth.ring(hum, rate, 2 * rate)
+  for at, sample in second_of_ringing(0.2) { sound[rate / 2 + at] += sample }
+  expect split_taps(sound, rate).size == 1
 }

@@ -1,7 +1,7 @@
 // Sorts a recording's taps into the clean ones and those that are rejected.
 import ./clipping { has_flat_top, is_inside_scale, is_unclipped, reaches_full_scale }
 import ./notebook { Rate }
-import ./recording { Tap }
+import ./recording { Tap, least_loudness }
 
 // A shorter tap can't tell two low resonances apart.
 const shortest_tap_ms = 100
@@ -11,6 +11,7 @@ pub table Reason | text: Str {
   flat_top       | "clipped, with a flat top"
   silent         | "silent"
   too_short      | "shorter than 0.1 s"
+  too_faint      | "too faint"
 }
 
 // A spectrum can only be made from one of these.
@@ -28,7 +29,8 @@ pub spec fn verdict(tap: Tap) -> Reason? {
   if any sample in tap.samples { not is_inside_scale(sample) } { return :full_scale }
   if has_flat_top(tap.samples) { return :flat_top }
   if every sample in tap.samples { sample == tap.samples[0] } { return :silent }
-  if tap.samples.size < tap.rate / 10 { :too_short } else { none }
+  if tap.samples.size < tap.rate / 10 { return :too_short }
+  if tap.loudness < 0.05 { :too_faint } else { none }
 }
 
 pub spec fn kept(taps: [Tap]) -> [Tap] { taps.filter(tap => verdict(tap) is none) }
@@ -46,6 +48,7 @@ fn fault(tap: Tap) -> Reason? {
   if has_flat_top(tap.samples) { return :flat_top }
   if tap.samples.all(sample => sample == tap.samples[0]) { return :silent }
   if tap.samples.size < tap.rate * shortest_tap_ms / 1000 { return :too_short }
+  if tap.loudness < least_loudness { return :too_faint }
   none
 }
 

@@ -41,6 +41,17 @@ test "silent and short taps are rejected" {
   expect fault(tap_of(ringing(0.5)[..800])) is none
 }
 
+test "a tap below 5% of its recording's loudest sound is too faint, unless it has another fault" {
+  expect fault(Tap { ..tap_of(ringing(0.5)), loudness: 0.05 }) is none
+  (samples, reason) = each(
+    (ringing(0.5), Reason.too_faint),
+    (copy ringing(0.5)[..799], Reason.too_short),
+    (ringing(0.5).map(x => x.clamp(-0.02, 0.02)), Reason.flat_top),
+  )
+
+  expect fault(Tap { ..tap_of(samples), loudness: 0.0499 }) == reason
+}
+
 test "a clipped tap is listed, and its neighbors are kept" {
   clipped = Tap { rate, start: 12_000, samples: ringing(2.0).map(x => x.clamp(-1.0, 1.0)) }
   screened = screen([tap_of(ringing(0.5)), clipped, tap_of(ringing(0.3))])
@@ -95,7 +106,7 @@ test "each strike from 1% of the loudest sound is numbered, and is kept only fro
   modes = [Mode { hertz: 150.0 + 50.0 * rng.float() }, Mode { hertz: 300.0 + 99.0 * rng.float() }]
   is_clipped = rng.chance(0.3)
   tap = synth.ring(modes, rate, rate).map(x => 2.4 * x)
-  var shares = List.filled_by(rng.below(5), _ => [0.007, 0.015, 0.04, 0.07, 0.5][rng.below(5)])
+  var shares = List.filled_by(rng.below(5), _ => [0.007, 0.016, 0.04, 0.08, 0.5][rng.below(5)])
   shares.insert(rng.below(shares.size + 1), if is_clipped { 3.0 } else { 1.0 })
 
   sound = List.filled(rng.below(rate), 0.0)
