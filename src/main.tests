@@ -514,6 +514,45 @@ test "gentle taps beside a loud one are counted and listed" with scenarios {
   expect_report([("lunedì", 72, in_a_quiet_room(taps))], expected)
 }
 
+fn with_hum(take samples: List<F64>, frequencies: [F64], amplitude: F64) -> List<F64> {
+  hum = frequencies.map(hertz => Mode { hertz, amplitude, quality: 1e12, start: hertz })
+  for at, sample in synth.ring(hum, 2400, samples.size) { samples[at] += sample }
+  samples
+}
+
+test "a mains hum isn't a peak, and no resonance is joined to it" with scenarios {
+  expected = """
+    lunedì: 78 g, 1 tap
+      a  103.9 Hz  Sol♯1 −7   0 dB  ends: not found again
+      b  182.0 Hz  Fa♯2 −36   0 dB
+      c  372.0 Hz  Fa♯3 +2   −4 dB
+
+    martedì: 74 g, 1 tap
+      b  176.0 Hz  Fa2 +6     0 dB
+      c  362.0 Hz  Fa♯3 −46  −3 dB
+
+    """
+
+  before = in_a_quiet_room([struck(tones([104.0, 182.0, 372.0], [30, 50, 66]), 2640)])
+  after = in_a_quiet_room([struck(tones([176.0, 362.0], [5, 7]), 2640)])
+  humming = with_hum(after, [50.0, 100.0, 150.0, 250.0], 0.004)
+  expect_report([("lunedì", 78, before), ("martedì", 74, humming)], expected)
+}
+
+test "a resonance is a peak though it rings for long, or lies over a weak hum" with scenarios {
+  expected = """
+    lunedì: 72 g, 2 taps
+      a   87.9 Hz  Fa1 +4   −1 dB
+      b  171.0 Hz  Fa2 −44   0 dB
+      c  349.6 Hz  Fa3 −6   −4 dB
+
+    """
+
+  modes = tones([88.0], [27], 150.0) + tones([171.0, 350.0], [100, 132])
+  sound = in_a_quiet_room([struck(modes, 2880), struck(modes, 2880, 0.4)])
+  expect_report([("lunedì", 72, with_hum(sound, [250.0, 350.0], 0.003))], expected)
+}
+
 // The frequencies at the two ends of each line, in the report of a plate with two sessions.
 fn joins_in(options: Str) -> List<(F64, F64)> {
   var starts = Map<Text, F64>(), joins = List<(F64, F64)>()
