@@ -215,9 +215,9 @@ test "a damped resonance is kept where a loud hum comes before the strike" {
   expect_modes(find(average).charted, [damped], 10)
 }
 
-test "a faint steady hum is a peak" {
+test "a faint steady hum isn't a peak" {
   modes = [Mode { hertz: 100.0, amplitude: 0.001, quality: 1e9 }, Mode { hertz: 350.0 }]
-  expect_modes(peaks_heard(modes, 0.0, 1, 1), modes, 10)
+  expect_modes(peaks_heard(modes, 0.0, 1, 1), modes[1..], 10)
 }
 
 test "a resonance is found in heavy noise" {
@@ -332,4 +332,53 @@ test "more taps in the same noise bring out a resonance that one tap can't show"
   seed = each(0..10)
   expect peaks_heard(modes, 0.02, 1, seed) == []
   expect_modes(peaks_heard(modes, 0.02, 12, seed), modes, 10)
+}
+
+// Up to three taps in one recording, which hums from its start to its end.
+fn heard_over(hum: [Mode], modes: [Mode], edit rng: random.Rng) -> Average {
+  tap_rate = [2400, 6000][rng.below(2)]
+  var sound = List.filled(tap_rate / 4, 0.0), average = Average(band, tap_rate)
+  for _ in 0..=rng.below(3) { sound.append(synth.ring(modes, tap_rate, tap_rate)) }
+  for at, sample in synth.ring(hum, tap_rate, sound.size) { sound[at] += sample }
+  taps = recording.split_taps(synth.with_noise(sound, 0.0001, edit rng), tap_rate)
+  for clean in screening.screen(taps).clean { average.add(clean) }
+  average
+}
+
+test "a steady tone of any frequency is no peak, and the resonances keep their readings" {
+  var rng = random.new(each(0..100))
+  modes = drawn_plate(:as_it_rang, edit rng)
+  base = each(50.0, 60.0, 35.0 * 10.0.pow(rng.float()))
+
+  // A hum that's as strong as a resonance and close beside it can't be told from it.
+  hum = [1.0, 2.0, 3.0, 5.0]
+    .map(harmonic => base * harmonic)
+    .filter(hertz => modes.all(mode => notes.cents_between(mode.hertz, hertz).abs() > 100))
+    .map(hertz => Mode { hertz, amplitude: 0.01 * rng.float(), quality: 1e12, start: hertz })
+
+  average = heard_over(hum, modes, edit rng)
+  real = prominent(average.searched_spectrum())
+    .filter(peak => modes.any(mode => is_reading_of(peak, mode)))
+  expect not real.is_empty()
+  expect find(average) == Found { charted: real, uncharted: [] }
+}
+
+test "a resonance is a peak however long it rings, even in a short tap" {
+  modes = [Mode { hertz: each(65.0, 100.0, 350.0, 900.0), quality: each(100.0, 300.0, 800.0) }]
+  samples = synth.ring(modes, rate, rate / each(1, 2, 5))
+  expect_modes(peaks_in(band, [Tap { rate, start: 0, samples }]), modes, 10)
+}
+
+test "a resonance is a peak over a much weaker hum at its own frequency" {
+  var rng = random.new(each(0..100))
+  mode = Mode { hertz: 70.0 * 8.0.pow(rng.float()), amplitude: 0.3 }
+  hum = Mode { ..mode, amplitude: 0.01 * rng.float(), quality: 1e12, start: tau * rng.float() }
+  peaks = find(heard_over([hum], [mode], edit rng)).charted
+  expect not peaks.is_empty() and peaks.all(peak => is_reading_of(peak, mode))
+}
+
+test "two resonances aren't taken for a steady tone where their beat makes up for their fading" {
+  modes = [Mode { hertz: 90.0 }, Mode { hertz: 93.0, start: tau * F64(each(0..24)) / 24.0 }]
+  samples = synth.ring(modes, rate, rate / each(1, 2, 4))
+  expect not peaks_in(band, [Tap { rate, start: 0, samples }]).is_empty()
 }
