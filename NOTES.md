@@ -1,9 +1,6 @@
 # Notes
 
 ## Open questions
-- Should a steady hum be left out? It counts as a peak, against rule 6, and a resonance at 104 Hz
-  that isn't heard again can be joined to a mains hum at 100 Hz. Dropping what doesn't fade could
-  also drop a resonance that lies under the hum, against rule 7.
 - Should a tap that bounces be rejected and listed? A second strike within 0.1 s stays in the same
   tap, and more often than not it gives false peaks.
 - Does the recorder suppress noise, or are the files edited? If the hiss stops partway through a
@@ -39,17 +36,20 @@
   the exit code, but a file that can't be read stops the run.
 - A link to a recording is that same recording, so a session can't name both.
 - The first second of each clean tap is averaged by power, so a harder tap counts for more.
-- Levels are counted from each session's own strongest point in the band, and can't be compared
-  between rows.
+- Levels are counted from each session's own strongest point in the band, even if that's a hum, and
+  can't be compared between rows.
 - A peak rises at least 4 dB above the valleys beside it, clears the recording's noise, and is
-  within 45 dB of the strongest. A steady hum in the band counts as a peak.
+  within 45 dB of the strongest.
 - More taps let a peak stand closer to the noise, but only as far as they're about equally noisy.
 - A peak also has to ring on after the strike. With the strike faded out, it loses at most 22 dB,
   and stays 0.5 dB above the mean of the levels 1.5 half widths to either side. One that's narrower
   than so short a tap can ring has to top both sides. A summit that holds an eighth of all the
   sound is spared this test.
-- A hump that fails the test is still drawn in the spectrum. It has no report line, dot, label or
-  track, and plays no part in a match.
+- A steady tone isn't a peak, whatever its frequency. That's a summit which is mostly still sounding
+  in the second half of the taps, and fades by less than 1.5 dB a second. Where noise or a neighbor
+  blurs it, it may seem to fade by up to 12. One that swells or dips, as a beat does, isn't steady.
+- A hump or a steady tone is still drawn in the spectrum. It has no report line, dot, label or
+  track, and plays no part in a match, even from outside the band.
 - An octave on each side of the band is searched too, as far as the sample rate allows, and a peak
   there is a rival for a match. It's never shown or joined, so the track of a resonance that leaves
   the band ends as if it had gone unheard. The band has to end below half of the sample rate.

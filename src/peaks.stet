@@ -1,6 +1,6 @@
 // Picks the prominent resonances out of a spectrum.
 import math
-import ./spectrum { Average, Band, Spectrum, Strike, points_per_octave }
+import ./spectrum { Average, Band, Spectrum, Strike, cents_per_point, points_per_octave }
 
 // `level` is in decibels from the strongest charted point of the same spectrum.
 pub data Peak { hertz: F64, level: F64 }
@@ -26,6 +26,20 @@ const least_width_times_seconds = 0.4
 // stay this far above the mean of the levels on its two sides.
 const most_ringing_loss = 22.0
 const least_ringing_rise = 0.5
+
+// A summit is made by a lasting tone if the taps' tails hold these shares of its amplitude, and of
+// its rise over the spectrum 60 cents to either side.
+const lasting_share = 0.15
+const lasting_share_of_rise = 0.6
+const side_points = 60 / cents_per_point
+
+// In decibels a second. A tone that fades more slowly than the first is steady, and one that fades
+// as fast as the second isn't. Between them, it depends on how clearly the tone is heard.
+const slowest_fading = 1.5
+const sure_fading = 12.0
+
+// A steady tone may waver by this many decibels. Two resonances that beat waver by more.
+const most_wavering = 1.0
 
 // How many decibels a peak's rise has to clear the noise by. The noise in a single tap has tall
 // spikes of its own, which each further tap helps to average away.
@@ -126,6 +140,56 @@ fn is_ringing(average: Average, sound: Spectrum, point: Size) -> Bool {
   })
 }
 
+// Whether most of a summit is still sounding in the taps' tails, where the noise is measured. That
+// isn't so of a resonance over a weaker hum.
+fn is_lasting(sound: Spectrum, point: Size) -> Bool {
+  summit = amplitude(sound.levels[point])
+  below = amplitude(sound.levels[max(point - side_points, 0)])
+  above = amplitude(sound.levels[min(point + side_points, sound.levels.size - 1)])
+  rise = summit - (below + above) / 2.0
+  amplitude(sound.noise[point]) >= max(lasting_share * summit, lasting_share_of_rise * rise)
+}
+
+// The frequency of the tone that lasts at a summit. It may be a hertz and a point or so away.
+fn lasting_hertz(average: Average, summit: F64) -> F64 {
+  seconds = average.longest_seconds()
+  steps = ((1.0 + 0.004 * summit) * seconds).to_int() else panic("a frequency is finite")
+  tried = List.filled_by(2 * steps + 1, step => summit + F64(step - steps) / seconds)
+  tried.max_by(hertz => average.half_level(:late, hertz)) else panic("the summit itself is tried")
+}
+
+// How many decibels noise and neighbors could move a tone that's heard at `level`. That's judged on
+// its quieter side, since the other may hold a neighbor itself, and not just what leaks from it.
+fn level_doubt(average: Average, hertz: F64, level: F64) -> F64 {
+  var below = 0.0, above = 0.0
+  for cycles in [2.0, 3.0, 4.0] {
+    below = max(below, amplitude(average.half_level(:early, hertz, -cycles) - level))
+    above = max(above, amplitude(average.half_level(:early, hertz, cycles) - level))
+  }
+
+  20.0 * (1.0 + 4.0 * min(below, above)).log10()
+}
+
+// Whether a summit is a hum or another tone that holds its level to the end of the taps.
+fn is_steady(average: Average, sound: Spectrum, point: Size) -> Bool {
+  if not is_lasting(sound, point) { return false }
+
+  hertz = lasting_hertz(average, sound.band.hertz_at(F64(point)))
+  early = average.half_level(:early, hertz)
+  middle = average.half_level(:middle, hertz)
+  late = average.half_level(:late, hertz)
+  doubt = level_doubt(average, hertz, late)
+  seconds = average.longest_seconds() / 2.0
+  highest = max(early, max(middle, late))
+  lowest = min(early, min(middle, late))
+  highest - late < doubt.clamp(slowest_fading * seconds, sure_fading * seconds)
+    and highest - lowest < doubt + most_wavering
+}
+
+fn is_resonance(average: Average, sound: Spectrum, point: Size) -> Bool {
+  is_ringing(average, sound, point) and not is_steady(average, sound, point)
+}
+
 // Finds the summit between the points, from a parabola through the three highest. The frequency is
 // rounded here, so that the note name is that of the number which the maker reads.
 fn refined(levels: [F64], point: Size, band: Band) -> Peak {
@@ -156,9 +220,13 @@ pub fn rise_within(peaks: [Peak], band: Band) -> Bool {
 
 // Returns the peaks in the charted band and around it, from the lowest frequency up.
 fn search(average: Average) -> List<Peak> {
-  // The test for humps only removes summits. Each reading comes from the spectrum alone.
+  // The tests for humps and steady tones only remove summits. Each reading comes from the spectrum
+  // alone.
   spec heard = average.searched_spectrum()
-  spec kept = summits(heard).filter(point => is_ringing(average, heard, point))
+  spec kept = summits(heard).filter(point => {
+    is_ringing(average, heard, point) and not is_steady(average, heard, point)
+  })
+
   claim result.size == kept.size and every at, point in kept {
     identical(result[at], refined(heard.levels, point, heard.band))
       and identical(result[at].level, heard.levels[point])
@@ -168,7 +236,7 @@ fn search(average: Average) -> List<Peak> {
   claim rise_within(result, heard.band)
 
   sound = average.searched_spectrum()
-  ringing = summits(sound).filter(point => is_ringing(average, sound, point))
+  ringing = summits(sound).filter(point => is_resonance(average, sound, point))
   peaks = ringing.map(point => refined(sound.levels, point, sound.band))
   if not rise_within(peaks, sound.band) { panic("a summit is wider than its reading's rounding") }
   peaks

@@ -4,12 +4,21 @@ import ./notebook { Rate, Recorder }
 
 // One tap, from just before its strike until the next. Full scale is 1, and `start` is the
 // position of its first sample in the recording. `loudness` is the share of the recording's loudest
-// sound that it reaches.
-pub data Tap { rate: Rate, start: Size, samples: List<F64>, loudness: F64 = 1.0 }
+// sound that it reaches, and `before` has the samples that lead up to it.
+pub data Tap {
+  rate: Rate,
+  start: Size,
+  samples: List<F64>,
+  loudness: F64 = 1.0,
+  before: List<F64> = [],
+}
 
 pub spec fn Tap.end(self) -> Int { @start + @samples.size }
 
 pub data BadSample { line: Int }
+
+// A tap's `before` is this long, which is more than a cycle of mains hum.
+const before_ms = 25
 
 // Strikes are found in blocks of this length.
 const blocks_per_second = 100
@@ -68,6 +77,9 @@ fn swing(samples: [F64]) -> F64 {
 
   highest - lowest
 }
+
+// The swing of what was already sounding when the plate was struck.
+pub fn Tap.background(self) -> F64 { swing(@before) }
 
 fn block_swings(samples: [F64], rate: Rate) -> List<F64> {
   samples.chunks(rate / blocks_per_second).map(block => swing(block))
@@ -158,6 +170,7 @@ pub fn split_taps(samples: [F64], rate: Rate) -> List<Tap> {
     end = starts.get(index + 1) else samples.size
     reached = loudest(block_swings(samples[start..end], rate))
     loudness = if reached < loudest_sound { reached / loudest_sound } else { 1.0 }
-    Tap { rate, start, samples: copy samples[start..end], loudness }
+    before = copy samples[..start].last_items(rate * before_ms / 1000)
+    Tap { rate, start, samples: copy samples[start..end], loudness, before }
   })
 }

@@ -15,7 +15,11 @@ pub table Reason | text: Str {
 }
 
 // A spectrum can only be made from one of these.
-pub type CleanTap { pub readonly rate: Rate, pub readonly samples: List<F64> }
+pub type CleanTap {
+  pub readonly rate: Rate,
+  pub readonly samples: List<F64>,
+  pub readonly background: F64,
+}
   claim every sample in @samples { -0.99 < sample < 0.99 }
   claim not has_flat_top(@samples)
 
@@ -84,7 +88,7 @@ pub fn screen(taps: [Tap]) -> Screened {
       seconds = F64(tap.start) / F64(tap.rate)
       rejected.push(Rejection { number: index + 1, seconds, reason })
     } else {
-      clean.push(CleanTap { rate: tap.rate, samples: tap.samples })
+      clean.push(CleanTap { rate: tap.rate, samples: tap.samples, background: tap.background() })
     }
   }
 

@@ -102,8 +102,9 @@ fn tail_of(samples: [F64]) -> [F64] {
   sound[(sound.size - 1) / 2..]
 }
 
-// The moments that may be a tap's strike: when it first reaches this share of its loudest. The
-// first sound may be only a hum, and beats may put off the loudest until a resonance has died.
+// The moments that may be a tap's strike: when it first tops the background and reaches this share
+// of its loudest. The first sound may be only a knock, and beats may put off the loudest until a
+// resonance has died.
 pub table Strike | share: F64 {
   first_sound    | 0.1
   loudest        | 1.0
@@ -114,7 +115,7 @@ data KeptTap { rate: F64, samples: List<F64>, strikes: List<Size> }
 
 // The rate is lowered to save memory, but only to eight times the top of the band, or of a plate's
 // strong resonances if that's higher, so that what folds back into the band is faint.
-fn KeptTap.new(sound: [F64], rate: Rate, band: Band) -> KeptTap {
+fn KeptTap.new(sound: [F64], rate: Rate, background: F64, band: Band) -> KeptTap {
   step = (F64(rate) / (8.0 * max(band.high, 1000.0))).to_int_clamped(1, rate)
   count = sound.size.ceil_div(step)
   samples = List.filled_by(count, at => smoothed(sound, F64(at * step), F64(step)))
@@ -123,7 +124,8 @@ fn KeptTap.new(sound: [F64], rate: Rate, band: Band) -> KeptTap {
   loudness = samples.map(sample => (sample - offset).abs())
   loudest = loudness.max_by(each => each) else panic("a clean tap has samples")
   strikes: List<Size> = Strike.all.map(strike => {
-    loudness.find_where(each => each >= strike.share * loudest) else panic("no share is above 1")
+    least = background.clamp(strike.share * loudest, loudest)
+    loudness.find_where(each => each >= least) else panic("the loudest sample is loud enough")
   })
 
   KeptTap { rate: F64(rate) / F64(step), samples, strikes }
@@ -135,6 +137,20 @@ fn KeptTap.ringing_power(self, hertz: F64, strike: Strike, seconds: F64) -> F64 
   rest = @from(strike)
   heard = rest[..(seconds * @rate).to_int_clamped(1, rest.size)]
   fft.power_at(shaped(heard, fade_in_early(heard.size)), hertz / @rate) / (@rate * @rate)
+}
+
+// Half of a tap, which starts so many quarters of the way through it.
+pub table Half | quarters: Int {
+  early        | 0
+  middle       | 1
+  late         | 2
+}
+
+fn KeptTap.half_power(self, half: Half, hertz: F64, extra_cycles: F64) -> F64 {
+  rest = @from(:first_sound)
+  heard = rest[rest.size * half.quarters / 4..][..rest.size.ceil_div(2)]
+  frequency = hertz / @rate + extra_cycles / F64(heard.size)
+  fft.power_at(shaped(heard, fade_in_and_out(heard.size)), frequency) / (@rate * @rate)
 }
 
 // `levels` has the decibels at each point of the band, counted from the strongest that's charted,
@@ -190,7 +206,7 @@ pub fn Average.add(edit self, tap: CleanTap) {
   noise = powers_of(shaped(tail, tail_window), tap.rate, @searched, @sound.size)
   @tap_noises.push(noise.map(power => scale * power))
 
-  @taps.push(KeptTap(unpadded(heard), tap.rate, @band))
+  @taps.push(KeptTap(unpadded(heard), tap.rate, tap.background, @band))
 }
 
 // A power of 0 has no logarithm.
@@ -233,6 +249,12 @@ pub fn Average.searched_spectrum(self) -> Spectrum { @part(@searched, 0) }
 // isn't heard. It's on the same scale as the spectrum's levels.
 pub fn Average.ringing_level(self, hertz: F64, strike: Strike, seconds: F64) -> F64 {
   decibels(math.sum_of(@taps, tap => tap.ringing_power(hertz, strike, seconds))) - @strongest()
+}
+
+// The level at `hertz` in one half of each tap, or at the frequency beside it that has
+// `extra_cycles` more in that time.
+pub fn Average.half_level(self, half: Half, hertz: F64, extra_cycles: F64 = 0.0) -> F64 {
+  decibels(math.sum_of(@taps, tap => tap.half_power(half, hertz, extra_cycles))) - @strongest()
 }
 
 // The share of all the sound that a resonance would hold, if it had its summit at `point` and fell
