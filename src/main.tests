@@ -553,6 +553,49 @@ test "a resonance is a peak though it rings for long, or lies over a weak hum" w
   expect_report([("lunedì", 72, with_hum(sound, [250.0, 350.0], 0.003))], expected)
 }
 
+// The same sound again, `delay` samples later and `strength` times as hard.
+fn bounced(samples: [F64], delay: Size, strength: F64) -> List<F64> {
+  var sound = copy samples
+  for at in delay..samples.size { sound[at] += strength * samples[at - delay] }
+  sound
+}
+
+test "a tap that bounces is rejected, in the report, on the chart and beside it" with scenarios {
+  sound = in_a_quiet_room([bounced(struck(tones([90.0, 170.0, 350.0], [1, 2, 3]), 2640), 192, 0.8)])
+  listed = "1.txt, tap 1 at 0.3 s: struck twice"
+  scenarios.run(main, autostart: false, () => {
+    write_file("p/notebook.txt", "{heading}session: lunedì\nweight: 72\nrate: 2400\ntaps: 1.txt")
+    write_file("p/1.txt", as_16_bit(sound))
+    expect run_command("report p").stdout
+      .ends_with("0 of 1 tap\n  no clean taps\n  rejected {listed}\n")
+    charted = run_command("chart p")
+    expect charted.stdout.contains(">lunedì: {listed}<")
+    expect charted.stderr == "tapchart: rejected lunedì: {listed}\n"
+  })
+}
+
+test "a single strike whose tones beat is clean, beside one that bounces" with scenarios {
+  expected = """
+    lunedì: 72 g, 2 of 4 taps
+      a  169.8 Hz  Mi2 +44   −6 dB
+      b  339.5 Hz  Mi3 +43    0 dB
+      c  365.6 Hz  Fa♯3 −29  −2 dB
+      rejected 1.txt, tap 2 at 1.5 s: struck twice
+      rejected 1.txt, tap 4 at 3.9 s: clipped at full scale
+
+    """
+
+  modes = tones([170.0, 340.0, 365.0], [26, 100, 88])
+  taps = [
+    struck(modes, 2880),
+    bounced(struck(modes, 2880), 216, 0.8),
+    struck(modes, 2880, 0.6),
+    bounced(struck(modes, 2640, 2.0), 216, 0.5),
+  ]
+
+  expect_report([("lunedì", 72, in_a_quiet_room(taps))], expected)
+}
+
 // The frequencies at the two ends of each line, in the report of a plate with two sessions.
 fn joins_in(options: Str) -> List<(F64, F64)> {
   var starts = Map<Text, F64>(), joins = List<(F64, F64)>()
