@@ -122,3 +122,70 @@ test "each strike from 1% of the loudest sound is numbered, and is kept only fro
   expect screened.rejected.map(listed => "{listed.number}: {listed.reason.text}") == expected
   expect screened.clean.size == shares.count(share => 0.05 <= share <= 1.0)
 }
+
+// Three quarters of a second of a plate with up to five resonances, two of which may beat. Its
+// loudest sample is 0.15.
+fn drawn_strike(tap_rate: Int, edit rng: random.Rng) -> List<F64> {
+  var frequencies = List.filled_by(1 + rng.below(4), _ => 70.0 * 10.0.pow(rng.float()))
+  if rng.chance(0.5) { frequencies.push(frequencies[0] + 5.0 + 35.0 * rng.float()) }
+  spread = if rng.chance(0.5) { 0.0 } else { tau }
+  modes = frequencies.map(hertz => Mode {
+    hertz,
+    amplitude: 0.3.pow(rng.float()),
+    quality: 25.0 + 75.0 * rng.float(),
+    start: spread * rng.float(),
+  })
+
+  sound = synth.ring(modes, tap_rate, tap_rate * 3 / 4)
+  loudest = sound.max_by(x => x.abs()) else panic("a tap has samples")
+  sound.map(x => 0.15 * x / loudest.abs())
+}
+
+// The fault of each tap in a recording of a drawn plate that's struck again after `seconds`.
+fn faults_of_bounce(seconds: F64, strength: F64, edit rng: random.Rng) -> List<Reason?> {
+  tap_rate = [2048, 2400, 8000, 22_050][rng.below(4)]
+  strike = drawn_strike(tap_rate, edit rng)
+  waiting = if rng.chance(0.2) { 0 } else { rng.below(tap_rate / 4) }
+  var sound = List.filled(waiting, 0.0) + strike
+  again = waiting + ((seconds * F64(tap_rate)).to_int() else panic("it's a short time"))
+  for at in again..sound.size { sound[at] += strength * strike[at - again] }
+
+  hum = Mode { hertz: 100.0, amplitude: 0.005 * F64(rng.below(2)), quality: 1e12 }
+  offset = 0.05 * F64(rng.below(2))
+  for at, sample in synth.ring([hum], tap_rate, sound.size) { sound[at] += sample + offset }
+  samples = synth.with_noise(sound, 0.0001 * F64(rng.below(3)), edit rng)
+  recording.split_taps(samples, tap_rate).map(tap => fault(tap))
+}
+
+test "a tap that's struck again, at least half as hard and 0.02 to 0.15 s later, is rejected" {
+  var rng = random.new(each(0..100))
+  seconds = each(0.02, 0.02 + 0.13 * rng.float(), 0.15)
+  faults = faults_of_bounce(seconds, each(0.5, 0.5 + 2.0 * rng.float()), edit rng)
+
+  // A late strike may be split off as a tap of its own.
+  reasons = faults.filter_map(reason => reason?.text)
+  if seconds > 0.1 and faults.size == 2 {
+    expect not reasons.has("struck twice") and faults[1] is none
+  } else {
+    expect faults.size == 1 and reasons == ["struck twice"]
+  }
+}
+
+test "a tap is clean if it's struck once, or again only slightly, or outside that time" {
+  var rng = random.new(each(0..200))
+  (seconds, strength) = each((0.0, 0.0), (0.15 * rng.float(), 0.15), (0.003, 0.8), (0.165, 0.8))
+  expect faults_of_bounce(seconds, strength, edit rng).all(reason => reason is none)
+}
+
+test "a ring that's cut off into silence wasn't struck twice" {
+  samples = synth.ring([Mode { hertz: 90.0, quality: 200.0 }], rate, 800 + 10 * each(0..40))
+  expect fault(tap_of(samples + List.filled(rate / 2, 0.0))) is none
+}
+
+test "a tap that bounces is listed for any other fault first" {
+  var samples = ringing(0.3)
+  for at, sample in ringing(0.3)[..1600] { samples[400 + at] += sample }
+  expect fault(tap_of(samples))?.text == "struck twice"
+  expect fault(Tap { ..tap_of(samples), loudness: 0.02 }) == :too_faint
+  expect fault(tap_of(samples[..799])) == :too_short
+}
