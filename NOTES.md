@@ -1,8 +1,6 @@
 # Notes
 
 ## Open questions
-- Should a tap that bounces be rejected and listed? A second strike within 0.1 s stays in the same
-  tap, and more often than not it gives false peaks.
 - Does the recorder suppress noise, or are the files edited? If the hiss stops partway through a
   tap, its spikes pass for peaks. And samples that are saved to three significant digits can make a
   clean tap look flat-topped. The tool assumes that recordings are untouched.

@@ -67,7 +67,7 @@ pub fn parse_samples(text: Str, recorder: Recorder) -> List<F64> {
 }
 
 // The distance from the lowest sample to the highest, which a constant offset doesn't change.
-fn swing(samples: [F64]) -> F64 {
+pub fn swing(samples: [F64]) -> F64 {
   first = samples.first() else return 0.0
   var lowest = first, highest = first
   for sample in samples {

@@ -1,4 +1,5 @@
 // Sorts a recording's taps into the clean ones and those that are rejected.
+import ./bounce { is_struck_twice }
 import ./clipping { has_flat_top, is_inside_scale, is_unclipped, reaches_full_scale }
 import ./notebook { Rate }
 import ./recording { Tap, least_loudness }
@@ -12,6 +13,7 @@ pub table Reason | text: Str {
   silent         | "silent"
   too_short      | "shorter than 0.1 s"
   too_faint      | "too faint"
+  struck_twice   | "struck twice"
 }
 
 // A spectrum can only be made from one of these.
@@ -34,7 +36,8 @@ pub spec fn verdict(tap: Tap) -> Reason? {
   if has_flat_top(tap.samples) { return :flat_top }
   if every sample in tap.samples { sample == tap.samples[0] } { return :silent }
   if tap.samples.size < tap.rate / 10 { return :too_short }
-  if tap.loudness < 0.05 { :too_faint } else { none }
+  if tap.loudness < 0.05 { return :too_faint }
+  if is_struck_twice(tap) { :struck_twice } else { none }
 }
 
 pub spec fn kept(taps: [Tap]) -> [Tap] { taps.filter(tap => verdict(tap) is none) }
@@ -53,6 +56,7 @@ fn fault(tap: Tap) -> Reason? {
   if tap.samples.all(sample => sample == tap.samples[0]) { return :silent }
   if tap.samples.size < tap.rate * shortest_tap_ms / 1000 { return :too_short }
   if tap.loudness < least_loudness { return :too_faint }
+  if is_struck_twice(tap) { return :struck_twice }
   none
 }
 

@@ -189,3 +189,10 @@ test "a tap that bounces is listed for any other fault first" {
   expect fault(Tap { ..tap_of(samples), loudness: 0.02 }) == :too_faint
   expect fault(tap_of(samples[..799])) == :too_short
 }
+
+// Values that repeat, as those of a quiet or a damaged recording do.
+test "any sound, at any rate, is judged without a panic" (steps: List<i8>, tap_rate: Rate) {
+  held = tap_rate / 10 / max(steps.size, 1) + 1
+  samples = steps.flat_map(step => List.filled(held, F64(step) / 200.0))
+  _ = is_struck_twice(Tap { rate: tap_rate, start: 0, samples })
+}
