@@ -45,7 +45,8 @@
   sound is spared this test.
 - A steady tone isn't a peak, whatever its frequency. That's a summit which is mostly still sounding
   in the second half of the taps, and fades by less than 1.5 dB a second. Where noise or a neighbor
-  blurs it, it may seem to fade by up to 12. One that swells or dips, as a beat does, isn't steady.
+  blurs it, it may seem to fade by up to 9, unless it plainly began with a strike. One that swells
+  or dips, as a beat does, isn't steady.
 - A hump or a steady tone is still drawn in the spectrum. It has no report line, dot, label or
   track, and plays no part in a match, even from outside the band.
 - An octave on each side of the band is searched too, as far as the sample rate allows, and a peak

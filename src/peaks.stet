@@ -36,7 +36,7 @@ const side_points = 60 / cents_per_point
 // In decibels a second. A tone that fades more slowly than the first is steady, and one that fades
 // as fast as the second isn't. Between them, it depends on how clearly the tone is heard.
 const slowest_fading = 1.5
-const sure_fading = 12.0
+const sure_fading = 9.0
 
 // A steady tone may waver by this many decibels. Two resonances that beat waver by more.
 const most_wavering = 1.0
@@ -178,10 +178,14 @@ fn is_steady(average: Average, sound: Spectrum, point: Size) -> Bool {
   early = average.half_level(:early, hertz)
   middle = average.half_level(:middle, hertz)
   late = average.half_level(:late, hertz)
-  doubt = level_doubt(average, hertz, late)
   seconds = average.longest_seconds() / 2.0
   highest = max(early, max(middle, late))
   lowest = min(early, min(middle, late))
+
+  // Only a tone that may have been sounding already gets the benefit of the doubt.
+  if average.begins_at_a_strike(hertz) { return highest - lowest < slowest_fading * seconds }
+
+  doubt = level_doubt(average, hertz, late)
   highest - late < doubt.clamp(slowest_fading * seconds, sure_fading * seconds)
     and highest - lowest < doubt + most_wavering
 }

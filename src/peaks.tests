@@ -382,3 +382,20 @@ test "two resonances aren't taken for a steady tone where their beat makes up fo
   samples = synth.ring(modes, rate, rate / each(1, 2, 4))
   expect not peaks_in(band, [Tap { rate, start: 0, samples }]).is_empty()
 }
+
+test "in a quiet room, resonances that ring for long aren't taken for hum where they crowd" {
+  var rng = random.new(each(0..100)), average = Average(band, rate)
+  lowest = 70.0 + 30.0 * rng.float()
+  modes = List.filled_by(3, at => Mode {
+    hertz: lowest + 10.0 * F64(at),
+    quality: 150.0 + 250.0 * rng.float(),
+    start: tau * rng.float(),
+  })
+
+  sound = List.filled(rate / 4, 0.0) + synth.ring(modes, rate, rate / each(1, 2))
+  taps = recording.split_taps(synth.with_noise(sound, 0.0001, edit rng), rate)
+  for clean in screening.screen(taps).clean { average.add(clean) }
+  searched = average.searched_spectrum()
+  expect not summits(searched).is_empty()
+  expect not summits(searched).any(point => is_steady(average, searched, point))
+}

@@ -78,8 +78,10 @@ pub fn swing(samples: [F64]) -> F64 {
   highest - lowest
 }
 
-// The swing of what was already sounding when the plate was struck.
-pub fn Tap.background(self) -> F64 { swing(@before) }
+// The swing of what was already sounding when the plate was struck, if that was recorded.
+pub fn Tap.background(self) -> F64? {
+  if @before.is_empty() { none } else { swing(@before) }
+}
 
 fn block_swings(samples: [F64], rate: Rate) -> List<F64> {
   samples.chunks(rate / blocks_per_second).map(block => swing(block))

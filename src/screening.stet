@@ -20,7 +20,7 @@ pub table Reason | text: Str {
 pub type CleanTap {
   pub readonly rate: Rate,
   pub readonly samples: List<F64>,
-  pub readonly background: F64,
+  pub readonly background: F64?,
 }
   claim every sample in @samples { -0.99 < sample < 0.99 }
   claim not has_flat_top(@samples)

@@ -111,11 +111,11 @@ pub table Strike | share: F64 {
 }
 
 // A tap that's kept to be listened to again. `strikes` has the position of each Strike.
-data KeptTap { rate: F64, samples: List<F64>, strikes: List<Size> }
+data KeptTap { rate: F64, samples: List<F64>, strikes: List<Size>, background: F64? }
 
 // The rate is lowered to save memory, but only to eight times the top of the band, or of a plate's
 // strong resonances if that's higher, so that what folds back into the band is faint.
-fn KeptTap.new(sound: [F64], rate: Rate, background: F64, band: Band) -> KeptTap {
+fn KeptTap.new(sound: [F64], rate: Rate, background: F64?, band: Band) -> KeptTap {
   step = (F64(rate) / (8.0 * max(band.high, 1000.0))).to_int_clamped(1, rate)
   count = sound.size.ceil_div(step)
   samples = List.filled_by(count, at => smoothed(sound, F64(at * step), F64(step)))
@@ -124,14 +124,16 @@ fn KeptTap.new(sound: [F64], rate: Rate, background: F64, band: Band) -> KeptTap
   loudness = samples.map(sample => (sample - offset).abs())
   loudest = loudness.max_by(each => each) else panic("a clean tap has samples")
   strikes: List<Size> = Strike.all.map(strike => {
-    least = background.clamp(strike.share * loudest, loudest)
+    least = (background else 0.0).clamp(strike.share * loudest, loudest)
     loudness.find_where(each => each >= least) else panic("the loudest sample is loud enough")
   })
 
-  KeptTap { rate: F64(rate) / F64(step), samples, strikes }
+  KeptTap { rate: F64(rate) / F64(step), samples, strikes, background }
 }
 
 fn KeptTap.from(self, strike: Strike) -> [F64] { @samples[@strikes[Int(strike)]..] }
+
+fn KeptTap.seconds(self) -> F64 { F64(@from(:first_sound).size) / @rate }
 
 fn KeptTap.ringing_power(self, hertz: F64, strike: Strike, seconds: F64) -> F64 {
   rest = @from(strike)
@@ -151,6 +153,11 @@ fn KeptTap.half_power(self, half: Half, hertz: F64, extra_cycles: F64) -> F64 {
   heard = rest[rest.size * half.quarters / 4..][..rest.size.ceil_div(2)]
   frequency = hertz / @rate + extra_cycles / F64(heard.size)
   fft.power_at(shaped(heard, fade_in_and_out(heard.size)), frequency) / (@rate * @rate)
+}
+
+// A tone's amplitude comes out of `half_power` multiplied by an eighth of the tap's seconds.
+fn KeptTap.late_amplitude(self, hertz: F64) -> F64 {
+  8.0 * @half_power(:late, hertz, 0.0).sqrt() / @seconds()
 }
 
 // `levels` has the decibels at each point of the band, counted from the strongest that's charted,
@@ -257,6 +264,11 @@ pub fn Average.half_level(self, half: Half, hertz: F64, extra_cycles: F64 = 0.0)
   decibels(math.sum_of(@taps, tap => tap.half_power(half, hertz, extra_cycles))) - @strongest()
 }
 
+// Whether the room was too quiet before some tap to hold the tone that it ends with at `hertz`.
+pub fn Average.begins_at_a_strike(self, hertz: F64) -> Bool {
+  @taps.any(tap => tap.background is some(swing) and swing < tap.late_amplitude(hertz) / 2.0)
+}
+
 // The share of all the sound that a resonance would hold, if it had its summit at `point` and fell
 // to half of that power `half_width` hertz to either side.
 pub fn Average.share_at(self, point: Size, half_width: F64) -> F64 {
@@ -265,5 +277,5 @@ pub fn Average.share_at(self, point: Size, half_width: F64) -> F64 {
 
 // How long the longest tap sounds for, without the silence before and after it.
 pub fn Average.longest_seconds(self) -> F64 {
-  @taps.map(tap => F64(tap.from(:first_sound).size) / tap.rate).max_by(each => each) else 0.0
+  @taps.map(tap => tap.seconds()).max_by(each => each) else 0.0
 }
