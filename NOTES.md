@@ -1,9 +1,7 @@
 # Notes
 
 ## Open questions
-- Does the recorder suppress noise, or are the files edited? If the hiss stops partway through a
-  tap, its spikes pass for peaks. And samples that are saved to three significant digits can make a
-  clean tap look flat-topped. The tool assumes that recordings are untouched.
+None.
 
 ## Rules that must always hold
 1. A tap that's rejected, for any reason, never shapes a spectrum, and I'm always told which it was
@@ -17,6 +15,8 @@
    a hump never changes its reading.
 8. My notebook and my recordings are never overwritten, and saving a chart never destroys anything
    but an earlier chart.
+9. A plain, single tap in a quiet room is clean, and no test for hum, bounces or faint taps changes
+   its readings.
 
 ## Other rules
 - A strike is a sound three times as loud as the tenth of a second before it, and at least 1% of the
