@@ -191,6 +191,8 @@ fn is_steady(average: Average, sound: Spectrum, point: Size) -> Bool {
 }
 
 fn is_resonance(average: Average, sound: Spectrum, point: Size) -> Bool {
+  claim result == (is_ringing(average, sound, point) and not is_steady(average, sound, point))
+
   is_ringing(average, sound, point) and not is_steady(average, sound, point)
 }
 
@@ -227,10 +229,7 @@ fn search(average: Average) -> List<Peak> {
   // The tests for humps and steady tones only remove summits. Each reading comes from the spectrum
   // alone.
   spec heard = average.searched_spectrum()
-  spec kept = summits(heard).filter(point => {
-    is_ringing(average, heard, point) and not is_steady(average, heard, point)
-  })
-
+  spec kept = summits(heard).filter(point => is_resonance(average, heard, point))
   claim result.size == kept.size and every at, point in kept {
     identical(result[at], refined(heard.levels, point, heard.band))
       and identical(result[at].level, heard.levels[point])

@@ -84,6 +84,8 @@ pub fn Tap.background(self) -> F64? {
 }
 
 fn block_swings(samples: [F64], rate: Rate) -> List<F64> {
+  claim every block in 0..result.size { block * (rate / blocks_per_second) < samples.size }
+
   samples.chunks(rate / blocks_per_second).map(block => swing(block))
 }
 
