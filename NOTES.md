@@ -1,7 +1,8 @@
 # Notes
 
 ## Open questions
-None.
+- Is a target with more than one decimal among "the frequencies as printed"? It's used as written,
+  and only the peaks as printed. Apart from exact halves, that can only change the grams to go.
 
 ## Rules that must always hold
 1. A tap that's rejected, for any reason, never shapes a spectrum, and I'm always told which it was
@@ -17,6 +18,10 @@ None.
    but an earlier chart.
 9. A plain, single tap in a quiet room is clean, and no test for hum, bounces or faint taps changes
    its readings.
+10. A peak bears a mode's number exactly when I named a peak of its own unbroken track so. Naming
+    never changes a peak, a join or a break.
+11. No session has two peaks of one mode, and no peak has two modes.
+12. A mode's figures come from its own peaks, and a missing reading is never filled in.
 
 ## Other rules
 - A strike is a sound three times as loud as the tenth of a second before it, and at least 1% of the
@@ -58,6 +63,16 @@ None.
 - A peak that isn't joined is marked as doubtful if a peak of the next session misses by at most 200
   cents, and otherwise as not found.
 - A broken track never resumes. A session with no clean taps keeps its row and breaks every track.
+- A mode's number is written in digits, so `mode 05` repeats `mode 5`.
+- A `mode` line is compared with the peaks as printed, to nine decimals. Exactly 3% is within 3%.
+- A `mode` line inside the band is refused as `no peak` whenever nothing is within 3%, even if the
+  nearest is outside the band or two are equally far. Within 3%, a tie is `two peaks`, even with a
+  peak outside the band.
+- Of several slips, I'm told of the first line that can't stand with those above it. One that gives
+  both `two peaks` and `two modes` is refused as `two peaks`.
+- A rate that's positive gives the grams to go, even if it's printed as 0.00.
+- Modes take the colors that the lettered peaks use least, and up to nine modes all differ. Targets
+  are labeled below the last session, on as many lines as it takes to keep the labels apart.
 - A frequency that's halfway between two notes takes the upper one. Black keys are named as sharps.
 - A crowded peak's label shrinks to its frequency, or is left to its tooltip and the report. No
   label covers a break from the row above. Long titles and session names are cut short on the chart.
