@@ -6,19 +6,34 @@ import ./notes { Hertz, Naming, Tuning }
 
 pub type Rate = Int where 100 <= it <= 1_000_000  // samples per second
 pub type Positive = F64 where it > 0.0
+pub type ModeNumber = Int where 1 <= it <= 99
 
 // How to read the numbers in a recording. It can't hold a sample beyond `full_scale`.
 pub data Recorder { rate: Rate, full_scale: Positive }
 
-// One session. Each of `sources` is a recording, or a folder of them, inside the plate's folder.
-pub data Entry { label: Text, grams: Positive, recorder: Recorder, sources: List<Text> }
+// A line such as "mode 5: 370" or "target 5: 350".
+pub data ModeLine { line: Int, mode: ModeNumber, hertz: Hertz }
 
-pub data Notebook { title: Text, tuning: Tuning, entries: List<Entry> }
+// One session. Each of `sources` is a recording, or a folder of them, inside the plate's folder.
+pub data Entry {
+  label: Text,
+  grams: Positive,
+  recorder: Recorder,
+  sources: List<Text>,
+  mode_lines: List<ModeLine> = [],
+}
+
+pub data Notebook {
+  title: Text,
+  tuning: Tuning,
+  entries: List<Entry>,
+  targets: List<ModeLine> = [],
+}
 
 pub data Mistake { line: Int, message: Text }
 
-const plate_keys: List<Text> = ["plate", "pitch", "notes", "rate", "full scale"]
-const session_keys: List<Text> = ["session", "weight", "taps", "rate", "full scale"]
+const plate_keys: List<Text> = ["plate", "pitch", "notes", "rate", "full scale", "target N"]
+const session_keys: List<Text> = ["session", "weight", "taps", "rate", "full scale", "mode N"]
 
 data Field { line: Int, key: Text, value: Text }
 
@@ -41,7 +56,7 @@ fn Field.positive(self) -> Positive {
   Positive.of(number) else fail @mistake("has to be above 0")
 }
 
-fn Field.pitch(self) -> Hertz {
+fn Field.hertz(self) -> Hertz {
   Hertz.of(@positive()) else fail @mistake("has to be from 1 to 1000000")
 }
 
@@ -52,6 +67,21 @@ fn Field.rate(self) -> Rate {
 
 fn Field.naming(self) -> Naming {
   Naming.from_name(@value.lower_ascii()) else fail @mistake("has to be italian or english")
+}
+
+// The key as it's listed above, with N in place of a mode's number.
+fn Field.kind(self) -> Str {
+  match @key.words().first() {
+    some("mode") => "mode N"
+    some("target") => "target N"
+    else => @key
+  }
+}
+
+// The number in a key such as "mode 5".
+fn number_in(key: Str) -> ModeNumber? {
+  [_, digits] = key.words().list() else return none
+  ModeNumber.of(try digits.parse_digits(10))
 }
 
 fn Section.find(self, key: Str) -> Field? {
@@ -82,13 +112,27 @@ fn Section.add(edit self, field: Field, keys: [Text]) {
     }
   }
 
-  if not keys.has(field.key) {
+  if not keys.has(field.kind()) {
     fail field.mistake("isn't a key of {@subject}, which has: {keys.join(", ")}")
   }
 
   if field.value.is_empty() { fail field.mistake("needs a value") }
   if field.key != "taps" and @find(field.key) is not none { fail field.mistake("is given twice") }
   @fields.push(field)
+}
+
+fn Section.mode_lines(self, kind: Str) -> List<ModeLine> {
+  var found = List<ModeLine>()
+  for field in @fields {
+    if field.kind() != kind { continue }
+    mode = number_in(field.key) else fail field.mistake("needs a whole number from 1 to 99")
+
+    // Keys that are spelled differently, as "mode 5" and "mode 05" are, may still repeat a mode.
+    if found.any(earlier => earlier.mode == mode) { fail field.mistake("is given twice") }
+    found.push(ModeLine { line: field.line, mode, hertz: field.hertz() })
+  }
+
+  found
 }
 
 // Returns the plate's section, and then the sessions'.
@@ -174,7 +218,8 @@ fn read_entry(session: Section, usual: Recorder) -> Entry {
   grams = session.need("weight").positive()
   sources = session.fields.filter(field => field.key == "taps").map(field => field.value)
   if sources.is_empty() { fail session.lacks("taps") }
-  Entry { label: session.need("session").value, grams, recorder, sources }
+  mode_lines = session.mode_lines("mode N")
+  Entry { label: session.need("session").value, grams, recorder, sources, mode_lines }
 }
 
 pub fn parse(text: Str) -> Notebook {
@@ -182,10 +227,11 @@ pub fn parse(text: Str) -> Notebook {
 
   (plate, sessions) = split_sections(text)
   title = plate.need("plate").value
-  pitch = plate.need("pitch").pitch()
+  pitch = plate.need("pitch").hertz()
   naming = if plate.find("notes") is some(field) { field.naming() } else { Naming.italian }
   rate = plate.need("rate").rate()
   recorder = Recorder { rate, full_scale: plate.need("full scale").positive() }
+  targets = plate.mode_lines("target N")
   if sessions.is_empty() { fail plate.lacks("session") }
 
   var entries = List<Entry>()
@@ -199,5 +245,5 @@ pub fn parse(text: Str) -> Notebook {
     entries.push(read_entry(session, recorder))
   }
 
-  Notebook { title, tuning: Tuning { pitch, naming }, entries }
+  Notebook { title, tuning: Tuning { pitch, naming }, entries, targets }
 }

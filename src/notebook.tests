@@ -79,5 +79,47 @@ test session_complaint {
 
 test "the tuning pitch can't change partway through" {
   expect session_complaint("session: a\npitch: 440")
-    == `6: "pitch" isn't a key of this session, which has: session, weight, taps, rate, full scale`
+    == `6: "pitch" isn't a key of this session, which has: session, weight, taps, rate, full scale, mode N`
+}
+
+const one_session = "session: a\nweight: 70\ntaps: a\n"
+
+test "targets belong to the plate, and mode lines to their own sessions" {
+  targets = "target 5: 345,5\nTarget 99: 1000000\n"
+  named = "{one_session}mode 5: 370\n MODE \t01 : 92.25\n"
+  book = parse("{heading}{targets}{named}{one_session}{one_session}mode 5: 1")
+  expect book.targets
+    == [ModeLine { line: 5, mode: 5, hertz: 345.5 }, ModeLine { line: 6, mode: 99, hertz: 1e6 }]
+  expect book.entries.map(entry => entry.mode_lines) == [
+    [ModeLine { line: 10, mode: 5, hertz: 370.0 }, ModeLine { line: 11, mode: 1, hertz: 92.25 }],
+    [],
+    [ModeLine { line: 18, mode: 5, hertz: 1.0 }],
+  ]
+}
+
+test "a bad or repeated mode or target is refused" {
+  (word, line) = each(("mode", 9), ("target", 6))
+  (number, value, problem) = each(
+    (
+      each("", " 0", " 100", " -1", " 2.5", " n", " 2 5"),
+      "370",
+      "needs a whole number from 1 to 99",
+    ),
+    (each(" 5", " 05", "  5"), "370", "is given twice"),
+    (" 2", "", "needs a value"),
+    (" 2", "370 Hz", "has to be a number, with no unit"),
+    (" 2", "0", "has to be above 0"),
+    (" 2", each("0,5", "1000001"), "has to be from 1 to 1000000"),
+  )
+
+  lines = "{word} 5: 370\n{word}{number}: {value}\n"
+  expect session_complaint(if word == "mode" { one_session + lines } else { lines + one_session })
+    == "{line}: \"{word}{number}\" {problem}"
+}
+
+test "a misplaced mode or target is refused" {
+  expect session_complaint("mode 5: 370")
+    == `5: "mode 5" isn't a key of the plate, which has: plate, pitch, notes, rate, full scale, target N`
+  expect session_complaint("session: a\ntarget 5: 350")
+    == `6: "target 5" isn't a key of this session, which has: session, weight, taps, rate, full scale, mode N`
 }
