@@ -32,6 +32,10 @@ pub data Notebook {
 
 pub data Mistake { line: Int, message: Text }
 
+pub fn ModeLine.mistake(self, problem: Str) -> Mistake {
+  Mistake { line: @line, message: "\"mode {@mode}\" {problem}" }
+}
+
 const plate_keys: List<Text> = ["plate", "pitch", "notes", "rate", "full scale", "target N"]
 const session_keys: List<Text> = ["session", "weight", "taps", "rate", "full scale", "mode N"]
 

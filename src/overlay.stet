@@ -80,7 +80,7 @@ fn draw_peak(plate: Plate, row: Size, index: Size, axis: Axis) -> Html {
   at = point_of(peak, row, axis)
   onward = draw_onward(plate, row, index, axis)
   number = plate.tracks.numbers[row][index]
-  tooltip = "{tracks.name(number)}: {peak.hertz.to_fixed(1)} Hz, {plate.tuning.describe(peak.hertz)}, {peak.level_text()}"
+  tooltip = "{tracks.name(number)}: {peak.hertz_text()}, {plate.tuning.describe(peak.hertz)}, {peak.level_text()}"
   marker = dot(at, plate.tracks.previous(row, index) is none, tooltip)
   "<g class=\"hue{number % hue_count}\">{onward}{marker}</g>\n"
 }

@@ -5,6 +5,8 @@ import ./spectrum { Average, Band, Spectrum, Strike, cents_per_point, points_per
 // `level` is in decibels from the strongest charted point of the same spectrum.
 pub data Peak { hertz: F64, level: F64 }
 
+pub fn Peak.hertz_text(self) -> Text { "{@hertz.to_fixed(1)} Hz" }
+
 pub fn Peak.level_text(self) -> Text {
   if @level > -0.5 { "0 dB" } else { "−{(-@level).round()} dB" }
 }

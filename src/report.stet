@@ -18,7 +18,7 @@ fn peak_row(plate: Plate, session: Size, index: Size) -> List<Text> {
   var row: List<Text> = [
     "",
     tracks.name(plate.tracks.numbers[session][index]),
-    "{peak.hertz.to_fixed(1)} Hz",
+    peak.hertz_text(),
     plate.tuning.describe(peak.hertz),
     peak.level_text(),
   ]
