@@ -68,8 +68,8 @@
 - A `mode` line inside the band is refused as `no peak` whenever nothing is within 3%, even if the
   nearest is outside the band or two are equally far. Within 3%, a tie is `two peaks`, even with a
   peak outside the band.
-- Of several slips, I'm told of the first line that can't stand with those above it. One that gives
-  both `two peaks` and `two modes` is refused as `two peaks`.
+- Of several slips, I'm told of the first line that finds no single peak, or else of the first that
+  contradicts one above it. One that gives both `two peaks` and `two modes` is refused as the first.
 - A rate that's positive gives the grams to go, even if it's printed as 0.00.
 - Modes take the colors that the lettered peaks use least, and up to nine modes all differ. Targets
   are labeled below the last session, on as many lines as it takes to keep the labels apart.

@@ -18,13 +18,17 @@ fn path_of(folder: Path, name: Str) -> Path {
     else fail BadInput { message: "{name}: has to be a plain path inside the plate's folder" }
 }
 
+fn in_notebook(mistake: notebook.Mistake) -> BadInput {
+  BadInput { message: "{notebook_name}, line {mistake.line}: {mistake.message}" }
+}
+
 fn read_notebook(folder: Path) -> Notebook {
   claim if succeeds {
     any io.read_text(_, _) returned text { result.is_as_written(text) }
   }
 
   notebook.parse(io.read_text("{folder}/{notebook_name}")) catch notebook.Mistake(mistake) {
-    fail BadInput { message: "{notebook_name}, line {mistake.line}: {mistake.message}" }
+    fail in_notebook(mistake)
   }
 }
 
@@ -206,7 +210,15 @@ fn read_session(folder: Path, entry: Entry, band: Band) -> Session {
   Heard { average, rejected } = take heard
   sound = average.spectrum()
   peaks.Found { charted, uncharted } = peaks.find(average)
-  Session { label: entry.label, grams: entry.grams, sound, peaks: charted, uncharted, rejected }
+  Session {
+    label: entry.label,
+    grams: entry.grams,
+    sound,
+    peaks: charted,
+    uncharted,
+    rejected,
+    mode_lines: entry.mode_lines,
+  }
 }
 
 spec fn follows(sessions: [Session], entries: [Entry]) -> Bool {
@@ -259,7 +271,7 @@ pub fn read_plate(folder: Path, band: Band) -> Plate {
 
   book = read_notebook(folder)
   sessions = read_sessions(folder, book.entries, band)
-  Plate(book.title, book.tuning, band, sessions)
+  Plate(book.title, book.tuning, band, sessions) catch mistake { fail in_notebook(mistake) }
 }
 
 // Whether `path` leads to a recording with a rejected tap. That includes each empty recording,

@@ -634,3 +634,127 @@ test "a narrower band has just those joins of the wider one that lie in it" with
       == joins_in("").filter(((from, to)) => low <= from <= high and low <= to <= high)
   })
 }
+
+// A moment of silence, and then a tap of up to four resonances.
+fn carved(frequencies: [F64], loudest: F64 = 0.5) -> Text {
+  as_16_bit(
+    List.filled(120, 0.0) + struck(tones(frequencies, [10, -8, 9, -7], 60.0), 1680, loudest)
+  )
+}
+
+// A session, with any further lines that the notebook has for it.
+data Day { label: Text, grams: Text, recording: Text, lines: Text }
+
+fn monday(lines: Str = "") -> Day {
+  Day { label: "lunedì", grams: "82", recording: carved([97.0, 186.0, 384.0]), lines }
+}
+
+fn tuesday(lines: Str = "") -> Day {
+  Day { label: "martedì", grams: "77,5", recording: carved([93.0, 178.0, 373.0]), lines }
+}
+
+fn spoiled_tuesday(lines: Str = "") -> Day {
+  Day { label: "martedì", grams: "78", recording: carved([93.0, 178.0, 373.0], 2.5), lines }
+}
+
+fn thursday(lines: Str = "") -> Day {
+  Day { label: "giovedì", grams: "74", recording: carved([90.0, 171.0, 364.0]), lines }
+}
+
+fn friday(lines: Str = "") -> Day {
+  Day { label: "venerdì", grams: "71,3", recording: carved([88.0, 166.0, 357.0]), lines }
+}
+
+fn spoiled_week() -> List<Day> {
+  [monday("mode 2: 186\nmode 5: 384\n"), spoiled_tuesday(), thursday(), friday("mode 5: 357\n")]
+}
+
+const tavola = "plate: Tavola\npitch: 442\nrate: 2400\nfull scale: 32768\n"
+
+fn with_days(plate_lines: Str, days: [Day], scene: fn()) {
+  scenarios.run(main, autostart: false, () => {
+    var notebook: Text = plate_lines
+    for at, day in days {
+      notebook += "\nsession: {day.label}\nweight: {day.grams}\ntaps: {at + 1}.txt\n{day.lines}"
+      write_file("p/{at + 1}.txt", day.recording)
+    }
+
+    write_file("p/notebook.txt", notebook)
+    scene()
+  })
+}
+
+test "the report calls named tracks by their modes, and the others by their usual letters"
+    with scenarios {
+  expected = """
+    Tavola (La3 = 442 Hz)
+
+    lunedì: 82 g, 1 tap
+      a    97.0 Hz  Sol1 −26    0 dB  ends: not found again
+      M2  186.0 Hz  Fa♯2 +2    −6 dB  ends: not found again
+      M5  384.0 Hz  Sol3 −44  −11 dB  ends: not found again
+
+    martedì: 78 g, 0 of 1 tap
+      no clean taps
+      rejected 2.txt, tap 1 at 0.0 s: clipped at full scale
+
+    giovedì: 74 g, 1 tap
+      d    90.0 Hz  Fa1 +45     0 dB
+      e   171.0 Hz  Fa2 −44    −6 dB
+      M5  364.0 Hz  Fa♯3 −36  −11 dB
+
+    venerdì: 71.3 g, 1 tap
+      d    88.0 Hz  Fa1 +6     0 dB
+      e   166.0 Hz  Mi2 +5    −6 dB
+      M5  357.0 Hz  Fa3 +30  −11 dB
+
+    """
+
+  with_days(tavola, spoiled_week(), () => {
+    expect run_command("report p") == CommandResult { stdout: expected }
+  })
+}
+
+fn expect_slip(days: [Day], message: Str) {
+  with_days(tavola, days, () => {
+    for command in ["report p", "chart p", "chart p -o p.svg"] {
+      expect run_command(command) == refusal(1, "notebook.txt, {message}")
+    }
+
+    expect read_file("p.svg") is none
+  })
+}
+
+test "a mode line that's far from every peak is refused" with scenarios {
+  expect_slip(
+    [monday(), tuesday("mode 5: 360\n")],
+    `line 13: "mode 5" has no peak within 3% of 360 Hz, and the nearest is 373.0 Hz`,
+  )
+}
+
+test "a mode line in a session with no clean taps is refused" with scenarios {
+  expect_slip(
+    [monday(), spoiled_tuesday("mode 5: 373\n")],
+    `line 13: "mode 5" has no peak within 3% of 373 Hz, since none was found in this session`,
+  )
+}
+
+test "a track that's given two numbers is refused" with scenarios {
+  expect_slip(
+    [monday("mode 2: 186\n"), tuesday(), thursday("mode 3: 171\n")],
+    `line 18: "mode 3" would give one track two modes, since line 9 names it mode 2`,
+  )
+}
+
+test "a mode whose tracks meet in a session that names neither is refused" with scenarios {
+  days = [
+    monday("mode 5: 384\n"),
+    Day { ..tuesday(), recording: carved([93.0, 178.0, 290.0, 373.0]) },
+    Day { ..thursday("mode 5: 281\n"), recording: carved([90.0, 171.0, 281.0]) },
+  ]
+
+  expect_slip(
+    days,
+    `line 18: "mode 5" would have two peaks in one session, since line 9 names another track`,
+  )
+}

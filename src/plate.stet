@@ -1,7 +1,10 @@
 // All that's known about a plate once its recordings have been heard.
 import ./matching { Snapshot }
+import ./modes { Name }
+import ./notebook { ModeLine, ModeNumber }
 import ./notes { Tuning }
 import ./peaks { Peak }
+import ./pointing
 import ./screening { Rejection }
 import ./spectrum { Band, Spectrum }
 import ./tracks { Tracks }
@@ -15,6 +18,7 @@ pub data Session {
   peaks: List<Peak>,
   uncharted: List<Peak>,  // the peaks around the band
   rejected: List<RejectedTap>,
+  mode_lines: List<ModeLine> = [],
 }
 
 pub type Plate {
@@ -23,6 +27,7 @@ pub type Plate {
   pub readonly band: Band,
   pub readonly sessions: List<Session>,
   pub readonly tracks: Tracks,
+  track_modes: Map<Int, ModeNumber>,
 }
   // The tracks were made from these sessions' own weights and peaks.
   claim @tracks.snapshots.size == @sessions.size
@@ -48,12 +53,37 @@ fn Session.snapshot(self) -> Snapshot {
   }
 }
 
+fn names_in(sessions: [Session], followed: Tracks, band: Band) -> List<Name> {
+  var names = List<Name>()
+  for at, session in sessions {
+    for written in session.mode_lines {
+      peak = pointing.named_peak(written, session.peaks, session.uncharted, band) else continue
+      names.push(Name { written, track: followed.numbers[at][peak] })
+    }
+  }
+
+  names
+}
+
 pub fn Plate.new(title: Str, tuning: Tuning, band: Band, take sessions: List<Session>) -> Plate {
-  claim identical(result.sessions, old sessions)
-  claim result.title == title and identical(result.tuning, tuning) and identical(result.band, band)
+  claim if succeeds { identical(result.sessions, old sessions) }
+  claim if succeeds {
+    result.title == title and identical(result.tuning, tuning) and identical(result.band, band)
+  }
 
   followed = tracks.follow(sessions.map(session => session.snapshot()))
-  Plate { title, tuning, band, sessions, tracks: followed }
+  track_modes = modes.assign(names_in(sessions, followed, band), followed)
+  Plate { title, tuning, band, sessions, tracks: followed, track_modes }
+}
+
+pub fn Plate.mode_of(self, session: Size, peak: Size) -> ModeNumber? {
+  @track_modes.get(@tracks.numbers[session][peak])
+}
+
+// What a peak's track is called, such as "M5" or "d".
+pub fn Plate.track_name(self, session: Size, peak: Size) -> Text {
+  mode = @mode_of(session, peak) else return tracks.name(@tracks.numbers[session][peak])
+  "M{mode}"
 }
 
 // Such as "03/a.txt, tap 2 at 1.5 s: clipped at full scale".

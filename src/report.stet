@@ -2,7 +2,6 @@
 import printf
 import unicode
 import ./plate { Plate, RejectedTap, Session }
-import ./tracks
 
 // Names come from files, so they mustn't be able to control the terminal.
 fn line(text: Str) -> Text { "{printf.replace_control_chars(text)}\n" }
@@ -17,7 +16,7 @@ fn peak_row(plate: Plate, session: Size, index: Size) -> List<Text> {
   peak = plate.sessions[session].peaks[index]
   var row: List<Text> = [
     "",
-    tracks.name(plate.tracks.numbers[session][index]),
+    plate.track_name(session, index),
     peak.hertz_text(),
     plate.tuning.describe(peak.hertz),
     peak.level_text(),
