@@ -1,0 +1,111 @@
+import random
+import ./notes { Hertz }
+
+const band = Band { low: 300.0, high: 420.0 }
+
+// Resonances drift, crowd each other, cross the band's edges and go unheard. All are whole hertz,
+// so that the plain reading below is exact.
+fn drawn_sessions(edit rng: random.Rng) -> List<Session> {
+  var sessions = List<Session>(), line = 0
+  var resonances = List.filled_by(5, at => 295 + 30 * at + rng.below(28))
+  for at in 0..=rng.below(6) {
+    for edit hertz in resonances { hertz -= rng.below(7) }
+    heard = Set.of(resonances.filter(_ => rng.below(5) > 0)).keys().sorted()
+    peaks = heard.map(hertz => Peak { hertz: F64(hertz), level: 0.0 })
+    var mode_lines = List<ModeLine>()
+    for mode in 1..=3 {
+      if rng.below(3) > 0 { continue }
+      line += 1
+      hertz = (rng.choice(heard) else 350) + rng.between(-10, 10)
+      mode_lines.push(ModeLine { line, mode, hertz: Hertz(F64(hertz)) })
+    }
+
+    sessions.push(Session {
+      label: "{at}",
+      grams: F64(80 - at),
+      sound: Spectrum { band, tap_count: 1, levels: [], noise: [], tap_noises: [] },
+      peaks: peaks.filter(peak => band.has(peak.hertz)),
+      uncharted: peaks.filter(peak => not band.has(peak.hertz)),
+      rejected: [],
+      mode_lines,
+    })
+  }
+
+  sessions
+}
+
+// A number that a line puts on a peak.
+data Mark { session: Int, peak: Int, mode: Int, line: Int }
+
+// Walks along the joins, back to the start of a peak's track and on to its end.
+fn plain_marks(followed: Tracks, named: Mark) -> List<Mark> {
+  var mark = named
+  while followed.previous(mark.session, mark.peak) is some(peak) {
+    mark = Mark { ..mark, session: mark.session - 1, peak }
+  }
+
+  var marks: List<Mark> = [mark]
+  while followed.fate(mark.session, mark.peak) is :continues(peak) {
+    mark = Mark { ..mark, session: mark.session + 1, peak }
+    marks.push(mark)
+  }
+
+  marks
+}
+
+// Returns every mark, and every slip with its line, straight from the maker's words.
+fn plain_naming(sessions: [Session], followed: Tracks) -> (List<Mark>, List<(Int, Text)>) {
+  var marks = List<Mark>(), slips = List<(Int, Text)>()
+  for at, session in sessions {
+    for written in session.mode_lines {
+      ModeLine { line, mode, hertz } = written
+      gaps = (session.peaks + session.uncharted).map(peak => (peak.hertz - hertz).abs())
+      best = gaps.filter(gap => 100.0 * gap <= 3.0 * hertz and gaps.all(other => gap <= other))
+      if best.size != 1 {
+        if band.has(hertz) {
+          slips.push((line, if best.is_empty() { "no peak" } else { "two peaks" }))
+        }
+      } else if gaps[..session.peaks.size].find(best[0]) is some(peak) {
+        marks.append(plain_marks(followed, Mark { session: at, peak, mode, line }))
+      }
+    }
+  }
+
+  for a in marks {
+    for b in marks.filter(mark => mark.session == a.session) {
+      if a.peak != b.peak and a.mode == b.mode { slips.push((a.line, "two peaks")) }
+      if a.peak == b.peak and a.mode != b.mode { slips.push((a.line, "two modes")) }
+    }
+  }
+
+  (marks, slips)
+}
+
+test "peaks are named, and slips refused, as a plain reading of the rules has it" {
+  var rng = random.new(1), named_count = 0, messages = List<Text>()
+  for _ in 0..3000 {
+    sessions = drawn_sessions(edit rng)
+    unnamed = tracks.follow(sessions.map(session => session.snapshot()))
+    (marks, slips) = plain_naming(sessions, unnamed)
+    made = Plate("Tavola", Tuning { pitch: 440.0, naming: :italian }, band, sessions) catch slip {
+      expect slips.any(((line, words)) => slip.line == line and slip.message.contains(words))
+      messages.push(slip.message)
+      continue
+    }
+
+    expect slips.is_empty() and made.tracks.numbers == unnamed.numbers
+    named_count += marks.size
+    for at, session in sessions {
+      for peak in 0..session.peaks.size {
+        expected = marks.first_where(mark => mark.session == at and mark.peak == peak)?.mode
+        expect made.mode_of(at, peak) == expected
+      }
+    }
+  }
+
+  // The drawing reaches every outcome.
+  expect named_count > 1000
+  for words in ["the nearest is", "equally near", "two peaks in one session", "two modes"] {
+    expect messages.count(message => message.contains(words)) > 20
+  }
+}
