@@ -5,6 +5,7 @@ import system
 import ./chart
 import ./demo
 import ./folder { BadInput }
+import ./mode_report
 import ./notes { Hertz }
 import ./plate { Plate }
 import ./report
@@ -30,6 +31,7 @@ data Options {
 type Command =
   | chart(plate: cli.File, ChartOptions)  // draw the spectra and their tracks as SVG
   | report(plate: cli.File)               // list each session's peaks and rejected taps
+  | modes(plate: cli.File)                // follow each numbered mode toward its target
   | demo(DemoOptions)                     // make an invented plate to try
 
 data ChartOptions {
@@ -102,6 +104,12 @@ fn save_demo(place: Path) {
   for (name, text) in demo.files() { io.save_new("{place}/{name}", text) }
 }
 
+fn log_rejections(plate: Plate) {
+  for rejection in plate.rejections() {
+    Log.line("tapchart: rejected {system.unquoted_line(rejection)}")
+  }
+}
+
 fn run(options: Options) {
   // What's printed or saved is the report or the chart of the plate that was read.
   claim if succeeds and options.command is :report(_) {
@@ -118,13 +126,17 @@ fn run(options: Options) {
     :chart(place, wanted) => {
       plate = read_plate(place.path(), band)
       write_chart(place.path(), plate, wanted.out?.path()) catch io.Error(e) { fail not_written(e) }
-      for rejection in plate.rejections() {
-        Log.line("tapchart: rejected {system.unquoted_line(rejection)}")
-      }
+      log_rejections(plate)
     }
     :report(place) => {
       text = report.write(read_plate(place.path(), band))
       io.with_stdout(add => add(text)) catch e { fail not_written(e) }
+    }
+    :modes(place) => {
+      plate = read_plate(place.path(), band)
+      text = mode_report.write(plate)
+      io.with_stdout(add => add(text)) catch e { fail not_written(e) }
+      log_rejections(plate)
     }
     :demo(wanted) => save_demo(wanted.out.path()) catch e { fail not_written(e) }
   }

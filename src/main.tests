@@ -717,7 +717,7 @@ test "the report calls named tracks by their modes, and the others by their usua
 
 fn expect_slip(days: [Day], message: Str) {
   with_days(tavola, days, () => {
-    for command in ["report p", "chart p", "chart p -o p.svg"] {
+    for command in ["report p", "modes p", "chart p", "chart p -o p.svg"] {
       expect run_command(command) == refusal(1, "notebook.txt, {message}")
     }
 
@@ -757,4 +757,13 @@ test "a mode whose tracks meet in a session that names neither is refused" with 
     days,
     `line 18: "mode 5" would have two peaks in one session, since line 9 names another track`,
   )
+}
+
+test "a notebook may name no modes, and its rejected taps are still listed" with scenarios {
+  with_plate(() => {
+    expect run_command("modes p") == CommandResult {
+      stdout: "Tavola (La3 = 442 Hz)\n\nno modes named\n",
+      stderr: run_command("chart p").stderr,
+    }
+  })
 }

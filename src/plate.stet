@@ -80,6 +80,20 @@ pub fn Plate.mode_of(self, session: Size, peak: Size) -> ModeNumber? {
   @track_modes.get(@tracks.numbers[session][peak])
 }
 
+pub fn Plate.peak_of(self, mode: ModeNumber, session: Size) -> Peak? {
+  for at, peak in @sessions[session].peaks {
+    if @mode_of(session, at) == mode { return peak }
+  }
+
+  none
+}
+
+// The modes that the notebook has a line for, in order, even if it names nothing.
+pub fn Plate.written_modes(self) -> List<ModeNumber> {
+  lines = @sessions.flat_map(session => session.mode_lines)
+  Set.of(lines.map(line => line.mode)).keys().sorted()
+}
+
 // What a peak's track is called, such as "M5" or "d".
 pub fn Plate.track_name(self, session: Size, peak: Size) -> Text {
   mode = @mode_of(session, peak) else return tracks.name(@tracks.numbers[session][peak])

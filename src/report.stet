@@ -61,7 +61,7 @@ fn section(plate: Plate, at: Size) -> Text {
   heading(plate.sessions[at]) + peak_table(plate, at) + rejection_lines(plate.sessions[at])
 }
 
-fn title(plate: Plate) -> Text { line("{plate.title} ({plate.tuning.caption()})") }
+pub fn title(plate: Plate) -> Text { line("{plate.title} ({plate.tuning.caption()})") }
 
 pub fn write(plate: Plate) -> Text {
   // Each session has a section, in order.

@@ -1,0 +1,36 @@
+// Each numbered mode's way toward its target, as plain text.
+import unicode
+import ./notebook { ModeNumber }
+import ./plate { Plate }
+import ./progress
+import ./report
+
+fn rate_text(rate: F64) -> Text {
+  digits = rate.abs().to_fixed(2)
+  if rate < 0.0 and digits != "0.00" { "−{digits} Hz/g" } else { "{digits} Hz/g" }
+}
+
+fn session_row(plate: Plate, mode: ModeNumber, at: Size) -> List<Text> {
+  session = plate.sessions[at]
+  var row: List<Text> = ["", session.label, "{session.grams} g"]
+  if plate.peak_of(mode, at) is some(peak) {
+    row.push(peak.hertz_text())
+    row.push(plate.tuning.describe(peak.hertz))
+  } else {
+    row.push("unknown")
+  }
+
+  if progress.hertz_per_gram(plate, mode, at) is some(rate) { row.push(rate_text(rate)) }
+  row
+}
+
+fn mode_section(plate: Plate, mode: ModeNumber) -> Text {
+  rows = List.filled_by(plate.sessions.size, at => session_row(plate, mode, at))
+  "\nmode {mode}\n" + unicode.format_table(rows, [:left, :left, :right, :right, :left, :right])
+}
+
+pub fn write(plate: Plate) -> Text {
+  modes = plate.written_modes()
+  if modes.is_empty() { return report.title(plate) + "\nno modes named\n" }
+  report.title(plate) + modes.map(mode => mode_section(plate, mode)).join("")
+}

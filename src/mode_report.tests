@@ -1,0 +1,66 @@
+import ./notebook { ModeLine }
+import ./notes { Hertz, Tuning }
+import ./peaks { Peak }
+import ./plate { Session }
+import ./spectrum { Band, Spectrum }
+
+const band = Band { low: 60.0, high: 1000.0 }
+
+// A session whose peaks are all named, each as its mode and its frequency.
+fn session(grams: F64, named: [(ModeNumber, Hertz)]) -> Session {
+  Session {
+    label: "a",
+    grams,
+    sound: Spectrum { band, tap_count: 1, levels: [], noise: [], tap_noises: [] },
+    peaks: named.map(((_, hertz)) => Peak { hertz, level: 0.0 }),
+    uncharted: [],
+    rejected: [],
+    mode_lines: named.map(((mode, hertz)) => ModeLine { line: 1, mode, hertz }),
+  }
+}
+
+fn lines_of(sessions: [Session]) -> List<Text> {
+  text = write(Plate("Tavola", Tuning { pitch: 440.0, naming: :english }, band, copy sessions))
+  text.lines()[2..].map(line => "{line}")
+}
+
+test rate_text {
+  1.777  => "1.78 Hz/g"
+  -0.2   => "−0.20 Hz/g"
+  -0.006 => "−0.01 Hz/g"
+  -0.004 => "0.00 Hz/g"
+  -0.0   => "0.00 Hz/g"
+}
+
+test "a rate needs a fall in weight and both readings, but no join" {
+  sessions = [
+    session(80.0, [(5, 440.0)]),
+    session(78.0, [(5, 220.0)]),
+    session(77.5, [(5, 220.0)]),
+    session(77.5, [(5, 219.0)]),
+    session(78.0, [(5, 220.0)]),
+    session(77.0, []),
+    session(76.0, [(5, 110.0)]),
+  ]
+
+  expect lines_of(sessions) == [
+    "mode 5",
+    "  a    80 g  440.0 Hz  A4",
+    "  a    78 g  220.0 Hz  A3     110.00 Hz/g",
+    "  a  77.5 g  220.0 Hz  A3       0.00 Hz/g",
+    "  a  77.5 g  219.0 Hz  A3 −8",
+    "  a    78 g  220.0 Hz  A3",
+    "  a    77 g   unknown",
+    "  a    76 g  110.0 Hz  A2",
+  ]
+}
+
+test "modes are in numerical order" {
+  lines = lines_of([session(80.0, [(10, 110.0), (99, 220.0)]), session(79.0, [(9, 440.0)])])
+  expect lines.filter(line => line.starts_with("mode")) == ["mode 9", "mode 10", "mode 99"]
+}
+
+test "a session's name can't control the terminal" {
+  lines = lines_of([Session { ..session(80.0, [(2, 220.0), (5, 440.0)]), label: "\u{1b}[2J" }])
+  expect not lines.join("").contains("\u{1b}")
+}
