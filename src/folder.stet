@@ -271,7 +271,9 @@ pub fn read_plate(folder: Path, band: Band) -> Plate {
 
   book = read_notebook(folder)
   sessions = read_sessions(folder, book.entries, band)
-  Plate(book.title, book.tuning, band, sessions) catch mistake { fail in_notebook(mistake) }
+  Plate(book.title, book.tuning, band, sessions, book.targets) catch mistake {
+    fail in_notebook(mistake)
+  }
 }
 
 // Whether `path` leads to a recording with a rejected tap. That includes each empty recording,

@@ -767,3 +767,82 @@ test "a notebook may name no modes, and its rejected taps are still listed" with
     }
   })
 }
+
+test "a mode is followed across a doubtful match, and a target needs no mode line" with scenarios {
+  expected = """
+    Tavola (A4 = 440 Hz)
+
+    mode 1
+      scraped     75 g  91.0 Hz  F♯2 −28
+      thinned     70 g  92.0 Hz  F♯2 −9   −0.20 Hz/g
+      bass bar  74.4 g  95.0 Hz  F♯2 +46
+      target 95.0 Hz: reached
+
+    mode 5
+      scraped     75 g  368.3 Hz  F♯4 −8
+      thinned     70 g  345.3 Hz  F4 −20   4.60 Hz/g
+      bass bar  74.4 g  364.5 Hz  F♯4 −26
+      target 350.0 Hz: 14.5 Hz above
+
+    mode 7
+      scraped     75 g  unknown
+      thinned     70 g  unknown
+      bass bar  74.4 g  unknown
+      target 520.0 Hz: unknown
+
+    """
+
+  days = [
+    Day {
+      label: "scraped",
+      grams: "75",
+      recording: carved([91.0, 175.0, 345.0, 369.0]),
+      lines: "mode 1: 91\nmode 5: 369\n",
+    },
+    Day {
+      label: "thinned",
+      grams: "70",
+      recording: carved([92.0, 166.0, 325.0, 346.0]),
+      lines: "mode 5: 346\n",
+    },
+    Day {
+      label: "bass bar",
+      grams: "74,4",
+      recording: carved([95.0, 174.0, 332.0, 365.0]),
+      lines: "",
+    },
+  ]
+
+  targets = "target 1: 95\ntarget 5: 350\ntarget 7: 520\n"
+  with_days(tavola.replace("442", "440\nnotes: english") + targets, days, () => {
+    expect run_command("modes p") == CommandResult { stdout: expected }
+  })
+}
+
+test "a mode whose peak is outside the band is unknown" with scenarios {
+  expected = """
+    Tavola (La3 = 442 Hz)
+
+    mode 2
+      lunedì     82 g  unknown
+      martedì  77.5 g  unknown
+      giovedì    74 g  unknown
+
+    mode 5
+      lunedì     82 g  384.0 Hz  Sol3 −44
+      martedì  77.5 g  373.0 Hz  Fa♯3 +6   2.44 Hz/g
+      giovedì    74 g   unknown
+      target 350.0 Hz: unknown
+
+    mode 9
+      lunedì     82 g  unknown
+      martedì  77.5 g  unknown
+      giovedì    74 g  unknown
+
+    """
+
+  days = [monday("mode 2: 186\nmode 5: 384\nmode 9: 900\n"), tuesday(), thursday("mode 5: 370\n")]
+  with_days("{tavola}target 5: 350\n", days, () => {
+    expect run_command("modes p --low 368 --high 560") == CommandResult { stdout: expected }
+  })
+}

@@ -1,6 +1,6 @@
 // Each numbered mode's way toward its target, as plain text.
 import unicode
-import ./notebook { ModeNumber }
+import ./notebook { ModeLine, ModeNumber }
 import ./plate { Plate }
 import ./progress
 import ./report
@@ -24,9 +24,27 @@ fn session_row(plate: Plate, mode: ModeNumber, at: Size) -> List<Text> {
   row
 }
 
+fn target_line(plate: Plate, target: ModeLine) -> Text {
+  words = match progress.standing(plate, target) {
+    :unknown => "unknown"
+    :reached => "reached"
+    :below(gap) => "{gap.to_fixed(1)} Hz below"
+    :above(gap, none) => "{gap.to_fixed(1)} Hz above"
+    :above(gap, some(grams)) => "{gap.to_fixed(1)} Hz above, about {grams.to_fixed(1)} g to go"
+  }
+
+  "  target {target.hertz.to_fixed(1)} Hz: {words}\n"
+}
+
 fn mode_section(plate: Plate, mode: ModeNumber) -> Text {
   rows = List.filled_by(plate.sessions.size, at => session_row(plate, mode, at))
-  "\nmode {mode}\n" + unicode.format_table(rows, [:left, :left, :right, :right, :left, :right])
+  var text = "\nmode {mode}\n"
+  text += unicode.format_table(rows, [:left, :left, :right, :right, :left, :right])
+  for target in plate.targets {
+    if target.mode == mode { text += target_line(plate, target) }
+  }
+
+  text
 }
 
 pub fn write(plate: Plate) -> Text {

@@ -1,4 +1,3 @@
-import ./notebook { ModeLine }
 import ./notes { Hertz, Tuning }
 import ./peaks { Peak }
 import ./plate { Session }
@@ -19,8 +18,9 @@ fn session(grams: F64, named: [(ModeNumber, Hertz)]) -> Session {
   }
 }
 
-fn lines_of(sessions: [Session]) -> List<Text> {
-  text = write(Plate("Tavola", Tuning { pitch: 440.0, naming: :english }, band, copy sessions))
+fn lines_of(sessions: [Session], targets: [ModeLine] = []) -> List<Text> {
+  text =
+    write(Plate("Tavola", Tuning { pitch: 440.0, naming: :english }, band, copy sessions, targets))
   text.lines()[2..].map(line => "{line}")
 }
 
@@ -63,4 +63,31 @@ test "modes are in numerical order" {
 test "a session's name can't control the terminal" {
   lines = lines_of([Session { ..session(80.0, [(2, 220.0), (5, 440.0)]), label: "\u{1b}[2J" }])
   expect not lines.join("").contains("\u{1b}")
+}
+
+// The plate weighed 80 g and rang at 360 Hz in the session before the last.
+fn verdict(grams: F64, hertz: Hertz, goal: Hertz) -> Text {
+  sessions = [
+    session(90.0, [(5, 400.0)]),
+    session(80.0, [(5, 360.0)]),
+    session(grams, [(5, hertz)]),
+  ]
+  lines_of(sessions, [ModeLine { line: 1, mode: 5, hertz: goal }])[4].trim()
+}
+
+test verdict {
+  78.0, 350.0, 350.0  => "target 350.0 Hz: reached"
+  78.0, 350.0, 350.04 => "target 350.0 Hz: reached"
+  78.0, 350.0, 349.96 => "target 350.0 Hz: reached"
+  78.0, 350.0, 350.06 => "target 350.1 Hz: 0.1 Hz below"
+  78.0, 350.0, 349.94 => "target 349.9 Hz: 0.1 Hz above, about 0.0 g to go"
+
+  // The rate is printed as 0.03, which would give 330 g.
+  77.0, 359.9, 350.0  => "target 350.0 Hz: 9.9 Hz above, about 297.0 g to go"
+
+  // An earlier rate never stands in for one that's zero, negative or missing.
+  78.0, 360.0, 350.0  => "target 350.0 Hz: 10.0 Hz above"
+  78.0, 361.0, 350.0  => "target 350.0 Hz: 11.0 Hz above"
+  80.0, 355.0, 350.0  => "target 350.0 Hz: 5.0 Hz above"
+  82.0, 365.0, 350.0  => "target 350.0 Hz: 15.0 Hz above"
 }

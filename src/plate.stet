@@ -27,6 +27,7 @@ pub type Plate {
   pub readonly band: Band,
   pub readonly sessions: List<Session>,
   pub readonly tracks: Tracks,
+  pub readonly targets: List<ModeLine>,
   track_modes: Map<Int, ModeNumber>,
 }
   // The tracks were made from these sessions' own weights and peaks.
@@ -65,7 +66,13 @@ fn names_in(sessions: [Session], followed: Tracks, band: Band) -> List<Name> {
   names
 }
 
-pub fn Plate.new(title: Str, tuning: Tuning, band: Band, take sessions: List<Session>) -> Plate {
+pub fn Plate.new(
+  title: Str,
+  tuning: Tuning,
+  band: Band,
+  take sessions: List<Session>,
+  targets: [ModeLine] = [],
+) -> Plate {
   claim if succeeds { identical(result.sessions, old sessions) }
   claim if succeeds {
     result.title == title and identical(result.tuning, tuning) and identical(result.band, band)
@@ -73,7 +80,7 @@ pub fn Plate.new(title: Str, tuning: Tuning, band: Band, take sessions: List<Ses
 
   followed = tracks.follow(sessions.map(session => session.snapshot()))
   track_modes = modes.assign(names_in(sessions, followed, band), followed)
-  Plate { title, tuning, band, sessions, tracks: followed, track_modes }
+  Plate { title, tuning, band, sessions, tracks: followed, targets, track_modes }
 }
 
 pub fn Plate.mode_of(self, session: Size, peak: Size) -> ModeNumber? {
@@ -90,7 +97,7 @@ pub fn Plate.peak_of(self, mode: ModeNumber, session: Size) -> Peak? {
 
 // The modes that the notebook has a line for, in order, even if it names nothing.
 pub fn Plate.written_modes(self) -> List<ModeNumber> {
-  lines = @sessions.flat_map(session => session.mode_lines)
+  lines = @targets + @sessions.flat_map(session => session.mode_lines)
   Set.of(lines.map(line => line.mode)).keys().sorted()
 }
 

@@ -1,5 +1,5 @@
-// The figures that the maker carves by. Each is none unless all of its own readings are known.
-import ./notebook { ModeNumber }
+// The figures that the maker carves by. None is given unless all of its own readings are known.
+import ./notebook { ModeLine, ModeNumber }
 import ./plate { Plate }
 
 // The hertz lost for each gram lost since the session just before, if the weight fell.
@@ -13,5 +13,24 @@ pub fn hertz_per_gram(plate: Plate, mode: ModeNumber, session: Size) -> F64? {
     (before.hertz - after.hertz) / (grams_before - grams_after)
   } else {
     none
+  }
+}
+
+// Where the last session leaves a mode, by so many hertz.
+pub type Standing = unknown | reached | below(gap: F64) | above(gap: F64, grams_to_go: F64?)
+
+// Any smaller gap is printed as 0.0.
+const least_gap = 0.05
+
+pub fn standing(plate: Plate, target: ModeLine) -> Standing {
+  last = plate.sessions.size - 1
+  peak = plate.peak_of(target.mode, last) else return :unknown
+  gap = peak.hertz - target.hertz
+  if gap.abs() < least_gap { return :reached }
+  if gap < 0.0 { return :below(-gap) }
+  if hertz_per_gram(plate, target.mode, last) is some(rate) and rate > 0.0 {
+    :above(gap, gap / rate)
+  } else {
+    :above(gap, none)
   }
 }
