@@ -846,3 +846,61 @@ test "a mode whose peak is outside the band is unknown" with scenarios {
     expect run_command("modes p --low 368 --high 560") == CommandResult { stdout: expected }
   })
 }
+
+test "a mode that's named once is followed through earlier and later sessions" with scenarios {
+  expected = """
+    Tavola (La3 = 442 Hz)
+
+    mode 2
+      lunedì     82 g  186.0 Hz  Fa♯2 +2
+      martedì  77.5 g  178.0 Hz  Fa2 +25  1.78 Hz/g
+      giovedì    74 g  171.0 Hz  Fa2 −44  2.00 Hz/g
+      target 175.0 Hz: 4.0 Hz below
+
+    mode 5
+      lunedì     82 g  384.0 Hz  Sol3 −44
+      martedì  77.5 g  373.0 Hz  Fa♯3 +6   2.44 Hz/g
+      giovedì    74 g  364.0 Hz  Fa♯3 −36  2.57 Hz/g
+      target 350.0 Hz: 14.0 Hz above, about 5.4 g to go
+
+    modes 2 and 5
+      lunedì   ratio  2.06  stiffness  6.66
+      martedì  ratio  2.10  stiffness  5.88
+      giovedì  ratio  2.13  stiffness  5.30
+
+    """
+
+  days = [monday(), tuesday("mode 5: 370\nmode 2: 178,5\n"), thursday("mode 5: 364\n")]
+  with_days("{tavola}target 5: 350\ntarget 2: 175\n", days, () => {
+    expect run_command("modes p") == CommandResult { stdout: expected }
+  })
+}
+
+test "after a spoiled session, a mode is unknown until its new track is named" with scenarios {
+  expected = """
+    Tavola (La3 = 442 Hz)
+
+    mode 2
+      lunedì     82 g  186.0 Hz  Fa♯2 +2
+      martedì    78 g   unknown
+      giovedì    74 g   unknown
+      venerdì  71.3 g   unknown
+      target 170.0 Hz: unknown
+
+    mode 5
+      lunedì     82 g  384.0 Hz  Sol3 −44
+      martedì    78 g   unknown
+      giovedì    74 g  364.0 Hz  Fa♯3 −36
+      venerdì  71.3 g  357.0 Hz  Fa3 +30   2.59 Hz/g
+      target 345.5 Hz: 11.5 Hz above, about 4.4 g to go
+
+    modes 2 and 5
+      lunedì  ratio  2.06  stiffness  6.66
+
+    """
+
+  stderr = "tapchart: rejected martedì: 2.txt, tap 1 at 0.0 s: clipped at full scale\n"
+  with_days("{tavola}target 2: 170\ntarget 5: 345,5\n", spoiled_week(), () => {
+    expect run_command("modes p") == CommandResult { stdout: expected, stderr }
+  })
+}

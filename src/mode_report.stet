@@ -47,8 +47,21 @@ fn mode_section(plate: Plate, mode: ModeNumber) -> Text {
   text
 }
 
+fn balance_section(plate: Plate) -> Text {
+  var rows = List<List<Text>>()
+  for at, session in plate.sessions {
+    balance = progress.balance(plate, at) else continue
+    ratio = balance.ratio.to_fixed(2)
+    rows.push(["", session.label, "ratio", ratio, "stiffness", balance.stiffness.to_fixed(2)])
+  }
+
+  if rows.is_empty() { return "" }
+  "\nmodes 2 and 5\n" + unicode.format_table(rows, [:left, :left, :left, :right, :left, :right])
+}
+
 pub fn write(plate: Plate) -> Text {
   modes = plate.written_modes()
   if modes.is_empty() { return report.title(plate) + "\nno modes named\n" }
-  report.title(plate) + modes.map(mode => mode_section(plate, mode)).join("")
+  sections = modes.map(mode => mode_section(plate, mode))
+  report.title(plate) + sections.join("") + balance_section(plate)
 }

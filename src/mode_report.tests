@@ -91,3 +91,13 @@ test verdict {
   80.0, 355.0, 350.0  => "target 350.0 Hz: 5.0 Hz above"
   82.0, 365.0, 350.0  => "target 350.0 Hz: 15.0 Hz above"
 }
+
+test "modes 2 and 5 are compared in the sessions that know both" {
+  apart = [session(90.0, [(2, 200.0)]), session(80.0, [(5, 380.0)])]
+  expect not lines_of(apart).has("modes 2 and 5")
+
+  first = session(120.0, [(2, 200.0), (5, 400.0)])
+  last = session(70.0, [(2, 160.0), (5, 360.0)])
+  expect lines_of([first, apart[0], apart[1], last]).last_items(3)
+    == ["modes 2 and 5", "  a  ratio  2.00  stiffness  10.80", "  a  ratio  2.25  stiffness   4.73"]
+}

@@ -34,3 +34,16 @@ pub fn standing(plate: Plate, target: ModeLine) -> Standing {
     :above(gap, none)
   }
 }
+
+// How modes 2 and 5 stand to each other and to the weight. The stiffness is in millions.
+pub data Balance { ratio: F64, stiffness: F64 }
+
+pub fn balance(plate: Plate, session: Size) -> Balance? {
+  second = try plate.peak_of(2, session)
+  fifth = try plate.peak_of(5, session)
+  mean = (second.hertz + fifth.hertz) / 2.0
+  Balance {
+    ratio: fifth.hertz / second.hertz,
+    stiffness: plate.sessions[session].grams * (mean * mean / 1e6),
+  }
+}
