@@ -6,6 +6,7 @@ import ./axis { Axis, Key }
 import ./layout { floor_y, level_y, margin, plot_left, plot_right, plot_top, px, width }
 import ./notes { Tuning }
 import ./overlay
+import ./palette { Palette }
 import ./peaks { faintest_level }
 import ./plate { Plate }
 import ./shapes { line, text_at }
@@ -188,13 +189,15 @@ fn framed(title: Str, height: F64, body: Html) -> Html {
 fn picture(plate: Plate) -> Html {
   // It holds the whole list of rejected taps, and the tracks with their breaks.
   claim every words in rejection_rows(plate) { shows_in_red(result, words) }
-  claim result.text().contains(overlay.draw_tracks(plate, layout.axis_for(plate.band)).text())
+  claim result.text()
+    .contains(overlay.draw_tracks(plate, layout.axis_for(plate.band), Palette(plate)).text())
 
   scale = layout.axis_for(plate.band)
+  colors = Palette(plate)
   bottom = floor_y(plate.sessions.size - 1) + 14.0
   ground = draw_ground(plate, scale, bottom)
-  tracks = overlay.draw_tracks(plate, scale)
-  labels = overlay.draw_labels(plate, scale)
+  tracks = overlay.draw_tracks(plate, scale, colors)
+  labels = overlay.draw_labels(plate, scale, colors)
   legend = overlay.draw_legend(bottom + 70.0)
   (rejections, end) = draw_rejections(plate, bottom + 112.0)
   body: Html = "{ground}{tracks}{labels}{legend}{rejections}"

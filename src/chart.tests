@@ -1,5 +1,6 @@
 import html
 import random
+import ./notebook { ModeLine, ModeNumber }
 import ./peaks { Peak }
 import ./plate { RejectedTap, Session }
 import ./screening { Rejection }
@@ -272,4 +273,40 @@ test "a peak's dot stands on its summit in the drawn spectrum" {
   dot = marks(svg, "peak first")[0]
   points = marks(svg, "spectrum")[1].tag.get("points") else ""
   expect points.contains(" {dot.number("cx")},{dot.number("cy")} ")
+}
+
+fn mode_lines(written: [(ModeNumber, notes.Hertz)]) -> List<ModeLine> {
+  written.map(((mode, hertz)) => ModeLine { line: 1, mode, hertz })
+}
+
+fn Session.naming(self, written: [(ModeNumber, notes.Hertz)]) -> Session {
+  Session { ..self, mode_lines: mode_lines(written) }
+}
+
+// The color of each group that has a label or a tooltip which starts with these words.
+fn hues_of(svg: Str, words: Str) -> List<Text> {
+  groups = svg.split_text("<g class=").filter(group => group.contains(">{words}"))
+  groups.map(group => "{group.cut_text("\">").0.last_bytes(4)}")
+}
+
+test "a mode's tracks share its name and its color, and other tracks keep theirs" {
+  svg = chart_of([
+    session("a", 80.0, [120.0, 180.0, 380.0]).naming([(2, 180.0), (5, 380.0)]),
+    session("b", 78.0, []),
+    session("c", 76.0, [174.0, 370.0]),
+    session("d", 75.0, [366.0]).naming([(5, 366.0)]),
+  ])
+
+  expect words_of(svg, "reading")
+    == ["a 120.0", "M2 180.0", "M5 380.0", "d 174.0", "M5 370.0", "M5 366.0"]
+  after = each(" ", ": ")
+  expect hues_of(svg, "M5{after}3") == ["hue2", "hue2", "hue2"]
+  expect hues_of(svg, "M2{after}180.0") == ["hue1"]
+  expect hues_of(svg, "a{after}120.0") == ["hue0"] and hues_of(svg, "d{after}174.0") == ["hue3"]
+}
+
+test "two modes differ in color, even if their numbers and their tracks are nine apart" {
+  peaks = List.filled_by(10, at => 200.0 + 50.0 * F64(at))
+  svg = chart_of([session("a", 80.0, peaks).naming([(1, 200.0), (10, 650.0)])])
+  expect hues_of(svg, "M1:") == ["hue0"] and hues_of(svg, "M10:") == ["hue1"]
 }

@@ -2,14 +2,11 @@
 import markup
 import ./axis { Axis }
 import ./layout { floor_y, level_y, px }
+import ./palette { Palette }
 import ./peaks { Peak }
 import ./placing { Area, Space }
 import ./plate { Plate }
 import ./shapes { line, text_at }
-import ./tracks
-
-// style.html has this many colors for tracks, which take them in turn.
-const hue_count = 9
 
 // A broken track trails off for this many pixels, which never reaches the next row's peaks.
 const stub_length = 20.0
@@ -73,28 +70,27 @@ fn draw_onward(plate: Plate, row: Size, index: Size, axis: Axis) -> Html {
 }
 
 // Draws a peak, over whatever leads on from it.
-fn draw_peak(plate: Plate, row: Size, index: Size, axis: Axis) -> Html {
+fn draw_peak(plate: Plate, row: Size, index: Size, axis: Axis, colors: Palette) -> Html {
   claim result.text().contains(draw_onward(plate, row, index, axis).text())
 
   peak = plate.sessions[row].peaks[index]
   at = point_of(peak, row, axis)
   onward = draw_onward(plate, row, index, axis)
-  number = plate.tracks.numbers[row][index]
-  tooltip = "{tracks.name(number)}: {peak.hertz_text()}, {plate.tuning.describe(peak.hertz)}, {peak.level_text()}"
+  tooltip = "{plate.track_name(row, index)}: {peak.hertz_text()}, {plate.tuning.describe(peak.hertz)}, {peak.level_text()}"
   marker = dot(at, plate.tracks.previous(row, index) is none, tooltip)
-  "<g class=\"hue{number % hue_count}\">{onward}{marker}</g>\n"
+  "<g class=\"hue{colors.peak_hue(plate, row, index)}\">{onward}{marker}</g>\n"
 }
 
-pub fn draw_tracks(plate: Plate, axis: Axis) -> Html {
+pub fn draw_tracks(plate: Plate, axis: Axis, colors: Palette) -> Html {
   claim every row, session in plate.sessions {
     every index in 0..session.peaks.size {
-      result.text().contains(draw_peak(plate, row, index, axis).text())
+      result.text().contains(draw_peak(plate, row, index, axis, colors).text())
     }
   }
 
   var svg: Html = ""
   for row, session in plate.sessions {
-    for index in 0..session.peaks.size { svg.add(draw_peak(plate, row, index, axis)) }
+    for index in 0..session.peaks.size { svg.add(draw_peak(plate, row, index, axis, colors)) }
   }
 
   svg
@@ -132,18 +128,24 @@ fn columns_of_others(peaks: [Peak], own: Size, row: Size, axis: Axis) -> List<Ar
   })
 }
 
-fn label(side: Str, track: Int, lines: [Html]) -> Html {
-  "<g class=\"label {side} hue{track % hue_count}\">{Html.join(lines)}</g>\n"
+fn label(side: Str, hue: Int, lines: [Html]) -> Html {
+  "<g class=\"label {side} hue{hue}\">{Html.join(lines)}</g>\n"
 }
 
 // In a crowd, a peak gets its frequency alone, or else just its tooltip.
-fn draw_label(plate: Plate, row: Size, index: Size, axis: Axis, edit space: Space) -> Html {
+fn draw_label(
+  plate: Plate,
+  row: Size,
+  index: Size,
+  axis: Axis,
+  hue: Int,
+  edit space: Space,
+) -> Html {
   peaks = plate.sessions[row].peaks
-  track = plate.tracks.numbers[row][index]
   at = point_of(peaks[index], row, axis)
   others = columns_of_others(peaks, index, row, axis)
   hertz = peaks[index].hertz.to_fixed(1)
-  reading = "{tracks.name(track)} {hertz}"
+  reading = "{plate.track_name(row, index)} {hertz}"
   note = plate.tuning.describe(peaks[index].hertz)
   width = letter_width * F64(max(reading.size + 1, note.char_count()))
   has_risen = plate.tracks.previous(row, index) is some(from)
@@ -151,12 +153,12 @@ fn draw_label(plate: Plate, row: Size, index: Size, axis: Axis, edit space: Spac
   if space.take_first(places_beside(at, width, has_risen), others) is some(area) {
     (x, side) = if area.left < at.x { (area.right, "end") } else { (area.left, "start") }
     first = text_at(x, area.top + 10.0, "reading", reading)
-    return label(side, track, [first, text_at(x, area.top + 22.0, "pitch", note)])
+    return label(side, hue, [first, text_at(x, area.top + 22.0, "pitch", note)])
   }
 
   area =
     space.take_first(places_above(at, letter_width * F64(hertz.size) + 4.0), others) else return ""
-  label("middle", track, [text_at(at.x, area.top + 10.0, "reading", hertz)])
+  label("middle", hue, [text_at(at.x, area.top + 10.0, "reading", hertz)])
 }
 
 // The break of a faint peak hangs down into the next row, where a label would hide it.
@@ -174,19 +176,19 @@ fn breaks_above(plate: Plate, row: Size, axis: Axis) -> List<Area> {
 }
 
 // The strongest peaks get the first choice of places.
-fn draw_row_labels(plate: Plate, row: Size, axis: Axis) -> Html {
+fn draw_row_labels(plate: Plate, row: Size, axis: Axis, colors: Palette) -> Html {
   peaks = plate.sessions[row].peaks
   bounds = Area { left: axis.left, top: floor_y(row - 1), right: axis.right, bottom: floor_y(row) }
   var svg: Html = "", space = Space { bounds, taken: breaks_above(plate, row, axis) }
   for index in List.filled_by(peaks.size, at => at).sorted_by(at => -peaks[at].level) {
-    svg.add(draw_label(plate, row, index, axis, edit space))
+    svg.add(draw_label(plate, row, index, axis, colors.peak_hue(plate, row, index), edit space))
   }
 
   svg
 }
 
-pub fn draw_labels(plate: Plate, axis: Axis) -> Html {
-  Html.join(List.filled_by(plate.sessions.size, row => draw_row_labels(plate, row, axis)))
+pub fn draw_labels(plate: Plate, axis: Axis, colors: Palette) -> Html {
+  Html.join(List.filled_by(plate.sessions.size, row => draw_row_labels(plate, row, axis, colors)))
 }
 
 pub fn draw_legend(y: F64) -> Html {
