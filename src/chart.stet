@@ -11,6 +11,7 @@ import ./peaks { faintest_level }
 import ./plate { Plate }
 import ./shapes { line, text_at }
 import ./spectrum { Spectrum }
+import ./targets
 
 const style: Html = embed "style.html"
 
@@ -160,7 +161,7 @@ fn draw_rejections(plate: Plate, top: F64) -> (Html, F64) {
   (svg, y)
 }
 
-// Draws all that lies under the tracks.
+// Draws all that lies under the targets and the tracks.
 fn draw_ground(plate: Plate, axis: Axis, bottom: F64) -> Html {
   var svg = draw_heading(plate)
   svg.add(draw_axis(axis, plate.tuning, bottom))
@@ -194,8 +195,8 @@ fn picture(plate: Plate) -> Html {
 
   scale = layout.axis_for(plate.band)
   colors = Palette(plate)
-  bottom = floor_y(plate.sessions.size - 1) + 14.0
-  ground = draw_ground(plate, scale, bottom)
+  (goals, bottom) = targets.place(plate.targets, scale, floor_y(plate.sessions.size - 1) + 14.0)
+  ground: Html = "{draw_ground(plate, scale, bottom)}{targets.draw(goals, colors)}"
   tracks = overlay.draw_tracks(plate, scale, colors)
   labels = overlay.draw_labels(plate, scale, colors)
   legend = overlay.draw_legend(bottom + 70.0)

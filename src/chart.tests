@@ -310,3 +310,53 @@ test "two modes differ in color, even if their numbers and their tracks are nine
   svg = chart_of([session("a", 80.0, peaks).naming([(1, 200.0), (10, 650.0)])])
   expect hues_of(svg, "M1:") == ["hue0"] and hues_of(svg, "M10:") == ["hue1"]
 }
+
+fn chart_toward(goals: [(ModeNumber, notes.Hertz)], sessions: [Session]) -> Text {
+  tuning = Tuning { pitch: 440.0, naming: :italian }
+  draw(Plate("Tavola", tuning, band, copy sessions, mode_lines(goals)))
+}
+
+test "each target in the band is a dashed line through every row, in its mode's color" {
+  sessions = [session("a", 80.0, [180.0, 380.0]).naming([(5, 380.0)]), session("b", 78.0, [])]
+  svg = chart_toward([(5, 350.0), (1, 99.9), (2, 100.0), (8, 800.0), (9, 800.1)], sessions)
+  expect lines_of(svg, "target")
+    == ["100 in 0 to 100 in 2", "350 in 0 to 350 in 2", "800 in 0 to 800 in 2"]
+  for drawn in marks(svg, "target") {
+    expect drawn.tag.get("stroke") == "currentColor" and drawn.tag.get("stroke-dasharray") == "7 4"
+  }
+
+  expect words_of(svg, "reading").filter(words => words.contains("target"))
+    == ["M2 target 100.0", "M5 target 350.0", "M8 target 800.0"]
+  expect hues_of(svg, `<line class="target"`)
+    == hues_of(svg, "M2 target") + hues_of(svg, "M5 target") + hues_of(svg, "M8 target")
+  expect hues_of(svg, "M5 target") == hues_of(svg, "M5: 380.0")
+  expect is_chart(svg)
+}
+
+test "a target outside the band isn't drawn" {
+  sessions = [session("a", 80.0, [180.0])]
+  expect chart_toward([(1, 90.0)], sessions) == chart_of(sessions)
+}
+
+test "targets' labels keep apart, between the last row and the keys, however crowded they are" {
+  (lowest, spread) = each((100.0, 0.0), (800.0, 0.0), (340.0, 20.0), (100.0, 700.0))
+  count = each(3, 99)
+  var rng = random.new(count)
+  goals =
+    List.filled_by(count, at => (ModeNumber(at + 1), notes.Hertz(lowest + spread * rng.float())))
+  svg = chart_toward(goals, [session("a", 80.0, [])])
+  labels = marks(svg, "reading")
+  sides = svg.split_text(`<g class="label `).list()[1..]
+  keys_top = marks(svg, "tuning-key")[1].number("y")
+  expect labels.size == count
+
+  // The longest of these labels is 108 pixels wide.
+  var corners = List<(F64, F64)>()
+  for at, label in labels {
+    left = label.number("x") - if sides[at].starts_with("end") { 108.0 } else { 0.0 }
+    y = label.number("y")
+    expect 250.0 <= left <= 1450.0 - 108.0 and floor_y(0) + 12.0 < y < keys_top - 3.0
+    expect corners.all(other => (other.0 - left).abs() > 108.0 or (other.1 - y).abs() > 12.0)
+    corners.push((left, y))
+  }
+}

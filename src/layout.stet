@@ -9,6 +9,9 @@ pub const plot_left = 250.0
 pub const plot_right = 1450.0
 pub const plot_top = 130.0
 
+// A label's letters are about this wide.
+pub const letter_width = 6.6
+
 const row_height = 120.0
 const spectrum_height = 84.0
 

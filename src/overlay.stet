@@ -1,20 +1,19 @@
 // Draws each resonance's history through the stacked spectra, and the legend that explains it.
 import markup
 import ./axis { Axis }
-import ./layout { floor_y, level_y, px }
+import ./layout { floor_y, letter_width, level_y, px }
 import ./palette { Palette }
 import ./peaks { Peak }
 import ./placing { Area, Space }
 import ./plate { Plate }
-import ./shapes { line, text_at }
+import ./shapes { label, line, text_at }
 
 // A broken track trails off for this many pixels, which never reaches the next row's peaks.
 const stub_length = 20.0
 const badge_radius = 7.0
 
-// A label has two lines, and its letters are about this wide.
+// A label has two lines.
 const label_height = 24.0
-const letter_width = 6.6
 
 data Point { x: F64, y: F64 }
 
@@ -126,10 +125,6 @@ fn columns_of_others(peaks: [Peak], own: Size, row: Size, axis: Axis) -> List<Ar
     x = axis.x(peak.hertz)
     Area { left: x - 5.0, top: floor_y(row - 1), right: x + 5.0, bottom: floor_y(row) }
   })
-}
-
-fn label(side: Str, hue: Int, lines: [Html]) -> Html {
-  "<g class=\"label {side} hue{hue}\">{Html.join(lines)}</g>\n"
 }
 
 // In a crowd, a peak gets its frequency alone, or else just its tooltip.
