@@ -6,7 +6,13 @@ import ./synth { Mode }
 const rate = 8000
 
 // Each of `strengths` is one tap. Those of 5 and more are hard enough to clip.
-data Stage { label: Text, grams: Text, frequencies: List<F64>, strengths: List<F64> }
+data Stage {
+  label: Text,
+  grams: Text,
+  frequencies: List<F64>,
+  strengths: List<F64>,
+  mode_lines: Text = "",
+}
 
 // The fifth and sixth resonances come too close to follow, and the seventh goes unheard at the end.
 const stages: List<Stage> = [
@@ -15,6 +21,7 @@ const stages: List<Stage> = [
     grams: "98",
     frequencies: [112.0, 214.0, 318.0, 418.0, 545.0, 640.0, 790.0],
     strengths: [1.0, 0.8, 1.1, 0.9],
+    mode_lines: "mode 1: 112\nmode 2: 214\nmode 5: 418\n",
   },
   Stage {
     label: "7 gennaio, scavo",
@@ -82,13 +89,14 @@ pub fn files() -> List<(Text, Text)> {
     notes: italian
     rate: {rate}
     full scale: 32768
+    target 5: 350
 
     """
 
   for at, stage in stages {
     name = "colpi-{at + 1}.txt"
     made.push((name, record(stage, edit rng)))
-    notebook += "\nsession: {stage.label}\nweight: {stage.grams}\ntaps: {name}\n"
+    notebook += "\nsession: {stage.label}\nweight: {stage.grams}\ntaps: {name}\n{stage.mode_lines}"
   }
 
   made.push((notebook_name, notebook))

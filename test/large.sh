@@ -1,5 +1,6 @@
 #!/bin/sh
-# Charts far more than a maker would record: 50 sessions, each of ten taps at 96 kHz.
+# Charts far more than a maker would record: 50 sessions, each of ten taps at 96 kHz. Then
+# follows the same plate toward all 99 targets.
 set -eu
 
 mkdir plate
@@ -19,3 +20,12 @@ done
 test "$(grep -c '>10 taps<' large.svg)" = 50
 test "$(grep -cE '<title>a: (351\.9|352\.[01]) Hz' large.svg)" = 50
 test "$(grep -c ' dB</title>' large.svg)" = 50
+
+seq -f 'target %g: 350' 99 > named
+awk '{ print } /^taps/ { print "mode 99: 350" }' plate/notebook.txt >> named
+mv named plate/notebook.txt
+"$PROGRAM" modes plate > out
+test "$(grep -c '^mode ' out)" = 99
+test "$(grep -c ' g  unknown$' out)" = 4900
+test "$(grep -cE ' g  (351\.9|352\.[01]) Hz' out)" = 50
+test "$(grep -cE 'target 350.0 Hz: (1\.9|2\.[01]) Hz above$' out)" = 1

@@ -47,6 +47,15 @@ test "$(grep -c '^tapchart: rejected' err)" = 3
 test "$(grep -c 'class="spectrum"' tavola.svg)" = 7
 "$PROGRAM" chart tavola 2> err | cmp - tavola.svg
 
+# The demo names modes 1, 2 and 5 once, and they're followed through all seven sessions.
+test "$(grep -c '<title>M[125]: ' tavola.svg)" = 21
+expect_text tavola.svg '>M5 target 350.0<'
+"$PROGRAM" modes tavola > out 2> err
+test "$(grep -c '^mode [125]$' out)" = 3
+test "$(grep -c ' stiffness ' out)" = 7
+expect_text out 'target 350.0 Hz: 11.9 Hz above'
+test "$(grep -c '^tapchart: rejected' err)" = 3
+
 # A link to the notebook is no way around the rule that only a chart is replaced.
 cp tavola/notebook.txt kept
 ln -s tavola/notebook.txt link.svg
