@@ -5,7 +5,27 @@ import ./tracks { Tracks }
 // A mode line, and the track of the peak that it points to.
 pub data Name { written: ModeLine, track: Int }
 
+// The two would give one track two modes, or one mode two peaks in some session.
+pub spec fn clash(a: Name, b: Name, tracks: Tracks) -> Bool {
+  if a.track == b.track { return a.written.mode != b.written.mode }
+  a.written.mode == b.written.mode
+    and any row in tracks.numbers { row.has(a.track) and row.has(b.track) }
+}
+
+// No session has two tracks of one mode.
+pub spec fn keeps_apart(modes: Map<Int, ModeNumber>, tracks: Tracks) -> Bool {
+  every row in tracks.numbers {
+    every a in row {
+      every b in row {
+        a == b or modes.get(a) is none or modes.get(a) != modes.get(b)
+      }
+    }
+  }
+}
+
 fn check_against(earlier: [Name], name: Name, tracks: Tracks) {
+  claim fails == any other in earlier { clash(other, name, tracks) }
+
   // These are the tracks that share a session with this one.
   beside = Set.of(tracks.numbers.filter(row => row.has(name.track)).flat_map(row => row))
   for other in earlier {
@@ -29,6 +49,20 @@ fn check_against(earlier: [Name], name: Name, tracks: Tracks) {
 
 // Returns the mode of each named track.
 pub fn assign(names: [Name], tracks: Tracks) -> Map<Int, ModeNumber> {
+  claim if succeeds {
+    every track: Int {
+      every mode: ModeNumber {
+        (result.get(track) == some(mode))
+          == any name in names { name.track == track and name.written.mode == mode }
+      }
+    }
+  }
+
+  claim if succeeds { keeps_apart(result, tracks) }
+  claim fails == any a in names {
+    any b in names { clash(a, b, tracks) }
+  }
+
   var modes = Map<Int, ModeNumber>()
   for at, name in names {
     if modes.get(name.track) == name.written.mode { continue }

@@ -34,6 +34,31 @@ pub type Plate {
   claim @tracks.snapshots.size == @sessions.size
   claim every at, session in @sessions { is_snapshot_of(@tracks.snapshots[at], session) }
 
+  // A track has a mode exactly when a line with that number points to one of its peaks.
+  claim every track: Int {
+    every mode: ModeNumber {
+      (@track_modes.get(track) == some(mode)) == is_named(@sessions, @tracks, track, mode)
+    }
+  }
+
+  claim modes.keeps_apart(@track_modes, @tracks)
+
+// `numbers` has the track of each of the session's peaks.
+spec fn points_to(written: ModeLine, session: Session, numbers: [Int], track: Int) -> Bool {
+  any peak in 0..session.peaks.size {
+    numbers.get(peak) == some(track)
+      and pointing.is_nearest(written, session.peaks + session.uncharted, peak)
+  }
+}
+
+pub spec fn is_named(sessions: [Session], followed: Tracks, track: Int, mode: Int) -> Bool {
+  any at, session in sessions {
+    any written in session.mode_lines {
+      written.mode == mode and points_to(written, session, followed.numbers[at], track)
+    }
+  }
+}
+
 spec fn is_snapshot_of(snapshot: Snapshot, session: Session) -> Bool {
   snapshot.weight == notes.cents_between(1.0, session.grams)
     and snapshot.pitches.size == session.peaks.size
@@ -54,7 +79,50 @@ fn Session.snapshot(self) -> Snapshot {
   }
 }
 
+// Some line in the band has no single nearest peak within 3%.
+spec fn has_stray_line(sessions: [Session], band: Band) -> Bool {
+  any session in sessions {
+    any written in session.mode_lines {
+      pointing.is_stray(written, session.peaks + session.uncharted, band)
+    }
+  }
+}
+
+// A track has two modes, or a mode has two tracks in one session.
+spec fn has_clash(sessions: [Session], followed: Tracks) -> Bool {
+  any a: Name {
+    any b: Name {
+      is_named(sessions, followed, a.track, a.written.mode)
+        and is_named(sessions, followed, b.track, b.written.mode)
+        and modes.clash(a, b, followed)
+    }
+  }
+}
+
+fn tracks_of(sessions: [Session]) -> Tracks {
+  tracks.follow(sessions.map(session => session.snapshot()))
+}
+
 fn names_in(sessions: [Session], followed: Tracks, band: Band) -> List<Name> {
+  proved require followed.numbers.size == sessions.size
+
+  claim fails == has_stray_line(sessions, band)
+  claim if succeeds {
+    every name in result { is_named(sessions, followed, name.track, name.written.mode) }
+  }
+
+  claim if succeeds {
+    every at, session in sessions {
+      every written in session.mode_lines {
+        every track: Int {
+          if points_to(written, session, followed.numbers[at], track) {
+            any name in result { name.track == track and name.written.mode == written.mode }
+          }
+        }
+      }
+    }
+  }
+
   var names = List<Name>()
   for at, session in sessions {
     for written in session.mode_lines {
@@ -78,16 +146,35 @@ pub fn Plate.new(
     result.title == title and identical(result.tuning, tuning) and identical(result.band, band)
   }
 
-  followed = tracks.follow(sessions.map(session => session.snapshot()))
+  claim fails
+    == (has_stray_line(old sessions, band) or has_clash(old sessions, tracks_of(old sessions)))
+
+  followed = tracks_of(sessions)
   track_modes = modes.assign(names_in(sessions, followed, band), followed)
   Plate { title, tuning, band, sessions, tracks: followed, targets, track_modes }
 }
 
 pub fn Plate.mode_of(self, session: Size, peak: Size) -> ModeNumber? {
+  claim every mode: ModeNumber {
+    (result == some(mode)) == is_named(@sessions, @tracks, @tracks.numbers[session][peak], mode)
+  }
+
   @track_modes.get(@tracks.numbers[session][peak])
 }
 
+pub proof fn never_two_peaks(plate: Plate, session: Size, a: Size, b: Size) {
+  require session < plate.sessions.size, a < b < plate.sessions[session].peaks.size
+
+  claim plate.mode_of(session, a) is none or plate.mode_of(session, a) != plate.mode_of(session, b)
+}
+
 pub fn Plate.peak_of(self, mode: ModeNumber, session: Size) -> Peak? {
+  spec peaks = @sessions[session].peaks
+  claim (result is none) == every at in 0..peaks.size { @mode_of(session, at) != some(mode) }
+  claim every at, peak in peaks {
+    if @mode_of(session, at) == some(mode) { identical(result, some(peak)) }
+  }
+
   for at, peak in @sessions[session].peaks {
     if @mode_of(session, at) == mode { return peak }
   }

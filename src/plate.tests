@@ -85,7 +85,7 @@ test "peaks are named, and slips refused, as a plain reading of the rules has it
   var rng = random.new(1), named_count = 0, messages = List<Text>()
   for _ in 0..3000 {
     sessions = drawn_sessions(edit rng)
-    unnamed = tracks.follow(sessions.map(session => session.snapshot()))
+    unnamed = tracks_of(sessions)
     (marks, slips) = plain_naming(sessions, unnamed)
     made = Plate("Tavola", Tuning { pitch: 440.0, naming: :italian }, band, sessions) catch slip {
       expect slips.any(((line, words)) => slip.line == line and slip.message.contains(words))

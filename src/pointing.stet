@@ -30,6 +30,10 @@ pub spec fn is_nearest(line: ModeLine, peaks: [Peak], index: Int) -> Bool {
     and every at, other in peaks { at == index or gap(other, line) > gap(peaks[index], line) }
 }
 
+pub spec fn is_stray(line: ModeLine, peaks: [Peak], band: Band) -> Bool {
+  band.low <= line.hertz <= band.high and every index: Int { not is_nearest(line, peaks, index) }
+}
+
 // The cases hold positions among the peaks.
 type Search = found(Int) | tied(Int, Int) | too_far(nearest: Int) | no_peaks
 
@@ -59,9 +63,7 @@ pub fn named_peak(line: ModeLine, charted: [Peak], uncharted: [Peak], band: Band
     }
   }
 
-  claim fails
-    == (band.low <= line.hertz <= band.high
-      and every index: Int { not is_nearest(line, charted + uncharted, index) })
+  claim fails == is_stray(line, charted + uncharted, band)
 
   peaks = charted + uncharted
   problem = match search(line, peaks) {
