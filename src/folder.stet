@@ -170,7 +170,9 @@ fn Heard.read(edit self, folder: Path, files: [Text], recorder: Recorder) {
 
 fn read_session(folder: Path, entry: Entry, band: Band) -> Session {
   claim if succeeds {
-    result.label == entry.label and identical(result.grams, entry.grams)
+    result.label == entry.label
+      and identical(result.grams, entry.grams)
+      and identical(result.mode_lines, entry.mode_lines)
   }
 
   // Each of the session's recordings is screened, with the session's own rate and full scale.
@@ -223,7 +225,9 @@ fn read_session(folder: Path, entry: Entry, band: Band) -> Session {
 
 spec fn follows(sessions: [Session], entries: [Entry]) -> Bool {
   sessions.size == entries.size and every at, entry in entries {
-    sessions[at].label == entry.label and identical(sessions[at].grams, entry.grams)
+    sessions[at].label == entry.label
+      and identical(sessions[at].grams, entry.grams)
+      and identical(sessions[at].mode_lines, entry.mode_lines)
   }
 }
 

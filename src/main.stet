@@ -111,9 +111,13 @@ fn log_rejections(plate: Plate) {
 }
 
 fn run(options: Options) {
-  // What's printed or saved is the report or the chart of the plate that was read.
+  // What's printed or saved is made from the plate that was read.
   claim if succeeds and options.command is :report(_) {
     last read_plate returned plate and io.printed() == report.write(plate).bytes
+  }
+
+  claim if succeeds and options.command is :modes(_) {
+    last read_plate returned plate and io.printed() == mode_report.write(plate).bytes
   }
 
   claim if succeeds and options.command is :chart(_, _) { write_chart returned _ }

@@ -11,6 +11,13 @@ fn rate_text(rate: F64) -> Text {
 }
 
 fn session_row(plate: Plate, mode: ModeNumber, at: Size) -> List<Text> {
+  // The reading and its note are those of the mode's own peak, and a missing one isn't filled in.
+  claim if plate.peak_of(mode, at) is some(own) {
+    result[3] == own.hertz_text() and result[4] == plate.tuning.describe(own.hertz)
+  } else {
+    result[3] == "unknown" and result.size == 4
+  }
+
   session = plate.sessions[at]
   var row: List<Text> = ["", session.label, "{session.grams} g"]
   if plate.peak_of(mode, at) is some(peak) {

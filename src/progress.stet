@@ -4,6 +4,12 @@ import ./plate { Plate }
 
 // The hertz lost for each gram lost since the session just before, if the weight fell.
 pub fn hertz_per_gram(plate: Plate, mode: ModeNumber, session: Size) -> F64? {
+  claim (result is not none)
+    == (session > 0
+      and plate.peak_of(mode, session - 1) is not none
+      and plate.peak_of(mode, session) is not none
+      and plate.sessions[session].grams < plate.sessions[session - 1].grams)
+
   if session == 0 { return none }
   before = try plate.peak_of(mode, session - 1)
   after = try plate.peak_of(mode, session)
@@ -23,6 +29,12 @@ pub type Standing = unknown | reached | below(gap: F64) | above(gap: F64, grams_
 const least_gap = 0.05
 
 pub fn standing(plate: Plate, target: ModeLine) -> Standing {
+  spec latest = plate.sessions.size - 1
+  claim (result is :unknown) == (plate.peak_of(target.mode, latest) is none)
+  claim if result is :above(_, grams) {
+    (grams is not none) == (hertz_per_gram(plate, target.mode, latest) is some(rate) and rate > 0.0)
+  }
+
   last = plate.sessions.size - 1
   peak = plate.peak_of(target.mode, last) else return :unknown
   gap = peak.hertz - target.hertz
@@ -39,6 +51,8 @@ pub fn standing(plate: Plate, target: ModeLine) -> Standing {
 pub data Balance { ratio: F64, stiffness: F64 }
 
 pub fn balance(plate: Plate, session: Size) -> Balance? {
+  claim (result is none) == (plate.peak_of(2, session) is none or plate.peak_of(5, session) is none)
+
   second = try plate.peak_of(2, session)
   fifth = try plate.peak_of(5, session)
   mean = (second.hertz + fifth.hertz) / 2.0
