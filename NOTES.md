@@ -1,8 +1,8 @@
 # Notes
 
 ## Open questions
-- Is a target with more than one decimal among "the frequencies as printed"? It's used as written,
-  and only the peaks as printed. Apart from exact halves, that can only change the grams to go.
+- Should `--last` also silence the rejected taps of the sessions that it leaves out? Rule 1 says
+  that I'm always told, so they're listed on standard error, by `report` too.
 
 ## Rules that must always hold
 1. A tap that's rejected, for any reason, never shapes a spectrum, and I'm always told which it was
@@ -22,6 +22,7 @@
     never changes a peak, a join or a break.
 11. No session has two peaks of one mode, and no peak has two modes.
 12. A mode's figures come from its own peaks, and a missing reading is never filled in.
+13. Every reading, name and figure that's shown with `--last` is the same as without it.
 
 ## Other rules
 - A strike is a sound three times as loud as the tenth of a second before it, and at least 1% of the
@@ -70,11 +71,16 @@
   peak outside the band.
 - Of several slips, I'm told of the first line that finds no single peak, or else of the first that
   contradicts one above it. One that gives both `two peaks` and `two modes` is refused as the first.
+- A target is used as written, with all of its decimals, and the peaks as printed.
 - A rate that's positive gives the grams to go, even if it's printed as 0.00.
 - Modes take the colors that the lettered peaks use least, and up to nine modes all differ. Targets
   are labeled below the last session, on as many lines as it takes to keep the labels apart.
 - A frequency that's halfway between two notes takes the upper one. Black keys are named as sharps.
 - A crowded peak's label shrinks to its frequency, or is left to its tooltip and the report. No
   label covers a break from the row above. Long titles and session names are cut short on the chart.
+- The N of `--last` is written in digits alone, and can be of any size. `demo` refuses the option.
+- With `--last`, the top row's labels keep their places, even one that made way for a break that's
+  no longer drawn. If only earlier sessions have rejected taps, the chart says `No taps were
+  rejected in the sessions shown.`
 - `chart -o` also replaces an empty file, unless it's a recording of the plate. `demo` needs a new
   or empty folder.
