@@ -8,7 +8,7 @@ import ./notes { Tuning }
 import ./overlay
 import ./palette { Palette }
 import ./peaks { faintest_level }
-import ./plate { Plate }
+import ./plate { Plate, rejections_in }
 import ./shapes { line, text_at }
 import ./spectrum { Spectrum }
 import ./targets
@@ -128,11 +128,11 @@ fn draw_heading(plate: Plate) -> Html {
 }
 
 fn rejection_rows(plate: Plate) -> List<Text> {
-  claim every rejection in plate.rejections() {
+  claim every rejection in rejections_in(plate.sessions) {
     every words in wrapped(rejection, page_columns) { result.has(words) }
   }
 
-  plate.rejections().flat_map(rejection => wrapped(rejection, page_columns))
+  rejections_in(plate.sessions).flat_map(rejection => wrapped(rejection, page_columns))
 }
 
 spec fn shows_in_red(svg: Html, words: Str) -> Bool {

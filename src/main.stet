@@ -5,9 +5,10 @@ import system
 import ./chart
 import ./demo
 import ./folder { BadInput }
+import ./latest
 import ./mode_report
 import ./notes { Hertz }
-import ./plate { Plate }
+import ./plate { Plate, Session, rejections_in }
 import ./report
 import ./spectrum { Band }
 
@@ -25,8 +26,11 @@ claim before save_chart(out, _) {
 data Options {
   low: Hertz = 60.0,     // the lowest frequency
   high: Hertz = 1000.0,  // the highest frequency
+  last: latest.Count?,   // show only the last N sessions
   command: Command,
-} where low < high, "--low has to be below --high"
+}
+  where low < high, "--low has to be below --high",
+    last is none or command is :report(_), "--last is only for report"
 
 type Command =
   | chart(plate: cli.File, ChartOptions)  // draw the spectra and their tracks as SVG
@@ -42,9 +46,16 @@ data DemoOptions {
   out: cli.File,  // a new folder for it
 }
 
-Options is cli.Cli { low as "--low HZ", high as "--high HZ", command as "COMMAND" }
+Options is cli.Cli {
+  low as "--low HZ", high as "--high HZ", last as "--last N", command as "COMMAND"
+}
+
 ChartOptions is cli.Cli { out as "-o --out FILE" }
 DemoOptions is cli.Cli { out as "-o --out FOLDER" }
+
+fn Options.first_shown(self, plate: Plate) -> Size {
+  latest.first_shown(plate.sessions.size, @last)
+}
 
 data Failure { exit_code: u8, message: Text }
 
@@ -104,8 +115,8 @@ fn save_demo(place: Path) {
   for (name, text) in demo.files() { io.save_new("{place}/{name}", text) }
 }
 
-fn log_rejections(plate: Plate) {
-  for rejection in plate.rejections() {
+fn log_rejections(sessions: [Session]) {
+  for rejection in rejections_in(sessions) {
     Log.line("tapchart: rejected {system.unquoted_line(rejection)}")
   }
 }
@@ -113,7 +124,8 @@ fn log_rejections(plate: Plate) {
 fn run(options: Options) {
   // What's printed or saved is made from the plate that was read.
   claim if succeeds and options.command is :report(_) {
-    last read_plate returned plate and io.printed() == report.write(plate).bytes
+    last read_plate returned plate
+      and io.printed() == report.write(plate, options.first_shown(plate)).bytes
   }
 
   claim if succeeds and options.command is :modes(_) {
@@ -130,17 +142,22 @@ fn run(options: Options) {
     :chart(place, wanted) => {
       plate = read_plate(place.path(), band)
       write_chart(place.path(), plate, wanted.out?.path()) catch io.Error(e) { fail not_written(e) }
-      log_rejections(plate)
+      log_rejections(plate.sessions)
     }
     :report(place) => {
-      text = report.write(read_plate(place.path(), band))
+      plate = read_plate(place.path(), band)
+      first = options.first_shown(plate)
+      text = report.write(plate, first)
       io.with_stdout(add => add(text)) catch e { fail not_written(e) }
+
+      // The maker is told of every rejected tap, and the report only has those that it shows.
+      log_rejections(plate.sessions[..first])
     }
     :modes(place) => {
       plate = read_plate(place.path(), band)
       text = mode_report.write(plate)
       io.with_stdout(add => add(text)) catch e { fail not_written(e) }
-      log_rejections(plate)
+      log_rejections(plate.sessions)
     }
     :demo(wanted) => save_demo(wanted.out.path()) catch e { fail not_written(e) }
   }

@@ -1,4 +1,5 @@
 // These tests run the real main on a simulated machine.
+import math { pi }
 import random
 import server/scenarios { CommandResult, read_file, run_command, start_command, write_file }
 import ./synth { Mode }
@@ -902,5 +903,91 @@ test "after a spoiled session, a mode is unknown until its new track is named" w
   stderr = "tapchart: rejected martedì: 2.txt, tap 1 at 0.0 s: clipped at full scale\n"
   with_days("{tavola}target 2: 170\ntarget 5: 345,5\n", spoiled_week(), () => {
     expect run_command("modes p") == CommandResult { stdout: expected, stderr }
+  })
+}
+
+// A session whose tones are equally strong, and fade together.
+fn even_day(label: Str, grams: Str, frequencies: [F64], lines: Str = "") -> Day {
+  modes = frequencies.map(hertz => Mode { hertz, quality: 0.08 * pi * hertz })
+  Day { label, grams, recording: as_16_bit(List.filled(240, 0.0) + struck(modes, 1920)), lines }
+}
+
+fn two_days(first_lines: Str = "") -> List<Day> {
+  [even_day("lunedì", "82", [186.0, 384.0], first_lines), even_day("martedì", "78", [180.0, 375.0])]
+}
+
+test "the report of the last sessions keeps their tracks' letters" with scenarios {
+  expected = """
+    Tavola (La3 = 442 Hz)
+
+    giovedì: 74 g, 1 tap
+      b  172.9 Hz  Fa2 −25    0 dB
+      c  363.9 Hz  Fa♯3 −37   0 dB
+      e  500.0 Hz  Si3 +13   −1 dB
+      d  604.1 Hz  Re4 +41   −1 dB  ends: not found again
+
+    venerdì: 71.3 g, 1 tap
+      b  168.9 Hz  Mi2 +35   0 dB
+      c  357.0 Hz  Fa3 +30   0 dB
+      e  490.1 Hz  Si3 −21  −1 dB
+
+    """
+
+  days = [
+    even_day("lunedì", "82", [120.0, 186.0, 384.0]),
+    even_day("martedì", "78", [180.0, 375.0, 620.0]),
+    even_day("giovedì", "74", [173.0, 364.0, 500.0, 604.0]),
+    even_day("venerdì", "71.3", [169.0, 357.0, 490.0]),
+  ]
+
+  with_days(tavola, days, () => {
+    expect run_command("report p --last 2") == CommandResult { stdout: expected }
+  })
+}
+
+test "a report of N sessions or fewer is whole, however large N is" with scenarios {
+  expected = """
+    Tavola (La3 = 442 Hz)
+
+    lunedì: 82 g, 1 tap
+      a  186.0 Hz  Fa♯2 +2   0 dB
+      b  384.0 Hz  Sol3 −44  0 dB
+
+    martedì: 78 g, 1 tap
+      a  180.0 Hz  Fa2 +45    0 dB
+      b  375.0 Hz  Fa♯3 +15  −1 dB
+
+    """
+
+  count = each("2", "02", "9", "99999999999999999999")
+  with_days(tavola, two_days(), () => {
+    expect run_command("report p --last {count}") == CommandResult { stdout: expected }
+  })
+}
+
+test "--last takes only a whole number from 1" with scenarios {
+  count = each("0", "00", "-1", "1.5", "1,5", "1e1", "due", "")
+  with_days(tavola, two_days(), () => {
+    printed = run_command("report p --last {count}")
+    expect printed.exit_code == 2 and printed.stdout == "" and printed.stderr.contains("--last")
+  })
+}
+
+test "a mistake in a session that's left out is still refused" with scenarios {
+  (line, words) = each(("mode 5: 340\n", "no peak"), ("taps: none.txt\n", "no such file"))
+  with_days(tavola, two_days(line), () => {
+    printed = run_command("report p --last 1")
+    expect printed.exit_code == 1 and printed.stdout == "" and printed.stderr.contains(words)
+    expect printed == run_command("report p")
+  })
+}
+
+test "the rejected taps that a report leaves out are listed beside it" with scenarios {
+  with_plate(() => {
+    sections = run_command("report p").stdout.split_text("\n\n").map(section => "{section}")
+    expect run_command("report p --last 1") == CommandResult {
+      stdout: "{sections[0]}\n\n{sections[3]}",
+      stderr: "tapchart: rejected marzo: uno/a.txt, tap 2 at 0.5 s: clipped at full scale\n",
+    }
   })
 }

@@ -209,10 +209,10 @@ pub fn Session.tap_summary(self) -> Text {
 pub fn Session.describe(self, tap: RejectedTap) -> Text { "{@label}: {tap.describe()}" }
 
 // One line for each rejected tap, in the order of the sessions.
-pub fn Plate.rejections(self) -> List<Text> {
-  claim every session in @sessions {
+pub fn rejections_in(sessions: [Session]) -> List<Text> {
+  claim every session in sessions {
     every tap in session.rejected { result.has(session.describe(tap)) }
   }
 
-  @sessions.flat_map(session => session.rejected.map(tap => session.describe(tap)))
+  sessions.flat_map(session => session.rejected.map(tap => session.describe(tap)))
 }

@@ -63,12 +63,13 @@ fn section(plate: Plate, at: Size) -> Text {
 
 pub fn title(plate: Plate) -> Text { line("{plate.title} ({plate.tuning.caption()})") }
 
-pub fn write(plate: Plate) -> Text {
-  // Each session has a section, in order.
+pub fn write(plate: Plate, first: Size) -> Text {
+  // Each session from `first` on has a section, in order, which doesn't depend on what's left out.
   claim result
-    == title(plate) + range_list(0, plate.sessions.size).flat_map(at => section(plate, at).bytes)
+    == title(plate)
+      + range_list(first, plate.sessions.size).flat_map(at => section(plate, at).bytes)
 
   var text = title(plate)
-  for at in 0..plate.sessions.size { text += section(plate, at) }
+  for at in first..plate.sessions.size { text += section(plate, at) }
   text
 }
