@@ -30,7 +30,7 @@ data Options {
   command: Command,
 }
   where low < high, "--low has to be below --high",
-    last is none or command is :report(_), "--last is only for report"
+    last is none or command is :report(_) | :modes(_), "--last is only for report and modes"
 
 type Command =
   | chart(plate: cli.File, ChartOptions)  // draw the spectra and their tracks as SVG
@@ -129,7 +129,8 @@ fn run(options: Options) {
   }
 
   claim if succeeds and options.command is :modes(_) {
-    last read_plate returned plate and io.printed() == mode_report.write(plate).bytes
+    last read_plate returned plate
+      and io.printed() == mode_report.write(plate, options.first_shown(plate)).bytes
   }
 
   claim if succeeds and options.command is :chart(_, _) { write_chart returned _ }
@@ -155,7 +156,7 @@ fn run(options: Options) {
     }
     :modes(place) => {
       plate = read_plate(place.path(), band)
-      text = mode_report.write(plate)
+      text = mode_report.write(plate, options.first_shown(plate))
       io.with_stdout(add => add(text)) catch e { fail not_written(e) }
       log_rejections(plate.sessions)
     }

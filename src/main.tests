@@ -968,7 +968,7 @@ test "a report of N sessions or fewer is whole, however large N is" with scenari
 test "--last takes only a whole number from 1" with scenarios {
   count = each("0", "00", "-1", "1.5", "1,5", "1e1", "due", "")
   with_days(tavola, two_days(), () => {
-    printed = run_command("report p --last {count}")
+    printed = run_command("{each("report", "modes")} p --last {count}")
     expect printed.exit_code == 2 and printed.stdout == "" and printed.stderr.contains("--last")
   })
 }
@@ -976,7 +976,7 @@ test "--last takes only a whole number from 1" with scenarios {
 test "a mistake in a session that's left out is still refused" with scenarios {
   (line, words) = each(("mode 5: 340\n", "no peak"), ("taps: none.txt\n", "no such file"))
   with_days(tavola, two_days(line), () => {
-    printed = run_command("report p --last 1")
+    printed = run_command("{each("report", "modes")} p --last 1")
     expect printed.exit_code == 1 and printed.stdout == "" and printed.stderr.contains(words)
     expect printed == run_command("report p")
   })
@@ -989,5 +989,69 @@ test "the rejected taps that a report leaves out are listed beside it" with scen
       stdout: "{sections[0]}\n\n{sections[3]}",
       stderr: "tapchart: rejected marzo: uno/a.txt, tap 2 at 0.5 s: clipped at full scale\n",
     }
+  })
+}
+
+test "the first session shown keeps its rate, in columns that fit the rows shown" with scenarios {
+  expected = """
+    Tavola (La3 = 442 Hz)
+
+    mode 2
+      venerdì  71.3 g  169.0 Hz  Mi2 +36  1.44 Hz/g
+
+    mode 5
+      venerdì  71.3 g  357.0 Hz  Fa3 +30  2.59 Hz/g
+      target 345.5 Hz: 11.5 Hz above, about 4.4 g to go
+
+    modes 2 and 5
+      venerdì  ratio  2.11  stiffness  4.93
+
+    """
+
+  days = [
+    even_day("lunedì, sgrossatura", "102.5", [210.0, 420.0]),
+    even_day("giovedì", "74", [173.0, 364.0]),
+    even_day("venerdì", "71.3", [169.0, 357.0], "mode 2: 170\nmode 5: 357\n"),
+  ]
+
+  with_days("{tavola}target 5: 345,5\n", days, () => {
+    expect run_command("modes p --last 1") == CommandResult { stdout: expected }
+  })
+}
+
+test "a mode that only an earlier session knows keeps its section, but isn't compared"
+    with scenarios {
+  expected = """
+    Tavola (La3 = 442 Hz)
+
+    mode 2
+      giovedì  76 g  unknown
+      venerdì  71 g  unknown
+      target 170.0 Hz: unknown
+
+    mode 5
+      giovedì  76 g  364.0 Hz  Fa♯3 −36  3.33 Hz/g
+      venerdì  71 g  363.0 Hz  Fa♯3 −41  0.20 Hz/g
+      target 360.0 Hz: 3.0 Hz above, about 14.8 g to go
+
+    """
+
+  days = [
+    even_day("lunedì, sgrossatura", "82", [186.0, 384.0], "mode 2: 186\n"),
+    even_day("giovedì", "76", [364.0], "mode 5: 364\n"),
+    even_day("venerdì", "71", [363.0]),
+  ]
+
+  with_days("{tavola}target 2: 170\ntarget 5: 360,04\n", days, () => {
+    expect run_command("modes p --last 2") == CommandResult { stdout: expected }
+  })
+}
+
+test "--last takes no rejected tap off standard error" with scenarios {
+  command = "modes p"
+  with_plate(() => {
+    printed = run_command("{command} --last 1")
+    expect printed.stderr == run_command(command).stderr and printed.stderr.contains("marzo")
+    expect printed.exit_code == 0 and not printed.stdout.contains("marzo")
   })
 }

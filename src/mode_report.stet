@@ -43,8 +43,8 @@ fn target_line(plate: Plate, target: ModeLine) -> Text {
   "  target {target.hertz.to_fixed(1)} Hz: {words}\n"
 }
 
-fn mode_section(plate: Plate, mode: ModeNumber) -> Text {
-  rows = List.filled_by(plate.sessions.size, at => session_row(plate, mode, at))
+fn mode_section(plate: Plate, mode: ModeNumber, first: Size) -> Text {
+  rows = List.filled_by(plate.sessions.size - first, row => session_row(plate, mode, first + row))
   var text = "\nmode {mode}\n"
   text += unicode.format_table(rows, [:left, :left, :right, :right, :left, :right])
   for target in plate.targets {
@@ -54,9 +54,10 @@ fn mode_section(plate: Plate, mode: ModeNumber) -> Text {
   text
 }
 
-fn balance_section(plate: Plate) -> Text {
+fn balance_section(plate: Plate, first: Size) -> Text {
   var rows = List<List<Text>>()
-  for at, session in plate.sessions {
+  for at in first..plate.sessions.size {
+    session = plate.sessions[at]
     balance = progress.balance(plate, at) else continue
     ratio = balance.ratio.to_fixed(2)
     rows.push(["", session.label, "ratio", ratio, "stiffness", balance.stiffness.to_fixed(2)])
@@ -66,9 +67,10 @@ fn balance_section(plate: Plate) -> Text {
   "\nmodes 2 and 5\n" + unicode.format_table(rows, [:left, :left, :left, :right, :left, :right])
 }
 
-pub fn write(plate: Plate) -> Text {
+// Has rows for the sessions from `first` on.
+pub fn write(plate: Plate, first: Size) -> Text {
   modes = plate.written_modes()
   if modes.is_empty() { return report.title(plate) + "\nno modes named\n" }
-  sections = modes.map(mode => mode_section(plate, mode))
-  report.title(plate) + sections.join("") + balance_section(plate)
+  sections = modes.map(mode => mode_section(plate, mode, first))
+  report.title(plate) + sections.join("") + balance_section(plate, first)
 }

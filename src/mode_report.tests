@@ -18,9 +18,11 @@ fn session(grams: F64, named: [(ModeNumber, Hertz)]) -> Session {
   }
 }
 
-fn lines_of(sessions: [Session], targets: [ModeLine] = []) -> List<Text> {
-  text =
-    write(Plate("Tavola", Tuning { pitch: 440.0, naming: :english }, band, copy sessions, targets))
+fn lines_of(sessions: [Session], targets: [ModeLine] = [], first: Size = 0) -> List<Text> {
+  text = write(
+    Plate("Tavola", Tuning { pitch: 440.0, naming: :english }, band, copy sessions, targets),
+    first,
+  )
   text.lines()[2..].map(line => "{line}")
 }
 
@@ -100,4 +102,24 @@ test "modes 2 and 5 are compared in the sessions that know both" {
   last = session(70.0, [(2, 160.0), (5, 360.0)])
   expect lines_of([first, apart[0], apart[1], last]).last_items(3)
     == ["modes 2 and 5", "  a  ratio  2.00  stiffness  10.80", "  a  ratio  2.25  stiffness   4.73"]
+}
+
+test "the last sessions' rows and the targets have the same words as in full" {
+  var sessions = [
+    session(120.5, [(1, 90.0), (2, 200.0), (5, 400.0)]),
+    session(90.0, [(2, 180.0)]),
+    session(80.0, [(2, 170.0), (5, 370.0)]),
+    session(81.0, [(2, 171.0), (5, 372.0)]),
+    session(75.0, [(2, 165.0), (5, 360.0)]),
+  ]
+
+  for at, edit each_session in sessions { each_session.label = "{at}" }
+  targets = [
+    ModeLine { line: 1, mode: 1, hertz: 80.0 },
+    ModeLine { line: 2, mode: 5, hertz: 350.0 },
+  ]
+  first = each(0..5)
+  in_full = lines_of(sessions, targets).map(line => line.words().list().join(" "))
+  expect lines_of(sessions, targets, first).map(line => line.words().list().join(" "))
+    == in_full.filter(line => not (line.cut(' ').0.to_int() is some(at) and at < first))
 }
