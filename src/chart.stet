@@ -3,7 +3,7 @@ import markup
 import unicode
 import unicode/wrapping
 import ./axis { Axis, Key }
-import ./layout { floor_y, level_y, margin, plot_left, plot_right, plot_top, px, width }
+import ./layout { Plot, margin, plot_left, plot_right, plot_top, px, width }
 import ./notes { Tuning }
 import ./overlay
 import ./palette { Palette }
@@ -75,15 +75,16 @@ fn draw_axis(axis: Axis, tuning: Tuning, bottom: F64) -> Html {
   svg
 }
 
-fn draw_spectrum(sound: Spectrum, axis: Axis, row: Int) -> Html {
-  floor = floor_y(row)
+fn draw_spectrum(sound: Spectrum, plot: Plot, row: Int) -> Html {
+  floor = plot.floor_y(row)
   base = line("floor", plot_left, floor, plot_right, floor)
   if sound.levels.is_empty() {
     return "{base}{text_at(plot_left + 10.0, floor - 12.0, "rejected", "No clean taps")}"
   }
 
-  xs = List.filled_by(sound.levels.size, point => px(axis.x(sound.band.hertz_at(F64(point)))))
-  points = List.filled_by(xs.size, at => "{xs[at]},{px(level_y(row, sound.levels[at]))}").join(" ")
+  xs = List.filled_by(sound.levels.size, point => px(plot.axis.x(sound.band.hertz_at(F64(point)))))
+  points =
+    List.filled_by(xs.size, at => "{xs[at]},{px(plot.level_y(row, sound.levels[at]))}").join(" ")
   """
     <polygon class="wood" points="{xs[0]},{floor} {points} {xs[xs.size - 1]},{floor}"/>
     <polyline class="spectrum" points="{points}"/>
@@ -99,12 +100,12 @@ fn weight_text(plate: Plate, row: Size) -> Text {
   "{grams} g ({if change < 0.0 { "−" } else { "+" }}{change.abs()})"
 }
 
-fn draw_session_label(plate: Plate, row: Size) -> Html {
+fn draw_session_label(plate: Plate, plot: Plot, row: Size) -> Html {
   session = plate.sessions[row]
   var names = wrapped(session.label, label_columns)
   if names.size > 3 { names = names[..2] + [names[2..].join(" ")] }
 
-  var svg: Html = "", y = floor_y(row) - 12.0 - line_height * F64(names.size + 1)
+  var svg: Html = "", y = plot.floor_y(row) - 12.0 - line_height * F64(names.size + 1)
   for name in names {
     svg.add(text_at(margin, y, "session", unicode.truncate(name, label_columns)))
     y += line_height
@@ -116,10 +117,11 @@ fn draw_session_label(plate: Plate, row: Size) -> Html {
   svg
 }
 
-fn draw_heading(plate: Plate) -> Html {
+fn draw_heading(plate: Plate, first: Size) -> Html {
+  total = plate.sessions.size.with_noun("session", "sessions")
   facts = [
     plate.tuning.caption(),
-    plate.sessions.size.with_noun("session", "sessions"),
+    if first == 0 { total } else { "last {plate.sessions.size - first} of {total}" },
     "each spectrum shows the {-faintest_level} dB below its own strongest point",
   ]
 
@@ -127,12 +129,12 @@ fn draw_heading(plate: Plate) -> Html {
   "{title}{text_at(margin, 68.0, "quiet", facts.join("  ·  "))}"
 }
 
-fn rejection_rows(plate: Plate) -> List<Text> {
-  claim every rejection in rejections_in(plate.sessions) {
+fn rejection_rows(plate: Plate, first: Size) -> List<Text> {
+  claim every rejection in rejections_in(plate.sessions[first..]) {
     every words in wrapped(rejection, page_columns) { result.has(words) }
   }
 
-  rejections_in(plate.sessions).flat_map(rejection => wrapped(rejection, page_columns))
+  rejections_in(plate.sessions[first..]).flat_map(rejection => wrapped(rejection, page_columns))
 }
 
 spec fn shows_in_red(svg: Html, words: Str) -> Bool {
@@ -142,12 +144,13 @@ spec fn shows_in_red(svg: Html, words: Str) -> Bool {
 }
 
 // Returns the list of rejected taps, and the height at which it ends.
-fn draw_rejections(plate: Plate, top: F64) -> (Html, F64) {
-  claim every words in rejection_rows(plate) { shows_in_red(result.0, words) }
+fn draw_rejections(plate: Plate, first: Size, top: F64) -> (Html, F64) {
+  claim every words in rejection_rows(plate, first) { shows_in_red(result.0, words) }
 
-  rows = rejection_rows(plate)
+  rows = rejection_rows(plate, first)
   if rows.is_empty() {
-    return (text_at(margin, top, "quiet", "No taps were rejected."), top)
+    scope = if rejections_in(plate.sessions).is_empty() { "" } else { " in the sessions shown" }
+    return (text_at(margin, top, "quiet", "No taps were rejected{scope}."), top)
   }
 
   var svg = text_at(margin, top, "session", "Rejected taps"), y = top
@@ -162,12 +165,12 @@ fn draw_rejections(plate: Plate, top: F64) -> (Html, F64) {
 }
 
 // Draws all that lies under the targets and the tracks.
-fn draw_ground(plate: Plate, axis: Axis, bottom: F64) -> Html {
-  var svg = draw_heading(plate)
-  svg.add(draw_axis(axis, plate.tuning, bottom))
-  for row, session in plate.sessions {
-    svg.add(draw_session_label(plate, row))
-    svg.add(draw_spectrum(session.sound, axis, row))
+fn draw_ground(plate: Plate, plot: Plot, bottom: F64) -> Html {
+  var svg = draw_heading(plate, plot.first)
+  svg.add(draw_axis(plot.axis, plate.tuning, bottom))
+  for row in plot.first..plate.sessions.size {
+    svg.add(draw_session_label(plate, plot, row))
+    svg.add(draw_spectrum(plate.sessions[row].sound, plot, row))
   }
 
   svg
@@ -187,27 +190,29 @@ fn framed(title: Str, height: F64, body: Html) -> Html {
     """
 }
 
-fn picture(plate: Plate) -> Html {
+fn picture(plate: Plate, first: Size) -> Html {
   // It holds the whole list of rejected taps, and the tracks with their breaks.
-  claim every words in rejection_rows(plate) { shows_in_red(result, words) }
+  claim every words in rejection_rows(plate, first) { shows_in_red(result, words) }
   claim result.text()
-    .contains(overlay.draw_tracks(plate, layout.axis_for(plate.band), Palette(plate)).text())
+    .contains(overlay.draw_tracks(plate, Plot(plate.band, first), Palette(plate)).text())
 
-  scale = layout.axis_for(plate.band)
+  plot = Plot(plate.band, first)
   colors = Palette(plate)
-  (goals, bottom) = targets.place(plate.targets, scale, floor_y(plate.sessions.size - 1) + 14.0)
-  ground: Html = "{draw_ground(plate, scale, bottom)}{targets.draw(goals, colors)}"
-  tracks = overlay.draw_tracks(plate, scale, colors)
-  labels = overlay.draw_labels(plate, scale, colors)
+  (goals, bottom) =
+    targets.place(plate.targets, plot.axis, plot.floor_y(plate.sessions.size - 1) + 14.0)
+  ground: Html = "{draw_ground(plate, plot, bottom)}{targets.draw(goals, colors)}"
+  tracks = overlay.draw_tracks(plate, plot, colors)
+  labels = overlay.draw_labels(plate, plot, colors)
   legend = overlay.draw_legend(bottom + 70.0)
-  (rejections, end) = draw_rejections(plate, bottom + 112.0)
+  (rejections, end) = draw_rejections(plate, first, bottom + 112.0)
   body: Html = "{ground}{tracks}{labels}{legend}{rejections}"
   prove appears_at(body.text(), tracks.text(), ground.text().size)
   prove body.text().contains(tracks.text())
   framed(plate.title, end + margin, body)
 }
 
-pub fn draw(plate: Plate) -> Text { picture(plate).xml() }
+// Has rows for the sessions from `first` on.
+pub fn draw(plate: Plate, first: Size = 0) -> Text { picture(plate, first).xml() }
 
 pub const opening = `<svg xmlns="http://www.w3.org/2000/svg" width="1480" height="`
 

@@ -347,6 +347,7 @@ test "targets' labels keep apart, between the last row and the keys, however cro
   svg = chart_toward(goals, [session("a", 80.0, [])])
   labels = marks(svg, "reading")
   sides = svg.split_text(`<g class="label `).list()[1..]
+  floor = marks(svg, "floor")[0].number("y1")
   keys_top = marks(svg, "tuning-key")[1].number("y")
   expect labels.size == count
 
@@ -355,8 +356,110 @@ test "targets' labels keep apart, between the last row and the keys, however cro
   for at, label in labels {
     left = label.number("x") - if sides[at].starts_with("end") { 108.0 } else { 0.0 }
     y = label.number("y")
-    expect 250.0 <= left <= 1450.0 - 108.0 and floor_y(0) + 12.0 < y < keys_top - 3.0
+    expect 250.0 <= left <= 1450.0 - 108.0 and floor + 12.0 < y < keys_top - 3.0
     expect corners.all(other => (other.0 - left).abs() > 108.0 or (other.1 - y).abs() > 12.0)
     corners.push((left, y))
   }
+}
+
+fn chart_from(first: Size, sessions: [Session]) -> Text {
+  tuning = Tuning { pitch: 440.0, naming: :italian }
+  draw(Plate("Tavola", tuning, band, copy sessions, mode_lines([(5, 350.0)])), first)
+}
+
+test "nothing enters the top row from above, and only a new track begins there" {
+  sessions = [
+    session("marzo", 80.0, [170.0, 350.0, 600.0]),
+    session("aprile", 76.0, [164.0, 336.0, 346.0]),
+    session("maggio", 76.0, [164.0, 336.0, 346.0]),
+  ]
+
+  svg = chart_from(1, sessions)
+  expect lines_of(svg, "track")
+    == ["164 in 0 to 164 in 1", "336 in 0 to 336 in 1", "346 in 0 to 346 in 1"]
+  expect ["stub", "badge", "doubt", "lost"].all(class => marks(svg, class).is_empty())
+  expect marks(svg, "peak first").map(dot => hertz_at(dot.number("cx"))) == [336.0, 346.0]
+  expect words_of(svg, "weight") == ["76 g (−4)", "76 g (+0)"]
+  expect svg.contains("  ·  last 2 of 3 sessions  ·  ") and not svg.contains("marzo")
+}
+
+test "a chart lists the rejected taps of its own rows, and doesn't deny the others" {
+  rejection = Rejection { number: 1, seconds: 0.0, reason: :silent }
+  clean = session("aprile", 70.0, [])
+  spoiled = Session { ..clean, rejected: [RejectedTap { file: "a.txt", rejection }] }
+  expect words_of(chart_from(1, [Session { ..spoiled, label: "marzo" }, spoiled]), "rejected")
+    == ["2 of 3 taps", "aprile: a.txt, tap 1 at 0.0 s: silent"]
+  expect words_of(chart_from(1, [spoiled, clean]), "quiet").last()
+    == "No taps were rejected in the sessions shown."
+  expect words_of(chart_from(1, [clean, clean]), "quiet").last() == "No taps were rejected."
+}
+
+test "a chart is shorter by the rows that are left out, and so is a target's line" {
+  sessions = List.filled(20, session("a", 70.0, []))
+  short = chart_from(17, sessions)
+  heights = [chart_from(0, sessions), short].map(svg => elements(svg, "paper")[0].number("height"))
+  expect heights[0] - heights[1] == 17.0 * 120.0
+  expect lines_of(short, "target") == ["350 in 0 to 350 in 3"]
+}
+
+// What's drawn from a row down to the legend: each mark's kind, color, place and words, as if the
+// rows above had been cut off with scissors.
+fn cut_from(row: Int, svg: Str) -> List<Text> {
+  top = 130.0 + 120.0 * F64(row)
+  var found = List<Text>(), group = "", is_kept = false
+  for token in html.tokens(svg.cut_text("<g id=\"legend\"").0) {
+    if token is :text(words) and is_kept and not words.is_blank() { found.push(words) }
+    :start(tag) = token else continue
+    class = tag.get("class") else continue
+    if tag.name == "g" { group = class }
+
+    // The grid and the targets run through every row.
+    places = if class is "grid" | "tuning" | "target" { [] } else { places_of(tag) }
+
+    // A break belongs to the row that its stub starts in, though it may hang into the next.
+    if class is not "badge" | "doubt" | "lost" { is_kept = places.size > 0 and places[0].1 > top }
+    if is_kept {
+      found.push("{class} in {group} at {places.map(((x, y)) => (x, px(y - top)))}")
+    }
+  }
+
+  found
+}
+
+fn places_of(tag: html.Tag) -> List<(F64, F64)> {
+  var places = List<(F64, F64)>()
+  for (x, y) in [("x", "y"), ("cx", "cy"), ("x1", "y1"), ("x2", "y2")] {
+    if tag.get(x) is not none {
+      places.push((Element { tag }.number(x), Element { tag }.number(y)))
+    }
+  }
+
+  for point in (tag.get("points") else "").words() {
+    [x, y] = point.split(',').filter_map(part => part.to_float()) else panic("a point is x,y")
+    places.push((x, y))
+  }
+
+  places
+}
+
+test "the rows shown are the whole chart's, with the same words, colors and places" {
+  var sessions = drawn_sessions(each(0..100))
+  if sessions[0].peaks.first() is some(peak) {
+    sessions[0] = sessions[0].naming([(5, notes.Hertz(peak.hertz))])
+  }
+
+  whole = chart_from(0, sessions)
+  for first in 1..sessions.size {
+    shown = cut_from(0, chart_from(first, sessions))
+    expect shown == cut_from(first, whole)
+    expect shown.count(mark => mark.starts_with("peak"))
+      == sessions[first..].sum(drawn => drawn.peaks.size)
+  }
+}
+
+test "a label in the top row stays where a break from above had pushed it" {
+  faint = Session { ..session("a", 70.0, []), peaks: [Peak { hertz: 375.0, level: -44.0 }] }
+  svg = chart_from(1, [faint, session("b", 70.0, [400.0])])
+  expect marks(svg, "doubt").is_empty()
+  expect marks(svg, "reading").any(label => label.words == "b 400.0" and label.number("x") > 1050.0)
 }

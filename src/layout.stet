@@ -1,4 +1,4 @@
-// Where things go on the chart, in pixels. Each session has a row, with the first at the top.
+// Where things go on the chart, in pixels. Each session that's shown has a row.
 import ./axis { Axis }
 import ./peaks { faintest_level }
 import ./spectrum { Band }
@@ -15,13 +15,18 @@ pub const letter_width = 6.6
 const row_height = 120.0
 const spectrum_height = 84.0
 
-pub fn axis_for(band: Band) -> Axis { Axis { band, left: plot_left, right: plot_right } }
+// `first` is the session in the top row.
+pub data Plot { axis: Axis, first: Size }
+
+pub fn Plot.new(band: Band, first: Size) -> Plot {
+  Plot { axis: Axis { band, left: plot_left, right: plot_right }, first }
+}
 
 // The line that a session's spectrum stands on.
-pub fn floor_y(session: Int) -> F64 { plot_top + row_height * F64(session + 1) }
+pub fn Plot.floor_y(self, session: Int) -> F64 { plot_top + row_height * F64(session - @first + 1) }
 
-pub fn level_y(session: Int, level: F64) -> F64 {
-  floor_y(session) - spectrum_height * max(1.0 - level / faintest_level, 0.0)
+pub fn Plot.level_y(self, session: Int, level: F64) -> F64 {
+  @floor_y(session) - spectrum_height * max(1.0 - level / faintest_level, 0.0)
 }
 
 // A tenth of a pixel is as fine as anyone can see.

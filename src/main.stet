@@ -30,7 +30,7 @@ data Options {
   command: Command,
 }
   where low < high, "--low has to be below --high",
-    last is none or command is :report(_) | :modes(_), "--last is only for report and modes"
+    last is none or command is not :demo(_), "--last is only for chart, report and modes"
 
 type Command =
   | chart(plate: cli.File, ChartOptions)  // draw the spectra and their tracks as SVG
@@ -95,9 +95,9 @@ fn save_chart(out: Path?, svg: Str) {
   io.save_or_print(out, add => add(svg))
 }
 
-fn write_chart(place: Path, plate: Plate, out: Path?) {
+fn write_chart(place: Path, plate: Plate, first: Size, out: Path?) {
   claim if succeeds {
-    any save_chart(target, svg) returned _ { target == out and svg == chart.draw(plate) }
+    any save_chart(target, svg) returned _ { target == out and svg == chart.draw(plate, first) }
   }
 
   // An empty recording can't be told by what it holds.
@@ -106,7 +106,7 @@ fn write_chart(place: Path, plate: Plate, out: Path?) {
     fail Failure { exit_code: 3, message: "{path.display()}: not replaced, since it isn't a chart" }
   }
 
-  save_chart(out, chart.draw(plate))
+  save_chart(out, chart.draw(plate, first))
 }
 
 fn save_demo(place: Path) {
@@ -134,15 +134,25 @@ fn run(options: Options) {
   }
 
   claim if succeeds and options.command is :chart(_, _) { write_chart returned _ }
-  claim before write_chart(_, drawn, _) {
-    last read_plate returned plate and identical(drawn, plate)
+  claim before write_chart(_, drawn, first, _) {
+    last read_plate returned plate
+      and identical(drawn, plate)
+      and first == options.first_shown(plate)
   }
 
   band = Band { low: options.low, high: options.high }
   match options.command {
     :chart(place, wanted) => {
       plate = read_plate(place.path(), band)
-      write_chart(place.path(), plate, wanted.out?.path()) catch io.Error(e) { fail not_written(e) }
+      write_chart(
+        place.path(),
+        plate,
+        options.first_shown(plate),
+        wanted.out?.path(),
+      ) catch io.Error(e) {
+        fail not_written(e)
+      }
+
       log_rejections(plate.sessions)
     }
     :report(place) => {

@@ -968,7 +968,7 @@ test "a report of N sessions or fewer is whole, however large N is" with scenari
 test "--last takes only a whole number from 1" with scenarios {
   count = each("0", "00", "-1", "1.5", "1,5", "1e1", "due", "")
   with_days(tavola, two_days(), () => {
-    printed = run_command("{each("report", "modes")} p --last {count}")
+    printed = run_command("{each("report", "modes", "chart")} p --last {count}")
     expect printed.exit_code == 2 and printed.stdout == "" and printed.stderr.contains("--last")
   })
 }
@@ -976,7 +976,7 @@ test "--last takes only a whole number from 1" with scenarios {
 test "a mistake in a session that's left out is still refused" with scenarios {
   (line, words) = each(("mode 5: 340\n", "no peak"), ("taps: none.txt\n", "no such file"))
   with_days(tavola, two_days(line), () => {
-    printed = run_command("{each("report", "modes")} p --last 1")
+    printed = run_command("{each("report", "modes", "chart")} p --last 1")
     expect printed.exit_code == 1 and printed.stdout == "" and printed.stderr.contains(words)
     expect printed == run_command("report p")
   })
@@ -1048,10 +1048,48 @@ test "a mode that only an earlier session knows keeps its section, but isn't com
 }
 
 test "--last takes no rejected tap off standard error" with scenarios {
-  command = "modes p"
+  command = each("modes p", "chart p")
   with_plate(() => {
     printed = run_command("{command} --last 1")
     expect printed.stderr == run_command(command).stderr and printed.stderr.contains("marzo")
     expect printed.exit_code == 0 and not printed.stdout.contains("marzo")
+  })
+}
+
+test "a chart of the last sessions replaces a whole one, and is replaced by one" with scenarios {
+  with_days(tavola, two_days(), () => {
+    whole = run_command("chart p").stdout
+    write_file("c.svg", whole)
+    expect run_command("chart p --last 1 -o c.svg") == CommandResult {}
+    svg = read_file("c.svg") else panic("the chart was saved")
+    expect svg.contains("last 1 of 2 sessions") and svg.contains(">78 g (−4)<")
+    expect not svg.contains("lunedì")
+
+    expect run_command("chart p -o c.svg") == CommandResult {}
+    expect read_file("c.svg") == whole
+  })
+}
+
+test "nothing changes if the plate has N sessions or fewer" with scenarios {
+  command = each("report p", "modes p", "chart p")
+  count = each(4, 5)
+  with_days(tavola, spoiled_week(), () => {
+    expect run_command("{command} --last {count}") == run_command(command)
+  })
+}
+
+test "a chart is never saved over the empty recording of a session that's left out" with scenarios {
+  with_days(tavola, [Day { ..monday(), recording: "" }, tuesday()], () => {
+    expect run_command("chart p --last 1 -o p/1.txt")
+      == refusal(3, "p/1.txt: not replaced, since it isn't a chart")
+    expect read_file("p/1.txt") == ""
+  })
+}
+
+test "the demo doesn't take --last" with scenarios {
+  scenarios.run(main, autostart: false, () => {
+    expect run_command("demo -o p --last 1")
+      == refusal(2, "--last is only for chart, report and modes (see --help)")
+    expect read_file("p/notebook.txt") is none
   })
 }

@@ -1,7 +1,6 @@
 // Draws each resonance's history through the stacked spectra, and the legend that explains it.
 import markup
-import ./axis { Axis }
-import ./layout { floor_y, letter_width, level_y, px }
+import ./layout { Plot, letter_width, px }
 import ./palette { Palette }
 import ./peaks { Peak }
 import ./placing { Area, Space }
@@ -17,8 +16,8 @@ const label_height = 24.0
 
 data Point { x: F64, y: F64 }
 
-fn point_of(peak: Peak, row: Int, axis: Axis) -> Point {
-  Point { x: axis.x(peak.hertz), y: level_y(row, peak.level) }
+fn point_of(peak: Peak, row: Int, plot: Plot) -> Point {
+  Point { x: plot.axis.x(peak.hertz), y: plot.level_y(row, peak.level) }
 }
 
 fn join(from: Point, to: Point) -> Html { line("track", from.x, from.y, to.x, to.y) }
@@ -44,24 +43,24 @@ fn dot(at: Point, begins_track: Bool, tooltip: Str) -> Html {
     """
 }
 
-fn place_of(plate: Plate, row: Size, index: Size, axis: Axis) -> Point {
-  point_of(plate.sessions[row].peaks[index], row, axis)
+fn place_of(plate: Plate, row: Size, index: Size, plot: Plot) -> Point {
+  point_of(plate.sessions[row].peaks[index], row, plot)
 }
 
 // Draws whatever leads on from a peak.
-fn draw_onward(plate: Plate, row: Size, index: Size, axis: Axis) -> Html {
+fn draw_onward(plate: Plate, row: Size, index: Size, plot: Plot) -> Html {
   spec fate = plate.tracks.fate(row, index)
-  spec from = place_of(plate, row, index, axis)
+  spec from = place_of(plate, row, index, plot)
   claim if fate is :continues(to) {
-    identical(result, join(from, place_of(plate, row + 1, to, axis)))
+    identical(result, join(from, place_of(plate, row + 1, to, plot)))
   }
 
   claim if fate is :doubtful { identical(result, doubt_mark(from)) }
   claim if fate is :lost { identical(result, loss_mark(from)) }
 
-  at = place_of(plate, row, index, axis)
+  at = place_of(plate, row, index, plot)
   match plate.tracks.fate(row, index) {
-    :continues(next) => join(at, place_of(plate, row + 1, next, axis))
+    :continues(next) => join(at, place_of(plate, row + 1, next, plot))
     :doubtful => doubt_mark(at)
     :lost => loss_mark(at)
     :latest => ""
@@ -69,27 +68,29 @@ fn draw_onward(plate: Plate, row: Size, index: Size, axis: Axis) -> Html {
 }
 
 // Draws a peak, over whatever leads on from it.
-fn draw_peak(plate: Plate, row: Size, index: Size, axis: Axis, colors: Palette) -> Html {
-  claim result.text().contains(draw_onward(plate, row, index, axis).text())
+fn draw_peak(plate: Plate, row: Size, index: Size, plot: Plot, colors: Palette) -> Html {
+  claim result.text().contains(draw_onward(plate, row, index, plot).text())
 
   peak = plate.sessions[row].peaks[index]
-  at = point_of(peak, row, axis)
-  onward = draw_onward(plate, row, index, axis)
+  at = point_of(peak, row, plot)
+  onward = draw_onward(plate, row, index, plot)
   tooltip = "{plate.track_name(row, index)}: {peak.hertz_text()}, {plate.tuning.describe(peak.hertz)}, {peak.level_text()}"
   marker = dot(at, plate.tracks.previous(row, index) is none, tooltip)
   "<g class=\"hue{colors.peak_hue(plate, row, index)}\">{onward}{marker}</g>\n"
 }
 
-pub fn draw_tracks(plate: Plate, axis: Axis, colors: Palette) -> Html {
-  claim every row, session in plate.sessions {
-    every index in 0..session.peaks.size {
-      result.text().contains(draw_peak(plate, row, index, axis, colors).text())
+pub fn draw_tracks(plate: Plate, plot: Plot, colors: Palette) -> Html {
+  claim every row in plot.first..plate.sessions.size {
+    every index in 0..plate.sessions[row].peaks.size {
+      result.text().contains(draw_peak(plate, row, index, plot, colors).text())
     }
   }
 
   var svg: Html = ""
-  for row, session in plate.sessions {
-    for index in 0..session.peaks.size { svg.add(draw_peak(plate, row, index, axis, colors)) }
+  for row in plot.first..plate.sessions.size {
+    for index in 0..plate.sessions[row].peaks.size {
+      svg.add(draw_peak(plate, row, index, plot, colors))
+    }
   }
 
   svg
@@ -120,10 +121,10 @@ fn places_above(at: Point, width: F64) -> List<Area> {
 
 // A peak keeps the whole height of its row clear of the others' labels, which would seem to be its
 // own.
-fn columns_of_others(peaks: [Peak], own: Size, row: Size, axis: Axis) -> List<Area> {
+fn columns_of_others(peaks: [Peak], own: Size, row: Size, plot: Plot) -> List<Area> {
   (peaks[..own] + peaks[own + 1..]).map(peak => {
-    x = axis.x(peak.hertz)
-    Area { left: x - 5.0, top: floor_y(row - 1), right: x + 5.0, bottom: floor_y(row) }
+    x = plot.axis.x(peak.hertz)
+    Area { left: x - 5.0, top: plot.floor_y(row - 1), right: x + 5.0, bottom: plot.floor_y(row) }
   })
 }
 
@@ -132,13 +133,13 @@ fn draw_label(
   plate: Plate,
   row: Size,
   index: Size,
-  axis: Axis,
+  plot: Plot,
   hue: Int,
   edit space: Space,
 ) -> Html {
   peaks = plate.sessions[row].peaks
-  at = point_of(peaks[index], row, axis)
-  others = columns_of_others(peaks, index, row, axis)
+  at = point_of(peaks[index], row, plot)
+  others = columns_of_others(peaks, index, row, plot)
   hertz = peaks[index].hertz.to_fixed(1)
   reading = "{plate.track_name(row, index)} {hertz}"
   note = plate.tuning.describe(peaks[index].hertz)
@@ -156,13 +157,14 @@ fn draw_label(
   label("middle", hue, [text_at(at.x, area.top + 10.0, "reading", hertz)])
 }
 
-// The break of a faint peak hangs down into the next row, where a label would hide it.
-fn breaks_above(plate: Plate, row: Size, axis: Axis) -> List<Area> {
+// The break of a faint peak hangs down into the next row, where a label would hide it. Its room is
+// kept even if its row is left out, so that the labels below it are the same as in full.
+fn breaks_above(plate: Plate, row: Size, plot: Plot) -> List<Area> {
   var areas = List<Area>()
   if row == 0 { return areas }
   for index in 0..plate.sessions[row - 1].peaks.size {
     if plate.tracks.fate(row - 1, index) is :continues(_) { continue }
-    at = place_of(plate, row - 1, index, axis)
+    at = place_of(plate, row - 1, index, plot)
     bottom = at.y + stub_length + badge_radius
     areas.push(Area { left: at.x - badge_radius, top: at.y, right: at.x + badge_radius, bottom })
   }
@@ -171,19 +173,26 @@ fn breaks_above(plate: Plate, row: Size, axis: Axis) -> List<Area> {
 }
 
 // The strongest peaks get the first choice of places.
-fn draw_row_labels(plate: Plate, row: Size, axis: Axis, colors: Palette) -> Html {
+fn draw_row_labels(plate: Plate, row: Size, plot: Plot, colors: Palette) -> Html {
   peaks = plate.sessions[row].peaks
-  bounds = Area { left: axis.left, top: floor_y(row - 1), right: axis.right, bottom: floor_y(row) }
-  var svg: Html = "", space = Space { bounds, taken: breaks_above(plate, row, axis) }
+  bounds = Area {
+    left: plot.axis.left,
+    top: plot.floor_y(row - 1),
+    right: plot.axis.right,
+    bottom: plot.floor_y(row),
+  }
+
+  var svg: Html = "", space = Space { bounds, taken: breaks_above(plate, row, plot) }
   for index in List.filled_by(peaks.size, at => at).sorted_by(at => -peaks[at].level) {
-    svg.add(draw_label(plate, row, index, axis, colors.peak_hue(plate, row, index), edit space))
+    svg.add(draw_label(plate, row, index, plot, colors.peak_hue(plate, row, index), edit space))
   }
 
   svg
 }
 
-pub fn draw_labels(plate: Plate, axis: Axis, colors: Palette) -> Html {
-  Html.join(List.filled_by(plate.sessions.size, row => draw_row_labels(plate, row, axis, colors)))
+pub fn draw_labels(plate: Plate, plot: Plot, colors: Palette) -> Html {
+  count = plate.sessions.size - plot.first
+  Html.join(List.filled_by(count, at => draw_row_labels(plate, plot.first + at, plot, colors)))
 }
 
 pub fn draw_legend(y: F64) -> Html {
