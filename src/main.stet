@@ -140,16 +140,19 @@ fn run(options: Options) {
       and first == options.first_shown(plate)
   }
 
+  // The maker is told of every rejected tap, even in a session that the report leaves out.
+  claim if succeeds and options.command is :report(_) {
+    last read_plate returned plate and any log_rejections(left_out) returned _ {
+      identical(left_out, plate.sessions[..options.first_shown(plate)])
+    }
+  }
+
   band = Band { low: options.low, high: options.high }
   match options.command {
     :chart(place, wanted) => {
       plate = read_plate(place.path(), band)
-      write_chart(
-        place.path(),
-        plate,
-        options.first_shown(plate),
-        wanted.out?.path(),
-      ) catch io.Error(e) {
+      first = options.first_shown(plate)
+      write_chart(place.path(), plate, first, wanted.out?.path()) catch io.Error(e) {
         fail not_written(e)
       }
 
@@ -160,8 +163,6 @@ fn run(options: Options) {
       first = options.first_shown(plate)
       text = report.write(plate, first)
       io.with_stdout(add => add(text)) catch e { fail not_written(e) }
-
-      // The maker is told of every rejected tap, and the report only has those that it shows.
       log_rejections(plate.sessions[..first])
     }
     :modes(place) => {

@@ -70,6 +70,12 @@ pub fn write(plate: Plate, first: Size) -> Text {
       + range_list(first, plate.sessions.size).flat_map(at => section(plate, at).bytes)
 
   var text = title(plate)
-  for at in first..plate.sessions.size { text += section(plate, at) }
+  for at in first..plate.sessions.size {
+    invariant text
+      == title(plate) + range_list(first, at).flat_map(done => section(plate, done).bytes)
+
+    text += section(plate, at)
+  }
+
   text
 }
