@@ -56,6 +56,14 @@ test "$(grep -c ' stiffness ' out)" = 7
 expect_text out 'target 350.0 Hz: 11.9 Hz above'
 test "$(grep -c '^tapchart: rejected' err)" = 3
 
+# The last three sessions read as in full, and the tap that was rejected before them is still told.
+"$PROGRAM" report tavola | sed -n '1,2p; /^19 gennaio/,$p' > expected
+"$PROGRAM" report tavola --last 3 2> err | cmp - expected
+test "$(grep -c '^tapchart: rejected' err)" = 1
+"$PROGRAM" chart tavola --last 3 -o tavola.svg 2> err
+test "$(grep -c 'class="spectrum"' tavola.svg)" = 3
+expect_text tavola.svg 'last 3 of 7 sessions'
+
 # A link to the notebook is no way around the rule that only a chart is replaced.
 cp tavola/notebook.txt kept
 ln -s tavola/notebook.txt link.svg
