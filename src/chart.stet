@@ -207,7 +207,6 @@ fn picture(plate: Plate, first: Size) -> Html {
   (rejections, end) = draw_rejections(plate, first, bottom + 112.0)
   body: Html = "{ground}{tracks}{labels}{legend}{rejections}"
   prove appears_at(body.text(), tracks.text(), ground.text().size)
-  prove body.text().contains(tracks.text())
   framed(plate.title, end + margin, body)
 }
 
