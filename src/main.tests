@@ -1093,3 +1093,71 @@ test "the demo doesn't take --last" with scenarios {
     expect read_file("p/notebook.txt") is none
   })
 }
+
+// A fifth of a second of silence, and then 0.7 s of a tap at 8000 samples a second.
+fn three_tones(amplitudes: [F64], gain: F64 = 1.0) -> List<F64> {
+  frequencies = [90.0, 170.0, 350.0]
+  modes = List.filled_by(3, at => Mode { hertz: frequencies[at], amplitude: gain * amplitudes[at] })
+  List.filled(1600, 0.0) + synth.ring(modes, 8000, 5600)
+}
+
+// The report of one session, whose recordings have these names.
+fn expect_session(recordings: [(Str, List<F64>)], expected: Str) {
+  scenarios.run(main, autostart: false, () => {
+    var notebook = "{heading}session: lunedì\nweight: 82\nrate: 8000\n"
+    for (name, samples) in recordings {
+      notebook += "taps: {name}\n"
+      write_file("p/{name}", as_16_bit(samples))
+    }
+
+    write_file("p/notebook.txt", notebook)
+    expect run_command("report p")
+      == CommandResult { stdout: "Tavola (La3 = 442 Hz)\n\n{expected}" }
+  })
+}
+
+test "a clipped tap is rejected though the sound input has tilted its tops" with scenarios {
+  expected = """
+    lunedì: 82 g, 1 of 2 taps
+      a   89.9 Hz  Fa1 +43    0 dB
+      b  170.0 Hz  Mi2 +46   −8 dB
+      c  350.1 Hz  Fa3 −4   −14 dB
+      rejected forte.txt, tap 1 at 0.2 s: clipped, with a flat top
+
+    """
+
+  loud = three_tones([0.3, 0.2, 0.2], 3.0).map(x => x.clamp(-0.5, 0.5))
+  soft = three_tones([0.3, 0.2, 0.2], 0.6)
+  expect_session(
+    [
+      ("forte.txt", synth.high_passed(loud, 5.0, 8000)),
+      ("piano.txt", synth.high_passed(soft, 5.0, 8000)),
+    ],
+    expected,
+  )
+}
+
+test "a tap that's clipped on one side or both is rejected under mild hiss" with scenarios {
+  expected = """
+    lunedì: 82 g, 1 of 3 taps
+      a   89.9 Hz  Fa1 +43   0 dB
+      b  170.0 Hz  Mi2 +46  −2 dB
+      c  350.0 Hz  Fa3 −4   −7 dB
+      rejected forte.txt, tap 1 at 0.2 s: clipped, with a flat top
+      rejected storto.txt, tap 1 at 0.2 s: clipped, with a flat top
+
+    """
+
+  var rng = random.new(1)
+  amplitudes = [0.0703, 0.0877, 0.1054]
+  both = three_tones(amplitudes, 4.4).map(x => x.clamp(-0.25, 0.25))
+  upper = three_tones(amplitudes, 3.75).map(x => min(x, 0.25))
+  expect_session(
+    [
+      ("forte.txt", synth.with_noise(both, 0.001, edit rng)),
+      ("storto.txt", synth.with_noise(upper, 0.001, edit rng)),
+      ("piano.txt", synth.with_noise(three_tones(amplitudes), 0.001, edit rng)),
+    ],
+    expected,
+  )
+}
