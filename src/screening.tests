@@ -196,3 +196,63 @@ test "any sound, at any rate, is judged without a panic" (steps: List<i8>, tap_r
   samples = steps.flat_map(step => List.filled(held, F64(step) / 200.0))
   _ = is_struck_twice(Tap { rate: tap_rate, start: 0, samples })
 }
+
+// Which sides of a wave an overdriven preamplifier cuts off.
+type Cut = neither | both | upper | lower
+
+// A 16-bit recording of a tap that's overdriven two to four times, or else just reaches the
+// ceiling. The input may then add a filter of up to 20 Hz, hiss up to 48 dB below the ceiling, and
+// an offset.
+fn through_an_input(cut: Cut, tap_rate: Int, edit rng: random.Rng) -> List<F64> {
+  modes = [90.0, 170.0, 350.0].map(near => Mode {
+    hertz: near * (0.7 + 0.6 * rng.float()),
+    amplitude: 0.2.pow(rng.float()),
+    quality: 25.0 + 75.0 * rng.float(),
+    start: tau * rng.float(),
+  })
+
+  rung = synth.ring(modes, tap_rate, tap_rate / (2 + rng.below(6)))
+  sound = List.filled(rng.below(tap_rate / 5), 0.0) + rung
+  ceiling = 0.15 * 0.1.pow(rng.float())
+  gain = 2.0 * ceiling / recording.swing(sound)
+  overdrive = 2.0 + 2.0 * rng.float()
+  limited = sound.map(x => match cut {
+    :neither => gain * x
+    :both => (overdrive * gain * x).clamp(-ceiling, ceiling)
+    :upper => min(overdrive * gain * x, ceiling)
+    :lower => max(overdrive * gain * x, -ceiling)
+  })
+
+  cutoff = [0.0, 5.0, 20.0, 20.0 * rng.float()][rng.below(4)]
+  hiss = 0.004 * ceiling * [0.0, 1.0, rng.float()][rng.below(3)]
+  offset = 0.02 * F64(rng.below(2))
+  synth.with_noise(synth.high_passed(limited, cutoff, tap_rate), hiss, edit rng)
+    .map(x => ((x + offset) * 32768.0).round() / 32768.0)
+}
+
+test "through any ordinary input, a tap is listed as clipped if it was cut off, and else is kept" {
+  var rng = random.new(each(0..100))
+  cut = each(Cut.all)
+  tap_rate = each(8000, 22_050, 48_000)
+  screened = screen(recording.split_taps(through_an_input(cut, tap_rate, edit rng), tap_rate))
+  if cut is :neither {
+    expect screened.clean.size == 1 and screened.rejected.is_empty()
+  } else {
+    expect screened.clean.is_empty() and screened.rejected.map(tap => tap.reason) == [:flat_top]
+  }
+}
+
+test "a hum with flattish crests isn't a clipped tap, before a strike or under it" {
+  var rng = random.new(each(0..20))
+  third = each(0.11, 0.14, 0.17)
+  hum = [(50.0, 0.01), (150.0, 0.01 * third)].map(((hertz, amplitude)) => Mode {
+    hertz,
+    amplitude,
+    quality: 1e12,
+  })
+
+  var sound = List.filled(rate / 2, 0.0) + drawn_strike(rate, edit rng)
+  for at, sample in synth.ring(hum, rate, sound.size) { sound[at] += sample }
+  screened = screen(recording.split_taps(synth.with_noise(sound, 0.00004, edit rng), rate))
+  expect screened.clean.size == 1 and screened.rejected.is_empty()
+}
