@@ -34,8 +34,9 @@
 - A tap is clipped if a sample reaches 99% of full scale, or if it has a flat top. That is, it holds
   its highest or lowest value for three samples and then falls away sharply, or it stays close to
   that value for far longer than a round crest would. Silence isn't a flat top.
-- Below full scale, soft distortion isn't noticed. Nor is a flat top that's shorter than three
-  samples, or a slight one under heavy hiss.
+- A top that's tilted or rough is flat too if it's level, to 4% of its height, once a filter of up
+  to 30 Hz is undone. It has to be among the highest crests, within 0.1 s of the tap's loudest
+  moment. Before the first strike, it counts only in a sound that's a third as loud as the loudest.
 - Silent taps, and those shorter than 0.1 s, are rejected and listed too. Rejected taps don't change
   the exit code, but a file that can't be read stops the run.
 - A link to a recording is that same recording, so a session can't name both.

@@ -1,8 +1,8 @@
 // Tells a second strike from the beating of a single one. A plate that's left alone rings on in a
 // way that its last few samples foretell, however its tones beat, and only a strike upsets that.
-import math
 import ./prediction { Predictor }
 import ./recording { Tap, swing }
+import ./slowing { slowed }
 
 // A bounce comes 0.02 to 0.15 s after the strike, and is at least half as hard. These leave room
 // for error in measuring it.
@@ -28,15 +28,6 @@ const working_rate = 2000
 // to be shorter than the earliest bounce. Each resonance takes two samples of it.
 const memory_ms = 13
 const least_memory = 16
-
-// Returns the mean of each `step` samples, without any constant offset.
-fn slowed(samples: [F64], step: Size) -> List<F64> {
-  offset = math.sum(samples) / F64(samples.size)
-  List.filled_by(
-    samples.size / step,
-    at => math.sum(samples[at * step..][..step]) / F64(step) - offset,
-  )
-}
 
 // A moment at which the sound stops being what was foretold, and the sound that's added there.
 data Jolt { at: Size, surprise: F64, added: F64 }

@@ -1,4 +1,4 @@
-// The two signs that a sound was clipped.
+// The two plain signs that a sound was clipped. blurring.stet has a third.
 import math
 
 // This leaves room for a recorder whose highest sample is one step short of full scale.
@@ -21,7 +21,7 @@ pub fn reaches_full_scale(samples: [F64]) -> Bool {
 }
 
 // The smallest step between neighboring samples, which shows how finely they were rounded.
-fn finest_step(samples: [F64]) -> F64 {
+pub fn finest_step(samples: [F64]) -> F64 {
   var finest = F64.infinity()
   for at in 1..samples.size {
     step = (samples[at] - samples[at - 1]).abs()

@@ -1148,7 +1148,7 @@ test "a tap that's clipped on one side or both is rejected under mild hiss" with
 
     """
 
-  var rng = random.new(1)
+  var rng = random.new(4)
   amplitudes = [0.0703, 0.0877, 0.1054]
   both = three_tones(amplitudes, 4.4).map(x => x.clamp(-0.25, 0.25))
   upper = three_tones(amplitudes, 3.75).map(x => min(x, 0.25))

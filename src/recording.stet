@@ -1,4 +1,5 @@
 // Reads a list of samples, and splits it into its taps.
+import ./blurring { has_blurred_top }
 import ./clipping { has_flat_top, is_inside_scale, is_unclipped, reaches_full_scale }
 import ./notebook { Rate, Recorder }
 
@@ -135,6 +136,12 @@ fn is_apart_from(strikes: Set<Size>, block: Size) -> Bool {
   strikes.all(strike => block < strike - building_blocks or block >= strike + remembered_blocks)
 }
 
+// A hum's crests can pass for blurred tops, but no strike would stand out over one that's this
+// loud.
+fn is_too_loud_for_hum(lead_in: [F64], recording: [F64]) -> Bool {
+  strike_rise * swing(lead_in) >= swing(recording)
+}
+
 // Returns the sample at which each tap starts. A recording in which no strike stands out is taken
 // as one tap, so none is dropped unheard.
 fn find_starts(samples: [F64], rate: Rate) -> List<Size> {
@@ -149,7 +156,12 @@ fn find_starts(samples: [F64], rate: Rate) -> List<Size> {
 
   // Noise can hide the strike of a clipped tap, and the maker still has to be told of that one.
   lead_in = samples[..first]
-  if reaches_full_scale(lead_in) or has_flat_top(lead_in) { starts.insert(0, 0) }
+  if reaches_full_scale(lead_in)
+      or has_flat_top(lead_in)
+      or (is_too_loud_for_hum(lead_in, samples) and has_blurred_top(lead_in, rate)) {
+    starts.insert(0, 0)
+  }
+
   starts
 }
 

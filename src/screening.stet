@@ -1,4 +1,5 @@
 // Sorts a recording's taps into the clean ones and those that are rejected.
+import ./blurring { has_blurred_top }
 import ./bounce { is_struck_twice }
 import ./clipping { has_flat_top, is_inside_scale, is_unclipped, reaches_full_scale }
 import ./notebook { Rate }
@@ -23,7 +24,7 @@ pub type CleanTap {
   pub readonly background: F64?,
 }
   claim every sample in @samples { -0.99 < sample < 0.99 }
-  claim not has_flat_top(@samples)
+  claim not has_flat_top(@samples) and not has_blurred_top(@samples, @rate)
 
 // `number` counts a recording's taps from 1, and `seconds` is when this one starts.
 pub data Rejection { number: Int, seconds: F64, reason: Reason }
@@ -33,7 +34,7 @@ pub data Screened { clean: List<CleanTap>, rejected: List<Rejection> }
 // Why a tap has to be rejected, or none if it has to be kept.
 pub spec fn verdict(tap: Tap) -> Reason? {
   if any sample in tap.samples { not is_inside_scale(sample) } { return :full_scale }
-  if has_flat_top(tap.samples) { return :flat_top }
+  if has_flat_top(tap.samples) or has_blurred_top(tap.samples, tap.rate) { return :flat_top }
   if every sample in tap.samples { sample == tap.samples[0] } { return :silent }
   if tap.samples.size < tap.rate / 10 { return :too_short }
   if tap.loudness < 0.05 { return :too_faint }
@@ -52,7 +53,7 @@ fn fault(tap: Tap) -> Reason? {
   claim result == verdict(tap)
 
   if reaches_full_scale(tap.samples) { return :full_scale }
-  if has_flat_top(tap.samples) { return :flat_top }
+  if has_flat_top(tap.samples) or has_blurred_top(tap.samples, tap.rate) { return :flat_top }
   if tap.samples.all(sample => sample == tap.samples[0]) { return :silent }
   if tap.samples.size < tap.rate * shortest_tap_ms / 1000 { return :too_short }
   if tap.loudness < least_loudness { return :too_faint }

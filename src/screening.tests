@@ -256,3 +256,14 @@ test "a hum with flattish crests isn't a clipped tap, before a strike or under i
   screened = screen(recording.split_taps(synth.with_noise(sound, 0.00004, edit rng), rate))
   expect screened.clean.size == 1 and screened.rejected.is_empty()
 }
+
+test "a tap whose tops are blurred is listed even if a hum hides its strike" {
+  var rng = random.new(1)
+  var sound = synth.ring([Mode { hertz: 100.0, amplitude: 0.2, quality: 1e9 }], rate, 2 * rate)
+  for at, sample in ringing(1.5) { sound[rate + at] += sample }
+  sound += List.filled(rate / 5, 0.0) + ringing(0.4)
+  tilted = synth.high_passed(sound.map(x => x.clamp(-0.45, 0.45)), 5.0, rate)
+  screened = screen(recording.split_taps(synth.with_noise(tilted, 0.002, edit rng), rate))
+  expect screened.rejected == [Rejection { number: 1, seconds: 0.0, reason: :flat_top }]
+  expect screened.clean.size == 1
+}

@@ -25,7 +25,8 @@ pub fn with_noise(take samples: List<F64>, level: F64, edit rng: random.Rng) -> 
   samples
 }
 
-// The samples after a sound input's first-order filter, which keeps out what's below `cutoff` hertz.
+// The samples after a sound input's first-order filter, which keeps out what's below `cutoff`
+// hertz.
 pub fn high_passed(samples: [F64], cutoff: F64, rate: Int) -> List<F64> {
   kept = 1.0 / (1.0 + tau * cutoff / F64(rate))
   var passed = List<F64>(), level = 0.0, last = 0.0

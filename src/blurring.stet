@@ -1,0 +1,93 @@
+// Finds flat tops that the sound input has blurred, since its filter tilts them and its hiss
+// roughens them. With the filter undone, they lie level again, and all at one ceiling.
+import math { tau }
+import ./clipping { finest_step }
+import ./notebook { Rate }
+import ./slowing { slowed }
+
+// The filter isn't known, so each whole number of hertz up to this is tried.
+const highest_cutoff = 30
+
+// The rate is lowered toward this, which calms the hiss.
+const working_rate = 11_000
+
+// The tops are sought for this long on each side of the loudest moment.
+const reach_ms = 100
+
+// A crest is at the ceiling if it has this share of the highest one's height.
+const ceiling_share = 0.98
+
+// How far a top may be from level, as shares of that height. Its shoulders reach eight times as
+// deep.
+const roughnesses = [0.015, 0.04]
+
+// The crests' flatness has to add up to this. That takes one sheer top of five samples, or two of
+// three.
+const least_flatness = 0.3
+
+// The wave as it was before a first-order high-pass filter, whose cutoff is in cycles per sample.
+fn unfiltered(wave: [F64], cutoff: F64) -> List<F64> {
+  var restored = List<F64>(), lost = 0.0
+  for sample in wave {
+    restored.push(sample + lost)
+    lost += tau * cutoff * sample
+  }
+
+  restored
+}
+
+// The samples around `summit`, until the wave has fallen by `depth` on each side. It's none if the
+// wave rises higher first, or ends. Of two equal samples, the later counts as the higher.
+fn crest_at(wave: [F64], summit: Size, depth: F64) -> [F64]? {
+  top = wave[summit]
+  end = summit + 1 + try wave[summit + 1..].find_where(sample => not (top - depth < sample < top))
+  if wave[end] >= top { return none }
+  start = try wave[..summit].find_last_where(sample => not (top - depth < sample <= top))
+  if wave[start] > top { none } else { wave[start + 1..end] }
+}
+
+// This is 0 unless a crest stays within `depth` of its summit for over twice as long as it spends
+// on its shoulders, and it nears 1 for a long top with sheer sides. A round crest stays half as
+// long.
+fn flatness(wave: [F64], summit: Size, depth: F64) -> F64 {
+  crest = crest_at(wave, summit, 8.0 * depth) else return 0.0
+  held = crest.count(sample => sample > wave[summit] - depth)
+  shoulders = crest.size - held
+
+  // Two samples can lie level on either side of a round crest, and a few more by chance.
+  F64(max(held - 2 - 2 * shoulders, 0)) / F64(crest.size + 3)
+}
+
+// Whether the wave's highest crests are flat. Rounding to `step` doesn't count as making them so.
+fn has_ceiling(wave: [F64], step: F64) -> Bool {
+  height = wave.max_by(sample => sample) else return false
+
+  // Silence is no crest, though it's an extreme of a sound that only goes one way.
+  if wave.any(sample => sample <= -9.0 * height) { return false }
+
+  roughnesses.any(roughness => {
+    depth = max(roughness * height, step)
+    var total = 0.0
+    for at, sample in wave {
+      if sample >= ceiling_share * height { total += flatness(wave, at, depth) }
+    }
+
+    total >= least_flatness
+  })
+}
+
+pub fn has_blurred_top(samples: [F64], rate: Rate) -> Bool {
+  slowing = max(rate / working_rate, 1)
+  sound = slowed(samples, slowing)
+  loudest = sound.find_max_by(sample => sample.abs()) else return false
+  reach = rate / slowing * reach_ms / 1000
+  loud_part = sound[max(loudest - reach, 0)..min(loudest + reach, sound.size)]
+
+  step = finest_step(samples)
+  for cutoff in 0..=highest_cutoff {
+    wave = unfiltered(loud_part, F64(cutoff * slowing) / F64(rate))
+    if has_ceiling(wave, step) or has_ceiling(wave.map(sample => -sample), step) { return true }
+  }
+
+  false
+}
