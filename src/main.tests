@@ -1161,3 +1161,17 @@ test "a tap that's clipped on one side or both is rejected under mild hiss" with
     expected,
   )
 }
+
+test "a hard tap that's cut short takes away no resonance that a whole one gives" with scenarios {
+  expected = """
+    lunedì: 82 g, 2 taps
+      a   70.0 Hz  Do♯1 +10    0 dB
+      b  170.0 Hz  Mi2 +46    −8 dB
+      c  350.1 Hz  Fa3 −4    −13 dB
+
+    """
+
+  tap = synth.ring(tones([70.0, 170.0, 350.0], [3, 2, 2]), 2400, 2400)
+  sound = List.filled(480, 0.0) + tap.map(x => x / 20.0) + tap[..288].map(x => x / 10.0)
+  expect_report([("lunedì", 82, sound)], expected)
+}
