@@ -399,3 +399,69 @@ test "in a quiet room, resonances that ring for long aren't taken for hum where 
   expect not summits(searched).is_empty()
   expect not summits(searched).any(point => is_steady(average, searched, point))
 }
+
+// Where a tap that's cut short stands in its session.
+type Company = alone | after_a_whole_tap | in_its_own_recording
+
+fn is_among(peaks: [Peak], mode: Mode) -> Bool { peaks.any(peak => is_reading_of(peak, mode)) }
+
+test "however short a tap that's kept, each strong resonance is a peak, and nothing else is" {
+  var rng = random.new(each(0..150))
+  tap_rate = [2400, 8000][rng.below(2)]
+  modes = [80.0, 170.0, 350.0, 600.0][..1 + rng.below(4)].map(near => Mode {
+    hertz: near * (0.8 + 0.4 * rng.float()),
+    amplitude: 0.2 * 0.3.pow(rng.float()),
+    quality: 25.0 * 6.0.pow(rng.float()),
+    start: tau * rng.float(),
+  })
+
+  room = List.filled(tap_rate / 5, 0.0)
+  short = synth.ring(modes, tap_rate, tap_rate / 10 + rng.below(tap_rate / each(50, 5)))
+  softness = 0.1.pow(rng.float())
+  whole = synth.ring(modes, tap_rate, tap_rate).map(x => softness * x)
+  recordings: List<List<F64>> = match each(Company.all) {
+    :alone => [room + short]
+    :after_a_whole_tap => [room + whole + short]
+    :in_its_own_recording => [whole, short]
+  }
+
+  hiss = 0.0001 * F64(rng.below(2))
+  taps = recordings.flat_map(sound => {
+    recording.split_taps(synth.with_noise(sound, hiss, edit rng), tap_rate)
+  })
+
+  expect screening.screen(taps).rejected == []
+  peaks = peaks_in(band, taps)
+  strong = modes.filter(mode => modes.all(other => height(mode) > 0.2 * height(other)))
+  expect strong.filter(mode => not is_among(peaks, mode)) == []
+  expect peaks.filter(peak => not modes.any(mode => is_reading_of(peak, mode))) == []
+}
+
+test "a short tap that's cut off into silence costs no resonance, and its ripples are no peaks" {
+  var rng = random.new(each(0..100))
+  modes = [80.0, 170.0, 350.0].map(near => Mode {
+    hertz: near * (0.8 + 0.4 * rng.float()),
+    amplitude: 0.1 + 0.1 * rng.float(),
+  })
+
+  whole = synth.ring(modes, rate, rate)
+  cut = whole[..rate / 10 + rng.below(rate / 10)] + List.filled(rate / 2, 0.0)
+  sound = if each(true, false) { whole.map(x => x / 2.0) + cut } else { cut }
+  peaks = peaks_in(band, recording.split_taps(List.filled(rate / 5, 0.0) + sound, rate))
+  expect peaks.size == modes.size and modes.all(mode => is_among(peaks, mode))
+}
+
+test "hiss, rumble and hum are no peaks in a short tap" {
+  var rng = random.new(each(0..100))
+  modes = [Mode { hertz: 300.0 + 500.0 * rng.float(), amplitude: 0.4 }]
+  var sound = List.filled(rate / 5, 0.0) + synth.ring(modes, rate, rate / 8 + rng.below(rate / 5))
+  hum = Mode { hertz: 60.0 + 90.0 * rng.float(), amplitude: 0.03 * rng.float(), quality: 1e12 }
+  noise = each(
+    synth.with_noise(List.filled(rate, 0.0), 0.003, edit rng),
+    rumble(0.003, edit rng),
+    synth.ring([hum], rate, rate),
+  )
+
+  for at, edit sample in sound { sample += noise[at] }
+  expect_modes(peaks_in(band, recording.split_taps(sound, rate)), modes, 20)
+}
