@@ -45,10 +45,12 @@
   can't be compared between rows.
 - A peak rises at least 4 dB above the valleys beside it, clears the recording's noise, and is
   within 45 dB of the strongest.
+- The noise is measured in each tap's second half. In a tap of under half a second the plate still
+  rings there, so what can be foretold of that sound doesn't count as noise.
 - More taps let a peak stand closer to the noise, but only as far as they're about equally noisy.
 - A peak also has to ring on after the strike. With the strike faded out, it loses at most 22 dB,
   and stays 0.5 dB above the mean of the levels 1.5 half widths to either side. One that's narrower
-  than so short a tap can ring has to top both sides. A summit that holds an eighth of all the
+  than the shortest tap can ring has to top both sides. A summit that holds an eighth of all the
   sound is spared this test.
 - A steady tone isn't a peak, whatever its frequency. That's a summit which is mostly still sounding
   in the second half of the taps, and fades by less than 1.5 dB a second. Where noise or a neighbor

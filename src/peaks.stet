@@ -129,7 +129,7 @@ fn is_ringing(average: Average, sound: Spectrum, point: Size) -> Bool {
   width = half_width(sound, point)
   if average.share_at(point, width) >= sure_share { return true }
 
-  may_be_ripple = width * average.longest_seconds() < least_width_times_seconds
+  may_be_ripple = width * average.shortest_seconds() < least_width_times_seconds
   hertz = sound.band.hertz_at(F64(point))
   seconds = 2.0 / width
   Strike.all.any(strike => {
@@ -142,14 +142,14 @@ fn is_ringing(average: Average, sound: Spectrum, point: Size) -> Bool {
   })
 }
 
-// Whether most of a summit is still sounding in the taps' tails, where the noise is measured. That
-// isn't so of a resonance over a weaker hum.
-fn is_lasting(sound: Spectrum, point: Size) -> Bool {
+// Whether most of a summit is still sounding in the taps' tails. That isn't so of a resonance over
+// a weaker hum.
+fn is_lasting(average: Average, sound: Spectrum, point: Size) -> Bool {
   summit = amplitude(sound.levels[point])
   below = amplitude(sound.levels[max(point - side_points, 0)])
   above = amplitude(sound.levels[min(point + side_points, sound.levels.size - 1)])
   rise = summit - (below + above) / 2.0
-  amplitude(sound.noise[point]) >= max(lasting_share * summit, lasting_share_of_rise * rise)
+  amplitude(average.tail_level(point)) >= max(lasting_share * summit, lasting_share_of_rise * rise)
 }
 
 // The frequency of the tone that lasts at a summit. It may be a hertz and a point or so away.
@@ -174,13 +174,13 @@ fn level_doubt(average: Average, hertz: F64, level: F64) -> F64 {
 
 // Whether a summit is a hum or another tone that holds its level to the end of the taps.
 fn is_steady(average: Average, sound: Spectrum, point: Size) -> Bool {
-  if not is_lasting(sound, point) { return false }
+  if not is_lasting(average, sound, point) { return false }
 
   hertz = lasting_hertz(average, sound.band.hertz_at(F64(point)))
   early = average.half_level(:early, hertz)
   middle = average.half_level(:middle, hertz)
   late = average.half_level(:late, hertz)
-  seconds = average.longest_seconds() / 2.0
+  seconds = average.heard_seconds(hertz) / 2.0
   highest = max(early, max(middle, late))
   lowest = min(early, min(middle, late))
 

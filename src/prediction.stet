@@ -1,6 +1,7 @@
 // Linear prediction, which foretells each sample as a weighted sum of those just before it. That's
 // exact for a few tones that fade or hold steady.
 import math
+import ./fft
 
 // The oldest sample's weight comes first.
 pub type Predictor { weights: List<F64> }
@@ -86,4 +87,24 @@ pub fn Predictor.added_sound(self, sound: [F64], start: Size) -> F64 {
   }
 
   energy.sqrt()
+}
+
+// What's left of a sound once it's been foretold as well as it can be. `filter` takes the rest out.
+pub type Unforetold { filter: List<F64>, power: F64 }
+
+pub fn Unforetold.new(sound: [F64], memory: Size) -> Unforetold {
+  require 2 * memory < sound.size
+
+  predictor = fitted(sound, memory, List.filled(sound.size, 1.0))
+  misses = predictor.misses(sound)[memory..]
+
+  // Each weight was free to fit one miss away.
+  power = math.dot(misses, misses) / F64(misses.size - memory)
+  Unforetold { filter: predictor.weights + [-1.0], power }
+}
+
+// The power that it had in the sound, at a frequency in cycles per sample. That follows the noise,
+// except right beside a tone.
+pub fn Unforetold.power_at(self, frequency: F64) -> F64 {
+  @power / fft.power_at(@filter, frequency)
 }

@@ -4,7 +4,9 @@ import math { pi }
 import ./fft
 import ./notebook { Rate }
 import ./notes { Hertz }
+import ./recording { swing }
 import ./screening { CleanTap }
+import ./short_noise
 
 pub const cents_per_point = 5
 pub const points_per_octave = 1200 / cents_per_point
@@ -173,13 +175,15 @@ pub data Spectrum {
 
 // The total power of the taps that have been added, at each point of `searched`. That's wider than
 // the charted `band`, which starts at `first_charted`, since a peak is judged by what lies around
-// it. `energy` is the area under the whole spectrum, searched or not.
+// it. `tails` is that of their second halves, and `energy` is the area under the whole spectrum,
+// searched or not.
 pub type Average {
   pub readonly band: Band,
   searched: Band,
   first_charted: Size,
   taps: List<KeptTap>,
   sound: List<F64>,
+  tails: List<F64>,
   tap_noises: List<List<F64>>,
   energy: F64,
 }
@@ -194,7 +198,16 @@ pub fn Average.new(band: Band, rate: Rate) -> Average {
 
   // Where the two bands end together, rounding mustn't lose the last charted point.
   zeros = List.filled(max(searched.point_count(), first_charted + band.point_count()), 0.0)
-  Average { band, searched, first_charted, taps: [], sound: zeros, tap_noises: [], energy: 0.0 }
+  Average {
+    band,
+    searched,
+    first_charted,
+    taps: [],
+    sound: zeros,
+    tails: zeros,
+    tap_noises: [],
+    energy: 0.0,
+  }
 }
 
 pub fn Average.add(edit self, tap: CleanTap) {
@@ -210,10 +223,20 @@ pub fn Average.add(edit self, tap: CleanTap) {
   tail = tail_of(heard)
   tail_window = fade_in_and_out(tail.size)
   scale = math.dot(window, window) / math.dot(tail_window, tail_window)
-  noise = powers_of(shaped(tail, tail_window), tap.rate, @searched, @sound.size)
-  @tap_noises.push(noise.map(power => scale * power))
+  powers = powers_of(shaped(tail, tail_window), tap.rate, @searched, @sound.size)
+  var noise = powers.map(power => scale * power)
+  for point, power in noise { @tails[point] += power }
 
-  @taps.push(KeptTap(unpadded(heard), tap.rate, tap.background, @band))
+  sounding = unpadded(heard)
+  cut_swing = window[sounding.size - 1] * swing(sounding.last_items(tap.rate / 50))
+  if short_noise.of(tail, tap.rate, math.dot(window, window), cut_swing) is some(short) {
+    for point, edit power in noise {
+      power = short.power_at(@searched.hertz_at(F64(point)), power)
+    }
+  }
+
+  @tap_noises.push(noise)
+  @taps.push(KeptTap(sounding, tap.rate, tap.background, @band))
 }
 
 // A power of 0 has no logarithm.
@@ -252,6 +275,9 @@ pub fn Average.spectrum(self) -> Spectrum {
 
 pub fn Average.searched_spectrum(self) -> Spectrum { @part(@searched, 0) }
 
+// The level of all that's still sounding in the taps' tails, at a point of the searched spectrum.
+pub fn Average.tail_level(self, point: Size) -> F64 { decibels(@tails[point]) - @strongest() }
+
 // The level at `hertz` of the `seconds` after each tap's strike, faded in so that the strike itself
 // isn't heard. It's on the same scale as the spectrum's levels.
 pub fn Average.ringing_level(self, hertz: F64, strike: Strike, seconds: F64) -> F64 {
@@ -278,4 +304,14 @@ pub fn Average.share_at(self, point: Size, half_width: F64) -> F64 {
 // How long the longest tap sounds for, without the silence before and after it.
 pub fn Average.longest_seconds(self) -> F64 {
   @taps.map(tap => tap.seconds()).max_by(each => each) else 0.0
+}
+
+pub fn Average.shortest_seconds(self) -> F64 {
+  @taps.map(tap => tap.seconds()).min_by(each => each) else 0.0
+}
+
+// How long a tone is heard for. Each tap counts by the tone's power in its second half.
+pub fn Average.heard_seconds(self, hertz: F64) -> F64 {
+  powers = @taps.map(tap => tap.half_power(:late, hertz, 0.0))
+  math.dot(powers, @taps.map(tap => tap.seconds())) / max(math.sum(powers), F64.smallest_normal())
 }
