@@ -1175,3 +1175,19 @@ test "a hard tap that's cut short takes away no resonance that a whole one gives
   sound = List.filled(480, 0.0) + tap.map(x => x / 20.0) + tap[..288].map(x => x / 10.0)
   expect_report([("lunedì", 82, sound)], expected)
 }
+
+test "a mode line that's refused for want of a clean tap comes after the clipped one"
+    with scenarios {
+  stderr = """
+    tapchart: rejected lunedì: 1.txt, tap 1 at 0.2 s: clipped at full scale
+    tapchart: notebook.txt, line 9: "mode 5" has no peak within 3% of 350 Hz, since none was found in this session
+
+    """
+
+  clipped = List.filled(480, 0.0) + struck(tones([90.0, 170.0, 350.0], [3, 2, 2]), 1440, 2.0)
+  with_days(tavola, [Day { ..monday("mode 5: 350\n"), recording: as_16_bit(clipped) }], () => {
+    expect run_command(each("report p", "modes p", "chart p", "chart p -o p.svg"))
+      == CommandResult { exit_code: 1, stderr }
+    expect read_file("p.svg") is none
+  })
+}
