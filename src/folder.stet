@@ -237,7 +237,7 @@ spec fn hold_every_rejection(sessions: [Session]) -> Bool {
   }
 }
 
-fn read_sessions(folder: Path, entries: [Entry], band: Band) -> List<Session> {
+pub fn read_sessions(folder: Path, entries: [Entry], band: Band) -> List<Session> {
   // Every session is kept, in the notebook's order.
   claim if succeeds { follows(result, entries) }
   claim if succeeds {

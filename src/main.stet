@@ -8,7 +8,7 @@ import ./folder { BadInput }
 import ./latest
 import ./mode_report
 import ./notes { Hertz }
-import ./plate { Plate, Session, rejections_in }
+import ./plate { Plate, rejections_in }
 import ./report
 import ./spectrum { Band }
 
@@ -64,6 +64,11 @@ fn read_plate(path: Path, band: Band) -> Plate {
     last folder.read_plate returned plate and identical(result, plate)
   }
 
+  // Once the recordings have been heard, no refusal keeps a rejected tap from the maker.
+  claim after folder.read_sessions(_, _, _) returned sessions {
+    succeeds or log_rejections(rejections: rejections_in(sessions)) called
+  }
+
   folder.read_plate(path, band) catch e {
     message = match e {
       BadInput(bad) => bad.message
@@ -115,8 +120,8 @@ fn save_demo(place: Path) {
   for (name, text) in demo.files() { io.save_new("{place}/{name}", text) }
 }
 
-fn log_rejections(sessions: [Session]) {
-  for rejection in rejections_in(sessions) {
+fn log_rejections(rejections: [Text]) {
+  for rejection in rejections {
     Log.line("tapchart: rejected {system.unquoted_line(rejection)}")
   }
 }
@@ -143,7 +148,7 @@ fn run(options: Options) {
   // The maker is told of every rejected tap, even in a session that the report leaves out.
   claim if succeeds and options.command is :report(_) {
     last read_plate returned plate and any log_rejections(left_out) returned _ {
-      identical(left_out, plate.sessions[..options.first_shown(plate)])
+      left_out == rejections_in(plate.sessions[..options.first_shown(plate)])
     }
   }
 
@@ -156,20 +161,20 @@ fn run(options: Options) {
         fail not_written(e)
       }
 
-      log_rejections(plate.sessions)
+      log_rejections(rejections_in(plate.sessions))
     }
     :report(place) => {
       plate = read_plate(place.path(), band)
       first = options.first_shown(plate)
       text = report.write(plate, first)
       io.with_stdout(add => add(text)) catch e { fail not_written(e) }
-      log_rejections(plate.sessions[..first])
+      log_rejections(rejections_in(plate.sessions[..first]))
     }
     :modes(place) => {
       plate = read_plate(place.path(), band)
       text = mode_report.write(plate, options.first_shown(plate))
       io.with_stdout(add => add(text)) catch e { fail not_written(e) }
-      log_rejections(plate.sessions)
+      log_rejections(rejections_in(plate.sessions))
     }
     :demo(wanted) => save_demo(wanted.out.path()) catch e { fail not_written(e) }
   }
