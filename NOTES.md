@@ -1,8 +1,7 @@
 # Notes
 
 ## Open questions
-- Should `--last` also silence the rejected taps of the sessions that it leaves out? Rule 1 says
-  that I'm always told, so they're listed on standard error, by `report` too.
+None.
 
 ## Rules that must always hold
 1. A tap that's rejected, for any reason, never shapes a spectrum, and I'm always told which it was

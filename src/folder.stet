@@ -4,14 +4,15 @@ import io
 import ./clipping
 import ./notebook { Entry, Notebook, Rate, Recorder }
 import ./peaks
-import ./plate { Plate, RejectedTap, Session }
+import ./plate { Plate, RejectedTap, Session, rejections_in }
 import ./recording
 import ./screening { Screened }
 import ./spectrum { Band }
 
 pub const notebook_name = "notebook.txt"
 
-pub data BadInput { message: Text }
+// If the recordings had been heard, `rejections` has the taps that were rejected.
+pub data BadInput { message: Text, rejections: List<Text> = [] }
 
 fn path_of(folder: Path, name: Str) -> Path {
   folder.inside(name)
@@ -237,7 +238,7 @@ spec fn hold_every_rejection(sessions: [Session]) -> Bool {
   }
 }
 
-pub fn read_sessions(folder: Path, entries: [Entry], band: Band) -> List<Session> {
+fn read_sessions(folder: Path, entries: [Entry], band: Band) -> List<Session> {
   // Every session is kept, in the notebook's order.
   claim if succeeds { follows(result, entries) }
   claim if succeeds {
@@ -275,8 +276,9 @@ pub fn read_plate(folder: Path, band: Band) -> Plate {
 
   book = read_notebook(folder)
   sessions = read_sessions(folder, book.entries, band)
+  rejections = rejections_in(sessions)
   Plate(book.title, book.tuning, band, sessions, book.targets) catch mistake {
-    fail in_notebook(mistake)
+    fail BadInput { ..in_notebook(mistake), rejections }
   }
 }
 

@@ -71,7 +71,10 @@ fn read_plate(path: Path, band: Band) -> Plate {
 
   folder.read_plate(path, band) catch e {
     message = match e {
-      BadInput(bad) => bad.message
+      BadInput(bad) => {
+        log_rejections(bad.rejections)
+        bad.message
+      }
       io.Error(problem) => "{problem.unquoted()}"
     }
 

@@ -716,10 +716,12 @@ test "the report calls named tracks by their modes, and the others by their usua
   })
 }
 
-fn expect_slip(days: [Day], message: Str) {
+// `listed` is what comes before the refusal.
+fn expect_slip(days: [Day], message: Str, listed: Str = "") {
   with_days(tavola, days, () => {
     for command in ["report p", "modes p", "chart p", "chart p -o p.svg"] {
-      expect run_command(command) == refusal(1, "notebook.txt, {message}")
+      expect run_command(command)
+        == CommandResult { exit_code: 1, stderr: "{listed}tapchart: notebook.txt, {message}\n" }
     }
 
     expect read_file("p.svg") is none
@@ -737,6 +739,7 @@ test "a mode line in a session with no clean taps is refused" with scenarios {
   expect_slip(
     [monday(), spoiled_tuesday("mode 5: 373\n")],
     `line 13: "mode 5" has no peak within 3% of 373 Hz, since none was found in this session`,
+    "tapchart: rejected martedì: 2.txt, tap 1 at 0.0 s: clipped at full scale\n",
   )
 }
 
@@ -1189,5 +1192,20 @@ test "a mode line that's refused for want of a clean tap comes after the clipped
     expect run_command(each("report p", "modes p", "chart p", "chart p -o p.svg"))
       == CommandResult { exit_code: 1, stderr }
     expect read_file("p.svg") is none
+  })
+}
+
+test "any slip over the peaks comes after the rejected taps of every session" with scenarios {
+  lines = each("mode 5: 340\n", "mode 2: 186\nmode 3: 186\n")
+  command = "{each("report", "modes", "chart")} p {each("", "--last 1")}"
+  days = [spoiled_tuesday(), monday(lines), Day { ..thursday(), recording: "" }]
+  with_days(tavola, days, () => {
+    printed = run_command(command)
+    expect printed.exit_code == 1 and printed.stdout == ""
+    expect printed.stderr.lines().size == 3 and printed.stderr.starts_with("""
+      tapchart: rejected martedì: 1.txt, tap 1 at 0.0 s: clipped at full scale
+      tapchart: rejected giovedì: 3.txt, tap 1 at 0.0 s: silent
+      tapchart: notebook.txt, line 1
+      """)
   })
 }
