@@ -22,6 +22,8 @@ None.
 11. No session has two peaks of one mode, and no peak has two modes.
 12. A mode's figures come from its own peaks, and a missing reading is never filled in.
 13. Every reading, name and figure that's shown with `--last` is the same as without it.
+14. A `break` line only removes its own peak's join to the session before, and leaves a break that I
+    can see.
 
 ## Other rules
 - A strike is a sound three times as loud as the tenth of a second before it, and at least 1% of the
@@ -67,12 +69,15 @@ None.
   cents, and otherwise as not found.
 - A broken track never resumes. A session with no clean taps keeps its row and breaks every track.
 - A mode's number is written in digits, so `mode 05` repeats `mode 5`.
-- A `mode` line is compared with the peaks as printed, to nine decimals. Exactly 3% is within 3%.
-- A `mode` line inside the band is refused as `no peak` whenever nothing is within 3%, even if the
-  nearest is outside the band or two are equally far. Within 3%, a tie is `two peaks`, even with a
-  peak outside the band.
-- Of several slips, I'm told of the first line that finds no single peak, or else of the first that
-  contradicts one above it. One that gives both `two peaks` and `two modes` is refused as the first.
+- A `mode` or `break` line is compared with the peaks as printed, to nine decimals. Exactly 3% is within 3%.
+- A `mode` or `break` line inside the band is refused as `no peak` whenever nothing is within 3%,
+  even if the nearest is outside the band or two are equally far. Within 3%, a tie is `two peaks`,
+  even with a peak outside the band.
+- Two `break` lines may find the same peak. One in the first session has no join to remove, but
+  still has to find its peak. A peak that's been broken off is still a rival in other matches.
+- Of several slips, I'm told of the first `mode` or `break` line that finds no single peak, or else
+  of the first that contradicts one above it. One that gives both `two peaks` and `two modes` is
+  refused as the first.
 - A target is used as written, with all of its decimals, and the peaks as printed.
 - A rate that's positive gives the grams to go, even if it's printed as 0.00.
 - Modes take the colors that the lettered peaks use least, and up to nine modes all differ. Targets
