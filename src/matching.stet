@@ -15,9 +15,20 @@ const widest_doubt = 200
 
 // A session's weight and its peaks' frequencies, all in cents, so that a ratio is a difference.
 // The `uncharted` ones lie outside the band. They're never joined, but they're still rivals.
-pub data Snapshot { weight: Int, pitches: List<Int>, uncharted: List<Int> = [] }
+// `broken` has the positions of the peaks that the maker won't have joined to the session before.
+pub data Snapshot {
+  weight: Int,
+  pitches: List<Int>,
+  uncharted: List<Int> = [],
+  broken: List<Int> = [],
+}
 
-// The rule for joining peak `from` of one session to peak `to` of the next.
+// Two peaks are joined if they match, unless the maker has broken the later one off.
+pub spec fn is_join(before: Snapshot, from: Int, after: Snapshot, to: Int) -> Bool {
+  is_match(before, from, after, to) and not after.broken.has(to)
+}
+
+// The rule for matching peak `from` of one session to peak `to` of the next.
 pub spec fn is_match(before: Snapshot, from: Int, after: Snapshot, to: Int) -> Bool {
   if not (0 <= from < before.pitches.size and 0 <= to < after.pitches.size) { return false }
   thinned = after.weight - before.weight
@@ -84,11 +95,12 @@ pub fn is_sure(before: Snapshot, from: Int, after: Snapshot, to: Int) -> Bool {
 // The peak in `before` that peak `to` surely continues.
 pub fn predecessor(before: Snapshot, after: Snapshot, to: Int) -> Int? {
   claim every from in 0..before.pitches.size {
-    (result == some(from)) == is_match(before, from, after, to)
+    (result == some(from)) == is_join(before, from, after, to)
   }
 
   claim if result is some(from) { 0 <= from < before.pitches.size }
 
+  if after.broken.has(to) { return none }
   for from in 0..before.pitches.size {
     if is_sure(before, from, after, to) { return from }
   }

@@ -1,5 +1,5 @@
 // Strings sure matches together into tracks, which are numbered from 0 as they begin.
-import ./matching { Snapshot, is_match, may_continue }
+import ./matching { Snapshot, is_join, is_match, may_continue }
 
 // What becomes of a peak after its session.
 pub type Fate = continues(to: Int) | doubtful | lost | latest
@@ -21,11 +21,11 @@ spec fn is_numbered(snapshot: Snapshot, numbers: [Int]) -> Bool {
   }
 }
 
-// Peaks of neighboring sessions share a track if they match, and only then.
+// Peaks of neighboring sessions share a track if they match and aren't broken apart, and only then.
 spec fn is_joined(before: Snapshot, earlier: [Int], after: Snapshot, later: [Int]) -> Bool {
   every from in 0..earlier.size {
     every to in 0..later.size {
-      (earlier[from] == later[to]) == is_match(before, from, after, to)
+      (earlier[from] == later[to]) == is_join(before, from, after, to)
     }
   }
 }
@@ -105,7 +105,7 @@ pub fn Tracks.fate(self, session: Size, peak: Size) -> Fate {
   claim if result is not :latest {
     every to in 0..@snapshots[session + 1].pitches.size {
       (result is :continues(next) and next == to)
-        == is_match(@snapshots[session], peak, @snapshots[session + 1], to)
+        == is_join(@snapshots[session], peak, @snapshots[session + 1], to)
     }
   }
 
@@ -114,6 +114,13 @@ pub fn Tracks.fate(self, session: Size, peak: Size) -> Fate {
   // A break is doubtful if any peak of the next session might be this one, and only then.
   claim if result is :doubtful | :lost {
     (result is :doubtful) == may_continue(@snapshots[session], peak, @snapshots[session + 1])
+  }
+
+  // A match that the maker has broken is never passed off as a resonance that went unheard.
+  claim if result is not :latest {
+    every to in @snapshots[session + 1].broken {
+      if is_match(@snapshots[session], peak, @snapshots[session + 1], to) { result is :doubtful }
+    }
   }
 
   if session + 1 == @numbers.size { return :latest }
@@ -126,7 +133,7 @@ pub fn Tracks.fate(self, session: Size, peak: Size) -> Fate {
 pub fn Tracks.previous(self, session: Size, peak: Size) -> Int? {
   claim every from: Int {
     (result == some(from))
-      == (session > 0 and is_match(@snapshots[session - 1], from, @snapshots[session], peak))
+      == (session > 0 and is_join(@snapshots[session - 1], from, @snapshots[session], peak))
   }
 
   if session == 0 { none } else { @numbers[session - 1].find(@numbers[session][peak]) }

@@ -14,6 +14,21 @@ test "a doubtful match ends a track and begins others" {
   expect found.previous(0, 0) is none and found.previous(1, 1) is none and found.previous(2, 1) == 1
 }
 
+test "a peak that's broken off begins a track, and the one that it matched ends as doubtful" {
+  var snapshots = tracks_of([[0, 1000], [-50, 950], [-100, 900]]).snapshots
+  snapshots[0].broken = [0]
+  snapshots[1].broken = [1, 1]
+  found = follow(snapshots)
+  expect found.numbers == [[0, 1], [0, 2], [0, 2]]
+  expect found.fate(0, 1) == :doubtful and found.previous(1, 1) is none
+}
+
+test "a peak that's broken off is still a rival" {
+  before = Snapshot { weight: 0, pitches: [0] }
+  after = Snapshot { weight: 0, pitches: [-10, 10], broken: [0] }
+  expect follow([before, after]).numbers == [[0], [1, 2]]
+}
+
 test "no track crosses a session without peaks" {
   expect tracks_of([[0], [], [0]]).numbers == [[0], [], [1]]
   expect tracks_of([]).numbers.is_empty()
