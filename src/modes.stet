@@ -32,7 +32,7 @@ fn check_against(earlier: [Name], name: Name, tracks: Tracks) {
     if other.written.mode == name.written.mode
         and other.track != name.track
         and beside.has(other.track) {
-      fail name.written.mistake(
+      fail name.written.pointer().mistake(
         "would have two peaks in one session, since line {other.written.line} names another track"
       )
     }
@@ -40,7 +40,7 @@ fn check_against(earlier: [Name], name: Name, tracks: Tracks) {
 
   for other in earlier {
     if other.track == name.track and other.written.mode != name.written.mode {
-      fail name.written.mistake(
+      fail name.written.pointer().mistake(
         "would give one track two modes, since line {other.written.line} names it mode {other.written.mode}"
       )
     }

@@ -14,6 +14,9 @@ pub data Recorder { rate: Rate, full_scale: Positive }
 // A line such as "mode 5: 370" or "target 5: 350".
 pub data ModeLine { line: Int, mode: ModeNumber, hertz: Hertz }
 
+// A line that points to a peak, such as "mode 5: 370" or "break: 349".
+pub data Pointer { line: Int, key: Text, hertz: Hertz }
+
 // One session. Each of `sources` is a recording, or a folder of them, inside the plate's folder.
 pub data Entry {
   label: Text,
@@ -32,8 +35,12 @@ pub data Notebook {
 
 pub data Mistake { line: Int, message: Text }
 
-pub fn ModeLine.mistake(self, problem: Str) -> Mistake {
-  Mistake { line: @line, message: "\"mode {@mode}\" {problem}" }
+pub fn ModeLine.pointer(self) -> Pointer {
+  Pointer { line: @line, key: "mode {@mode}", hertz: @hertz }
+}
+
+pub fn Pointer.mistake(self, problem: Str) -> Mistake {
+  Mistake { line: @line, message: "\"{@key}\" {problem}" }
 }
 
 const plate_keys: List<Text> = ["plate", "pitch", "notes", "rate", "full scale", "target N"]

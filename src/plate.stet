@@ -47,7 +47,7 @@ pub type Plate {
 spec fn points_to(written: ModeLine, session: Session, numbers: [Int], track: Int) -> Bool {
   any peak in 0..session.peaks.size {
     numbers.get(peak) == some(track)
-      and pointing.is_nearest(written, session.peaks + session.uncharted, peak)
+      and pointing.is_nearest(written.hertz, session.peaks + session.uncharted, peak)
   }
 }
 
@@ -83,7 +83,7 @@ fn Session.snapshot(self) -> Snapshot {
 spec fn has_stray_line(sessions: [Session], band: Band) -> Bool {
   any session in sessions {
     any written in session.mode_lines {
-      pointing.is_stray(written, session.peaks + session.uncharted, band)
+      pointing.is_stray(written.hertz, session.peaks + session.uncharted, band)
     }
   }
 }
@@ -103,21 +103,24 @@ fn tracks_of(sessions: [Session]) -> Tracks {
   tracks.follow(sessions.map(session => session.snapshot()))
 }
 
-fn names_in(sessions: [Session], followed: Tracks, band: Band) -> List<Name> {
+fn check_lines(sessions: [Session], band: Band) {
+  claim fails == has_stray_line(sessions, band)
+
+  for session in sessions {
+    peaks = session.peaks + session.uncharted
+    for written in session.mode_lines { pointing.check(written.pointer(), peaks, band) }
+  }
+}
+
+fn names_in(sessions: [Session], followed: Tracks) -> List<Name> {
   proved require followed.numbers.size == sessions.size
 
-  claim fails == has_stray_line(sessions, band)
-  claim if succeeds {
-    every name in result { is_named(sessions, followed, name.track, name.written.mode) }
-  }
-
-  claim if succeeds {
-    every at, session in sessions {
-      every written in session.mode_lines {
-        every track: Int {
-          if points_to(written, session, followed.numbers[at], track) {
-            any name in result { name.track == track and name.written.mode == written.mode }
-          }
+  claim every name in result { is_named(sessions, followed, name.track, name.written.mode) }
+  claim every at, session in sessions {
+    every written in session.mode_lines {
+      every track: Int {
+        if points_to(written, session, followed.numbers[at], track) {
+          any name in result { name.track == track and name.written.mode == written.mode }
         }
       }
     }
@@ -126,7 +129,7 @@ fn names_in(sessions: [Session], followed: Tracks, band: Band) -> List<Name> {
   var names = List<Name>()
   for at, session in sessions {
     for written in session.mode_lines {
-      peak = pointing.named_peak(written, session.peaks, session.uncharted, band) else continue
+      peak = pointing.named_peak(written.hertz, session.peaks, session.uncharted) else continue
       names.push(Name { written, track: followed.numbers[at][peak] })
     }
   }
@@ -149,8 +152,9 @@ pub fn Plate.new(
   claim fails
     == (has_stray_line(old sessions, band) or has_clash(old sessions, tracks_of(old sessions)))
 
+  check_lines(sessions, band)
   followed = tracks_of(sessions)
-  track_modes = modes.assign(names_in(sessions, followed, band), followed)
+  track_modes = modes.assign(names_in(sessions, followed), followed)
   Plate { title, tuning, band, sessions, tracks: followed, targets, track_modes }
 }
 

@@ -1,5 +1,6 @@
 // Finds the peak that a line such as "mode 5: 370" points to.
-import ./notebook { ModeLine }
+import ./notebook { Pointer }
+import ./notes { Hertz }
 import ./peaks { Peak }
 import ./spectrum { Band }
 
@@ -14,60 +15,58 @@ fn nanohertz(hertz: F64) -> Int {
   (hertz * 1e9).round().to_int() else panic("a frequency is at most a million hertz")
 }
 
-fn distance(peak: Peak, line: ModeLine) -> Int {
-  (nanohertz(peak.hertz) - nanohertz(line.hertz)).abs()
+fn distance(peak: Peak, hertz: Hertz) -> Int { (nanohertz(peak.hertz) - nanohertz(hertz)).abs() }
+
+spec fn gap(peak: Peak, hertz: Hertz) -> Int {
+  max(nanohertz(peak.hertz), nanohertz(hertz)) - min(nanohertz(peak.hertz), nanohertz(hertz))
 }
 
-spec fn gap(peak: Peak, line: ModeLine) -> Int {
-  max(nanohertz(peak.hertz), nanohertz(line.hertz))
-    - min(nanohertz(peak.hertz), nanohertz(line.hertz))
-}
-
-// That peak is within 3% of the line's frequency, and every other is farther from it.
-pub spec fn is_nearest(line: ModeLine, peaks: [Peak], index: Int) -> Bool {
+// That peak is within 3% of the frequency, and every other is farther from it.
+pub spec fn is_nearest(hertz: Hertz, peaks: [Peak], index: Int) -> Bool {
   0 <= index < peaks.size
-    and 100 * gap(peaks[index], line) <= 3 * nanohertz(line.hertz)
-    and every at, other in peaks { at == index or gap(other, line) > gap(peaks[index], line) }
+    and 100 * gap(peaks[index], hertz) <= 3 * nanohertz(hertz)
+    and every at, other in peaks { at == index or gap(other, hertz) > gap(peaks[index], hertz) }
 }
 
-pub spec fn is_stray(line: ModeLine, peaks: [Peak], band: Band) -> Bool {
-  band.low <= line.hertz <= band.high and every index: Int { not is_nearest(line, peaks, index) }
+pub spec fn is_stray(hertz: Hertz, peaks: [Peak], band: Band) -> Bool {
+  band.low <= hertz <= band.high and every index: Int { not is_nearest(hertz, peaks, index) }
 }
 
 // The cases hold positions among the peaks.
 type Search = found(Int) | tied(Int, Int) | too_far(nearest: Int) | no_peaks
 
-fn search(line: ModeLine, peaks: [Peak]) -> Search {
+fn search(hertz: Hertz, peaks: [Peak]) -> Search {
   claim every index: Int {
-    (result is :found(at) and at == index) == is_nearest(line, peaks, index)
+    (result is :found(at) and at == index) == is_nearest(hertz, peaks, index)
   }
 
-  nearest = peaks.find_min_by(peak => distance(peak, line)) else return :no_peaks
-  least = distance(peaks[nearest], line)
-  if 100 * least > reach_percent * nanohertz(line.hertz) { return :too_far(nearest) }
+  nearest = peaks.find_min_by(peak => distance(peak, hertz)) else return :no_peaks
+  least = distance(peaks[nearest], hertz)
+  if 100 * least > reach_percent * nanohertz(hertz) { return :too_far(nearest) }
 
   for at, peak in peaks {
-    if at != nearest and distance(peak, line) == least { return :tied(nearest, at) }
+    if at != nearest and distance(peak, hertz) == least { return :tied(nearest, at) }
   }
 
   :found(nearest)
 }
 
-// Returns the position of the charted peak that the line names, or none if it names nothing. A line
-// in the band that finds no single peak is a mistake.
-pub fn named_peak(line: ModeLine, charted: [Peak], uncharted: [Peak], band: Band) -> Int? {
-  claim if succeeds {
-    every index: Int {
-      (result == some(index))
-        == (index < charted.size and is_nearest(line, charted + uncharted, index))
-    }
+// Returns the position of the charted peak that a line with this frequency points to, if any.
+pub fn named_peak(hertz: Hertz, charted: [Peak], uncharted: [Peak]) -> Int? {
+  claim every index: Int {
+    (result == some(index))
+      == (index < charted.size and is_nearest(hertz, charted + uncharted, index))
   }
 
-  claim fails == is_stray(line, charted + uncharted, band)
+  if search(hertz, charted + uncharted) is :found(at) and at < charted.size { at } else { none }
+}
 
-  peaks = charted + uncharted
-  problem = match search(line, peaks) {
-    :found(at) => return if at < charted.size { at } else { none }
+// A line in the band that finds no single peak is a mistake.
+pub fn check(line: Pointer, peaks: [Peak], band: Band) {
+  claim fails == is_stray(line.hertz, peaks, band)
+
+  problem = match search(line.hertz, peaks) {
+    :found(_) => return
     :tied(a, b) =>
       "has two peaks equally near, at {peaks[a].hertz_text()} and {peaks[b].hertz_text()}"
     :too_far(at) =>
@@ -76,5 +75,4 @@ pub fn named_peak(line: ModeLine, charted: [Peak], uncharted: [Peak], band: Band
   }
 
   if band.has(line.hertz) { fail line.mistake(problem) }
-  none
 }
