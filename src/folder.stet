@@ -174,6 +174,7 @@ fn read_session(folder: Path, entry: Entry, band: Band) -> Session {
     result.label == entry.label
       and identical(result.grams, entry.grams)
       and identical(result.mode_lines, entry.mode_lines)
+      and identical(result.break_lines, entry.break_lines)
   }
 
   // Each of the session's recordings is screened, with the session's own rate and full scale.
@@ -221,6 +222,7 @@ fn read_session(folder: Path, entry: Entry, band: Band) -> Session {
     uncharted,
     rejected,
     mode_lines: entry.mode_lines,
+    break_lines: entry.break_lines,
   }
 }
 
@@ -229,6 +231,7 @@ spec fn follows(sessions: [Session], entries: [Entry]) -> Bool {
     sessions[at].label == entry.label
       and identical(sessions[at].grams, entry.grams)
       and identical(sessions[at].mode_lines, entry.mode_lines)
+      and identical(sessions[at].break_lines, entry.break_lines)
   }
 }
 

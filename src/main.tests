@@ -1196,7 +1196,7 @@ test "a mode line that's refused for want of a clean tap comes after the clipped
 }
 
 test "any slip over the peaks comes after the rejected taps of every session" with scenarios {
-  lines = each("mode 5: 340\n", "mode 2: 186\nmode 3: 186\n")
+  lines = each("mode 5: 340\n", "break: 340\n", "mode 2: 186\nmode 3: 186\n")
   command = "{each("report", "modes", "chart")} p {each("", "--last 1")}"
   days = [spoiled_tuesday(), monday(lines), Day { ..thursday(), recording: "" }]
   with_days(tavola, days, () => {
@@ -1208,4 +1208,93 @@ test "any slip over the peaks comes after the rejected taps of every session" wi
       tapchart: notebook.txt, line 1
       """)
   })
+}
+
+// Mode 5 falls much further than the weight does, and its neighbor falls into its place.
+fn wrong_join(first_lines: Str, second_lines: Str) -> List<Day> {
+  days = [
+    ("lunedì", "70", [170.0, 350.0, 380.0], first_lines),
+    ("martedì", "68", [166.0, 322.0, 348.0], second_lines),
+    ("giovedì", "66.5", [163.0, 317.0, 343.0], ""),
+  ]
+
+  days.map(((label, grams, frequencies, lines)) => {
+    tap = synth.ring(tones(frequencies, [2, 3, 2]), 2400, 1920).map(x => x / 10.0)
+    Day { label, grams, recording: as_16_bit(List.filled(480, 0.0) + tap), lines }
+  })
+}
+
+const toward_340 = tavola + "target 5: 340\n"
+
+test "a break line undoes a wrong join, so that the right peak can be named" with scenarios {
+  expected = """
+    Tavola (La3 = 442 Hz)
+
+    mode 5
+      lunedì   70 g  349.7 Hz  Fa3 −6
+      martedì  68 g  321.7 Hz  Mi3 −50  14.00 Hz/g
+      target 340.0 Hz: 18.3 Hz below
+
+    """
+
+  with_days(toward_340, wrong_join("mode 5: 350\n", "break: 349\nmode 5: 322\n")[..2], () => {
+    expect run_command("modes p") == CommandResult { stdout: expected }
+  })
+}
+
+test "a break is marked and begins a track, and one that has no join to remove does nothing"
+    with scenarios {
+  title = "Tavola (La3 = 442 Hz)\n\n"
+  first = """
+    lunedì: 70 g, 1 tap
+      a   169.9 Hz  Mi2 +45    0 dB
+      M5  349.7 Hz  Fa3 −6    −2 dB  ends: doubtful match
+      c   380.8 Hz  Fa♯3 +42  −6 dB  ends: doubtful match
+
+
+    """
+
+  rest = """
+    martedì: 68 g, 1 tap
+      a  165.9 Hz  Mi2 +4    0 dB
+      d  321.7 Hz  Mi3 −50  −2 dB
+      e  348.7 Hz  Fa3 −10  −6 dB
+
+    giovedì: 66.5 g, 1 tap
+      a  162.9 Hz  Mi2 −28    0 dB
+      d  316.7 Hz  Re♯3 +23  −2 dB
+      e  343.7 Hz  Fa3 −35   −6 dB
+
+    """
+
+  with_days(toward_340, wrong_join("mode 5: 350\nbreak: 170\n", "break: 349\nbreak: 322\n"), () => {
+    expect run_command("report p") == CommandResult { stdout: title + first + rest }
+    expect run_command("report p --last 2") == CommandResult { stdout: title + rest }
+
+    // The legend has one of each too.
+    svg = run_command("chart p").stdout
+    expect svg.count(`class="doubt"`) == 2 + 1 and svg.count(`class="track"`) == 4 + 1
+    expect run_command("chart p --last 2").stdout.count(`class="peak first"`) == 2 + 1
+  })
+}
+
+test "a break line that's far from every peak is refused" with scenarios {
+  days = wrong_join("mode 5: 350\n", "break: 300\n")[..2]
+  expect_slip(days, `line 14: "break" has no peak within 3% of 300 Hz, and the nearest is 321.7 Hz`)
+}
+
+test "a break line outside the band is skipped" with scenarios {
+  with_days(tavola, wrong_join("", "break: 300\n"), () => {
+    printed = run_command("report p --low 310")
+    expect printed.exit_code == 0 and printed.stdout.count("  a  ") == 3
+  })
+}
+
+test "of a mode line and a break line that find no peak, the first is refused" with scenarios {
+  (lines, key) =
+    each(("break: 300\nmode 5: 300\n", "break"), ("mode 5: 300\nbreak: 300\n", "mode 5"))
+  expect_slip(
+    wrong_join(lines, "break: 200\n"),
+    "line 9: \"{key}\" has no peak within 3% of 300 Hz, and the nearest is 349.7 Hz",
+  )
 }

@@ -24,6 +24,7 @@ pub data Entry {
   recorder: Recorder,
   sources: List<Text>,
   mode_lines: List<ModeLine> = [],
+  break_lines: List<Pointer> = [],
 }
 
 pub data Notebook {
@@ -44,7 +45,10 @@ pub fn Pointer.mistake(self, problem: Str) -> Mistake {
 }
 
 const plate_keys: List<Text> = ["plate", "pitch", "notes", "rate", "full scale", "target N"]
-const session_keys: List<Text> = ["session", "weight", "taps", "rate", "full scale", "mode N"]
+
+const session_keys: List<Text> = [
+  "session", "weight", "taps", "rate", "full scale", "mode N", "break",
+]
 
 data Field { line: Int, key: Text, value: Text }
 
@@ -128,7 +132,8 @@ fn Section.add(edit self, field: Field, keys: [Text]) {
   }
 
   if field.value.is_empty() { fail field.mistake("needs a value") }
-  if field.key != "taps" and @find(field.key) is not none { fail field.mistake("is given twice") }
+  may_repeat = field.key == "taps" or field.key == "break"
+  if not may_repeat and @find(field.key) is not none { fail field.mistake("is given twice") }
   @fields.push(field)
 }
 
@@ -141,6 +146,16 @@ fn Section.mode_lines(self, kind: Str) -> List<ModeLine> {
     // Keys that are spelled differently, as "mode 5" and "mode 05" are, may still repeat a mode.
     if found.any(earlier => earlier.mode == mode) { fail field.mistake("is given twice") }
     found.push(ModeLine { line: field.line, mode, hertz: field.hertz() })
+  }
+
+  found
+}
+
+fn Section.break_lines(self) -> List<Pointer> {
+  var found = List<Pointer>()
+  for field in @fields {
+    if field.key != "break" { continue }
+    found.push(Pointer { line: field.line, key: field.key, hertz: field.hertz() })
   }
 
   found
@@ -230,7 +245,8 @@ fn read_entry(session: Section, usual: Recorder) -> Entry {
   sources = session.fields.filter(field => field.key == "taps").map(field => field.value)
   if sources.is_empty() { fail session.lacks("taps") }
   mode_lines = session.mode_lines("mode N")
-  Entry { label: session.need("session").value, grams, recorder, sources, mode_lines }
+  break_lines = session.break_lines()
+  Entry { label: session.need("session").value, grams, recorder, sources, mode_lines, break_lines }
 }
 
 pub fn parse(text: Str) -> Notebook {

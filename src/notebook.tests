@@ -79,7 +79,7 @@ test session_complaint {
 
 test "the tuning pitch can't change partway through" {
   expect session_complaint("session: a\npitch: 440")
-    == `6: "pitch" isn't a key of this session, which has: session, weight, taps, rate, full scale, mode N`
+    == `6: "pitch" isn't a key of this session, which has: session, weight, taps, rate, full scale, mode N, break`
 }
 
 const one_session = "session: a\nweight: 70\ntaps: a\n"
@@ -121,5 +121,24 @@ test "a misplaced mode or target is refused" {
   expect session_complaint("mode 5: 370")
     == `5: "mode 5" isn't a key of the plate, which has: plate, pitch, notes, rate, full scale, target N`
   expect session_complaint("session: a\ntarget 5: 350")
-    == `6: "target 5" isn't a key of this session, which has: session, weight, taps, rate, full scale, mode N`
+    == `6: "target 5" isn't a key of this session, which has: session, weight, taps, rate, full scale, mode N, break`
+}
+
+test "a session may have any number of break lines" {
+  book = parse("{heading}{one_session}break: 349\n Break : 170,5\nbreak: 349\n{one_session}")
+  expect book.entries.map(entry => entry.break_lines.map(found => (found.line, F64(found.hertz))))
+    == [[(8, 349.0), (9, 170.5), (10, 349.0)], []]
+}
+
+test "a bad or misplaced break is refused" {
+  (value, problem) = each(
+    ("", "needs a value"),
+    ("349 Hz", "has to be a number, with no unit"),
+    ("0", "has to be above 0"),
+    ("1000001", "has to be from 1 to 1000000"),
+  )
+
+  expect session_complaint("{one_session}break: {value}") == "8: \"break\" {problem}"
+  expect session_complaint("{one_session}break 5: 349").starts_with(`8: "break 5" isn't a key`)
+  expect session_complaint("break: 349").starts_with(`5: "break" isn't a key of the plate`)
 }

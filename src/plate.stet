@@ -1,7 +1,7 @@
 // All that's known about a plate once its recordings have been heard.
 import ./matching { Snapshot }
 import ./modes { Name }
-import ./notebook { ModeLine, ModeNumber }
+import ./notebook { ModeLine, ModeNumber, Pointer }
 import ./notes { Tuning }
 import ./peaks { Peak }
 import ./pointing
@@ -19,6 +19,7 @@ pub data Session {
   uncharted: List<Peak>,  // the peaks around the band
   rejected: List<RejectedTap>,
   mode_lines: List<ModeLine> = [],
+  break_lines: List<Pointer> = [],
 }
 
 pub type Plate {
@@ -30,7 +31,7 @@ pub type Plate {
   pub readonly targets: List<ModeLine>,
   track_modes: Map<Int, ModeNumber>,
 }
-  // The tracks were made from these sessions' own weights and peaks.
+  // The tracks were made from these sessions' own weights, peaks and break lines.
   claim @tracks.snapshots.size == @sessions.size
   claim every at, session in @sessions { is_snapshot_of(@tracks.snapshots[at], session) }
 
@@ -59,6 +60,12 @@ pub spec fn is_named(sessions: [Session], followed: Tracks, track: Int, mode: In
   }
 }
 
+spec fn is_broken(session: Session, peak: Int) -> Bool {
+  any written in session.break_lines {
+    pointing.is_nearest(written.hertz, session.peaks + session.uncharted, peak)
+  }
+}
+
 spec fn is_snapshot_of(snapshot: Snapshot, session: Session) -> Bool {
   snapshot.weight == notes.cents_between(1.0, session.grams)
     and snapshot.pitches.size == session.peaks.size
@@ -69,6 +76,13 @@ spec fn is_snapshot_of(snapshot: Snapshot, session: Session) -> Bool {
     and every at, peak in session.uncharted {
       snapshot.uncharted[at] == notes.cents_between(1.0, peak.hertz)
     }
+    and every at in 0..session.peaks.size { snapshot.broken.has(at) == is_broken(session, at) }
+}
+
+fn Session.broken_peaks(self) -> List<Int> {
+  claim every at in 0..@peaks.size { result.has(at) == is_broken(self, at) }
+
+  @break_lines.filter_map(written => pointing.named_peak(written.hertz, @peaks, @uncharted))
 }
 
 fn Session.snapshot(self) -> Snapshot {
@@ -76,6 +90,7 @@ fn Session.snapshot(self) -> Snapshot {
     weight: notes.cents_between(1.0, @grams),
     pitches: @peaks.map(peak => notes.cents_between(1.0, peak.hertz)),
     uncharted: @uncharted.map(peak => notes.cents_between(1.0, peak.hertz)),
+    broken: @broken_peaks(),
   }
 }
 
@@ -85,6 +100,9 @@ spec fn has_stray_line(sessions: [Session], band: Band) -> Bool {
     any written in session.mode_lines {
       pointing.is_stray(written.hertz, session.peaks + session.uncharted, band)
     }
+      or any written in session.break_lines {
+        pointing.is_stray(written.hertz, session.peaks + session.uncharted, band)
+      }
   }
 }
 
@@ -108,7 +126,8 @@ fn check_lines(sessions: [Session], band: Band) {
 
   for session in sessions {
     peaks = session.peaks + session.uncharted
-    for written in session.mode_lines { pointing.check(written.pointer(), peaks, band) }
+    lines = session.mode_lines.map(written => written.pointer()) + session.break_lines
+    for written in lines.sorted_by(each => each.line) { pointing.check(written, peaks, band) }
   }
 }
 

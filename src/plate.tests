@@ -109,3 +109,54 @@ test "peaks are named, and slips refused, as a plain reading of the rules has it
     expect messages.count(message => message.contains(words)) > 20
   }
 }
+
+// The peak in the session before that each peak is joined to.
+fn joins_of(followed: Tracks) -> List<List<Int?>> {
+  List.filled_by(followed.numbers.size, at => {
+    List.filled_by(followed.numbers[at].size, peak => followed.previous(at, peak))
+  })
+}
+
+test "a break line finds its peak as a mode line would, and removes just that peak's join" {
+  var rng = random.new(1), removed_count = 0, refused_count = 0
+  tuning = Tuning { pitch: 440.0, naming: :italian }
+  for _ in 0..2000 {
+    drawn = drawn_sessions(edit rng)
+    whole = tracks_of(drawn)
+    (_, slips) = plain_naming(drawn, whole)
+
+    // Each mode line becomes a break line.
+    sessions = drawn.map(session => Session {
+      ..session,
+      mode_lines: [],
+      break_lines: session.mode_lines.map(written => Pointer { ..written.pointer(), key: "break" }),
+    })
+
+    made = Plate("Tavola", tuning, band, sessions) catch slip {
+      expect slips.first() is some((line, words))
+        and slip.line == line
+        and slip.message.contains(words)
+      refused_count += 1
+      continue
+    }
+
+    var expected = joins_of(whole)
+    for at, session in sessions {
+      for written in session.break_lines {
+        gaps = (session.peaks + session.uncharted).map(peak => (peak.hertz - written.hertz).abs())
+        peak = gaps.find_min_by(gap => gap) else continue
+        is_single = gaps.count(gap => gap == gaps[peak]) == 1
+        if not (is_single and 100.0 * gaps[peak] <= 3.0 * written.hertz) {
+          expect not band.has(written.hertz)
+        } else if peak < session.peaks.size and expected[at][peak].take() is some(from) {
+          expect made.tracks.fate(at - 1, from) == :doubtful
+          removed_count += 1
+        }
+      }
+    }
+
+    expect joins_of(made.tracks) == expected
+  }
+
+  expect removed_count > 300 and refused_count > 100
+}
