@@ -746,7 +746,7 @@ test "a mode line in a session with no clean taps is refused" with scenarios {
 test "a track that's given two numbers is refused" with scenarios {
   expect_slip(
     [monday("mode 2: 186\n"), tuesday(), thursday("mode 3: 171\n")],
-    `line 18: "mode 3" would give one track two modes, since line 9 names it mode 2`,
+    `line 18: "mode 3" would give one track two modes, since line 9 names it mode 2; if a join is wrong, undo it with a "break" line`,
   )
 }
 
@@ -759,7 +759,7 @@ test "a mode whose tracks meet in a session that names neither is refused" with 
 
   expect_slip(
     days,
-    `line 18: "mode 5" would have two peaks in one session, since line 9 names another track`,
+    `line 18: "mode 5" would have two peaks in one session, since line 9 names another track; if a join is wrong, undo it with a "break" line`,
   )
 }
 
@@ -1296,5 +1296,12 @@ test "of a mode line and a break line that find no peak, the first is refused" w
   expect_slip(
     wrong_join(lines, "break: 200\n"),
     "line 9: \"{key}\" has no peak within 3% of 300 Hz, and the nearest is 349.7 Hz",
+  )
+}
+
+test "without a break line, the right peak is refused, and one is suggested" with scenarios {
+  expect_slip(
+    wrong_join("mode 5: 350\n", "mode 5: 322\n")[..2],
+    `line 14: "mode 5" would have two peaks in one session, since line 9 names another track; if a join is wrong, undo it with a "break" line`,
   )
 }

@@ -1,5 +1,5 @@
 // Gives the maker's mode numbers to whole tracks, unless they contradict each other.
-import ./notebook { ModeLine, ModeNumber }
+import ./notebook { Mistake, ModeLine, ModeNumber }
 import ./tracks { Tracks }
 
 // A mode line, and the track of the peak that it points to.
@@ -23,6 +23,11 @@ pub spec fn keeps_apart(modes: Map<Int, ModeNumber>, tracks: Tracks) -> Bool {
   }
 }
 
+// Either kind of clash may come from a wrong join, and not from the line itself.
+fn Name.clashes(self, problem: Str) -> Mistake {
+  @written.pointer().mistake("{problem}; if a join is wrong, undo it with a \"break\" line")
+}
+
 fn check_against(earlier: [Name], name: Name, tracks: Tracks) {
   claim fails == any other in earlier { clash(other, name, tracks) }
 
@@ -32,7 +37,7 @@ fn check_against(earlier: [Name], name: Name, tracks: Tracks) {
     if other.written.mode == name.written.mode
         and other.track != name.track
         and beside.has(other.track) {
-      fail name.written.pointer().mistake(
+      fail name.clashes(
         "would have two peaks in one session, since line {other.written.line} names another track"
       )
     }
@@ -40,7 +45,7 @@ fn check_against(earlier: [Name], name: Name, tracks: Tracks) {
 
   for other in earlier {
     if other.track == name.track and other.written.mode != name.written.mode {
-      fail name.written.pointer().mistake(
+      fail name.clashes(
         "would give one track two modes, since line {other.written.line} names it mode {other.written.mode}"
       )
     }
