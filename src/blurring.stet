@@ -8,8 +8,8 @@ import ./slowing { slowed }
 // The filter isn't known, so each whole number of hertz up to this is tried.
 const highest_cutoff = 30
 
-// The rate is lowered toward this, which calms the hiss.
-const working_rate = 11_000
+// A higher rate is lowered toward this, which is enough for the briefest top of a bright tap.
+const working_rate = 44_000
 
 // The tops are sought for this long on each side of the loudest moment.
 const reach_ms = 100
@@ -27,9 +27,9 @@ const least_flatness = 0.3
 
 // The wave as it was before a first-order high-pass filter, whose cutoff is in cycles per sample.
 fn unfiltered(wave: [F64], cutoff: F64) -> List<F64> {
-  var restored = List<F64>(), lost = 0.0
-  for sample in wave {
-    restored.push(sample + lost)
+  var restored = copy wave, lost = 0.0
+  for at, sample in wave {
+    restored[at] += lost
     lost += tau * cutoff * sample
   }
 
@@ -65,14 +65,14 @@ fn has_ceiling(wave: [F64], step: F64) -> Bool {
   // Silence is no crest, though it's an extreme of a sound that only goes one way.
   if wave.any(sample => sample <= -9.0 * height) { return false }
 
+  var summits = List<Size>()
+  for at in 1..wave.size {
+    if wave[at] >= ceiling_share * height and wave[at] >= wave[at - 1] { summits.push(at) }
+  }
+
   roughnesses.any(roughness => {
     depth = max(roughness * height, step)
-    var total = 0.0
-    for at, sample in wave {
-      if sample >= ceiling_share * height { total += flatness(wave, at, depth) }
-    }
-
-    total >= least_flatness
+    math.sum_of(summits, summit => flatness(wave, summit, depth)) >= least_flatness
   })
 }
 

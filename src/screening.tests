@@ -267,3 +267,15 @@ test "a tap whose tops are blurred is listed even if a hum hides its strike" {
   expect screened.rejected == [Rejection { number: 1, seconds: 0.0, reason: :flat_top }]
   expect screened.clean.size == 1
 }
+
+test "a bright tap, whose tops are brief, is known to be clipped at the usual rate" {
+  var rng = random.new(each(0..30))
+  modes =
+    List.filled_by(20, _ => Mode { hertz: 70.0 + 2900.0 * rng.float(), start: tau * rng.float() })
+  sound = synth.ring(modes, 44_100, 6000)
+  gain = 1.0 / recording.swing(sound)
+  (ceiling, expected) = each((0.15, some(Reason.flat_top)), (1.0, none))
+  tilted = synth.high_passed(sound.map(x => (gain * x).clamp(-ceiling, ceiling)), 20.0, 44_100)
+  samples = synth.with_noise(tilted, 0.0006, edit rng)
+  expect fault(Tap { rate: 44_100, start: 0, samples }) == expected
+}
