@@ -465,3 +465,18 @@ test "hiss, rumble and hum are no peaks in a short tap" {
   for at, edit sample in sound { sample += noise[at] }
   expect_modes(peaks_in(band, recording.split_taps(sound, rate)), modes, 20)
 }
+
+test "a tap that fades into silence is never given more noise than its tail has" {
+  var rng = random.new(each(0..60)), average = Average(band, rate)
+  modes = List.filled_by(20, _ => Mode {
+    hertz: 70.0 + 900.0 * rng.float(),
+    amplitude: 4.0 * rng.float(),
+    start: tau * rng.float(),
+  })
+
+  samples = synth.ring(modes, rate, rate).map(x => x.round() / 128.0)
+  for clean in screening.screen([Tap { rate, start: 0, samples }]).clean { average.add(clean) }
+  for point, level in average.searched_spectrum().noise {
+    expect level <= average.tail_level(point)
+  }
+}

@@ -23,12 +23,12 @@ const most_multiple = 4.0
 // of this level would, for each unit of the ring's swing at the cut.
 const ripple_level = 0.0004
 
-pub type ShortNoise { unforetold: Unforetold, rate: F64, scale: F64, ripples: F64 }
+pub type ShortNoise { unforetold: Unforetold, rate: F64, scale: F64, ripples: F64? }
 
 // It's none for a tail that's long, or has too few samples to learn from. The tap's spectrum is
-// made through a window whose squares add up to `window_energy`, and which leaves `cut_swing` of
-// the sound where that ends.
-pub fn of(tail: [F64], rate: Rate, window_energy: F64, cut_swing: F64) -> ShortNoise? {
+// made through a window whose squares add up to `window_energy`. If silence follows the tail,
+// `cut_swing` is what that window leaves of the last sound.
+pub fn of(tail: [F64], rate: Rate, window_energy: F64, cut_swing: F64?) -> ShortNoise? {
   step = max(rate / working_rate, 1)
   memory = min(tail.size / step / 3, most_memory)
   if tail.size >= rate * longest_tail_ms / 1000 or memory < 2 { return none }
@@ -37,7 +37,7 @@ pub fn of(tail: [F64], rate: Rate, window_energy: F64, cut_swing: F64) -> ShortN
     unforetold: Unforetold(slowed(tail, step), memory),
     rate: F64(rate) / F64(step),
     scale: F64(step) * window_energy / F64(rate * rate),
-    ripples: (ripple_level * cut_swing).powi(2),
+    ripples: cut_swing.map(swing => (ripple_level * swing).powi(2)),
   }
 }
 
@@ -45,5 +45,8 @@ pub fn of(tail: [F64], rate: Rate, window_energy: F64, cut_swing: F64) -> ShortN
 pub fn ShortNoise.power_at(self, hertz: F64, measured: F64) -> F64 {
   if hertz >= trusted_share * @rate { return measured }
   expected = @scale * @unforetold.power_at(hertz / @rate)
-  max(min(measured, most_multiple * expected + @ripples), least_multiple * expected)
+
+  // The tail of a tap that ends in silence may be just its last few steps, which aren't noise.
+  if @ripples is some(ripples) { return min(measured, most_multiple * expected + ripples) }
+  max(min(measured, most_multiple * expected), least_multiple * expected)
 }

@@ -104,6 +104,13 @@ fn tail_of(samples: [F64]) -> [F64] {
   sound[(sound.size - 1) / 2..]
 }
 
+// What `window` leaves of a sound's last 0.02 s, or none unless at least as much silence follows.
+fn cut_swing(sounding: [F64], window: [F64], rate: Rate) -> F64? {
+  moment = rate / 50
+  if window.size - sounding.size < moment { return none }
+  window[sounding.size - 1] * swing(sounding.last_items(moment))
+}
+
 // The moments that may be a tap's strike: when it first tops the background and reaches this share
 // of its loudest. The first sound may be only a knock, and beats may put off the loudest until a
 // resonance has died.
@@ -228,8 +235,8 @@ pub fn Average.add(edit self, tap: CleanTap) {
   for point, power in noise { @tails[point] += power }
 
   sounding = unpadded(heard)
-  cut_swing = window[sounding.size - 1] * swing(sounding.last_items(tap.rate / 50))
-  if short_noise.of(tail, tap.rate, math.dot(window, window), cut_swing) is some(short) {
+  cut = cut_swing(sounding, window, tap.rate)
+  if short_noise.of(tail, tap.rate, math.dot(window, window), cut) is some(short) {
     for point, edit power in noise {
       power = short.power_at(@searched.hertz_at(F64(point)), power)
     }
