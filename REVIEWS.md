@@ -1,5 +1,8 @@
 # Reviews
 
+Bugs 1, 2, 4 and 6 and gaps 3 and 5 have since been dealt with, within the limits in README.md. The
+others are open, and so is the end of bug 6: silence after a tap still gets it past the 0.1 s limit.
+
 ## 8 January 2027, at a7ed230
 
 I built the program and ran it on about 8,000 made-up recordings of 3 to about 30 resonances, at 8

@@ -195,6 +195,7 @@ test "any sound, at any rate, is judged without a panic" (steps: List<i8>, tap_r
   held = tap_rate / 10 / max(steps.size, 1) + 1
   samples = steps.flat_map(step => List.filled(held, F64(step) / 200.0))
   _ = is_struck_twice(Tap { rate: tap_rate, start: 0, samples })
+  _ = has_blurred_top(samples, tap_rate)
 }
 
 // Which sides of a wave an overdriven preamplifier cuts off.

@@ -56,6 +56,22 @@ test "$(grep -c ' stiffness ' out)" = 7
 expect_text out 'target 350.0 Hz: 11.9 Hz above'
 test "$(grep -c '^tapchart: rejected' err)" = 3
 
+# A break line takes one join away, and mode 5's name stops there.
+cp -R tavola rotta
+echo 'break: 362' >> rotta/notebook.txt
+"$PROGRAM" report rotta > out
+test "$(grep -c 'ends: doubtful match' out)" = 3
+test "$(grep -c '^  M5 ' out)" = 6
+
+# One that finds no peak is refused, after the rejected taps.
+echo 'break: 999' >> rotta/notebook.txt
+code=0
+"$PROGRAM" report rotta > out 2> err || code=$?
+test "$code" = 1
+test ! -s out
+test "$(head -3 err | grep -c '^tapchart: rejected')" = 3
+expect_text err '"break" has no peak'
+
 # The last three sessions read as in full, and the tap that was rejected before them is still told.
 "$PROGRAM" report tavola | sed -n '1,2p; /^19 gennaio/,$p' > expected
 "$PROGRAM" report tavola --last 3 2> err | cmp - expected
