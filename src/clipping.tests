@@ -1,3 +1,5 @@
+import ./sounds { rounded }
+
 // The first step is 1, so a fall is sharp if it's more than 8.
 fn is_flat(steps: [Int]) -> Bool {
   has_flat_top(([0, 1] + steps).map(step => F64(step) / 32768.0))
@@ -20,6 +22,6 @@ test "silence before a strike isn't a flat top" {
 
 test "silence after a thump that only goes one way isn't a flat top" {
   lasting = each(1.0, 20.0, 80.0)
-  thump = List.filled_by(1000, at => (16384.0 * (-F64(at) / lasting).exp()).round() / 32768.0)
+  thump = rounded(List.filled_by(1000, at => 0.5 * (-F64(at) / lasting).exp()))
   expect not has_flat_top(thump)
 }

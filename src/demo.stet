@@ -75,8 +75,7 @@ fn record(stage: Stage, edit rng: random.Rng) -> Text {
     sound.append(synth.ring(modes, rate, rate))
   }
 
-  samples = synth.with_noise(sound, 0.002, edit rng)
-  samples.map(sample => "{(sample * 32768.0).round().to_int_clamped(-32768, 32767)}\n").join("")
+  synth.as_16_bit(synth.with_noise(sound, 0.002, edit rng))
 }
 
 // Returns the name and the text of each file in the plate's folder.

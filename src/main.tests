@@ -2,13 +2,10 @@
 import math { pi }
 import random
 import server/scenarios { CommandResult, read_file, run_command, start_command, write_file }
-import ./synth { Mode }
+import ./sounds { bounced, hum, mixed, silence, struck, waning_hum, with_hum }
+import ./synth { Mode, as_16_bit }
 
 const heading = "plate: Tavola\npitch: 442\nrate: 2048\nfull scale: 32768\n"
-
-fn as_16_bit(samples: [F64]) -> Text {
-  samples.map(sample => "{(sample * 32768.0).round().to_int_clamped(-32768, 32767)}\n").join("")
-}
 
 // Half a second of a 16-bit recording, which clips if the modes are loud enough.
 fn tap_of(frequencies: [F64], amplitude: F64 = 0.2) -> Text {
@@ -277,13 +274,6 @@ fn six_tones(amplitudes: [Int]) -> List<Mode> {
   tones([90.0, 170.0, 260.0, 350.0, 470.0, 610.0], amplitudes)
 }
 
-// A tap at 2400 samples a second, scaled so that its loudest sample is `loudest`.
-fn struck(modes: [Mode], count: Size = 1800, loudest: F64 = 0.5) -> List<F64> {
-  samples = synth.ring(modes, 2400, count)
-  top = samples.max_by(sample => sample.abs()) else panic("a tap has samples")
-  samples.map(sample => sample * loudest / top.abs())
-}
-
 // Each session is its name, its weight and its recording.
 fn expect_report(sessions: [(Str, Int, List<F64>)], expected: Str, options: Str = "") {
   scenarios.run(main, autostart: false, () => {
@@ -351,7 +341,7 @@ test "a hump isn't a peak in a noisy recording of several taps" with scenarios {
 
     """
 
-  var rng = random.new(1), sound = List.filled(480, 0.0)
+  var rng = random.new(1), sound = silence(480)
   for loudest in [0.5, 1.5, 0.4] {
     sound.append(struck(six_tones([1, 1, -1, 6, 3, 8]), 2160, loudest))
   }
@@ -468,9 +458,9 @@ test "a clipped tap is listed even if a hum hides its strike" with scenarios {
     """
 
   modes = tones([350.0], [1])
-  var sound = synth.ring([Mode { hertz: 100.0, amplitude: 0.4, quality: 1e9 }], 2400, 9600)
-  for at, sample in struck(modes, 1800, 3.0) { sound[2400 + at] += sample }
-  expect_report([("lunedì", 72, sound + List.filled(480, 0.0) + struck(modes, 600))], expected)
+  humming = synth.ring([waning_hum(100.0, 0.4)], 2400, 9600)
+  sound = mixed(humming, struck(modes, 1800, 3.0), 2400)
+  expect_report([("lunedì", 72, sound + silence(480) + struck(modes, 600))], expected)
 }
 
 test "a resonance is still found in a narrow band around it" with scenarios {
@@ -497,7 +487,7 @@ test "a rival just outside the band still makes a match doubtful" with scenarios
 // The taps one after another, with 0.3 s of waiting before them and a faint hiss.
 fn in_a_quiet_room(taps: [List<F64>]) -> List<F64> {
   var rng = random.new(1)
-  synth.with_noise(List.filled(720, 0.0) + taps.flat_map(tap => tap), 0.0001, edit rng)
+  synth.with_noise(silence(720) + taps.flat_map(tap => tap), 0.0001, edit rng)
 }
 
 test "gentle taps beside a loud one are counted and listed" with scenarios {
@@ -515,10 +505,8 @@ test "gentle taps beside a loud one are counted and listed" with scenarios {
   expect_report([("lunedì", 72, in_a_quiet_room(taps))], expected)
 }
 
-fn with_hum(take samples: List<F64>, frequencies: [F64], amplitude: F64) -> List<F64> {
-  hum = frequencies.map(hertz => Mode { hertz, amplitude, quality: 1e12, start: hertz })
-  for at, sample in synth.ring(hum, 2400, samples.size) { samples[at] += sample }
-  samples
+fn over_mains(sound: [F64], frequencies: [F64], amplitude: F64) -> List<F64> {
+  with_hum(sound, frequencies.map(hertz => hum(hertz, amplitude, start: hertz)), 2400)
 }
 
 test "a mains hum isn't a peak, and no resonance is joined to it" with scenarios {
@@ -536,7 +524,7 @@ test "a mains hum isn't a peak, and no resonance is joined to it" with scenarios
 
   before = in_a_quiet_room([struck(tones([104.0, 182.0, 372.0], [30, 50, 66]), 2640)])
   after = in_a_quiet_room([struck(tones([176.0, 362.0], [5, 7]), 2640)])
-  humming = with_hum(after, [50.0, 100.0, 150.0, 250.0], 0.004)
+  humming = over_mains(after, [50.0, 100.0, 150.0, 250.0], 0.004)
   expect_report([("lunedì", 78, before), ("martedì", 74, humming)], expected)
 }
 
@@ -551,14 +539,7 @@ test "a resonance is a peak though it rings for long, or lies over a weak hum" w
 
   modes = tones([88.0], [27], 150.0) + tones([171.0, 350.0], [100, 132])
   sound = in_a_quiet_room([struck(modes, 2880), struck(modes, 2880, 0.4)])
-  expect_report([("lunedì", 72, with_hum(sound, [250.0, 350.0], 0.003))], expected)
-}
-
-// The same sound again, `delay` samples later and `strength` times as hard.
-fn bounced(samples: [F64], delay: Size, strength: F64) -> List<F64> {
-  var sound = copy samples
-  for at in delay..samples.size { sound[at] += strength * samples[at - delay] }
-  sound
+  expect_report([("lunedì", 72, over_mains(sound, [250.0, 350.0], 0.003))], expected)
 }
 
 test "a tap that bounces is rejected, in the report, on the chart and beside it" with scenarios {
@@ -638,9 +619,7 @@ test "a narrower band has just those joins of the wider one that lie in it" with
 
 // A moment of silence, and then a tap of up to four resonances.
 fn carved(frequencies: [F64], loudest: F64 = 0.5) -> Text {
-  as_16_bit(
-    List.filled(120, 0.0) + struck(tones(frequencies, [10, -8, 9, -7], 60.0), 1680, loudest)
-  )
+  as_16_bit(silence(120) + struck(tones(frequencies, [10, -8, 9, -7], 60.0), 1680, loudest))
 }
 
 // A session, with any further lines that the notebook has for it.
@@ -912,7 +891,7 @@ test "after a spoiled session, a mode is unknown until its new track is named" w
 // A session whose tones are equally strong, and fade together.
 fn even_day(label: Str, grams: Str, frequencies: [F64], lines: Str = "") -> Day {
   modes = frequencies.map(hertz => Mode { hertz, quality: 0.08 * pi * hertz })
-  Day { label, grams, recording: as_16_bit(List.filled(240, 0.0) + struck(modes, 1920)), lines }
+  Day { label, grams, recording: as_16_bit(silence(240) + struck(modes, 1920)), lines }
 }
 
 fn two_days(first_lines: Str = "") -> List<Day> {
@@ -1101,7 +1080,7 @@ test "the demo doesn't take --last" with scenarios {
 fn three_tones(amplitudes: [F64], gain: F64 = 1.0) -> List<F64> {
   frequencies = [90.0, 170.0, 350.0]
   modes = List.filled_by(3, at => Mode { hertz: frequencies[at], amplitude: gain * amplitudes[at] })
-  List.filled(1600, 0.0) + synth.ring(modes, 8000, 5600)
+  silence(1600) + synth.ring(modes, 8000, 5600)
 }
 
 // The report of one session, whose recordings have these names.
@@ -1175,7 +1154,7 @@ test "a hard tap that's cut short takes away no resonance that a whole one gives
     """
 
   tap = synth.ring(tones([70.0, 170.0, 350.0], [3, 2, 2]), 2400, 2400)
-  sound = List.filled(480, 0.0) + tap.map(x => x / 20.0) + tap[..288].map(x => x / 10.0)
+  sound = silence(480) + tap.map(x => x / 20.0) + tap[..288].map(x => x / 10.0)
   expect_report([("lunedì", 82, sound)], expected)
 }
 
@@ -1187,7 +1166,7 @@ test "a mode line that's refused for want of a clean tap comes after the clipped
 
     """
 
-  clipped = List.filled(480, 0.0) + struck(tones([90.0, 170.0, 350.0], [3, 2, 2]), 1440, 2.0)
+  clipped = silence(480) + struck(tones([90.0, 170.0, 350.0], [3, 2, 2]), 1440, 2.0)
   with_days(tavola, [Day { ..monday("mode 5: 350\n"), recording: as_16_bit(clipped) }], () => {
     expect run_command(each("report p", "modes p", "chart p", "chart p -o p.svg"))
       == CommandResult { exit_code: 1, stderr }
@@ -1220,7 +1199,7 @@ fn wrong_join(first_lines: Str, second_lines: Str) -> List<Day> {
 
   days.map(((label, grams, frequencies, lines)) => {
     tap = synth.ring(tones(frequencies, [2, 3, 2]), 2400, 1920).map(x => x / 10.0)
-    Day { label, grams, recording: as_16_bit(List.filled(480, 0.0) + tap), lines }
+    Day { label, grams, recording: as_16_bit(silence(480) + tap), lines }
   })
 }
 

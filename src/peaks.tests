@@ -3,6 +3,7 @@ import random
 import ./notes
 import ./recording { Tap }
 import ./screening
+import ./sounds { hum, mixed, rounded, silence, waning_hum, with_hum }
 import ./synth { Mode }
 
 const band = Band { low: 60.0, high: 1000.0 }
@@ -76,7 +77,7 @@ fn tapped(modes: [Mode], handling: Handling, edit rng: random.Rng) -> List<Tap> 
   sound = synth.ring(modes, tap_rate, if is_cut { tap_rate / 5 } else { tap_rate * 3 / 4 })
   var taps = List<Tap>()
   for _ in 0..=rng.below(3) {
-    var samples = List.filled(rng.below(tap_rate / 50), 0.0) + sound
+    var samples = silence(rng.below(tap_rate / 50)) + sound
     match handling {
       :cut_and_padded => samples.grow_to(tap_rate, 0.0)
       :offset_and_noisy => samples = with_offset_and_noise(samples, edit rng)
@@ -92,10 +93,10 @@ fn tapped(modes: [Mode], handling: Handling, edit rng: random.Rng) -> List<Tap> 
 // Joins taps into a 16-bit recording, after up to half a second of waiting, and splits that again.
 fn recorded(taps: [Tap], handling: Handling, edit rng: random.Rng) -> List<Tap> {
   tap_rate = taps[0].rate
-  var sound = List.filled(rng.below(tap_rate / 2), 0.0)
+  var sound = silence(rng.below(tap_rate / 2))
   if handling is :offset_and_noisy { sound = with_offset_and_noise(sound, edit rng) }
   for tap in taps { sound.extend(tap.samples) }
-  recording.split_taps(sound.map(sample => (sample * 32768.0).round() / 32768.0), tap_rate)
+  recording.split_taps(rounded(sound), tap_rate)
 }
 
 // How the taps reach the screening.
@@ -208,15 +209,15 @@ test "a damped resonance is kept where two others start by canceling" {
 
 test "a damped resonance is kept where a loud hum comes before the strike" {
   damped = Mode { hertz: 500.0, amplitude: 0.4, quality: 10.0 }
-  var samples = List.filled(rate / 4, 0.0) + synth.ring([damped], rate, rate * 3 / 4)
-  for at, edit sample in samples { sample += 0.15 * (tau * 50.0 * F64(at) / F64(rate)).sin() }
+  tap = silence(rate / 4) + synth.ring([damped], rate, rate * 3 / 4)
+  samples = mixed(tap, List.filled_by(rate, at => 0.15 * (tau * 50.0 * F64(at) / F64(rate)).sin()))
   var average = Average(band, rate)
   for clean in screening.screen([Tap { rate, start: 0, samples }]).clean { average.add(clean) }
   expect_modes(find(average).charted, [damped], 10)
 }
 
 test "a faint steady hum isn't a peak" {
-  modes = [Mode { hertz: 100.0, amplitude: 0.001, quality: 1e9 }, Mode { hertz: 350.0 }]
+  modes = [waning_hum(100.0, 0.001), Mode { hertz: 350.0 }]
   expect_modes(peaks_heard(modes, 0.0, 1, 1), modes[1..], 10)
 }
 
@@ -307,7 +308,7 @@ test "one noisy tap among quiet ones adds no peak" {
 
 // Noise that's mostly below 150 Hz, as from a passing truck.
 fn rumble(level: F64, edit rng: random.Rng) -> List<F64> {
-  var samples = synth.with_noise(List.filled(rate, 0.0), level, edit rng)
+  var samples = synth.with_noise(silence(rate), level, edit rng)
   for at in 1..rate { samples[at] += 0.65 * samples[at - 1] }
   samples
 }
@@ -317,10 +318,7 @@ test "however unevenly noise falls on the taps, the resonance is their only peak
   modes = [Mode { hertz: 300.0 + 500.0 * rng.float(), amplitude: 0.4 }]
   for _ in 0..2 + rng.below(12) {
     var tap = tap_with_hiss(synth.ring(modes, rate, rate), 0.01 * 0.01.pow(rng.float()), edit rng)
-    if rng.chance(0.15) {
-      for at, sample in rumble(0.01, edit rng) { tap.samples[at] += sample }
-    }
-
+    if rng.chance(0.15) { tap.samples = mixed(tap.samples, rumble(0.01, edit rng)) }
     taps.push(tap)
   }
 
@@ -335,11 +333,11 @@ test "more taps in the same noise bring out a resonance that one tap can't show"
 }
 
 // Up to three taps in one recording, which hums from its start to its end.
-fn heard_over(hum: [Mode], modes: [Mode], edit rng: random.Rng) -> Average {
+fn heard_over(tones: [Mode], modes: [Mode], edit rng: random.Rng) -> Average {
   tap_rate = [2400, 6000][rng.below(2)]
-  var sound = List.filled(tap_rate / 4, 0.0), average = Average(band, tap_rate)
+  var sound = silence(tap_rate / 4), average = Average(band, tap_rate)
   for _ in 0..=rng.below(3) { sound.append(synth.ring(modes, tap_rate, tap_rate)) }
-  for at, sample in synth.ring(hum, tap_rate, sound.size) { sound[at] += sample }
+  sound = with_hum(sound, tones, tap_rate)
   taps = recording.split_taps(synth.with_noise(sound, 0.0001, edit rng), tap_rate)
   for clean in screening.screen(taps).clean { average.add(clean) }
   average
@@ -351,12 +349,12 @@ test "a steady tone of any frequency is no peak, and the resonances keep their r
   base = each(50.0, 60.0, 35.0 * 10.0.pow(rng.float()))
 
   // A hum that's as strong as a resonance and close beside it can't be told from it.
-  hum = [1.0, 2.0, 3.0, 5.0]
+  tones = [1.0, 2.0, 3.0, 5.0]
     .map(harmonic => base * harmonic)
     .filter(hertz => modes.all(mode => notes.cents_between(mode.hertz, hertz).abs() > 100))
-    .map(hertz => Mode { hertz, amplitude: 0.01 * rng.float(), quality: 1e12, start: hertz })
+    .map(hertz => hum(hertz, 0.01 * rng.float(), start: hertz))
 
-  average = heard_over(hum, modes, edit rng)
+  average = heard_over(tones, modes, edit rng)
   real = prominent(average.searched_spectrum())
     .filter(peak => modes.any(mode => is_reading_of(peak, mode)))
   expect not real.is_empty()
@@ -372,8 +370,8 @@ test "a resonance is a peak however long it rings, even in a short tap" {
 test "a resonance is a peak over a much weaker hum at its own frequency" {
   var rng = random.new(each(0..100))
   mode = Mode { hertz: 70.0 * 8.0.pow(rng.float()), amplitude: 0.3 }
-  hum = Mode { ..mode, amplitude: 0.01 * rng.float(), quality: 1e12, start: tau * rng.float() }
-  peaks = find(heard_over([hum], [mode], edit rng)).charted
+  tone = hum(mode.hertz, 0.01 * rng.float(), start: tau * rng.float())
+  peaks = find(heard_over([tone], [mode], edit rng)).charted
   expect not peaks.is_empty() and peaks.all(peak => is_reading_of(peak, mode))
 }
 
@@ -392,7 +390,7 @@ test "in a quiet room, resonances that ring for long aren't taken for hum where 
     start: tau * rng.float(),
   })
 
-  sound = List.filled(rate / 4, 0.0) + synth.ring(modes, rate, rate / each(1, 2))
+  sound = silence(rate / 4) + synth.ring(modes, rate, rate / each(1, 2))
   taps = recording.split_taps(synth.with_noise(sound, 0.0001, edit rng), rate)
   for clean in screening.screen(taps).clean { average.add(clean) }
   searched = average.searched_spectrum()
@@ -415,7 +413,7 @@ test "however short a tap that's kept, each strong resonance is a peak, and noth
     start: tau * rng.float(),
   })
 
-  room = List.filled(tap_rate / 5, 0.0)
+  room = silence(tap_rate / 5)
   short = synth.ring(modes, tap_rate, tap_rate / 10 + rng.below(tap_rate / each(50, 5)))
   softness = 0.1.pow(rng.float())
   whole = synth.ring(modes, tap_rate, tap_rate).map(x => softness * x)
@@ -445,25 +443,24 @@ test "a short tap that's cut off into silence costs no resonance, and its ripple
   })
 
   whole = synth.ring(modes, rate, rate)
-  cut = whole[..rate / 10 + rng.below(rate / 10)] + List.filled(rate / 2, 0.0)
+  cut = whole[..rate / 10 + rng.below(rate / 10)] + silence(rate / 2)
   sound = if each(true, false) { whole.map(x => x / 2.0) + cut } else { cut }
-  peaks = peaks_in(band, recording.split_taps(List.filled(rate / 5, 0.0) + sound, rate))
+  peaks = peaks_in(band, recording.split_taps(silence(rate / 5) + sound, rate))
   expect peaks.size == modes.size and modes.all(mode => is_among(peaks, mode))
 }
 
 test "hiss, rumble and hum are no peaks in a short tap" {
   var rng = random.new(each(0..100))
   modes = [Mode { hertz: 300.0 + 500.0 * rng.float(), amplitude: 0.4 }]
-  var sound = List.filled(rate / 5, 0.0) + synth.ring(modes, rate, rate / 8 + rng.below(rate / 5))
-  hum = Mode { hertz: 60.0 + 90.0 * rng.float(), amplitude: 0.03 * rng.float(), quality: 1e12 }
+  sound = silence(rate / 5) + synth.ring(modes, rate, rate / 8 + rng.below(rate / 5))
+  tone = hum(60.0 + 90.0 * rng.float(), 0.03 * rng.float())
   noise = each(
-    synth.with_noise(List.filled(rate, 0.0), 0.003, edit rng),
+    synth.with_noise(silence(rate), 0.003, edit rng),
     rumble(0.003, edit rng),
-    synth.ring([hum], rate, rate),
+    synth.ring([tone], rate, rate),
   )
 
-  for at, edit sample in sound { sample += noise[at] }
-  expect_modes(peaks_in(band, recording.split_taps(sound, rate)), modes, 20)
+  expect_modes(peaks_in(band, recording.split_taps(mixed(sound, noise), rate)), modes, 20)
 }
 
 test "a tap that fades into silence is never given more noise than its tail has" {

@@ -1,11 +1,11 @@
+import ./sounds { bounced, silence }
 import ./synth { Mode }
 
 expect solve([[2.0, 1.0, 4.0], [1.0, 2.5, 6.0]]) == [1.0, 2.0]
 
 test "a ring is foretold through its beats, and a second strike is measured by itself" {
   ring = synth.ring([Mode { hertz: 340.0 }, Mode { hertz: 365.0 }], 2400, 600)
-  var sound = List.filled(60, 0.0) + ring
-  for at, sample in ring[..400] { sound[260 + at] += 0.5 * sample }
+  sound = silence(60) + bounced(ring, 200, 0.5)
 
   predictor = Predictor(sound, 30, 100)
   first = predictor.added_sound(sound, 60)
@@ -14,6 +14,6 @@ test "a ring is foretold through its beats, and a second strike is measured by i
 }
 
 test "silence holds no surprise" {
-  silence = List.filled(100, 0.0)
-  expect Predictor(silence, 16, 0).surprises(silence, 10) == silence
+  quiet = silence(100)
+  expect Predictor(quiet, 16, 0).surprises(quiet, 10) == quiet
 }

@@ -1,4 +1,5 @@
 import random
+import ./sounds { mixed, silence, waning_hum }
 import ./synth { Mode }
 
 const rate = 4000
@@ -22,7 +23,7 @@ type Loudness = Int where 5 <= it <= 40
 type Loudnesses = List<Loudness> where 1 <= it.size <= 4
 
 test "each strike starts one tap" (loudnesses: Loudnesses, lead_in: u8, offset: Bool, seed: u8) {
-  var rng = random.new(seed), sound = List.filled(lead_in, 0.0)
+  var rng = random.new(seed), sound = silence(lead_in)
   for loudness in loudnesses { sound.append(second_of_ringing(F64(loudness) / 100.0)) }
   samples = synth.with_noise(sound, 0.001, edit rng).map(x => if offset { x + 0.1 } else { x })
 
@@ -43,7 +44,7 @@ test "two resonances that beat are still one tap" {
 }
 
 test "a recording with no strike is kept whole" {
-  steady = synth.ring([Mode { hertz: 200.0, quality: 1e9 }], rate, rate)
+  steady = synth.ring([waning_hum(200.0, 0.2)], rate, rate)
   expect split_taps(steady, rate) == [Tap { rate, start: 0, samples: steady }]
   expect split_taps([], rate) == [Tap { rate, start: 0, samples: [] }]
 }
@@ -70,7 +71,7 @@ test "a sound below 1% of the loudest isn't a strike, and a louder one's share i
 test "a faint sound just before a strike doesn't move the start of its tap" {
   blocks = each(1..=20)
   touch = second_of_ringing(0.012)[..40 * blocks]
-  taps = split_taps(List.filled(rate - touch.size, 0.0) + touch + second_of_ringing(0.4), rate)
+  taps = split_taps(silence(rate - touch.size) + touch + second_of_ringing(0.4), rate)
   expect taps.last()?.start == rate - 40
   expect taps.size == if blocks <= 2 { 1 } else { 2 }
 }
@@ -78,14 +79,10 @@ test "a faint sound just before a strike doesn't move the start of its tap" {
 test "a hum that's there from the start isn't a faint strike" {
   var rng = random.new(each(0..200))
   mains = each(25.0, 50.0, 60.0)
-  hum = List.filled_by(4, at => Mode {
-    hertz: mains * F64(at + 1),
-    amplitude: 0.003 * rng.float(),
-    quality: 1e9,
-    start: 6.3 * rng.float(),
+  hum = List.filled_by(4, at => {
+    waning_hum(mains * F64(at + 1), 0.003 * rng.float(), start: 6.3 * rng.float())
   })
 
-  var sound = synth.ring(hum, rate, 2 * rate)
-  for at, sample in second_of_ringing(0.2) { sound[rate / 2 + at] += sample }
+  sound = mixed(synth.ring(hum, rate, 2 * rate), second_of_ringing(0.2), rate / 2)
   expect split_taps(sound, rate).size == 1
 }

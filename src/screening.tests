@@ -1,5 +1,6 @@
 import math { tau }
 import random
+import ./sounds { bounced, hum, mixed, rounded, silence, struck, waning_hum, with_hum }
 import ./synth { Mode }
 
 const rate = 8000
@@ -29,8 +30,8 @@ test "a tap that was clipped below full scale is found on either side" {
 test "rounding a quiet, low tap doesn't make it look clipped" (seed: u8) {
   var rng = random.new(seed)
   mode = Mode { hertz: 60.0 + 100.0 * rng.float(), amplitude: 10.0 + 3000.0 * rng.float() }
-  sound = List.filled(100, 0.0) + synth.ring([mode], 96_000, 10_000)
-  samples = synth.with_noise(sound, F64(rng.below(3)), edit rng).map(x => x.round() / 32768.0)
+  sound = silence(100) + synth.ring([mode], 96_000, 10_000)
+  samples = rounded(synth.with_noise(sound, F64(rng.below(3)), edit rng).map(x => x / 32768.0))
   expect fault(Tap { rate: 96_000, start: 0, samples }) is none
 }
 
@@ -62,7 +63,7 @@ test "a clipped tap is listed, and its neighbors are kept" {
 test "a flat top is found at a high rate, where the wave leaves it by small steps" {
   (fast, ceiling, overdrive) = each((44_100, 0.02, 1.5), (96_000, 0.02, 2.0), (192_000, 0.7, 1.2))
   sound = synth.ring([Mode { hertz: 90.3, amplitude: ceiling * overdrive }], fast, fast / 4)
-  samples = sound.map(x => (x.clamp(-ceiling, ceiling) * 32768.0).round() / 32768.0)
+  samples = rounded(sound.map(x => x.clamp(-ceiling, ceiling)))
   expect fault(Tap { rate: fast, start: 0, samples }) == :flat_top
 }
 
@@ -81,9 +82,7 @@ fn drawn_sound(tap_rate: Int, edit rng: random.Rng) -> List<F64> {
     start: tau * rng.float(),
   })
 
-  sound = synth.ring(modes, tap_rate, tap_rate / 8)
-  loudest = sound.max_by(x => x.abs()) else panic("a tap has samples")
-  List.filled(tap_rate / 100, 0.0) + sound.map(x => x / loudest.abs())
+  struck(modes, tap_rate / 8, loudest: 1.0, rate: tap_rate, wait: tap_rate / 100)
 }
 
 test "at any rate, level and hiss, a tap that was cut off is rejected, and one that wasn't is kept" {
@@ -96,7 +95,7 @@ test "at any rate, level and hiss, a tap that was cut off is rejected, and one t
   gain = ceiling * if is_clipped { 2.0 + 3.0 * rng.float() } else { 1.0 }
 
   limited = sound.map(x => (gain * x).clamp(-ceiling, ceiling))
-  samples = synth.with_noise(limited, hiss, edit rng).map(x => (x * 32768.0).round() / 32768.0)
+  samples = rounded(synth.with_noise(limited, hiss, edit rng))
   expect fault(Tap { rate: tap_rate, start: 0, samples })
     == if is_clipped { some(Reason.flat_top) } else { none }
 }
@@ -109,8 +108,8 @@ test "each strike from 1% of the loudest sound is numbered, and is kept only fro
   var shares = List.filled_by(rng.below(5), _ => [0.007, 0.016, 0.04, 0.08, 0.5][rng.below(5)])
   shares.insert(rng.below(shares.size + 1), if is_clipped { 3.0 } else { 1.0 })
 
-  sound = List.filled(rng.below(rate), 0.0)
-    + shares.flat_map(share => tap.map(x => (share * x).clamp(-1.0, 1.0)))
+  sound =
+    silence(rng.below(rate)) + shares.flat_map(share => tap.map(x => (share * x).clamp(-1.0, 1.0)))
   screened = screen(recording.split_taps(synth.with_noise(sound, 0.0001, edit rng), rate))
 
   var expected = List<Text>()
@@ -136,9 +135,7 @@ fn drawn_strike(tap_rate: Int, edit rng: random.Rng) -> List<F64> {
     start: spread * rng.float(),
   })
 
-  sound = synth.ring(modes, tap_rate, tap_rate * 3 / 4)
-  loudest = sound.max_by(x => x.abs()) else panic("a tap has samples")
-  sound.map(x => 0.15 * x / loudest.abs())
+  struck(modes, tap_rate * 3 / 4, loudest: 0.15, rate: tap_rate)
 }
 
 // The fault of each tap in a recording of a drawn plate that's struck again after `seconds`.
@@ -146,13 +143,12 @@ fn faults_of_bounce(seconds: F64, strength: F64, edit rng: random.Rng) -> List<R
   tap_rate = [2048, 2400, 8000, 22_050][rng.below(4)]
   strike = drawn_strike(tap_rate, edit rng)
   waiting = if rng.chance(0.2) { 0 } else { rng.below(tap_rate / 4) }
-  var sound = List.filled(waiting, 0.0) + strike
-  again = waiting + ((seconds * F64(tap_rate)).to_int() else panic("it's a short time"))
-  for at in again..sound.size { sound[at] += strength * strike[at - again] }
+  delay = (seconds * F64(tap_rate)).to_int() else panic("it's a short time")
+  taps = silence(waiting) + bounced(strike, delay, strength)
 
-  hum = Mode { hertz: 100.0, amplitude: 0.005 * F64(rng.below(2)), quality: 1e12 }
+  mains = synth.ring([hum(100.0, 0.005 * F64(rng.below(2)))], tap_rate, taps.size)
   offset = 0.05 * F64(rng.below(2))
-  for at, sample in synth.ring([hum], tap_rate, sound.size) { sound[at] += sample + offset }
+  sound = mixed(taps, mains.map(x => x + offset))
   samples = synth.with_noise(sound, 0.0001 * F64(rng.below(3)), edit rng)
   recording.split_taps(samples, tap_rate).map(tap => fault(tap))
 }
@@ -179,12 +175,11 @@ test "a tap is clean if it's struck once, or again only slightly, or outside tha
 
 test "a ring that's cut off into silence wasn't struck twice" {
   samples = synth.ring([Mode { hertz: 90.0, quality: 200.0 }], rate, 800 + 10 * each(0..40))
-  expect fault(tap_of(samples + List.filled(rate / 2, 0.0))) is none
+  expect fault(tap_of(samples + silence(rate / 2))) is none
 }
 
 test "a tap that bounces is listed for any other fault first" {
-  var samples = ringing(0.3)
-  for at, sample in ringing(0.3)[..1600] { samples[400 + at] += sample }
+  samples = bounced(ringing(0.3), 400, 1.0)
   expect fault(tap_of(samples))?.text == "struck twice"
   expect fault(Tap { ..tap_of(samples), loudness: 0.02 }) == :too_faint
   expect fault(tap_of(samples[..799])) == :too_short
@@ -213,7 +208,7 @@ fn through_an_input(cut: Cut, tap_rate: Int, edit rng: random.Rng) -> List<F64> 
   })
 
   rung = synth.ring(modes, tap_rate, tap_rate / (2 + rng.below(6)))
-  sound = List.filled(rng.below(tap_rate / 5), 0.0) + rung
+  sound = silence(rng.below(tap_rate / 5)) + rung
   ceiling = 0.15 * 0.1.pow(rng.float())
   gain = 2.0 * ceiling / recording.swing(sound)
   overdrive = 2.0 + 2.0 * rng.float()
@@ -227,8 +222,8 @@ fn through_an_input(cut: Cut, tap_rate: Int, edit rng: random.Rng) -> List<F64> 
   cutoff = [0.0, 5.0, 20.0, 20.0 * rng.float()][rng.below(4)]
   hiss = 0.004 * ceiling * [0.0, 1.0, rng.float()][rng.below(3)]
   offset = 0.02 * F64(rng.below(2))
-  synth.with_noise(synth.high_passed(limited, cutoff, tap_rate), hiss, edit rng)
-    .map(x => ((x + offset) * 32768.0).round() / 32768.0)
+  noisy = synth.with_noise(synth.high_passed(limited, cutoff, tap_rate), hiss, edit rng)
+  rounded(noisy.map(x => x + offset))
 }
 
 test "through any ordinary input, a tap is listed as clipped if it was cut off, and else is kept" {
@@ -246,23 +241,16 @@ test "through any ordinary input, a tap is listed as clipped if it was cut off, 
 test "a hum with flattish crests isn't a clipped tap, before a strike or under it" {
   var rng = random.new(each(0..20))
   third = each(0.11, 0.14, 0.17)
-  hum = [(50.0, 0.01), (150.0, 0.01 * third)].map(((hertz, amplitude)) => Mode {
-    hertz,
-    amplitude,
-    quality: 1e12,
-  })
-
-  var sound = List.filled(rate / 2, 0.0) + drawn_strike(rate, edit rng)
-  for at, sample in synth.ring(hum, rate, sound.size) { sound[at] += sample }
+  mains = [hum(50.0, 0.01), hum(150.0, 0.01 * third)]
+  sound = with_hum(silence(rate / 2) + drawn_strike(rate, edit rng), mains, rate)
   screened = screen(recording.split_taps(synth.with_noise(sound, 0.00004, edit rng), rate))
   expect screened.clean.size == 1 and screened.rejected.is_empty()
 }
 
 test "a tap whose tops are blurred is listed even if a hum hides its strike" {
   var rng = random.new(1)
-  var sound = synth.ring([Mode { hertz: 100.0, amplitude: 0.2, quality: 1e9 }], rate, 2 * rate)
-  for at, sample in ringing(1.5) { sound[rate + at] += sample }
-  sound += List.filled(rate / 5, 0.0) + ringing(0.4)
+  humming = synth.ring([waning_hum(100.0, 0.2)], rate, 2 * rate)
+  sound = mixed(humming, ringing(1.5), rate) + silence(rate / 5) + ringing(0.4)
   tilted = synth.high_passed(sound.map(x => x.clamp(-0.45, 0.45)), 5.0, rate)
   screened = screen(recording.split_taps(synth.with_noise(tilted, 0.002, edit rng), rate))
   expect screened.rejected == [Rejection { number: 1, seconds: 0.0, reason: :flat_top }]

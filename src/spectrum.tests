@@ -1,5 +1,6 @@
 import random
 import ./recording { Tap }
+import ./sounds { silence }
 import ./synth { Mode }
 
 // 100, 200 and 400 Hz are points 240, 480 and 720.
@@ -52,8 +53,8 @@ test "a band has to lie below half of the sample rate" {
 test "noise is measured at its true level, even if silence pads the tap" {
   var rng = random.new(1)
   taps = List.filled_by(20, _ => {
-    hiss = synth.with_noise(List.filled(1500, 0.0), 0.01, edit rng)
-    Tap { rate: 2000, start: 0, samples: hiss + List.filled(500, 0.0) }
+    hiss = synth.with_noise(silence(1500), 0.01, edit rng)
+    Tap { rate: 2000, start: 0, samples: hiss + silence(500) }
   })
 
   found = spectrum_of(taps)
@@ -61,7 +62,7 @@ test "noise is measured at its true level, even if silence pads the tap" {
 }
 
 test "a bare click has a spectrum" {
-  click = Tap { rate: 2000, start: 0, samples: List.filled(1, 0.5) + List.filled(999, 0.0) }
+  click = Tap { rate: 2000, start: 0, samples: List.filled(1, 0.5) + silence(999) }
   found = spectrum_of([click])
   expect found.levels.all(level => -1.0 < level <= 0.0)
   expect found.noise.all(level => level.is_finite())

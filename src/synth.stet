@@ -38,3 +38,8 @@ pub fn high_passed(samples: [F64], cutoff: F64, rate: Int) -> List<F64> {
 
   passed
 }
+
+// The text of a 16-bit recording, which clips what's beyond full scale.
+pub fn as_16_bit(samples: [F64]) -> Text {
+  samples.map(sample => "{(sample * 32768.0).round().to_int_clamped(-32768, 32767)}\n").join("")
+}
