@@ -1,23 +1,30 @@
 import math { pi, tau }
 import random
+import ./notebook { Rate }
 import ./notes
 import ./recording { Tap }
 import ./screening
 import ./sounds { hum, mixed, rounded, silence, waning_hum, with_hum }
+import ./spectrum { average_of }
 import ./synth { Mode }
 
 const band = Band { low: 60.0, high: 1000.0 }
 const rate = 2048
 
-fn peaks_heard(modes: [Mode], noise: F64, tap_count: Size, seed: Int) -> List<Peak> {
-  var rng = random.new(seed), average = Average(band, rate)
-  sound = synth.ring(modes, rate, rate)
-  for _ in 0..tap_count {
-    tap = Tap { rate, start: 0, samples: synth.with_noise(sound, noise, edit rng) }
-    for clean in screening.screen([tap]).clean { average.add(clean) }
-  }
+fn tap_of(samples: [F64]) -> Tap { Tap { rate, start: 0, samples: copy samples } }
 
-  find(average).charted
+fn tap_with_hiss(sound: [F64], level: F64, edit rng: random.Rng) -> Tap {
+  tap_of(synth.with_noise(copy sound, level, edit rng))
+}
+
+fn peaks_in(shown: Band, taps: [Tap], lowest_rate: Rate = rate) -> List<Peak> {
+  find(average_of(taps, shown, lowest_rate)).charted
+}
+
+fn peaks_heard(modes: [Mode], noise: F64, tap_count: Size, seed: Int) -> List<Peak> {
+  var rng = random.new(seed)
+  sound = synth.ring(modes, rate, rate)
+  peaks_in(band, List.filled_by(tap_count, _ => tap_with_hiss(sound, noise, edit rng)))
 }
 
 fn prominent(sound: Spectrum) -> List<Peak> {
@@ -104,7 +111,7 @@ type Route = ready_cut | a_recording_each | one_recording
 
 fn heard(modes: [Mode], handling: Handling, route: Route, edit rng: random.Rng) -> Average {
   struck = tapped(modes, handling, edit rng)
-  var taps = List<Tap>(), average = Average(band, struck[0].rate)
+  var taps = List<Tap>()
   match route {
     :ready_cut => taps.extend(struck)
     :a_recording_each => for tap in struck { taps.append(recorded([tap], handling, edit rng)) }
@@ -112,7 +119,7 @@ fn heard(modes: [Mode], handling: Handling, route: Route, edit rng: random.Rng) 
   }
 
   expect taps.size == struck.size
-  for clean in screening.screen(taps).clean { average.add(clean) }
+  average = average_of(taps, band, struck[0].rate)
   expect average.spectrum().tap_count == struck.size
   average
 }
@@ -163,13 +170,12 @@ test "a clipped tap is listed under its number, and lends no peak to its recordi
   position = rng.below(struck.size + 1)
   struck.insert(position, Tap { ..struck[0], samples: loud.map(x => x.clamp(-ceiling, ceiling)) })
 
-  screened = screening.screen(recorded(struck, :at_a_high_rate, edit rng))
+  taps = recorded(struck, :at_a_high_rate, edit rng)
+  screened = screening.screen(taps)
   expect screened.rejected.map(tap => (tap.number, tap.reason)) == [(position + 1, reason)]
   expect screened.clean.size == struck.size - 1
 
-  var average = Average(band, rate)
-  for clean in screened.clean { average.add(clean) }
-  peaks = find(average).charted
+  peaks = peaks_in(band, taps)
   expect not peaks.is_empty() and peaks.all(peak => modes.any(mode => is_reading_of(peak, mode)))
 }
 
@@ -211,9 +217,7 @@ test "a damped resonance is kept where a loud hum comes before the strike" {
   damped = Mode { hertz: 500.0, amplitude: 0.4, quality: 10.0 }
   tap = silence(rate / 4) + synth.ring([damped], rate, rate * 3 / 4)
   samples = mixed(tap, List.filled_by(rate, at => 0.15 * (tau * 50.0 * F64(at) / F64(rate)).sin()))
-  var average = Average(band, rate)
-  for clean in screening.screen([Tap { rate, start: 0, samples }]).clean { average.add(clean) }
-  expect_modes(find(average).charted, [damped], 10)
+  expect_modes(peaks_in(band, [tap_of(samples)]), [damped], 10)
 }
 
 test "a faint steady hum isn't a peak" {
@@ -261,25 +265,17 @@ test "peaks rise and stay inside a band that's low, narrow or ends beside a reso
 
   reach = (3.0 + center / 50.0) * each(0.3, 1.0, 3.0)
   narrow = Band { low: max(center - reach * rng.float(), 1.0), high: center + reach * rng.float() }
-  var average = Average(narrow, rate)
-  tap = Tap { rate, start: 0, samples: synth.ring(modes, rate, rate) }
-  for clean in screening.screen([tap]).clean { average.add(clean) }
+  peaks = peaks_in(narrow, [tap_of(synth.ring(modes, rate, rate))])
 
-  readings = [F64(narrow.low)] + find(average).charted.map(peak => peak.hertz) + [F64(narrow.high)]
+  readings = [F64(narrow.low)] + peaks.map(peak => peak.hertz) + [F64(narrow.high)]
   for at in 1..readings.size { expect readings[at - 1] < readings[at] }
-}
-
-fn peaks_in(shown: Band, taps: [Tap]) -> List<Peak> {
-  var average = Average(shown, taps[0].rate)
-  for clean in screening.screen(taps).clean { average.add(clean) }
-  find(average).charted
 }
 
 test "a narrower band keeps each peak that lies in it, with its reading" {
   var rng = random.new(each(0..40))
   handling = each(Handling.all)
   taps = tapped(drawn_plate(handling, edit rng), handling, edit rng)
-  readings = peaks_in(band, taps).map(peak => peak.hertz)
+  readings = peaks_in(band, taps, taps[0].rate).map(peak => peak.hertz)
 
   // The narrow band starts at one of the wide one's points, so that the two are read alike.
   chosen = rng.choice(readings) else panic("a drawn plate has a peak")
@@ -289,12 +285,8 @@ test "a narrower band keeps each peak that lies in it, with its reading" {
     high: band.hertz_at(point + F64(1 + rng.below(60))),
   }
 
-  expect peaks_in(narrow, taps).map(peak => peak.hertz)
+  expect peaks_in(narrow, taps, taps[0].rate).map(peak => peak.hertz)
     == readings.filter(hertz => narrow.low <= hertz <= narrow.high)
-}
-
-fn tap_with_hiss(sound: [F64], level: F64, edit rng: random.Rng) -> Tap {
-  Tap { rate, start: 0, samples: synth.with_noise(copy sound, level, edit rng) }
 }
 
 test "one noisy tap among quiet ones adds no peak" {
@@ -335,12 +327,11 @@ test "more taps in the same noise bring out a resonance that one tap can't show"
 // Up to three taps in one recording, which hums from its start to its end.
 fn heard_over(tones: [Mode], modes: [Mode], edit rng: random.Rng) -> Average {
   tap_rate = [2400, 6000][rng.below(2)]
-  var sound = silence(tap_rate / 4), average = Average(band, tap_rate)
+  var sound = silence(tap_rate / 4)
   for _ in 0..=rng.below(3) { sound.append(synth.ring(modes, tap_rate, tap_rate)) }
   sound = with_hum(sound, tones, tap_rate)
   taps = recording.split_taps(synth.with_noise(sound, 0.0001, edit rng), tap_rate)
-  for clean in screening.screen(taps).clean { average.add(clean) }
-  average
+  average_of(taps, band, tap_rate)
 }
 
 test "a steady tone of any frequency is no peak, and the resonances keep their readings" {
@@ -364,7 +355,7 @@ test "a steady tone of any frequency is no peak, and the resonances keep their r
 test "a resonance is a peak however long it rings, even in a short tap" {
   modes = [Mode { hertz: each(65.0, 100.0, 350.0, 900.0), quality: each(100.0, 300.0, 800.0) }]
   samples = synth.ring(modes, rate, rate / each(1, 2, 5))
-  expect_modes(peaks_in(band, [Tap { rate, start: 0, samples }]), modes, 10)
+  expect_modes(peaks_in(band, [tap_of(samples)]), modes, 10)
 }
 
 test "a resonance is a peak over a much weaker hum at its own frequency" {
@@ -378,11 +369,11 @@ test "a resonance is a peak over a much weaker hum at its own frequency" {
 test "two resonances aren't taken for a steady tone where their beat makes up for their fading" {
   modes = [Mode { hertz: 90.0 }, Mode { hertz: 93.0, start: tau * F64(each(0..24)) / 24.0 }]
   samples = synth.ring(modes, rate, rate / each(1, 2, 4))
-  expect not peaks_in(band, [Tap { rate, start: 0, samples }]).is_empty()
+  expect not peaks_in(band, [tap_of(samples)]).is_empty()
 }
 
 test "in a quiet room, resonances that ring for long aren't taken for hum where they crowd" {
-  var rng = random.new(each(0..100)), average = Average(band, rate)
+  var rng = random.new(each(0..100))
   lowest = 70.0 + 30.0 * rng.float()
   modes = List.filled_by(3, at => Mode {
     hertz: lowest + 10.0 * F64(at),
@@ -392,7 +383,7 @@ test "in a quiet room, resonances that ring for long aren't taken for hum where 
 
   sound = silence(rate / 4) + synth.ring(modes, rate, rate / each(1, 2))
   taps = recording.split_taps(synth.with_noise(sound, 0.0001, edit rng), rate)
-  for clean in screening.screen(taps).clean { average.add(clean) }
+  average = average_of(taps, band, rate)
   searched = average.searched_spectrum()
   expect not summits(searched).is_empty()
   expect not summits(searched).any(point => is_steady(average, searched, point))
@@ -429,7 +420,7 @@ test "however short a tap that's kept, each strong resonance is a peak, and noth
   })
 
   expect screening.screen(taps).rejected == []
-  peaks = peaks_in(band, taps)
+  peaks = peaks_in(band, taps, tap_rate)
   strong = modes.filter(mode => modes.all(other => height(mode) > 0.2 * height(other)))
   expect strong.filter(mode => not is_among(peaks, mode)) == []
   expect peaks.filter(peak => not modes.any(mode => is_reading_of(peak, mode))) == []
@@ -464,7 +455,7 @@ test "hiss, rumble and hum are no peaks in a short tap" {
 }
 
 test "a tap that fades into silence is never given more noise than its tail has" {
-  var rng = random.new(each(0..60)), average = Average(band, rate)
+  var rng = random.new(each(0..60))
   modes = List.filled_by(20, _ => Mode {
     hertz: 70.0 + 900.0 * rng.float(),
     amplitude: 4.0 * rng.float(),
@@ -472,7 +463,7 @@ test "a tap that fades into silence is never given more noise than its tail has"
   })
 
   samples = synth.ring(modes, rate, rate).map(x => x.round() / 128.0)
-  for clean in screening.screen([Tap { rate, start: 0, samples }]).clean { average.add(clean) }
+  average = average_of([tap_of(samples)], band, rate)
   for point, level in average.searched_spectrum().noise {
     expect level <= average.tail_level(point)
   }

@@ -10,11 +10,14 @@ fn tone(hertz: F64, amplitude: F64, rate: Rate = 2000, seconds: Int = 1) -> Tap 
   Tap { rate, start: 0, samples: synth.ring([Mode { hertz, amplitude }], rate, rate * seconds) }
 }
 
-fn spectrum_of(taps: [Tap]) -> Spectrum {
-  var average = Average(band, 2000)
-  for tap in screening.screen(taps).clean { average.add(tap) }
-  average.spectrum()
+// The average of those taps that are clean. None of them has a lower rate than `rate`.
+pub fn average_of(taps: [Tap], charted: Band, rate: Rate) -> Average {
+  var average = Average(charted, rate)
+  for clean in screening.screen(taps).clean { average.add(clean) }
+  average
 }
+
+fn spectrum_of(taps: [Tap]) -> Spectrum { average_of(taps, band, 2000).spectrum() }
 
 fn levels_of(taps: [Tap]) -> List<F64> { spectrum_of(taps).levels }
 
