@@ -1,42 +1,43 @@
 // These tests run the real main on a simulated machine.
-import math { pi }
 import random
 import server/scenarios { CommandResult, read_file, run_command, start_command, write_file }
+import ./plates {
+  Day, PlateFolder, even_day, heading, monday, plate_of, spoiled_tuesday, spoiled_week,
+  spring_heading, spring_plate, spring_tap, thursday, tones, tuesday, weekday,
+}
 import ./sounds { bounced, hum, mixed, silence, struck, waning_hum, with_hum }
 import ./synth { Mode, as_16_bit }
 
-const heading = "plate: Tavola\npitch: 442\nrate: 2048\nfull scale: 32768\n"
-
-// Half a second of a 16-bit recording, which clips if the modes are loud enough.
-fn tap_of(frequencies: [F64], amplitude: F64 = 0.2) -> Text {
-  as_16_bit(synth.ring(frequencies.map(hertz => Mode { hertz, amplitude }), 2048, 1024))
+// Runs `scene` on a machine whose folder p holds the plate.
+fn with_plate(plate: PlateFolder, scene: fn()) {
+  scenarios.run(main, autostart: false, () => {
+    write_file("p/notebook.txt", plate.notebook)
+    for (name, text) in plate.files { write_file("p/{name}", text) }
+    scene()
+  })
 }
 
-// The second session's name sorts before the first's, and the third has no clean tap.
-fn with_plate(scene: fn()) {
-  sessions = """
-    session: marzo
-    weight: 80
-    taps: uno/
-    session: aprile
-    weight: 76,5
-    taps: due.txt
-    session: maggio
-    weight: 75
-    taps: tre.txt
-    """
+// `expected` is what follows the report's title.
+fn expect_report(plate: PlateFolder, expected: Str, options: Str = "") {
+  with_plate(plate, () => {
+    expect run_command("report p {options}")
+      == CommandResult { stdout: "Tavola (La3 = 442 Hz)\n\n{expected}" }
 
-  files: List<(Text, Text)> = [
-    ("p/notebook.txt", heading + sessions),
-    ("p/uno/a.txt", tap_of([221.0, 371.7]) + tap_of([600.0], 1.5)),
-    ("p/uno/b.TXT", tap_of([221.0, 371.7])),
-    ("p/uno/._a.txt", "not samples"),
-    ("p/uno/a.wav", "not samples"),
-    ("p/due.txt", tap_of([215.0, 360.0])),
-    ("p/tre.txt", ""),
-  ]
+    // Each peak's dot has a tooltip that ends with its level.
+    expect run_command("chart p {options}").stdout.count(" dB</title>") == expected.count(" dB")
+  })
+}
 
-  scenarios.run(main, autostart: false, files: files.map(file => (file.0[..], file.1.bytes)), scene)
+// `listed` is what comes before the refusal.
+fn expect_slip(days: [Day], message: Str, listed: Str = "") {
+  with_plate(plate_of(days), () => {
+    for command in ["report p", "modes p", "chart p", "chart p -o p.svg"] {
+      expect run_command(command)
+        == CommandResult { exit_code: 1, stderr: "{listed}tapchart: notebook.txt, {message}\n" }
+    }
+
+    expect read_file("p.svg") is none
+  })
 }
 
 fn refusal(exit_code: Int, message: Str) -> CommandResult {
@@ -63,20 +64,20 @@ test "the report lists the peaks and the rejected taps, in the notebook's order"
 
     """
 
-  with_plate(() => {
+  with_plate(spring_plate(), () => {
     expect run_command("report p") == CommandResult { stdout: expected }
   })
 }
 
 test "every recording in a folder is heard, at its session's own rate and full scale"
     with scenarios {
-  with_plate(() => {
+  with_plate(spring_plate(), () => {
     for number in 1..=5 {
-      write_file("p/tutti/{number}.txt", tap_of([221.0]) + tap_of([221.0], 0.6))
+      write_file("p/tutti/{number}.txt", spring_tap([221.0]) + spring_tap([221.0], 0.6))
     }
 
     settings = "weight: 1\nrate: 4096\nfull scale: 16384\n"
-    write_file("p/notebook.txt", "{heading}session: a\n{settings}taps: tutti\ntaps: tre.txt")
+    write_file("p/notebook.txt", "{spring_heading}session: a\n{settings}taps: tutti\ntaps: tre.txt")
 
     printed = run_command("report p").stdout
     expect printed.contains("5 of 11 taps") and printed.contains("442.0 Hz  La3 ")
@@ -87,7 +88,7 @@ test "every recording in a folder is heard, at its session's own rate and full s
 }
 
 test "only the chosen band is searched" with scenarios {
-  with_plate(() => {
+  with_plate(spring_plate(), () => {
     upper = run_command("report p --low 300").stdout
     expect upper.contains("Fa3") and not upper.contains("La2")
     expect run_command("report p --high 100").stdout.contains("no prominent peaks")
@@ -106,19 +107,19 @@ test "input that can't be read is named" with scenarios {
     ("weight: 1\ntaps: foto", "foto: this folder has no .txt files"),
   )
 
-  with_plate(() => {
+  with_plate(spring_plate(), () => {
     write_file("p/foto/a.jpg", "")
-    write_file("p/notebook.txt", "{heading}session: a\n{session}")
+    write_file("p/notebook.txt", "{spring_heading}session: a\n{session}")
     expect run_command("report p") == refusal(1, message)
     expect run_command("report q") == refusal(1, "q/notebook.txt: no such file or folder")
   })
 }
 
 test "a recording that's named again beside its folder is refused" with scenarios {
-  with_plate(() => {
-    write_file("p/colpi/1.txt", tap_of([90.0, 170.0, 350.0]))
+  with_plate(spring_plate(), () => {
+    write_file("p/colpi/1.txt", spring_tap([90.0, 170.0, 350.0]))
     session = "session: lunedì\nweight: 72\ntaps: colpi\ntaps: ./colpi/1.txt"
-    write_file("p/notebook.txt", heading + session)
+    write_file("p/notebook.txt", spring_heading + session)
     expect run_command(each("report p", "chart p", "chart p -o p.svg"))
       == refusal(1, "lunedì: colpi/1.txt is named twice")
     expect read_file("p.svg") is none
@@ -140,12 +141,15 @@ test "each session counts each of its recordings once, or else is refused" with 
   lines = chosen.map(naming => "taps: {naming.0}\n").join("")
   files = chosen.flat_map(naming => naming.1)
   repeats = List.filled_by(files.size, at => files[..at].has(files[at]))
-  scenarios.run(main, autostart: false, () => {
-    // All hold the same samples, and the sessions share one.
-    for file in files { write_file("p/{file}", tap_of([221.0])) }
-    sessions = "session: a\nweight: 2\ntaps: {files[0]}\nsession: b\nweight: 1\n{lines}"
-    write_file("p/notebook.txt", heading + sessions)
 
+  // All hold the same samples, and the sessions share one.
+  sessions = "session: a\nweight: 2\ntaps: {files[0]}\nsession: b\nweight: 1\n{lines}"
+  plate = PlateFolder {
+    notebook: spring_heading + sessions,
+    files: Set.of(files).keys().map(file => (file, spring_tap([221.0]))),
+  }
+
+  with_plate(plate, () => {
     printed = run_command("report p")
     if repeats.find(true) is some(at) {
       expect printed == refusal(1, "b: {files[at]} is named twice")
@@ -162,7 +166,7 @@ test "the chart is printed or saved, and rejected taps are listed beside it" wit
 
     """
 
-  with_plate(() => {
+  with_plate(spring_plate(), () => {
     printed = run_command("chart p")
     expect printed.stdout.starts_with("<svg") and printed.stderr == stderr
     write_file("p.svg", run_command("chart p --low 300").stdout)
@@ -174,7 +178,7 @@ test "the chart is printed or saved, and rejected taps are listed beside it" wit
 
 test "a chart is never saved over the notebook or a recording" with scenarios {
   path = each("p/notebook.txt", "p/due.txt", "p/tre.txt", "p/uno/a.wav", "p/short.txt", "p/a.html")
-  with_plate(() => {
+  with_plate(spring_plate(), () => {
     write_file("p/a.html", "<span>")
     write_file("p/short.txt", "1\n")
     before = read_file("./{path}")
@@ -203,11 +207,11 @@ test "a chart is never saved over a drawing of the plate's outline" with scenari
 
     """
 
-  with_plate(() => expect_not_replaced(drawing))
+  with_plate(spring_plate(), () => expect_not_replaced(drawing))
 }
 
 test "a drawing is spared, even if it starts as a chart does or holds a whole one" with scenarios {
-  with_plate(() => {
+  with_plate(spring_plate(), () => {
     svg = run_command("chart p").stdout
     lines = svg.lines()
     paper = lines.find_where(line => line.starts_with("<rect")) else panic("a chart has paper")
@@ -226,9 +230,9 @@ test "the chart of any plate, in any band, is replaced" with scenarios {
   title = each("Fondo", `<svg> & "è" </title>`).repeat(each(1, 2000))
   session = "session: <svg>\nweight: 70\ntaps: {each("due.txt", "tre.txt")}"
   band = each("", "--low 300 --high 400")
-  with_plate(() => {
+  with_plate(spring_plate(), () => {
     notebook = read_file("p/notebook.txt") else panic("the plate has a notebook")
-    write_file("p/notebook.txt", heading.replace("Tavola", title) + session)
+    write_file("p/notebook.txt", spring_heading.replace("Tavola", title) + session)
     expect run_command("chart p -o vecchia.svg {band}").exit_code == 0
 
     write_file("p/notebook.txt", notebook)
@@ -238,7 +242,7 @@ test "the chart of any plate, in any band, is replaced" with scenarios {
 }
 
 test "a chart is saved over an empty file that isn't a recording" with scenarios {
-  with_plate(() => {
+  with_plate(spring_plate(), () => {
     write_file("p/new.svg", "")
     expect run_command("chart p -o p/new.svg").exit_code == 0
     expect read_file("p/new.svg") == run_command("chart p").stdout
@@ -246,7 +250,7 @@ test "a chart is saved over an empty file that isn't a recording" with scenarios
 }
 
 test "the demo isn't written over a real plate" with scenarios {
-  with_plate(() => {
+  with_plate(spring_plate(), () => {
     before = read_file("p/notebook.txt")
     expect run_command("demo -o p") == refusal(3, "p: the folder isn't empty")
     expect read_file("p/notebook.txt") == before
@@ -254,42 +258,15 @@ test "the demo isn't written over a real plate" with scenarios {
 }
 
 test "a reader that goes away ends the tool with 141" with scenarios {
-  with_plate(() => {
+  with_plate(spring_plate(), () => {
     process = start_command("report p")
     process.close_output()
     expect process.wait_for_exit(1m) == 141
   })
 }
 
-// A tone whose amplitude is negative starts in the opposite direction.
-fn tones(frequencies: [F64], amplitudes: [Int], quality: F64 = 50.0) -> List<Mode> {
-  List.filled_by(frequencies.size, at => Mode {
-    hertz: frequencies[at],
-    amplitude: F64(amplitudes[at]),
-    quality,
-  })
-}
-
 fn six_tones(amplitudes: [Int]) -> List<Mode> {
   tones([90.0, 170.0, 260.0, 350.0, 470.0, 610.0], amplitudes)
-}
-
-// Each session is its name, its weight and its recording.
-fn expect_report(sessions: [(Str, Int, List<F64>)], expected: Str, options: Str = "") {
-  scenarios.run(main, autostart: false, () => {
-    var notebook = "plate: Tavola\npitch: 442\nrate: 2400\nfull scale: 32768\n"
-    for at, (label, grams, samples) in sessions {
-      notebook += "session: {label}\nweight: {grams}\ntaps: {at + 1}.txt\n"
-      write_file("p/{at + 1}.txt", as_16_bit(samples))
-    }
-
-    write_file("p/notebook.txt", notebook)
-    expect run_command("report p {options}")
-      == CommandResult { stdout: "Tavola (La3 = 442 Hz)\n\n{expected}" }
-
-    // Each peak's dot has a tooltip that ends with its level.
-    expect run_command("chart p {options}").stdout.count(" dB</title>") == expected.count(" dB")
-  })
 }
 
 test "a hump between two resonances isn't a peak" with scenarios {
@@ -304,13 +281,13 @@ test "a hump between two resonances isn't a peak" with scenarios {
 
     """
 
-  expect_report([("lunedì", 72, struck(six_tones([1, -1, 8, 10, 8, 8])))], expected)
+  expect_report(plate_of([Day("lunedì", "72", struck(six_tones([1, -1, 8, 10, 8, 8])))]), expected)
 }
 
 test "a hump isn't a peak in a band that holds nothing else" with scenarios {
   sound = struck(six_tones([1, -1, 8, 10, 8, 8]))
   expected = "lunedì: 72 g, 1 tap\n  no prominent peaks\n"
-  expect_report([("lunedì", 72, sound)], expected, "--low 100 --high 165")
+  expect_report(plate_of([Day("lunedì", "72", sound)]), expected, "--low 100 --high 165")
 }
 
 test "a hump above the last resonance isn't a peak" with scenarios {
@@ -325,7 +302,7 @@ test "a hump above the last resonance isn't a peak" with scenarios {
 
     """
 
-  expect_report([("lunedì", 72, struck(six_tones([1, -4, 3, -4, -8, 1])))], expected)
+  expect_report(plate_of([Day("lunedì", "72", struck(six_tones([1, -4, 3, -4, -8, 1])))]), expected)
 }
 
 test "a hump isn't a peak in a noisy recording of several taps" with scenarios {
@@ -346,7 +323,10 @@ test "a hump isn't a peak in a noisy recording of several taps" with scenarios {
     sound.append(struck(six_tones([1, 1, -1, 6, 3, 8]), 2160, loudest))
   }
 
-  expect_report([("lunedì", 72, synth.with_noise(sound, 0.0002, edit rng))], expected)
+  expect_report(
+    plate_of([Day("lunedì", "72", synth.with_noise(sound, 0.0002, edit rng))]),
+    expected,
+  )
 }
 
 test "a hump is no rival in a match" with scenarios {
@@ -371,7 +351,7 @@ test "a hump is no rival in a match" with scenarios {
 
   before = struck(tones([97.0, 183.0, 266.0, 380.0, 515.0, 670.0], [3, 5, 4, 10, 6, 5]))
   after = struck(six_tones([-1, 4, -1, 10, 8, 8]))
-  expect_report([("lunedì", 90, before), ("martedì", 79, after)], expected)
+  expect_report(plate_of([Day("lunedì", "90", before), Day("martedì", "79", after)]), expected)
 }
 
 test "a resonance that isn't heard again isn't joined to a hump" with scenarios {
@@ -397,7 +377,7 @@ test "a resonance that isn't heard again isn't joined to a hump" with scenarios 
 
   before = struck(tones([93.0, 175.0, 231.0, 268.0, 361.0, 484.0, 628.0], [3, 5, 4, 4, 10, 6, 5]))
   after = struck(six_tones([1, 1, -1, 6, 3, 8]))
-  expect_report([("lunedì", 75, before), ("martedì", 72, after)], expected)
+  expect_report(plate_of([Day("lunedì", "75", before), Day("martedì", "72", after)]), expected)
 }
 
 test "a resonance that may have become either of two is reported as doubtful" with scenarios {
@@ -413,7 +393,10 @@ test "a resonance that may have become either of two is reported as doubtful" wi
     """
 
   after = struck(tones([315.0, 345.0], [1, 1]))
-  expect_report([("lunedì", 80, struck(tones([350.0], [1]))), ("martedì", 70, after)], expected)
+  expect_report(
+    plate_of([Day("lunedì", "80", struck(tones([350.0], [1]))), Day("martedì", "70", after)]),
+    expected,
+  )
 }
 
 test "faint resonances are peaks" with scenarios {
@@ -427,7 +410,7 @@ test "faint resonances are peaks" with scenarios {
     """
 
   modes = tones([90.0, 170.0, 350.0], [100, 10, 7]) + tones([800.0], [9], 60.0)
-  expect_report([("lunedì", 72, struck(modes))], expected)
+  expect_report(plate_of([Day("lunedì", "72", struck(modes))]), expected)
 }
 
 test "resonances that are heavily damped or cut short are peaks" with scenarios {
@@ -446,7 +429,7 @@ test "resonances that are heavily damped or cut short are peaks" with scenarios 
 
   damped = struck(tones([90.0, 170.0, 350.0], [1, 2, 2], 20.0))
   short = struck(tones([90.0, 170.0, 350.0], [1, 2, 2]), 480)
-  expect_report([("smorzata", 72, damped), ("breve", 72, short)], expected)
+  expect_report(plate_of([Day("smorzata", "72", damped), Day("breve", "72", short)]), expected)
 }
 
 test "a clipped tap is listed even if a hum hides its strike" with scenarios {
@@ -460,13 +443,16 @@ test "a clipped tap is listed even if a hum hides its strike" with scenarios {
   modes = tones([350.0], [1])
   humming = synth.ring([waning_hum(100.0, 0.4)], 2400, 9600)
   sound = mixed(humming, struck(modes, 1800, 3.0), 2400)
-  expect_report([("lunedì", 72, sound + silence(480) + struck(modes, 600))], expected)
+  expect_report(
+    plate_of([Day("lunedì", "72", sound + silence(480) + struck(modes, 600))]),
+    expected,
+  )
 }
 
 test "a resonance is still found in a narrow band around it" with scenarios {
   sound = struck(tones([90.0, 170.0, 350.0], [1, 2, 2]), 480)
   expected = "breve: 72 g, 1 tap\n  a  89.4 Hz  Fa1 +33  0 dB\n"
-  expect_report([("breve", 72, sound)], expected, "--low 80 --high 100")
+  expect_report(plate_of([Day("breve", "72", sound)]), expected, "--low 80 --high 100")
 }
 
 test "a rival just outside the band still makes a match doubtful" with scenarios {
@@ -481,7 +467,11 @@ test "a rival just outside the band still makes a match doubtful" with scenarios
 
   before = struck(tones([478.0, 511.0], [1, 1]))
   after = struck(tones([449.0, 480.0], [1, 1]))
-  expect_report([("lunedì", 75, before), ("martedì", 70, after)], expected, "--low 460 --high 500")
+  expect_report(
+    plate_of([Day("lunedì", "75", before), Day("martedì", "70", after)]),
+    expected,
+    "--low 460 --high 500",
+  )
 }
 
 // The taps one after another, with 0.3 s of waiting before them and a faint hiss.
@@ -502,7 +492,7 @@ test "gentle taps beside a loud one are counted and listed" with scenarios {
 
   modes = tones([90.0, 170.0, 350.0], [1, 2, 3])
   taps = [0.03, 0.0035, 1.8, 0.03].map(loudest => struck(modes, 2880, loudest))
-  expect_report([("lunedì", 72, in_a_quiet_room(taps))], expected)
+  expect_report(plate_of([Day("lunedì", "72", in_a_quiet_room(taps))]), expected)
 }
 
 fn over_mains(sound: [F64], frequencies: [F64], amplitude: F64) -> List<F64> {
@@ -525,7 +515,7 @@ test "a mains hum isn't a peak, and no resonance is joined to it" with scenarios
   before = in_a_quiet_room([struck(tones([104.0, 182.0, 372.0], [30, 50, 66]), 2640)])
   after = in_a_quiet_room([struck(tones([176.0, 362.0], [5, 7]), 2640)])
   humming = over_mains(after, [50.0, 100.0, 150.0, 250.0], 0.004)
-  expect_report([("lunedì", 78, before), ("martedì", 74, humming)], expected)
+  expect_report(plate_of([Day("lunedì", "78", before), Day("martedì", "74", humming)]), expected)
 }
 
 test "a resonance is a peak though it rings for long, or lies over a weak hum" with scenarios {
@@ -539,15 +529,13 @@ test "a resonance is a peak though it rings for long, or lies over a weak hum" w
 
   modes = tones([88.0], [27], 150.0) + tones([171.0, 350.0], [100, 132])
   sound = in_a_quiet_room([struck(modes, 2880), struck(modes, 2880, 0.4)])
-  expect_report([("lunedì", 72, over_mains(sound, [250.0, 350.0], 0.003))], expected)
+  expect_report(plate_of([Day("lunedì", "72", over_mains(sound, [250.0, 350.0], 0.003))]), expected)
 }
 
 test "a tap that bounces is rejected, in the report, on the chart and beside it" with scenarios {
   sound = in_a_quiet_room([bounced(struck(tones([90.0, 170.0, 350.0], [1, 2, 3]), 2640), 192, 0.8)])
   listed = "1.txt, tap 1 at 0.3 s: struck twice"
-  scenarios.run(main, autostart: false, () => {
-    write_file("p/notebook.txt", "{heading}session: lunedì\nweight: 72\nrate: 2400\ntaps: 1.txt")
-    write_file("p/1.txt", as_16_bit(sound))
+  with_plate(borrowed_recorder(72, 2400, [("1.txt", sound)]), () => {
     expect run_command("report p").stdout
       .ends_with("0 of 1 tap\n  no clean taps\n  rejected {listed}\n")
     charted = run_command("chart p")
@@ -575,7 +563,7 @@ test "a single strike whose tones beat is clean, beside one that bounces" with s
     bounced(struck(modes, 2640, 2.0), 216, 0.5),
   ]
 
-  expect_report([("lunedì", 72, in_a_quiet_room(taps))], expected)
+  expect_report(plate_of([Day("lunedì", "72", in_a_quiet_room(taps))]), expected)
 }
 
 // The frequencies at the two ends of each line, in the report of a plate with two sessions.
@@ -607,60 +595,15 @@ test "a narrower band has just those joins of the wider one that lie in it" with
   // It starts at one of the usual band's points, so that the two are read alike.
   low = 60.0 * (F64(500 + rng.below(200)) / 240.0).exp2()
   high = low * (1.05 + 0.3 * rng.float())
-  scenarios.run(main, autostart: false, () => {
-    sessions = "session: a\nweight: 100\ntaps: a.txt\nsession: b\nweight: {grams}\ntaps: b.txt"
-    write_file("p/notebook.txt", heading + sessions)
-    write_file("p/a.txt", tap_of(before, 0.1))
-    write_file("p/b.txt", tap_of(after, 0.1))
+  sessions = "session: a\nweight: 100\ntaps: a.txt\nsession: b\nweight: {grams}\ntaps: b.txt"
+  plate = PlateFolder {
+    notebook: spring_heading + sessions,
+    files: [("a.txt", spring_tap(before, 0.1)), ("b.txt", spring_tap(after, 0.1))],
+  }
+
+  with_plate(plate, () => {
     expect joins_in("--low {low} --high {high}")
       == joins_in("").filter(((from, to)) => low <= from <= high and low <= to <= high)
-  })
-}
-
-// A moment of silence, and then a tap of up to four resonances.
-fn carved(frequencies: [F64], loudest: F64 = 0.5) -> Text {
-  as_16_bit(silence(120) + struck(tones(frequencies, [10, -8, 9, -7], 60.0), 1680, loudest))
-}
-
-// A session, with any further lines that the notebook has for it.
-data Day { label: Text, grams: Text, recording: Text, lines: Text }
-
-fn monday(lines: Str = "") -> Day {
-  Day { label: "lunedì", grams: "82", recording: carved([97.0, 186.0, 384.0]), lines }
-}
-
-fn tuesday(lines: Str = "") -> Day {
-  Day { label: "martedì", grams: "77,5", recording: carved([93.0, 178.0, 373.0]), lines }
-}
-
-fn spoiled_tuesday(lines: Str = "") -> Day {
-  Day { label: "martedì", grams: "78", recording: carved([93.0, 178.0, 373.0], 2.5), lines }
-}
-
-fn thursday(lines: Str = "") -> Day {
-  Day { label: "giovedì", grams: "74", recording: carved([90.0, 171.0, 364.0]), lines }
-}
-
-fn friday(lines: Str = "") -> Day {
-  Day { label: "venerdì", grams: "71,3", recording: carved([88.0, 166.0, 357.0]), lines }
-}
-
-fn spoiled_week() -> List<Day> {
-  [monday("mode 2: 186\nmode 5: 384\n"), spoiled_tuesday(), thursday(), friday("mode 5: 357\n")]
-}
-
-const tavola = "plate: Tavola\npitch: 442\nrate: 2400\nfull scale: 32768\n"
-
-fn with_days(plate_lines: Str, days: [Day], scene: fn()) {
-  scenarios.run(main, autostart: false, () => {
-    var notebook: Text = plate_lines
-    for at, day in days {
-      notebook += "\nsession: {day.label}\nweight: {day.grams}\ntaps: {at + 1}.txt\n{day.lines}"
-      write_file("p/{at + 1}.txt", day.recording)
-    }
-
-    write_file("p/notebook.txt", notebook)
-    scene()
   })
 }
 
@@ -690,20 +633,8 @@ test "the report calls named tracks by their modes, and the others by their usua
 
     """
 
-  with_days(tavola, spoiled_week(), () => {
+  with_plate(plate_of(spoiled_week()), () => {
     expect run_command("report p") == CommandResult { stdout: expected }
-  })
-}
-
-// `listed` is what comes before the refusal.
-fn expect_slip(days: [Day], message: Str, listed: Str = "") {
-  with_days(tavola, days, () => {
-    for command in ["report p", "modes p", "chart p", "chart p -o p.svg"] {
-      expect run_command(command)
-        == CommandResult { exit_code: 1, stderr: "{listed}tapchart: notebook.txt, {message}\n" }
-    }
-
-    expect read_file("p.svg") is none
   })
 }
 
@@ -732,8 +663,8 @@ test "a track that's given two numbers is refused" with scenarios {
 test "a mode whose tracks meet in a session that names neither is refused" with scenarios {
   days = [
     monday("mode 5: 384\n"),
-    Day { ..tuesday(), recording: carved([93.0, 178.0, 290.0, 373.0]) },
-    Day { ..thursday("mode 5: 281\n"), recording: carved([90.0, 171.0, 281.0]) },
+    weekday("martedì", "77,5", [93.0, 178.0, 290.0, 373.0]),
+    weekday("giovedì", "74", [90.0, 171.0, 281.0], "mode 5: 281\n"),
   ]
 
   expect_slip(
@@ -743,7 +674,7 @@ test "a mode whose tracks meet in a session that names neither is refused" with 
 }
 
 test "a notebook may name no modes, and its rejected taps are still listed" with scenarios {
-  with_plate(() => {
+  with_plate(spring_plate(), () => {
     expect run_command("modes p") == CommandResult {
       stdout: "Tavola (La3 = 442 Hz)\n\nno modes named\n",
       stderr: run_command("chart p").stderr,
@@ -776,28 +707,13 @@ test "a mode is followed across a doubtful match, and a target needs no mode lin
     """
 
   days = [
-    Day {
-      label: "scraped",
-      grams: "75",
-      recording: carved([91.0, 175.0, 345.0, 369.0]),
-      lines: "mode 1: 91\nmode 5: 369\n",
-    },
-    Day {
-      label: "thinned",
-      grams: "70",
-      recording: carved([92.0, 166.0, 325.0, 346.0]),
-      lines: "mode 5: 346\n",
-    },
-    Day {
-      label: "bass bar",
-      grams: "74,4",
-      recording: carved([95.0, 174.0, 332.0, 365.0]),
-      lines: "",
-    },
+    weekday("scraped", "75", [91.0, 175.0, 345.0, 369.0], "mode 1: 91\nmode 5: 369\n"),
+    weekday("thinned", "70", [92.0, 166.0, 325.0, 346.0], "mode 5: 346\n"),
+    weekday("bass bar", "74,4", [95.0, 174.0, 332.0, 365.0]),
   ]
 
   targets = "target 1: 95\ntarget 5: 350\ntarget 7: 520\n"
-  with_days(tavola.replace("442", "440\nnotes: english") + targets, days, () => {
+  with_plate(plate_of(days, heading().replace("442", "440\nnotes: english") + targets), () => {
     expect run_command("modes p") == CommandResult { stdout: expected }
   })
 }
@@ -825,7 +741,7 @@ test "a mode whose peak is outside the band is unknown" with scenarios {
     """
 
   days = [monday("mode 2: 186\nmode 5: 384\nmode 9: 900\n"), tuesday(), thursday("mode 5: 370\n")]
-  with_days("{tavola}target 5: 350\n", days, () => {
+  with_plate(plate_of(days, "{heading()}target 5: 350\n"), () => {
     expect run_command("modes p --low 368 --high 560") == CommandResult { stdout: expected }
   })
 }
@@ -854,7 +770,7 @@ test "a mode that's named once is followed through earlier and later sessions" w
     """
 
   days = [monday(), tuesday("mode 5: 370\nmode 2: 178,5\n"), thursday("mode 5: 364\n")]
-  with_days("{tavola}target 5: 350\ntarget 2: 175\n", days, () => {
+  with_plate(plate_of(days, "{heading()}target 5: 350\ntarget 2: 175\n"), () => {
     expect run_command("modes p") == CommandResult { stdout: expected }
   })
 }
@@ -883,15 +799,9 @@ test "after a spoiled session, a mode is unknown until its new track is named" w
     """
 
   stderr = "tapchart: rejected martedì: 2.txt, tap 1 at 0.0 s: clipped at full scale\n"
-  with_days("{tavola}target 2: 170\ntarget 5: 345,5\n", spoiled_week(), () => {
+  with_plate(plate_of(spoiled_week(), "{heading()}target 2: 170\ntarget 5: 345,5\n"), () => {
     expect run_command("modes p") == CommandResult { stdout: expected, stderr }
   })
-}
-
-// A session whose tones are equally strong, and fade together.
-fn even_day(label: Str, grams: Str, frequencies: [F64], lines: Str = "") -> Day {
-  modes = frequencies.map(hertz => Mode { hertz, quality: 0.08 * pi * hertz })
-  Day { label, grams, recording: as_16_bit(silence(240) + struck(modes, 1920)), lines }
 }
 
 fn two_days(first_lines: Str = "") -> List<Day> {
@@ -922,7 +832,7 @@ test "the report of the last sessions keeps their tracks' letters" with scenario
     even_day("venerdì", "71.3", [169.0, 357.0, 490.0]),
   ]
 
-  with_days(tavola, days, () => {
+  with_plate(plate_of(days), () => {
     expect run_command("report p --last 2") == CommandResult { stdout: expected }
   })
 }
@@ -942,14 +852,14 @@ test "a report of N sessions or fewer is whole, however large N is" with scenari
     """
 
   count = each("2", "02", "9", "99999999999999999999")
-  with_days(tavola, two_days(), () => {
+  with_plate(plate_of(two_days()), () => {
     expect run_command("report p --last {count}") == CommandResult { stdout: expected }
   })
 }
 
 test "--last takes only a whole number from 1" with scenarios {
   count = each("0", "00", "-1", "1.5", "1,5", "1e1", "due", "")
-  with_days(tavola, two_days(), () => {
+  with_plate(plate_of(two_days()), () => {
     printed = run_command("{each("report", "modes", "chart")} p --last {count}")
     expect printed.exit_code == 2 and printed.stdout == "" and printed.stderr.contains("--last")
   })
@@ -957,7 +867,7 @@ test "--last takes only a whole number from 1" with scenarios {
 
 test "a mistake in a session that's left out is still refused" with scenarios {
   (line, words) = each(("mode 5: 340\n", "no peak"), ("taps: none.txt\n", "no such file"))
-  with_days(tavola, two_days(line), () => {
+  with_plate(plate_of(two_days(line)), () => {
     printed = run_command("{each("report", "modes", "chart")} p --last 1")
     expect printed.exit_code == 1 and printed.stdout == "" and printed.stderr.contains(words)
     expect printed == run_command("report p")
@@ -965,7 +875,7 @@ test "a mistake in a session that's left out is still refused" with scenarios {
 }
 
 test "the rejected taps that a report leaves out are listed beside it" with scenarios {
-  with_plate(() => {
+  with_plate(spring_plate(), () => {
     sections = run_command("report p").stdout.split_text("\n\n").map(section => "{section}")
     expect run_command("report p --last 1") == CommandResult {
       stdout: "{sections[0]}\n\n{sections[3]}",
@@ -996,7 +906,7 @@ test "the first session shown keeps its rate, in columns that fit the rows shown
     even_day("venerdì", "71.3", [169.0, 357.0], "mode 2: 170\nmode 5: 357\n"),
   ]
 
-  with_days("{tavola}target 5: 345,5\n", days, () => {
+  with_plate(plate_of(days, "{heading()}target 5: 345,5\n"), () => {
     expect run_command("modes p --last 1") == CommandResult { stdout: expected }
   })
 }
@@ -1024,14 +934,14 @@ test "a mode that only an earlier session knows keeps its section, but isn't com
     even_day("venerdì", "71", [363.0]),
   ]
 
-  with_days("{tavola}target 2: 170\ntarget 5: 360,04\n", days, () => {
+  with_plate(plate_of(days, "{heading()}target 2: 170\ntarget 5: 360,04\n"), () => {
     expect run_command("modes p --last 2") == CommandResult { stdout: expected }
   })
 }
 
 test "--last takes no rejected tap off standard error" with scenarios {
   command = each("modes p", "chart p")
-  with_plate(() => {
+  with_plate(spring_plate(), () => {
     printed = run_command("{command} --last 1")
     expect printed.stderr == run_command(command).stderr and printed.stderr.contains("marzo")
     expect printed.exit_code == 0 and not printed.stdout.contains("marzo")
@@ -1039,7 +949,7 @@ test "--last takes no rejected tap off standard error" with scenarios {
 }
 
 test "a chart of the last sessions replaces a whole one, and is replaced by one" with scenarios {
-  with_days(tavola, two_days(), () => {
+  with_plate(plate_of(two_days()), () => {
     whole = run_command("chart p").stdout
     write_file("c.svg", whole)
     expect run_command("chart p --last 1 -o c.svg") == CommandResult {}
@@ -1055,13 +965,13 @@ test "a chart of the last sessions replaces a whole one, and is replaced by one"
 test "nothing changes if the plate has N sessions or fewer" with scenarios {
   command = each("report p", "modes p", "chart p")
   count = each(4, 5)
-  with_days(tavola, spoiled_week(), () => {
+  with_plate(plate_of(spoiled_week()), () => {
     expect run_command("{command} --last {count}") == run_command(command)
   })
 }
 
 test "a chart is never saved over the empty recording of a session that's left out" with scenarios {
-  with_days(tavola, [Day { ..monday(), recording: "" }, tuesday()], () => {
+  with_plate(plate_of([Day { ..monday(), sound: [] }, tuesday()]), () => {
     expect run_command("chart p --last 1 -o p/1.txt")
       == refusal(3, "p/1.txt: not replaced, since it isn't a chart")
     expect read_file("p/1.txt") == ""
@@ -1080,22 +990,16 @@ test "the demo doesn't take --last" with scenarios {
 fn three_tones(amplitudes: [F64], gain: F64 = 1.0) -> List<F64> {
   frequencies = [90.0, 170.0, 350.0]
   modes = List.filled_by(3, at => Mode { hertz: frequencies[at], amplitude: gain * amplitudes[at] })
-  silence(1600) + synth.ring(modes, 8000, 5600)
+  struck(modes, 5600, loudest: none, rate: 8000, wait: 1600)
 }
 
-// The report of one session, whose recordings have these names.
-fn expect_session(recordings: [(Str, List<F64>)], expected: Str) {
-  scenarios.run(main, autostart: false, () => {
-    var notebook = "{heading}session: lunedì\nweight: 82\nrate: 8000\n"
-    for (name, samples) in recordings {
-      notebook += "taps: {name}\n"
-      write_file("p/{name}", as_16_bit(samples))
-    }
-
-    write_file("p/notebook.txt", notebook)
-    expect run_command("report p")
-      == CommandResult { stdout: "Tavola (La3 = 442 Hz)\n\n{expected}" }
-  })
+// One session, which has its own rate and these recordings.
+fn borrowed_recorder(grams: Int, rate: Int, recordings: [(Text, List<F64>)]) -> PlateFolder {
+  lines = recordings.map(((name, _)) => "taps: {name}\n").join("")
+  PlateFolder {
+    notebook: "{spring_heading}session: lunedì\nweight: {grams}\nrate: {rate}\n{lines}",
+    files: recordings.map(((name, sound)) => (name, as_16_bit(sound))),
+  }
 }
 
 test "a clipped tap is rejected though the sound input has tilted its tops" with scenarios {
@@ -1110,13 +1014,12 @@ test "a clipped tap is rejected though the sound input has tilted its tops" with
 
   loud = three_tones([0.3, 0.2, 0.2], 3.0).map(x => x.clamp(-0.5, 0.5))
   soft = three_tones([0.3, 0.2, 0.2], 0.6)
-  expect_session(
-    [
-      ("forte.txt", synth.high_passed(loud, 5.0, 8000)),
-      ("piano.txt", synth.high_passed(soft, 5.0, 8000)),
-    ],
-    expected,
-  )
+  plate = borrowed_recorder(82, 8000, [
+    ("forte.txt", synth.high_passed(loud, 5.0, 8000)),
+    ("piano.txt", synth.high_passed(soft, 5.0, 8000)),
+  ])
+
+  expect_report(plate, expected)
 }
 
 test "a tap that's clipped on one side or both is rejected under mild hiss" with scenarios {
@@ -1134,14 +1037,13 @@ test "a tap that's clipped on one side or both is rejected under mild hiss" with
   amplitudes = [0.0703, 0.0877, 0.1054]
   both = three_tones(amplitudes, 4.4).map(x => x.clamp(-0.25, 0.25))
   upper = three_tones(amplitudes, 3.75).map(x => min(x, 0.25))
-  expect_session(
-    [
-      ("forte.txt", synth.with_noise(both, 0.001, edit rng)),
-      ("storto.txt", synth.with_noise(upper, 0.001, edit rng)),
-      ("piano.txt", synth.with_noise(three_tones(amplitudes), 0.001, edit rng)),
-    ],
-    expected,
-  )
+  plate = borrowed_recorder(82, 8000, [
+    ("forte.txt", synth.with_noise(both, 0.001, edit rng)),
+    ("storto.txt", synth.with_noise(upper, 0.001, edit rng)),
+    ("piano.txt", synth.with_noise(three_tones(amplitudes), 0.001, edit rng)),
+  ])
+
+  expect_report(plate, expected)
 }
 
 test "a hard tap that's cut short takes away no resonance that a whole one gives" with scenarios {
@@ -1153,9 +1055,9 @@ test "a hard tap that's cut short takes away no resonance that a whole one gives
 
     """
 
-  tap = synth.ring(tones([70.0, 170.0, 350.0], [3, 2, 2]), 2400, 2400)
+  tap = struck(tones([70.0, 170.0, 350.0], [3, 2, 2]), 2400, loudest: none)
   sound = silence(480) + tap.map(x => x / 20.0) + tap[..288].map(x => x / 10.0)
-  expect_report([("lunedì", 82, sound)], expected)
+  expect_report(plate_of([Day("lunedì", "82", sound)]), expected)
 }
 
 test "a mode line that's refused for want of a clean tap comes after the clipped one"
@@ -1166,8 +1068,8 @@ test "a mode line that's refused for want of a clean tap comes after the clipped
 
     """
 
-  clipped = silence(480) + struck(tones([90.0, 170.0, 350.0], [3, 2, 2]), 1440, 2.0)
-  with_days(tavola, [Day { ..monday("mode 5: 350\n"), recording: as_16_bit(clipped) }], () => {
+  clipped = struck(tones([90.0, 170.0, 350.0], [3, 2, 2]), 1440, 2.0, wait: 480)
+  with_plate(plate_of([Day("lunedì", "82", clipped, "mode 5: 350\n")]), () => {
     expect run_command(each("report p", "modes p", "chart p", "chart p -o p.svg"))
       == CommandResult { exit_code: 1, stderr }
     expect read_file("p.svg") is none
@@ -1177,8 +1079,8 @@ test "a mode line that's refused for want of a clean tap comes after the clipped
 test "any slip over the peaks comes after the rejected taps of every session" with scenarios {
   lines = each("mode 5: 340\n", "break: 340\n", "mode 2: 186\nmode 3: 186\n")
   command = "{each("report", "modes", "chart")} p {each("", "--last 1")}"
-  days = [spoiled_tuesday(), monday(lines), Day { ..thursday(), recording: "" }]
-  with_days(tavola, days, () => {
+  days = [spoiled_tuesday(), monday(lines), Day { ..thursday(), sound: [] }]
+  with_plate(plate_of(days), () => {
     printed = run_command(command)
     expect printed.exit_code == 1 and printed.stdout == ""
     expect printed.stderr.lines().size == 3 and printed.stderr.starts_with("""
@@ -1198,12 +1100,12 @@ fn wrong_join(first_lines: Str, second_lines: Str) -> List<Day> {
   ]
 
   days.map(((label, grams, frequencies, lines)) => {
-    tap = synth.ring(tones(frequencies, [2, 3, 2]), 2400, 1920).map(x => x / 10.0)
-    Day { label, grams, recording: as_16_bit(silence(480) + tap), lines }
+    sound = struck(tones(frequencies, [2, 3, 2]), 1920, loudest: none, wait: 480)
+    Day(label, grams, sound.map(x => x / 10.0), lines)
   })
 }
 
-const toward_340 = tavola + "target 5: 340\n"
+const toward_340 = heading() + "target 5: 340\n"
 
 test "a break line undoes a wrong join, so that the right peak can be named" with scenarios {
   expected = """
@@ -1216,9 +1118,12 @@ test "a break line undoes a wrong join, so that the right peak can be named" wit
 
     """
 
-  with_days(toward_340, wrong_join("mode 5: 350\n", "break: 349\nmode 5: 322\n")[..2], () => {
-    expect run_command("modes p") == CommandResult { stdout: expected }
-  })
+  with_plate(
+    plate_of(wrong_join("mode 5: 350\n", "break: 349\nmode 5: 322\n")[..2], toward_340),
+    () => {
+      expect run_command("modes p") == CommandResult { stdout: expected }
+    },
+  )
 }
 
 test "a break is marked and begins a track, and one that has no join to remove does nothing"
@@ -1246,15 +1151,18 @@ test "a break is marked and begins a track, and one that has no join to remove d
 
     """
 
-  with_days(toward_340, wrong_join("mode 5: 350\nbreak: 170\n", "break: 349\nbreak: 322\n"), () => {
-    expect run_command("report p") == CommandResult { stdout: title + first + rest }
-    expect run_command("report p --last 2") == CommandResult { stdout: title + rest }
+  with_plate(
+    plate_of(wrong_join("mode 5: 350\nbreak: 170\n", "break: 349\nbreak: 322\n"), toward_340),
+    () => {
+      expect run_command("report p") == CommandResult { stdout: title + first + rest }
+      expect run_command("report p --last 2") == CommandResult { stdout: title + rest }
 
-    // The legend has one of each too.
-    svg = run_command("chart p").stdout
-    expect svg.count(`class="doubt"`) == 2 + 1 and svg.count(`class="track"`) == 4 + 1
-    expect run_command("chart p --last 2").stdout.count(`class="peak first"`) == 2 + 1
-  })
+      // The legend has one of each too.
+      svg = run_command("chart p").stdout
+      expect svg.count(`class="doubt"`) == 2 + 1 and svg.count(`class="track"`) == 4 + 1
+      expect run_command("chart p --last 2").stdout.count(`class="peak first"`) == 2 + 1
+    },
+  )
 }
 
 test "a break line that's far from every peak is refused" with scenarios {
@@ -1263,7 +1171,7 @@ test "a break line that's far from every peak is refused" with scenarios {
 }
 
 test "a break line outside the band is skipped" with scenarios {
-  with_days(tavola, wrong_join("", "break: 300\n"), () => {
+  with_plate(plate_of(wrong_join("", "break: 300\n")), () => {
     printed = run_command("report p --low 310")
     expect printed.exit_code == 0 and printed.stdout.count("  a  ") == 3
   })
