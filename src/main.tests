@@ -1,4 +1,4 @@
-// These tests run the real main on a simulated machine.
+// Runs the real main on a simulated machine. The tests that do so are in commands/, by subject.
 import random
 import server/scenarios { CommandResult, read_file, run_command, start_command, write_file }
 import ./plates {
@@ -9,7 +9,7 @@ import ./sounds { bounced, hum, mixed, silence, struck, waning_hum, with_hum }
 import ./synth { Mode, as_16_bit }
 
 // Runs `scene` on a machine whose folder p holds the plate.
-fn with_plate(plate: PlateFolder, scene: fn()) {
+pub fn with_plate(plate: PlateFolder, scene: fn()) {
   scenarios.run(main, autostart: false, () => {
     write_file("p/notebook.txt", plate.notebook)
     for (name, text) in plate.files { write_file("p/{name}", text) }
@@ -18,7 +18,7 @@ fn with_plate(plate: PlateFolder, scene: fn()) {
 }
 
 // `expected` is what follows the report's title.
-fn expect_report(plate: PlateFolder, expected: Str, options: Str = "") {
+pub fn expect_report(plate: PlateFolder, expected: Str, options: Str = "") {
   with_plate(plate, () => {
     expect run_command("report p {options}")
       == CommandResult { stdout: "Tavola (La3 = 442 Hz)\n\n{expected}" }
@@ -29,7 +29,7 @@ fn expect_report(plate: PlateFolder, expected: Str, options: Str = "") {
 }
 
 // `listed` is what comes before the refusal.
-fn expect_slip(days: [Day], message: Str, listed: Str = "") {
+pub fn expect_slip(days: [Day], message: Str, listed: Str = "") {
   with_plate(plate_of(days), () => {
     for command in ["report p", "modes p", "chart p", "chart p -o p.svg"] {
       expect run_command(command)
@@ -40,7 +40,7 @@ fn expect_slip(days: [Day], message: Str, listed: Str = "") {
   })
 }
 
-fn refusal(exit_code: Int, message: Str) -> CommandResult {
+pub fn refusal(exit_code: Int, message: Str) -> CommandResult {
   CommandResult { exit_code, stderr: "tapchart: {message}\n" }
 }
 
@@ -69,24 +69,6 @@ test "the report lists the peaks and the rejected taps, in the notebook's order"
   })
 }
 
-test "every recording in a folder is heard, at its session's own rate and full scale"
-    with scenarios {
-  with_plate(spring_plate(), () => {
-    for number in 1..=5 {
-      write_file("p/tutti/{number}.txt", spring_tap([221.0]) + spring_tap([221.0], 0.6))
-    }
-
-    settings = "weight: 1\nrate: 4096\nfull scale: 16384\n"
-    write_file("p/notebook.txt", "{spring_heading}session: a\n{settings}taps: tutti\ntaps: tre.txt")
-
-    printed = run_command("report p").stdout
-    expect printed.contains("5 of 11 taps") and printed.contains("442.0 Hz  La3 ")
-    for number in 1..=5 {
-      expect printed.contains("rejected tutti/{number}.txt, tap 2 at 0.2 s: clipped at full scale")
-    }
-  })
-}
-
 test "only the chosen band is searched" with scenarios {
   with_plate(spring_plate(), () => {
     upper = run_command("report p --low 300").stdout
@@ -95,165 +77,6 @@ test "only the chosen band is searched" with scenarios {
     expect run_command("report p --low 1000").exit_code == 2
     expect run_command("report p --high 1024")
       == refusal(1, "marzo: at a rate of 2048, --high has to be below 1024")
-  })
-}
-
-test "input that can't be read is named" with scenarios {
-  (session, message) = each(
-    ("weight: heavy", `notebook.txt, line 6: "weight" has to be a number, with no unit`),
-    ("weight: 1\ntaps: none.txt", "p/none.txt: no such file or folder"),
-    ("weight: 1\ntaps: ../x.txt", "../x.txt: has to be a plain path inside the plate's folder"),
-    ("weight: 1\ntaps: uno/a.wav", "uno/a.wav, line 1: expected one number"),
-    ("weight: 1\ntaps: foto", "foto: this folder has no .txt files"),
-  )
-
-  with_plate(spring_plate(), () => {
-    write_file("p/foto/a.jpg", "")
-    write_file("p/notebook.txt", "{spring_heading}session: a\n{session}")
-    expect run_command("report p") == refusal(1, message)
-    expect run_command("report q") == refusal(1, "q/notebook.txt: no such file or folder")
-  })
-}
-
-test "a recording that's named again beside its folder is refused" with scenarios {
-  with_plate(spring_plate(), () => {
-    write_file("p/colpi/1.txt", spring_tap([90.0, 170.0, 350.0]))
-    session = "session: lunedì\nweight: 72\ntaps: colpi\ntaps: ./colpi/1.txt"
-    write_file("p/notebook.txt", spring_heading + session)
-    expect run_command(each("report p", "chart p", "chart p -o p.svg"))
-      == refusal(1, "lunedì: colpi/1.txt is named twice")
-    expect read_file("p.svg") is none
-  })
-}
-
-// What a "taps" line may say, and the recordings that it names.
-const namings: List<(Text, List<Text>)> = [
-  ("colpi", ["colpi/1.txt", "colpi/2.txt"]),
-  ("./colpi/", ["colpi/1.txt", "colpi/2.txt"]),
-  ("colpi/1.txt", ["colpi/1.txt"]),
-  ("./colpi/2.txt", ["colpi/2.txt"]),
-  ("colpi/altri", ["colpi/altri/1.txt"]),
-  ("1.txt", ["1.txt"]),
-]
-
-test "each session counts each of its recordings once, or else is refused" with scenarios {
-  chosen = List.filled_by(each(2, 3), _ => namings[each(0..6)])
-  lines = chosen.map(naming => "taps: {naming.0}\n").join("")
-  files = chosen.flat_map(naming => naming.1)
-  repeats = List.filled_by(files.size, at => files[..at].has(files[at]))
-
-  // All hold the same samples, and the sessions share one.
-  sessions = "session: a\nweight: 2\ntaps: {files[0]}\nsession: b\nweight: 1\n{lines}"
-  plate = PlateFolder {
-    notebook: spring_heading + sessions,
-    files: Set.of(files).keys().map(file => (file, spring_tap([221.0]))),
-  }
-
-  with_plate(plate, () => {
-    printed = run_command("report p")
-    if repeats.find(true) is some(at) {
-      expect printed == refusal(1, "b: {files[at]} is named twice")
-    } else {
-      expect printed.stdout.contains("b: 1 g, {files.size} taps\n")
-    }
-  })
-}
-
-test "the chart is printed or saved, and rejected taps are listed beside it" with scenarios {
-  stderr = """
-    tapchart: rejected marzo: uno/a.txt, tap 2 at 0.5 s: clipped at full scale
-    tapchart: rejected maggio: tre.txt, tap 1 at 0.0 s: silent
-
-    """
-
-  with_plate(spring_plate(), () => {
-    printed = run_command("chart p")
-    expect printed.stdout.starts_with("<svg") and printed.stderr == stderr
-    write_file("p.svg", run_command("chart p --low 300").stdout)
-    expect run_command("chart p -o p.svg") == CommandResult { stderr }
-    expect read_file("p.svg") == printed.stdout
-    expect run_command("chart p -o missing/p.svg").exit_code == 3
-  })
-}
-
-test "a chart is never saved over the notebook or a recording" with scenarios {
-  path = each("p/notebook.txt", "p/due.txt", "p/tre.txt", "p/uno/a.wav", "p/short.txt", "p/a.html")
-  with_plate(spring_plate(), () => {
-    write_file("p/a.html", "<span>")
-    write_file("p/short.txt", "1\n")
-    before = read_file("./{path}")
-    expect before is not none
-    expect run_command("chart p -o {path}")
-      == refusal(3, "{path}: not replaced, since it isn't a chart")
-    expect read_file("./{path}") == before
-  })
-}
-
-fn expect_not_replaced(drawing: Str) {
-  write_file("forma.svg", drawing)
-  expect run_command("chart p -o forma.svg")
-    == refusal(3, "forma.svg: not replaced, since it isn't a chart")
-  expect read_file("forma.svg") == drawing
-}
-
-const outline = `<path d="M105 0C10 0 0 356 105 356" fill="none" stroke="black"/>`
-
-test "a chart is never saved over a drawing of the plate's outline" with scenarios {
-  drawing = """
-    <svg xmlns="http://www.w3.org/2000/svg" width="210" height="356" viewBox="0 0 210 356">
-    <title>Tavola</title>
-    {outline}
-    </svg>
-
-    """
-
-  with_plate(spring_plate(), () => expect_not_replaced(drawing))
-}
-
-test "a drawing is spared, even if it starts as a chart does or holds a whole one" with scenarios {
-  with_plate(spring_plate(), () => {
-    svg = run_command("chart p").stdout
-    lines = svg.lines()
-    paper = lines.find_where(line => line.starts_with("<rect")) else panic("a chart has paper")
-    for count in 0..=paper + 2 {
-      expect_not_replaced("{lines[..count].join("\n")}\n{outline}\n<text>Tavola</text>\n</svg>\n")
-    }
-
-    expect_not_replaced("<svg>\n{outline}\n{svg}<text>Tavola</text>\n</svg>\n")
-    expect_not_replaced("{lines[0]}\n{outline}\n{svg}<text>Tavola</text>\n</svg>\n")
-    expect_not_replaced(svg.replace("</svg>", "{outline}\n</svg>"))
-    expect_not_replaced("{svg}Da assottigliare ancora.\n")
-  })
-}
-
-test "the chart of any plate, in any band, is replaced" with scenarios {
-  title = each("Fondo", `<svg> & "è" </title>`).repeat(each(1, 2000))
-  session = "session: <svg>\nweight: 70\ntaps: {each("due.txt", "tre.txt")}"
-  band = each("", "--low 300 --high 400")
-  with_plate(spring_plate(), () => {
-    notebook = read_file("p/notebook.txt") else panic("the plate has a notebook")
-    write_file("p/notebook.txt", spring_heading.replace("Tavola", title) + session)
-    expect run_command("chart p -o vecchia.svg {band}").exit_code == 0
-
-    write_file("p/notebook.txt", notebook)
-    expect run_command("chart p -o vecchia.svg").exit_code == 0
-    expect read_file("vecchia.svg") == run_command("chart p").stdout
-  })
-}
-
-test "a chart is saved over an empty file that isn't a recording" with scenarios {
-  with_plate(spring_plate(), () => {
-    write_file("p/new.svg", "")
-    expect run_command("chart p -o p/new.svg").exit_code == 0
-    expect read_file("p/new.svg") == run_command("chart p").stdout
-  })
-}
-
-test "the demo isn't written over a real plate" with scenarios {
-  with_plate(spring_plate(), () => {
-    before = read_file("p/notebook.txt")
-    expect run_command("demo -o p") == refusal(3, "p: the folder isn't empty")
-    expect read_file("p/notebook.txt") == before
   })
 }
 
@@ -967,14 +790,6 @@ test "nothing changes if the plate has N sessions or fewer" with scenarios {
   count = each(4, 5)
   with_plate(plate_of(spoiled_week()), () => {
     expect run_command("{command} --last {count}") == run_command(command)
-  })
-}
-
-test "a chart is never saved over the empty recording of a session that's left out" with scenarios {
-  with_plate(plate_of([Day { ..monday(), sound: [] }, tuesday()]), () => {
-    expect run_command("chart p --last 1 -o p/1.txt")
-      == refusal(3, "p/1.txt: not replaced, since it isn't a chart")
-    expect read_file("p/1.txt") == ""
   })
 }
 
