@@ -1,6 +1,7 @@
 // The made-up plates that the commands are tried on. with_plate, in main.tests, writes one to disk.
 import math { pi }
-import ./sounds { struck }
+import random
+import ./sounds { silence, struck }
 import ./synth { Mode, as_16_bit }
 
 // A plate's notebook, and the name and text of each other file in its folder.
@@ -40,6 +41,12 @@ pub fn tones(frequencies: [F64], amplitudes: [Int], quality: F64 = 50.0) -> List
 // Tones that are equally strong, and fade together.
 pub fn even_tones(frequencies: [F64]) -> List<Mode> {
   frequencies.map(hertz => Mode { hertz, quality: 0.08 * pi * hertz })
+}
+
+// The taps one after another, with 0.3 s of waiting before them and a faint hiss.
+pub fn in_a_quiet_room(taps: [List<F64>]) -> List<F64> {
+  var rng = random.new(1)
+  synth.with_noise(silence(720) + taps.flat_map(tap => tap), 0.0001, edit rng)
 }
 
 // Half a second of a recording for the spring plate, which clips if the tones are loud enough.
