@@ -119,3 +119,14 @@ pub fn spoiled_week() -> List<Day> {
 pub fn even_day(label: Str, grams: Str, frequencies: [F64], lines: Str = "") -> Day {
   Day(label, grams, struck(even_tones(frequencies), 1920, wait: 240), lines)
 }
+
+// A tenth of a second of silence, and then `count` samples of up to three resonances.
+pub fn maple_tap(frequencies: [F64], count: Size = 1920, rate: Int = 2400) -> List<F64> {
+  struck(tones(frequencies, [10, 15, 12], 60.0), count, rate: rate, wait: rate / 10)
+}
+
+pub fn maple_monday() -> Day { Day("lunedì", "82", maple_tap([97.0, 186.0, 384.0])) }
+
+pub fn maple_tuesday(lines: Str) -> Day {
+  Day("martedì", "77,5", maple_tap([93.0, 178.0, 373.0]), lines)
+}

@@ -2,7 +2,10 @@
 import random
 import server/scenarios { CommandResult, run_command }
 import /src/main { expect_report, expect_slip, with_plate }
-import /src/plates { Day, PlateFolder, heading, plate_of, spring_heading, spring_tap, tones }
+import /src/plates {
+  Day, PlateFolder, heading, maple_monday, maple_tap, maple_tuesday, plate_of, spring_heading,
+  spring_tap, tones,
+}
 import /src/sounds { struck }
 
 test "a resonance that may have become either of two is reported as doubtful" with scenarios {
@@ -168,6 +171,37 @@ test "a break is marked and begins a track, and one that has no join to remove d
 test "a break line that's far from every peak is refused" with scenarios {
   days = wrong_join("mode 5: 350\n", "break: 300\n")[..2]
   expect_slip(days, `line 14: "break" has no peak within 3% of 300 Hz, and the nearest is 321.7 Hz`)
+}
+
+test "a break line that's halfway between two peaks is refused" with scenarios {
+  sound = struck(tones([350.0, 368.0], [1, 1], 150.0), 1920, wait: 240)
+  expect_slip(
+    [Day("lunedì", "82", sound, "break: 359,0\n")],
+    `line 9: "break" has two peaks equally near, at 349.8 Hz and 368.2 Hz`,
+  )
+}
+
+test "a close-up skips a break line below it, and keeps a session that has no peak in it"
+    with scenarios {
+  expected = """
+    lunedì: 82 g, 1 tap
+      a  384.1 Hz  Sol3 −43  0 dB
+
+    martedì: 77.5 g, 1 tap
+      a  373.1 Hz  Fa♯3 +7  0 dB  ends: not found again
+
+    giovedì: 74 g, 1 tap
+      no prominent peaks
+
+    """
+
+  days = [
+    maple_monday(),
+    maple_tuesday("break: 250\n"),
+    Day("giovedì", "74", maple_tap([90.0, 171.0])),
+  ]
+
+  expect_report(plate_of(days), expected, "--low 300 --high 560")
 }
 
 test "a break line outside the band is skipped" with scenarios {

@@ -2,8 +2,8 @@
 import server/scenarios { CommandResult, run_command }
 import /src/main { expect_slip, with_plate }
 import /src/plates {
-  heading, monday, plate_of, spoiled_tuesday, spoiled_week, spring_plate, thursday, tuesday,
-  weekday,
+  heading, maple_monday, maple_tuesday, monday, plate_of, spoiled_tuesday, spoiled_week,
+  spring_plate, thursday, tuesday, weekday,
 }
 
 test "the report calls named tracks by their modes, and the others by their usual letters"
@@ -165,6 +165,13 @@ test "a notebook may name no modes, and its rejected taps are still listed" with
       stdout: "Tavola (La3 = 442 Hz)\n\nno modes named\n",
       stderr: run_command("chart p").stderr,
     }
+  })
+}
+
+test "a break line names no mode" with scenarios {
+  with_plate(plate_of([maple_monday(), maple_tuesday("break: 373\n")]), () => {
+    expect run_command("modes p")
+      == CommandResult { stdout: "Tavola (La3 = 442 Hz)\n\nno modes named\n" }
   })
 }
 

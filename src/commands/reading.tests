@@ -1,7 +1,10 @@
 // Reading a plate's folder.
-import server/scenarios { read_file, run_command, write_file }
+import server/scenarios { CommandResult, read_file, run_command, write_file }
 import /src/main { refusal, with_plate }
-import /src/plates { PlateFolder, spring_heading, spring_plate, spring_tap }
+import /src/plates {
+  PlateFolder, maple_monday, maple_tap, plate_of, spring_heading, spring_plate, spring_tap,
+}
+import /src/synth { as_16_bit }
 
 test "every recording in a folder is heard, at its session's own rate and full scale"
     with scenarios {
@@ -18,6 +21,64 @@ test "every recording in a folder is heard, at its session's own rate and full s
     for number in 1..=5 {
       expect printed.contains("rejected tutti/{number}.txt, tap 2 at 0.2 s: clipped at full scale")
     }
+  })
+}
+
+test "a folder of recordings is compared with one from another recorder" with scenarios {
+  expected = """
+    Fondo (A4 = 415 Hz)
+
+    lunedì: 82 g, 2 taps
+      a   96.9 Hz  G♯2 −18   0 dB
+      b  186.0 Hz  G3 +11   −1 dB
+      c  384.1 Hz  G♯4 −34  −9 dB
+
+    martedì: 77.5 g, 1 tap
+      a   93.0 Hz  G2 +11    0 dB
+      b  178.0 Hz  F♯3 +35  −1 dB
+      c  373.1 Hz  G4 +16   −9 dB
+
+    """
+
+  notebook = """
+    # Fondo in acero
+    plate: Fondo
+    pitch: 415
+    notes: english
+    rate: 2400
+    full scale: 32768
+
+    session: lunedì
+    weight: 82
+    taps: colpi/
+
+    session: martedì
+    weight: 77,5
+    taps: 2.txt
+    rate: 3000
+    full scale: 1
+
+    """
+
+  first = as_16_bit(maple_monday().sound)
+  second = maple_tap([93.0, 178.0, 373.0], 2400, 3000).map(sample => "{sample.to_fixed(6)}\n")
+  files: List<(Text, Text)> = [
+    ("colpi/1.txt", first),
+    ("colpi/2.TXT", first),
+    ("colpi/._1.txt", "not samples\n"),
+    ("colpi/1.wav", "not samples\n"),
+    ("2.txt", "# secondo registratore\n" + second.join("").replace(".", ",")),
+  ]
+
+  with_plate(PlateFolder { notebook, files }, () => {
+    expect run_command("report p") == CommandResult { stdout: expected }
+  })
+}
+
+test "a band that the recordings can't hold isn't charted" with scenarios {
+  with_plate(plate_of([maple_monday()]), () => {
+    expect run_command("chart p --high 1200")
+      == refusal(1, "lunedì: at a rate of 2400, --high has to be below 1200")
   })
 }
 

@@ -3,8 +3,8 @@ import random
 import server/scenarios { CommandResult, read_file, run_command }
 import /src/main { expect_report, with_plate }
 import /src/plates {
-  Day, PlateFolder, in_a_quiet_room, monday, plate_of, spoiled_tuesday, spring_heading, thursday,
-  tones,
+  Day, PlateFolder, heading, in_a_quiet_room, maple_monday, maple_tap, monday, plate_of,
+  spoiled_tuesday, spring_heading, thursday, tones,
 }
 import /src/sounds { bounced, mixed, silence, struck, waning_hum }
 import /src/synth { Mode, as_16_bit }
@@ -39,6 +39,72 @@ test "gentle taps beside a loud one are counted and listed" with scenarios {
   modes = tones([90.0, 170.0, 350.0], [1, 2, 3])
   taps = [0.03, 0.0035, 1.8, 0.03].map(loudest => struck(modes, 2880, loudest))
   expect_report(plate_of([Day("lunedì", "72", in_a_quiet_room(taps))]), expected)
+}
+
+// The second session has a silent recording, and one that's too short.
+fn muffled_plate() -> PlateFolder {
+  sessions = """
+
+    session: lunedì
+    weight: 82
+    taps: 1.txt
+
+    session: martedì
+    weight: 78
+    taps: muto.txt
+    taps: breve.txt
+
+    session: giovedì
+    weight: 74
+    taps: 3.txt
+
+    """
+
+  PlateFolder {
+    notebook: heading() + sessions,
+    files: [
+      ("1.txt", as_16_bit(maple_monday().sound)),
+      ("muto.txt", as_16_bit(silence(480))),
+      ("breve.txt", as_16_bit(maple_tap([93.0, 178.0, 373.0], 144))),
+      ("3.txt", as_16_bit(maple_tap([90.0, 171.0, 364.0]))),
+    ],
+  }
+}
+
+test "silent and short taps are listed, even with --last, and every track breaks at them"
+    with scenarios {
+  earlier = """
+    lunedì: 82 g, 1 tap
+      a   96.9 Hz  Sol1 −27   0 dB  ends: not found again
+      b  186.0 Hz  Fa♯2 +2   −1 dB  ends: not found again
+      c  384.1 Hz  Sol3 −43  −9 dB  ends: not found again
+
+    martedì: 78 g, 0 of 2 taps
+      no clean taps
+      rejected muto.txt, tap 1 at 0.0 s: silent
+      rejected breve.txt, tap 1 at 0.1 s: shorter than 0.1 s
+
+    """
+
+  last = """
+    giovedì: 74 g, 1 tap
+      d   89.9 Hz  Fa1 +43    0 dB
+      e  171.0 Hz  Fa2 −44   −1 dB
+      f  364.0 Hz  Fa♯3 −36  −9 dB
+
+    """
+
+  stderr = """
+    tapchart: rejected martedì: muto.txt, tap 1 at 0.0 s: silent
+    tapchart: rejected martedì: breve.txt, tap 1 at 0.1 s: shorter than 0.1 s
+
+    """
+
+  title = "Tavola (La3 = 442 Hz)"
+  with_plate(muffled_plate(), () => {
+    expect run_command("report p") == CommandResult { stdout: "{title}\n\n{earlier}\n{last}" }
+    expect run_command("report p --last 1") == CommandResult { stdout: "{title}\n\n{last}", stderr }
+  })
 }
 
 // One session, which has its own rate and these recordings.

@@ -1,7 +1,7 @@
 // Saving a chart or the demo, and the files that are spared.
 import server/scenarios { CommandResult, read_file, run_command, write_file }
 import /src/main { refusal, with_plate }
-import /src/plates { Day, monday, plate_of, spring_heading, spring_plate, tuesday }
+import /src/plates { Day, maple_monday, monday, plate_of, spring_heading, spring_plate, tuesday }
 
 test "the chart is printed or saved, and rejected taps are listed beside it" with scenarios {
   stderr = """
@@ -102,7 +102,7 @@ test "a chart is saved over an empty file that isn't a recording" with scenarios
 }
 
 test "the demo isn't written over a real plate" with scenarios {
-  with_plate(spring_plate(), () => {
+  with_plate(each(spring_plate(), plate_of([maple_monday()])), () => {
     before = read_file("p/notebook.txt")
     expect run_command("demo -o p") == refusal(3, "p: the folder isn't empty")
     expect read_file("p/notebook.txt") == before
