@@ -1,6 +1,6 @@
 import html
 import random
-import ./notebook { ModeLine, ModeNumber }
+import ./notebook { ModeLine, ModeNumber, Target }
 import ./peaks { Peak }
 import ./plate { RejectedTap, Session }
 import ./screening { Rejection }
@@ -313,7 +313,8 @@ test "two modes differ in color, even if their numbers and their tracks are nine
 
 fn chart_toward(goals: [(ModeNumber, notes.Hertz)], sessions: [Session]) -> Text {
   tuning = Tuning { pitch: 440.0, naming: :italian }
-  draw(Plate("Tavola", tuning, band, copy sessions, mode_lines(goals)))
+  wanted = goals.map(((mode, hertz)) => Target { mode, hertz })
+  draw(Plate("Tavola", tuning, band, copy sessions, wanted))
 }
 
 test "each target in the band is a dashed line through every row, in its mode's color" {
@@ -364,7 +365,7 @@ test "targets' labels keep apart, between the last row and the keys, however cro
 
 fn chart_from(first: Size, sessions: [Session]) -> Text {
   tuning = Tuning { pitch: 440.0, naming: :italian }
-  draw(Plate("Tavola", tuning, band, copy sessions, mode_lines([(5, 350.0)])), first)
+  draw(Plate("Tavola", tuning, band, copy sessions, [Target { mode: 5, hertz: 350.0 }]), first)
 }
 
 test "nothing enters the top row from above, and only a new track begins there" {

@@ -1,6 +1,6 @@
 // Each numbered mode's way toward its target, as plain text.
 import unicode
-import ./notebook { ModeLine, ModeNumber }
+import ./notebook { ModeNumber, Target }
 import ./plate { Plate }
 import ./progress
 import ./report
@@ -31,7 +31,7 @@ fn session_row(plate: Plate, mode: ModeNumber, at: Size) -> List<Text> {
   row
 }
 
-fn target_line(plate: Plate, target: ModeLine) -> Text {
+fn target_line(plate: Plate, target: Target) -> Text {
   words = match progress.standing(plate, target) {
     :unknown => "unknown"
     :reached => "reached"

@@ -1,3 +1,4 @@
+import ./notebook { ModeLine }
 import ./notes { Hertz, Tuning }
 import ./peaks { Peak }
 import ./plate { Session }
@@ -18,7 +19,7 @@ fn session(grams: F64, named: [(ModeNumber, Hertz)]) -> Session {
   }
 }
 
-fn lines_of(sessions: [Session], targets: [ModeLine] = [], first: Size = 0) -> List<Text> {
+fn lines_of(sessions: [Session], targets: [Target] = [], first: Size = 0) -> List<Text> {
   text = write(
     Plate("Tavola", Tuning { pitch: 440.0, naming: :english }, band, copy sessions, targets),
     first,
@@ -74,7 +75,7 @@ fn verdict(grams: F64, hertz: Hertz, goal: Hertz) -> Text {
     session(80.0, [(5, 360.0)]),
     session(grams, [(5, hertz)]),
   ]
-  lines_of(sessions, [ModeLine { line: 1, mode: 5, hertz: goal }])[4].trim()
+  lines_of(sessions, [Target { mode: 5, hertz: goal }])[4].trim()
 }
 
 test verdict {
@@ -114,10 +115,7 @@ test "the last sessions' rows and the targets have the same words as in full" {
   ]
 
   for at, edit each_session in sessions { each_session.label = "{at}" }
-  targets = [
-    ModeLine { line: 1, mode: 1, hertz: 80.0 },
-    ModeLine { line: 2, mode: 5, hertz: 350.0 },
-  ]
+  targets = [Target { mode: 1, hertz: 80.0 }, Target { mode: 5, hertz: 350.0 }]
   first = each(0..5)
   in_full = lines_of(sessions, targets).map(line => line.words().list().join(" "))
   expect lines_of(sessions, targets, first).map(line => line.words().list().join(" "))

@@ -11,7 +11,10 @@ pub type ModeNumber = Int where 1 <= it <= 99
 // How to read the numbers in a recording. It can't hold a sample beyond `full_scale`.
 pub data Recorder { rate: Rate, full_scale: Positive }
 
-// A line such as "mode 5: 370" or "target 5: 350".
+// A line such as "target 5: 350".
+pub data Target { mode: ModeNumber, hertz: Hertz }
+
+// A line such as "mode 5: 370".
 pub data ModeLine { line: Int, mode: ModeNumber, hertz: Hertz }
 
 // A line that points to a peak, such as "mode 5: 370" or "break: 349".
@@ -27,22 +30,19 @@ pub data Entry {
   break_lines: List<Pointer> = [],
 }
 
-pub data Notebook {
-  title: Text,
-  tuning: Tuning,
-  entries: List<Entry>,
-  targets: List<ModeLine> = [],
-}
+pub data Notebook { title: Text, tuning: Tuning, entries: List<Entry>, targets: List<Target> = [] }
 
 pub data Mistake { line: Int, message: Text }
+
+fn mistake_in(line: Int, key: Str, problem: Str) -> Mistake {
+  Mistake { line, message: "\"{key}\" {problem}" }
+}
 
 pub fn ModeLine.pointer(self) -> Pointer {
   Pointer { line: @line, key: "mode {@mode}", hertz: @hertz }
 }
 
-pub fn Pointer.mistake(self, problem: Str) -> Mistake {
-  Mistake { line: @line, message: "\"{@key}\" {problem}" }
-}
+pub fn Pointer.mistake(self, problem: Str) -> Mistake { mistake_in(@line, @key, problem) }
 
 const plate_keys: List<Text> = ["plate", "pitch", "notes", "rate", "full scale", "target N"]
 
@@ -60,9 +60,7 @@ pub fn parse_number(text: Str) -> F64? {
   if text.has(',') { text.replace(",", ".").to_float() } else { text.to_float() }
 }
 
-fn Field.mistake(self, problem: Str) -> Mistake {
-  Mistake { line: @line, message: "\"{@key}\" {problem}" }
-}
+fn Field.mistake(self, problem: Str) -> Mistake { mistake_in(@line, @key, problem) }
 
 fn Field.positive(self) -> Positive {
   claim if succeeds { parse_number(@value) == F64(result) }
@@ -137,18 +135,27 @@ fn Section.add(edit self, field: Field, keys: [Text]) {
   @fields.push(field)
 }
 
-fn Section.mode_lines(self, kind: Str) -> List<ModeLine> {
-  var found = List<ModeLine>()
+// Returns the line, the mode and the frequency of each "mode N" or "target N" line.
+fn Section.numbered_lines(self, kind: Str) -> List<(Int, ModeNumber, Hertz)> {
+  var found = List<(Int, ModeNumber, Hertz)>()
   for field in @fields {
     if field.kind() != kind { continue }
     mode = number_in(field.key) else fail field.mistake("needs a whole number from 1 to 99")
 
     // Keys that are spelled differently, as "mode 5" and "mode 05" are, may still repeat a mode.
-    if found.any(earlier => earlier.mode == mode) { fail field.mistake("is given twice") }
-    found.push(ModeLine { line: field.line, mode, hertz: field.hertz() })
+    if found.any(((_, earlier, _)) => earlier == mode) { fail field.mistake("is given twice") }
+    found.push((field.line, mode, field.hertz()))
   }
 
   found
+}
+
+fn Section.targets(self) -> List<Target> {
+  @numbered_lines("target N").map(((_, mode, hertz)) => Target { mode, hertz })
+}
+
+fn Section.mode_lines(self) -> List<ModeLine> {
+  @numbered_lines("mode N").map(((line, mode, hertz)) => ModeLine { line, mode, hertz })
 }
 
 fn Section.break_lines(self) -> List<Pointer> {
@@ -244,7 +251,7 @@ fn read_entry(session: Section, usual: Recorder) -> Entry {
   grams = session.need("weight").positive()
   sources = session.fields.filter(field => field.key == "taps").map(field => field.value)
   if sources.is_empty() { fail session.lacks("taps") }
-  mode_lines = session.mode_lines("mode N")
+  mode_lines = session.mode_lines()
   break_lines = session.break_lines()
   Entry { label: session.need("session").value, grams, recorder, sources, mode_lines, break_lines }
 }
@@ -258,7 +265,7 @@ pub fn parse(text: Str) -> Notebook {
   naming = if plate.find("notes") is some(field) { field.naming() } else { Naming.italian }
   rate = plate.need("rate").rate()
   recorder = Recorder { rate, full_scale: plate.need("full scale").positive() }
-  targets = plate.mode_lines("target N")
+  targets = plate.targets()
   if sessions.is_empty() { fail plate.lacks("session") }
 
   var entries = List<Entry>()

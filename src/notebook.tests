@@ -88,8 +88,7 @@ test "targets belong to the plate, and mode lines to their own sessions" {
   targets = "target 5: 345,5\nTarget 99: 1000000\n"
   named = "{one_session}mode 5: 370\n MODE \t01 : 92.25\n"
   book = parse("{heading}{targets}{named}{one_session}{one_session}mode 5: 1")
-  expect book.targets
-    == [ModeLine { line: 5, mode: 5, hertz: 345.5 }, ModeLine { line: 6, mode: 99, hertz: 1e6 }]
+  expect book.targets == [Target { mode: 5, hertz: 345.5 }, Target { mode: 99, hertz: 1e6 }]
   expect book.entries.map(entry => entry.mode_lines) == [
     [ModeLine { line: 10, mode: 5, hertz: 370.0 }, ModeLine { line: 11, mode: 1, hertz: 92.25 }],
     [],

@@ -1,7 +1,7 @@
 // All that's known about a plate once its recordings have been heard.
 import ./matching { Snapshot }
 import ./modes { Name }
-import ./notebook { ModeLine, ModeNumber, Pointer }
+import ./notebook { ModeLine, ModeNumber, Pointer, Target }
 import ./notes { Tuning }
 import ./peaks { Peak }
 import ./pointing
@@ -28,7 +28,7 @@ pub type Plate {
   pub readonly band: Band,
   pub readonly sessions: List<Session>,
   pub readonly tracks: Tracks,
-  pub readonly targets: List<ModeLine>,
+  pub readonly targets: List<Target>,
   track_modes: Map<Int, ModeNumber>,
 }
   // The tracks were made from these sessions' own weights, peaks and break lines.
@@ -161,7 +161,7 @@ pub fn Plate.new(
   tuning: Tuning,
   band: Band,
   take sessions: List<Session>,
-  targets: [ModeLine] = [],
+  targets: [Target] = [],
 ) -> Plate {
   claim if succeeds { identical(result.sessions, old sessions) }
   claim if succeeds {
@@ -207,8 +207,8 @@ pub fn Plate.peak_of(self, mode: ModeNumber, session: Size) -> Peak? {
 
 // The modes that the notebook has a line for, in order, even if it names nothing.
 pub fn Plate.written_modes(self) -> List<ModeNumber> {
-  lines = @targets + @sessions.flat_map(session => session.mode_lines)
-  Set.of(lines.map(line => line.mode)).keys().sorted()
+  named = @sessions.flat_map(session => session.mode_lines.map(written => written.mode))
+  Set.of(@targets.map(target => target.mode) + named).keys().sorted()
 }
 
 // What a peak's track is called, such as "M5" or "d".

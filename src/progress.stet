@@ -1,5 +1,5 @@
 // The figures that the maker carves by. None is given unless all of its own readings are known.
-import ./notebook { ModeLine, ModeNumber }
+import ./notebook { ModeNumber, Target }
 import ./plate { Plate }
 
 // The hertz lost for each gram lost since the session just before, if the weight fell.
@@ -28,7 +28,7 @@ pub type Standing = unknown | reached | below(gap: F64) | above(gap: F64, grams_
 // Any smaller gap is printed as 0.0.
 const least_gap = 0.05
 
-pub fn standing(plate: Plate, target: ModeLine) -> Standing {
+pub fn standing(plate: Plate, target: Target) -> Standing {
   spec latest = plate.sessions.size - 1
   claim (result is :unknown) == (plate.peak_of(target.mode, latest) is none)
   claim if result is :above(_, grams) {

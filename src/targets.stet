@@ -3,7 +3,7 @@
 import markup
 import ./axis { Axis }
 import ./layout { letter_width, plot_top, px }
-import ./notebook { ModeLine }
+import ./notebook { Target }
 import ./palette { Palette }
 import ./placing { Area, Space }
 import ./shapes { label, text_at }
@@ -13,13 +13,13 @@ const lane_height = 16.0
 // A label keeps this far from its line, and from the next label.
 const padding = 5.0
 
-pub type Placed { target: ModeLine, x: F64, area: Area }
+pub type Placed { target: Target, x: F64, area: Area }
 
-fn words(target: ModeLine) -> Text { "M{target.mode} target {target.hertz.to_fixed(1)}" }
+fn words(target: Target) -> Text { "M{target.mode} target {target.hertz.to_fixed(1)}" }
 
 // Gives each target in the band the highest free place beside its line. Returns them, and the
 // height at which the labels end.
-pub fn place(targets: [ModeLine], axis: Axis, top: F64) -> (List<Placed>, F64) {
+pub fn place(targets: [Target], axis: Axis, top: F64) -> (List<Placed>, F64) {
   shown = targets.filter(target => axis.band.has(target.hertz))
   bounds = Area { left: axis.left, top, right: axis.right, bottom: F64.infinity() }
   var space = Space { bounds, taken: [] }, placed = List<Placed>(), bottom = top
