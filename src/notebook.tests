@@ -141,3 +141,7 @@ test "a bad or misplaced break is refused" {
   expect session_complaint("{one_session}break 5: 349").starts_with(`8: "break 5" isn't a key`)
   expect session_complaint("break: 349").starts_with(`5: "break" isn't a key of the plate`)
 }
+
+test "a session's bad mode line is told before its bad break line, even if it comes later" {
+  expect session_complaint("{one_session}break: 0\nmode 5: 0") == `9: "mode 5" has to be above 0`
+}

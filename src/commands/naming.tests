@@ -177,7 +177,7 @@ test "a break line names no mode" with scenarios {
 
 test "a mode line that's far from every peak is refused" with scenarios {
   expect_slip(
-    [monday(), tuesday("mode 5: 360\n")],
+    [monday(), tuesday(each("mode 5: 360\n", "Mode 05: 360\n"))],
     `line 13: "mode 5" has no peak within 3% of 360 Hz, and the nearest is 373.0 Hz`,
   )
 }
