@@ -1,6 +1,6 @@
 import html
 import random
-import ./notebook { ModeLine, ModeNumber, Target }
+import ./notebook { ModeNumber, Pointer, Target }
 import ./peaks { Peak }
 import ./plate { RejectedTap, Session }
 import ./screening { Rejection }
@@ -275,12 +275,9 @@ test "a peak's dot stands on its summit in the drawn spectrum" {
   expect points.contains(" {dot.number("cx")},{dot.number("cy")} ")
 }
 
-fn mode_lines(written: [(ModeNumber, notes.Hertz)]) -> List<ModeLine> {
-  written.map(((mode, hertz)) => ModeLine { line: 1, mode, hertz })
-}
-
 fn Session.naming(self, written: [(ModeNumber, notes.Hertz)]) -> Session {
-  Session { ..self, mode_lines: mode_lines(written) }
+  pointers = written.map(((mode, hertz)) => Pointer { line: 1, purpose: :names(mode), hertz })
+  Session { ..self, pointers }
 }
 
 // The color of each group that has a label or a tooltip which starts with these words.

@@ -173,8 +173,7 @@ fn read_session(folder: Path, entry: Entry, band: Band) -> Session {
   claim if succeeds {
     result.label == entry.label
       and identical(result.grams, entry.grams)
-      and identical(result.mode_lines, entry.mode_lines)
-      and identical(result.break_lines, entry.break_lines)
+      and identical(result.pointers, entry.pointers)
   }
 
   // Each of the session's recordings is screened, with the session's own rate and full scale.
@@ -221,8 +220,7 @@ fn read_session(folder: Path, entry: Entry, band: Band) -> Session {
     peaks: charted,
     uncharted,
     rejected,
-    mode_lines: entry.mode_lines,
-    break_lines: entry.break_lines,
+    pointers: entry.pointers,
   }
 }
 
@@ -230,8 +228,7 @@ spec fn follows(sessions: [Session], entries: [Entry]) -> Bool {
   sessions.size == entries.size and every at, entry in entries {
     sessions[at].label == entry.label
       and identical(sessions[at].grams, entry.grams)
-      and identical(sessions[at].mode_lines, entry.mode_lines)
-      and identical(sessions[at].break_lines, entry.break_lines)
+      and identical(sessions[at].pointers, entry.pointers)
   }
 }
 

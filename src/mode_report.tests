@@ -1,4 +1,4 @@
-import ./notebook { ModeLine }
+import ./notebook { Pointer }
 import ./notes { Hertz, Tuning }
 import ./peaks { Peak }
 import ./plate { Session }
@@ -15,7 +15,7 @@ fn session(grams: F64, named: [(ModeNumber, Hertz)]) -> Session {
     peaks: named.map(((_, hertz)) => Peak { hertz, level: 0.0 }),
     uncharted: [],
     rejected: [],
-    mode_lines: named.map(((mode, hertz)) => ModeLine { line: 1, mode, hertz }),
+    pointers: named.map(((mode, hertz)) => Pointer { line: 1, purpose: :names(mode), hertz }),
   }
 }
 

@@ -1,15 +1,14 @@
 // Gives the maker's mode numbers to whole tracks, unless they contradict each other.
-import ./notebook { Mistake, ModeLine, ModeNumber }
+import ./notebook { Mistake, ModeNumber, Pointer }
 import ./tracks { Tracks }
 
-// A mode line, and the track of the peak that it points to.
-pub data Name { written: ModeLine, track: Int }
+// A mode line, its mode, and the track of the peak that it points to.
+pub data Name { written: Pointer, mode: ModeNumber, track: Int }
 
 // The two would give one track two modes, or one mode two peaks in some session.
 pub spec fn clash(a: Name, b: Name, tracks: Tracks) -> Bool {
-  if a.track == b.track { return a.written.mode != b.written.mode }
-  a.written.mode == b.written.mode
-    and any row in tracks.numbers { row.has(a.track) and row.has(b.track) }
+  if a.track == b.track { return a.mode != b.mode }
+  a.mode == b.mode and any row in tracks.numbers { row.has(a.track) and row.has(b.track) }
 }
 
 // No session has two tracks of one mode.
@@ -25,7 +24,7 @@ pub spec fn keeps_apart(modes: Map<Int, ModeNumber>, tracks: Tracks) -> Bool {
 
 // Either kind of clash may come from a wrong join, and not from the line itself.
 fn Name.clashes(self, problem: Str) -> Mistake {
-  @written.pointer().mistake("{problem}; if a join is wrong, undo it with a \"break\" line")
+  @written.mistake("{problem}; if a join is wrong, undo it with a \"break\" line")
 }
 
 fn check_against(earlier: [Name], name: Name, tracks: Tracks) {
@@ -34,9 +33,7 @@ fn check_against(earlier: [Name], name: Name, tracks: Tracks) {
   // These are the tracks that share a session with this one.
   beside = Set.of(tracks.numbers.filter(row => row.has(name.track)).flat_map(row => row))
   for other in earlier {
-    if other.written.mode == name.written.mode
-        and other.track != name.track
-        and beside.has(other.track) {
+    if other.mode == name.mode and other.track != name.track and beside.has(other.track) {
       fail name.clashes(
         "would have two peaks in one session, since line {other.written.line} names another track"
       )
@@ -44,9 +41,9 @@ fn check_against(earlier: [Name], name: Name, tracks: Tracks) {
   }
 
   for other in earlier {
-    if other.track == name.track and other.written.mode != name.written.mode {
+    if other.track == name.track and other.mode != name.mode {
       fail name.clashes(
-        "would give one track two modes, since line {other.written.line} names it mode {other.written.mode}"
+        "would give one track two modes, since line {other.written.line} names it mode {other.mode}"
       )
     }
   }
@@ -58,7 +55,7 @@ pub fn assign(names: [Name], tracks: Tracks) -> Map<Int, ModeNumber> {
     every track: Int {
       every mode: ModeNumber {
         (result.get(track) == some(mode))
-          == any name in names { name.track == track and name.written.mode == mode }
+          == any name in names { name.track == track and name.mode == mode }
       }
     }
   }
@@ -70,9 +67,9 @@ pub fn assign(names: [Name], tracks: Tracks) -> Map<Int, ModeNumber> {
 
   var modes = Map<Int, ModeNumber>()
   for at, name in names {
-    if modes.get(name.track) == name.written.mode { continue }
+    if modes.get(name.track) == name.mode { continue }
     check_against(names[..at], name, tracks)
-    modes[name.track] = name.written.mode
+    modes[name.track] = name.mode
   }
 
   modes

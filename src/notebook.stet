@@ -14,20 +14,20 @@ pub data Recorder { rate: Rate, full_scale: Positive }
 // A line such as "target 5: 350".
 pub data Target { mode: ModeNumber, hertz: Hertz }
 
-// A line such as "mode 5: 370".
-pub data ModeLine { line: Int, mode: ModeNumber, hertz: Hertz }
+// A line that points to the peak nearest to `hertz`. "mode 5: 370" names that peak's track, and
+// "break: 349" breaks the peak off from the session before.
+pub data Pointer { line: Int, purpose: Purpose, hertz: Hertz }
 
-// A line that points to a peak, such as "mode 5: 370" or "break: 349".
-pub data Pointer { line: Int, key: Text, hertz: Hertz }
+pub type Purpose = names(ModeNumber) | breaks
 
 // One session. Each of `sources` is a recording, or a folder of them, inside the plate's folder.
+// `pointers` are in the order written.
 pub data Entry {
   label: Text,
   grams: Positive,
   recorder: Recorder,
   sources: List<Text>,
-  mode_lines: List<ModeLine> = [],
-  break_lines: List<Pointer> = [],
+  pointers: List<Pointer> = [],
 }
 
 pub data Notebook { title: Text, tuning: Tuning, entries: List<Entry>, targets: List<Target> = [] }
@@ -38,11 +38,16 @@ fn mistake_in(line: Int, key: Str, problem: Str) -> Mistake {
   Mistake { line, message: "\"{key}\" {problem}" }
 }
 
-pub fn ModeLine.pointer(self) -> Pointer {
-  Pointer { line: @line, key: "mode {@mode}", hertz: @hertz }
+pub fn Pointer.mode(self) -> ModeNumber? {
+  if @purpose is :names(mode) { mode } else { none }
 }
 
-pub fn Pointer.mistake(self, problem: Str) -> Mistake { mistake_in(@line, @key, problem) }
+pub fn Pointer.mistake(self, problem: Str) -> Mistake {
+  match @purpose {
+    :names(mode) => mistake_in(@line, "mode {mode}", problem)
+    :breaks => mistake_in(@line, "break", problem)
+  }
+}
 
 const plate_keys: List<Text> = ["plate", "pitch", "notes", "rate", "full scale", "target N"]
 
@@ -154,18 +159,17 @@ fn Section.targets(self) -> List<Target> {
   @numbered_lines("target N").map(((_, mode, hertz)) => Target { mode, hertz })
 }
 
-fn Section.mode_lines(self) -> List<ModeLine> {
-  @numbered_lines("mode N").map(((line, mode, hertz)) => ModeLine { line, mode, hertz })
-}
+// The mode lines are read first, so a mistake in one is told before any in a break line.
+fn Section.pointers(self) -> List<Pointer> {
+  var found = @numbered_lines("mode N")
+    .map(((line, mode, hertz)) => { Pointer { line, purpose: :names(mode), hertz } })
 
-fn Section.break_lines(self) -> List<Pointer> {
-  var found = List<Pointer>()
   for field in @fields {
     if field.key != "break" { continue }
-    found.push(Pointer { line: field.line, key: field.key, hertz: field.hertz() })
+    found.push(Pointer { line: field.line, purpose: :breaks, hertz: field.hertz() })
   }
 
-  found
+  found.sorted_by(pointer => pointer.line)
 }
 
 // Returns the plate's section, and then the sessions'.
@@ -251,9 +255,8 @@ fn read_entry(session: Section, usual: Recorder) -> Entry {
   grams = session.need("weight").positive()
   sources = session.fields.filter(field => field.key == "taps").map(field => field.value)
   if sources.is_empty() { fail session.lacks("taps") }
-  mode_lines = session.mode_lines()
-  break_lines = session.break_lines()
-  Entry { label: session.need("session").value, grams, recorder, sources, mode_lines, break_lines }
+  pointers = session.pointers()
+  Entry { label: session.need("session").value, grams, recorder, sources, pointers }
 }
 
 pub fn parse(text: Str) -> Notebook {

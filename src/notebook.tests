@@ -89,10 +89,13 @@ test "targets belong to the plate, and mode lines to their own sessions" {
   named = "{one_session}mode 5: 370\n MODE \t01 : 92.25\n"
   book = parse("{heading}{targets}{named}{one_session}{one_session}mode 5: 1")
   expect book.targets == [Target { mode: 5, hertz: 345.5 }, Target { mode: 99, hertz: 1e6 }]
-  expect book.entries.map(entry => entry.mode_lines) == [
-    [ModeLine { line: 10, mode: 5, hertz: 370.0 }, ModeLine { line: 11, mode: 1, hertz: 92.25 }],
+  expect book.entries.map(entry => entry.pointers) == [
+    [
+      Pointer { line: 10, purpose: :names(5), hertz: 370.0 },
+      Pointer { line: 11, purpose: :names(1), hertz: 92.25 },
+    ],
     [],
-    [ModeLine { line: 18, mode: 5, hertz: 1.0 }],
+    [Pointer { line: 18, purpose: :names(5), hertz: 1.0 }],
   ]
 }
 
@@ -125,8 +128,9 @@ test "a misplaced mode or target is refused" {
 
 test "a session may have any number of break lines" {
   book = parse("{heading}{one_session}break: 349\n Break : 170,5\nbreak: 349\n{one_session}")
-  expect book.entries.map(entry => entry.break_lines.map(found => (found.line, F64(found.hertz))))
+  expect book.entries.map(entry => entry.pointers.map(found => (found.line, F64(found.hertz))))
     == [[(8, 349.0), (9, 170.5), (10, 349.0)], []]
+  expect book.entries[0].pointers.all(found => found.purpose is :breaks)
 }
 
 test "a bad or misplaced break is refused" {

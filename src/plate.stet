@@ -1,7 +1,7 @@
 // All that's known about a plate once its recordings have been heard.
 import ./matching { Snapshot }
 import ./modes { Name }
-import ./notebook { ModeLine, ModeNumber, Pointer, Target }
+import ./notebook { ModeNumber, Pointer, Target }
 import ./notes { Tuning }
 import ./peaks { Peak }
 import ./pointing
@@ -18,8 +18,7 @@ pub data Session {
   peaks: List<Peak>,
   uncharted: List<Peak>,  // the peaks around the band
   rejected: List<RejectedTap>,
-  mode_lines: List<ModeLine> = [],
-  break_lines: List<Pointer> = [],
+  pointers: List<Pointer> = [],
 }
 
 pub type Plate {
@@ -44,25 +43,30 @@ pub type Plate {
 
   claim modes.keeps_apart(@track_modes, @tracks)
 
+// A line is compared with all of these, though it can only name or break a charted one.
+spec fn all_peaks(session: Session) -> [Peak] { session.peaks + session.uncharted }
+
 // `numbers` has the track of each of the session's peaks.
-spec fn points_to(written: ModeLine, session: Session, numbers: [Int], track: Int) -> Bool {
+spec fn points_to(written: Pointer, session: Session, numbers: [Int], track: Int) -> Bool {
   any peak in 0..session.peaks.size {
     numbers.get(peak) == some(track)
-      and pointing.is_nearest(written.hertz, session.peaks + session.uncharted, peak)
+      and pointing.is_nearest(written.hertz, all_peaks(session), peak)
   }
 }
 
 pub spec fn is_named(sessions: [Session], followed: Tracks, track: Int, mode: Int) -> Bool {
   any at, session in sessions {
-    any written in session.mode_lines {
-      written.mode == mode and points_to(written, session, followed.numbers[at], track)
+    any written in session.pointers {
+      written.purpose is :names(given)
+        and given == mode
+        and points_to(written, session, followed.numbers[at], track)
     }
   }
 }
 
 spec fn is_broken(session: Session, peak: Int) -> Bool {
-  any written in session.break_lines {
-    pointing.is_nearest(written.hertz, session.peaks + session.uncharted, peak)
+  any written in session.pointers {
+    written.purpose is :breaks and pointing.is_nearest(written.hertz, all_peaks(session), peak)
   }
 }
 
@@ -82,7 +86,8 @@ spec fn is_snapshot_of(snapshot: Snapshot, session: Session) -> Bool {
 fn Session.broken_peaks(self) -> List<Int> {
   claim every at in 0..@peaks.size { result.has(at) == is_broken(self, at) }
 
-  @break_lines.filter_map(written => pointing.named_peak(written.hertz, @peaks, @uncharted))
+  breaks = @pointers.filter(written => written.purpose is :breaks)
+  breaks.filter_map(written => pointing.charted_peak(written.hertz, @peaks, @uncharted))
 }
 
 fn Session.snapshot(self) -> Snapshot {
@@ -97,12 +102,7 @@ fn Session.snapshot(self) -> Snapshot {
 // Some line in the band has no single nearest peak within 3%.
 spec fn has_stray_line(sessions: [Session], band: Band) -> Bool {
   any session in sessions {
-    any written in session.mode_lines {
-      pointing.is_stray(written.hertz, session.peaks + session.uncharted, band)
-    }
-      or any written in session.break_lines {
-        pointing.is_stray(written.hertz, session.peaks + session.uncharted, band)
-      }
+    any written in session.pointers { pointing.is_stray(written.hertz, all_peaks(session), band) }
   }
 }
 
@@ -110,8 +110,8 @@ spec fn has_stray_line(sessions: [Session], band: Band) -> Bool {
 spec fn has_clash(sessions: [Session], followed: Tracks) -> Bool {
   any a: Name {
     any b: Name {
-      is_named(sessions, followed, a.track, a.written.mode)
-        and is_named(sessions, followed, b.track, b.written.mode)
+      is_named(sessions, followed, a.track, a.mode)
+        and is_named(sessions, followed, b.track, b.mode)
         and modes.clash(a, b, followed)
     }
   }
@@ -125,21 +125,22 @@ fn check_lines(sessions: [Session], band: Band) {
   claim fails == has_stray_line(sessions, band)
 
   for session in sessions {
-    peaks = session.peaks + session.uncharted
-    lines = session.mode_lines.map(written => written.pointer()) + session.break_lines
-    for written in lines.sorted_by(each => each.line) { pointing.check(written, peaks, band) }
+    for written in session.pointers {
+      pointing.check(written, session.peaks, session.uncharted, band)
+    }
   }
 }
 
 fn names_in(sessions: [Session], followed: Tracks) -> List<Name> {
   proved require followed.numbers.size == sessions.size
 
-  claim every name in result { is_named(sessions, followed, name.track, name.written.mode) }
+  claim every name in result { is_named(sessions, followed, name.track, name.mode) }
   claim every at, session in sessions {
-    every written in session.mode_lines {
+    every written in session.pointers {
       every track: Int {
-        if points_to(written, session, followed.numbers[at], track) {
-          any name in result { name.track == track and name.written.mode == written.mode }
+        if written.purpose is :names(mode)
+            and points_to(written, session, followed.numbers[at], track) {
+          any name in result { name.track == track and name.mode == mode }
         }
       }
     }
@@ -147,9 +148,10 @@ fn names_in(sessions: [Session], followed: Tracks) -> List<Name> {
 
   var names = List<Name>()
   for at, session in sessions {
-    for written in session.mode_lines {
-      peak = pointing.named_peak(written.hertz, session.peaks, session.uncharted) else continue
-      names.push(Name { written, track: followed.numbers[at][peak] })
+    for written in session.pointers {
+      :names(mode) = written.purpose else continue
+      peak = pointing.charted_peak(written.hertz, session.peaks, session.uncharted) else continue
+      names.push(Name { written, mode, track: followed.numbers[at][peak] })
     }
   }
 
@@ -207,7 +209,7 @@ pub fn Plate.peak_of(self, mode: ModeNumber, session: Size) -> Peak? {
 
 // The modes that the notebook has a line for, in order, even if it names nothing.
 pub fn Plate.written_modes(self) -> List<ModeNumber> {
-  named = @sessions.flat_map(session => session.mode_lines.map(written => written.mode))
+  named = @sessions.flat_map(session => session.pointers.filter_map(written => written.mode()))
   Set.of(@targets.map(target => target.mode) + named).keys().sorted()
 }
 

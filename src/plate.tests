@@ -12,12 +12,12 @@ fn drawn_sessions(edit rng: random.Rng) -> List<Session> {
     for edit hertz in resonances { hertz -= rng.below(7) }
     heard = Set.of(resonances.filter(_ => rng.below(5) > 0)).keys().sorted()
     peaks = heard.map(hertz => Peak { hertz: F64(hertz), level: 0.0 })
-    var mode_lines = List<ModeLine>()
+    var pointers = List<Pointer>()
     for mode in 1..=3 {
       if rng.below(3) > 0 { continue }
       line += 1
       hertz = (rng.choice(heard) else 350) + rng.between(-10, 10)
-      mode_lines.push(ModeLine { line, mode, hertz: Hertz(F64(hertz)) })
+      pointers.push(Pointer { line, purpose: :names(mode), hertz: Hertz(F64(hertz)) })
     }
 
     sessions.push(Session {
@@ -27,7 +27,7 @@ fn drawn_sessions(edit rng: random.Rng) -> List<Session> {
       peaks: peaks.filter(peak => band.has(peak.hertz)),
       uncharted: peaks.filter(peak => not band.has(peak.hertz)),
       rejected: [],
-      mode_lines,
+      pointers,
     })
   }
 
@@ -57,8 +57,8 @@ fn plain_marks(followed: Tracks, named: Mark) -> List<Mark> {
 fn plain_naming(sessions: [Session], followed: Tracks) -> (List<Mark>, List<(Int, Text)>) {
   var marks = List<Mark>(), slips = List<(Int, Text)>()
   for at, session in sessions {
-    for written in session.mode_lines {
-      ModeLine { line, mode, hertz } = written
+    for written in session.pointers {
+      Pointer { line, purpose: :names(mode), hertz } = written else continue
       gaps = (session.peaks + session.uncharted).map(peak => (peak.hertz - hertz).abs())
       best = gaps.filter(gap => 100.0 * gap <= 3.0 * hertz and gaps.all(other => gap <= other))
       if best.size != 1 {
@@ -128,8 +128,7 @@ test "a break line finds its peak as a mode line would, and removes just that pe
     // Each mode line becomes a break line.
     sessions = drawn.map(session => Session {
       ..session,
-      mode_lines: [],
-      break_lines: session.mode_lines.map(written => Pointer { ..written.pointer(), key: "break" }),
+      pointers: session.pointers.map(written => Pointer { ..written, purpose: :breaks }),
     })
 
     made = Plate("Tavola", tuning, band, sessions) catch slip {
@@ -142,7 +141,7 @@ test "a break line finds its peak as a mode line would, and removes just that pe
 
     var expected = joins_of(whole)
     for at, session in sessions {
-      for written in session.break_lines {
+      for written in session.pointers {
         gaps = (session.peaks + session.uncharted).map(peak => (peak.hertz - written.hertz).abs())
         peak = gaps.find_min_by(gap => gap) else continue
         is_single = gaps.count(gap => gap == gaps[peak]) == 1

@@ -1,4 +1,4 @@
-// Finds the peak that a line such as "mode 5: 370" points to.
+// Finds the peak that a line such as "mode 5: 370" or "break: 349" points to.
 import ./notebook { Pointer }
 import ./notes { Hertz }
 import ./peaks { Peak }
@@ -52,7 +52,7 @@ fn search(hertz: Hertz, peaks: [Peak]) -> Search {
 }
 
 // Returns the position of the charted peak that a line with this frequency points to, if any.
-pub fn named_peak(hertz: Hertz, charted: [Peak], uncharted: [Peak]) -> Int? {
+pub fn charted_peak(hertz: Hertz, charted: [Peak], uncharted: [Peak]) -> Int? {
   claim every index: Int {
     (result == some(index))
       == (index < charted.size and is_nearest(hertz, charted + uncharted, index))
@@ -62,9 +62,10 @@ pub fn named_peak(hertz: Hertz, charted: [Peak], uncharted: [Peak]) -> Int? {
 }
 
 // A line in the band that finds no single peak is a mistake.
-pub fn check(line: Pointer, peaks: [Peak], band: Band) {
-  claim fails == is_stray(line.hertz, peaks, band)
+pub fn check(line: Pointer, charted: [Peak], uncharted: [Peak], band: Band) {
+  claim fails == is_stray(line.hertz, charted + uncharted, band)
 
+  peaks = charted + uncharted
   problem = match search(line.hertz, peaks) {
     :found(_) => return
     :tied(a, b) =>

@@ -4,13 +4,13 @@ fn peaks_at(frequencies: [F64]) -> List<Peak> {
 
 // The frequency that's named, or else what's wrong.
 fn outcome(hertz: F64, charted: [F64], uncharted: [F64], band: Band) -> Text {
-  line = Pointer { line: 7, key: "mode 5", hertz: Hertz(hertz) }
-  check(line, peaks_at(charted + uncharted), band) catch mistake {
+  line = Pointer { line: 7, purpose: :names(5), hertz: Hertz(hertz) }
+  check(line, peaks_at(charted), peaks_at(uncharted), band) catch mistake {
     expect mistake.line == 7
     return mistake.message.trim_prefix(`"mode 5" has `)
   }
 
-  named = named_peak(line.hertz, peaks_at(charted), peaks_at(uncharted))
+  named = charted_peak(line.hertz, peaks_at(charted), peaks_at(uncharted))
   if named is some(at) { "{charted[at]}" } else { "nothing" }
 }
 
