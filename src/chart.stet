@@ -94,15 +94,15 @@ fn draw_spectrum(sound: Spectrum, plot: Plot, row: Int) -> Html {
 
 // Such as "89.2 g (−8.8)".
 fn weight_text(plate: Plate, row: Size) -> Text {
-  grams = plate.sessions[row].grams
+  grams = plate.sessions[row].entry.grams
   if row == 0 { return "{grams} g" }
-  change = (grams - plate.sessions[row - 1].grams).round_to(3)
+  change = (grams - plate.sessions[row - 1].entry.grams).round_to(3)
   "{grams} g ({if change < 0.0 { "−" } else { "+" }}{change.abs()})"
 }
 
 fn draw_session_label(plate: Plate, plot: Plot, row: Size) -> Html {
   session = plate.sessions[row]
-  var names = wrapped(session.label, label_columns)
+  var names = wrapped(session.entry.label, label_columns)
   if names.size > 3 { names = names[..2] + [names[2..].join(" ")] }
 
   var svg: Html = "", y = plot.floor_y(row) - 12.0 - line_height * F64(names.size + 1)

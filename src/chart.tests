@@ -1,8 +1,8 @@
 import html
 import random
-import ./notebook { ModeNumber, Pointer, Target }
+import ./notebook { ModeNumber, Target }
 import ./peaks { Peak }
-import ./plate { RejectedTap, Session }
+import ./plate { RejectedTap, Session, entry_of, mode_lines }
 import ./screening { Rejection }
 import ./spectrum { Band }
 
@@ -12,8 +12,7 @@ const band = Band { low: 100.0, high: 800.0 }
 fn session(label: Str, grams: F64, frequencies: [F64]) -> Session {
   levels = List.filled(band.point_count(), -20.0)
   Session {
-    label,
-    grams,
+    entry: entry_of(label, grams),
     sound: Spectrum { band, tap_count: 2, levels, noise: levels, tap_noises: [levels, levels] },
     peaks: frequencies.map(hertz => Peak { hertz, level: 0.0 }),
     uncharted: [],
@@ -187,7 +186,7 @@ fn plain_cents(value: F64) -> F64 { (1200.0 * value.ln() / 2.0.ln()).round() }
 // How far a pair is from the move that the weights allow, straight from NOTES.md.
 fn plain_miss(before: Session, from: Peak, after: Session, to: Peak) -> F64 {
   moved = plain_cents(to.hertz) - plain_cents(from.hertz)
-  thinned = plain_cents(after.grams) - plain_cents(before.grams)
+  thinned = plain_cents(after.entry.grams) - plain_cents(before.entry.grams)
   (moved - moved.clamp(min(thinned, 0.0), max(thinned, 0.0))).abs()
 }
 
@@ -228,13 +227,13 @@ test "a chart has its rows in order, and every rejected tap on the page, however
   sessions = drawn_sessions(each(0..100))
   svg = chart_of(sessions)
   rows = marks(svg, "session").sorted_by(name => name.number("y"))
-  expect rows.map(name => name.words) == sessions.map(drawn => drawn.label)
+  expect rows.map(name => name.words) == sessions.map(drawn => drawn.entry.label)
 
   var expected = List<Text>()
   for drawn in sessions {
     for at, tap in drawn.rejected {
       expected.push(
-        "{drawn.label}: {tap.file}, tap {at + 1} at {at + 1}.0 s: clipped at full scale"
+        "{drawn.entry.label}: {tap.file}, tap {at + 1} at {at + 1}.0 s: clipped at full scale"
       )
     }
   }
@@ -276,8 +275,7 @@ test "a peak's dot stands on its summit in the drawn spectrum" {
 }
 
 fn Session.naming(self, written: [(ModeNumber, notes.Hertz)]) -> Session {
-  pointers = written.map(((mode, hertz)) => Pointer { line: 1, purpose: :names(mode), hertz })
-  Session { ..self, pointers }
+  Session { ..self, entry: entry_of(@entry.label, @entry.grams, mode_lines(written)) }
 }
 
 // The color of each group that has a label or a tooltip which starts with these words.
@@ -385,8 +383,10 @@ test "a chart lists the rejected taps of its own rows, and doesn't deny the othe
   rejection = Rejection { number: 1, seconds: 0.0, reason: :silent }
   clean = session("aprile", 70.0, [])
   spoiled = Session { ..clean, rejected: [RejectedTap { file: "a.txt", rejection }] }
-  expect words_of(chart_from(1, [Session { ..spoiled, label: "marzo" }, spoiled]), "rejected")
-    == ["2 of 3 taps", "aprile: a.txt, tap 1 at 0.0 s: silent"]
+  expect words_of(
+    chart_from(1, [Session { ..spoiled, entry: entry_of("marzo", 70.0) }, spoiled]),
+    "rejected",
+  ) == ["2 of 3 taps", "aprile: a.txt, tap 1 at 0.0 s: silent"]
   expect words_of(chart_from(1, [spoiled, clean]), "quiet").last()
     == "No taps were rejected in the sessions shown."
   expect words_of(chart_from(1, [clean, clean]), "quiet").last() == "No taps were rejected."

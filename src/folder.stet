@@ -170,11 +170,7 @@ fn Heard.read(edit self, folder: Path, files: [Text], recorder: Recorder) {
 }
 
 fn read_session(folder: Path, entry: Entry, band: Band) -> Session {
-  claim if succeeds {
-    result.label == entry.label
-      and identical(result.grams, entry.grams)
-      and identical(result.pointers, entry.pointers)
-  }
+  claim if succeeds { identical(result.entry, entry) }
 
   // Each of the session's recordings is screened, with the session's own rate and full scale.
   claim if succeeds {
@@ -213,23 +209,12 @@ fn read_session(folder: Path, entry: Entry, band: Band) -> Session {
   Heard { average, rejected } = take heard
   sound = average.spectrum()
   peaks.Found { charted, uncharted } = peaks.find(average)
-  Session {
-    label: entry.label,
-    grams: entry.grams,
-    sound,
-    peaks: charted,
-    uncharted,
-    rejected,
-    pointers: entry.pointers,
-  }
+  Session { entry, sound, peaks: charted, uncharted, rejected }
 }
 
 spec fn follows(sessions: [Session], entries: [Entry]) -> Bool {
-  sessions.size == entries.size and every at, entry in entries {
-    sessions[at].label == entry.label
-      and identical(sessions[at].grams, entry.grams)
-      and identical(sessions[at].pointers, entry.pointers)
-  }
+  sessions.size == entries.size
+    and every at, entry in entries { identical(sessions[at].entry, entry) }
 }
 
 spec fn hold_every_rejection(sessions: [Session]) -> Bool {

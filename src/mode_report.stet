@@ -19,7 +19,7 @@ fn session_row(plate: Plate, mode: ModeNumber, at: Size) -> List<Text> {
   }
 
   session = plate.sessions[at]
-  var row: List<Text> = ["", session.label, "{session.grams} g"]
+  var row: List<Text> = ["", session.entry.label, "{session.entry.grams} g"]
   if plate.peak_of(mode, at) is some(peak) {
     row.push(peak.hertz_text())
     row.push(plate.tuning.describe(peak.hertz))
@@ -60,7 +60,7 @@ fn balance_section(plate: Plate, first: Size) -> Text {
     session = plate.sessions[at]
     balance = progress.balance(plate, at) else continue
     ratio = balance.ratio.to_fixed(2)
-    rows.push(["", session.label, "ratio", ratio, "stiffness", balance.stiffness.to_fixed(2)])
+    rows.push(["", session.entry.label, "ratio", ratio, "stiffness", balance.stiffness.to_fixed(2)])
   }
 
   if rows.is_empty() { return "" }

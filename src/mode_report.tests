@@ -1,21 +1,18 @@
-import ./notebook { Pointer }
 import ./notes { Hertz, Tuning }
 import ./peaks { Peak }
-import ./plate { Session }
+import ./plate { Session, entry_of, mode_lines }
 import ./spectrum { Band, Spectrum }
 
 const band = Band { low: 60.0, high: 1000.0 }
 
 // A session whose peaks are all named, each as its mode and its frequency.
-fn session(grams: F64, named: [(ModeNumber, Hertz)]) -> Session {
+fn session(grams: F64, named: [(ModeNumber, Hertz)], label: Str = "a") -> Session {
   Session {
-    label: "a",
-    grams,
+    entry: entry_of(label, grams, mode_lines(named)),
     sound: Spectrum { band, tap_count: 1, levels: [], noise: [], tap_noises: [] },
     peaks: named.map(((_, hertz)) => Peak { hertz, level: 0.0 }),
     uncharted: [],
     rejected: [],
-    pointers: named.map(((mode, hertz)) => Pointer { line: 1, purpose: :names(mode), hertz }),
   }
 }
 
@@ -64,7 +61,7 @@ test "modes are in numerical order" {
 }
 
 test "a session's name can't control the terminal" {
-  lines = lines_of([Session { ..session(80.0, [(2, 220.0), (5, 440.0)]), label: "\u{1b}[2J" }])
+  lines = lines_of([session(80.0, [(2, 220.0), (5, 440.0)], "\u{1b}[2J")])
   expect not lines.join("").contains("\u{1b}")
 }
 
@@ -114,7 +111,7 @@ test "the last sessions' rows and the targets have the same words as in full" {
     session(75.0, [(2, 165.0), (5, 360.0)]),
   ]
 
-  for at, edit each_session in sessions { each_session.label = "{at}" }
+  for at, edit each_session in sessions { each_session.entry.label = "{at}" }
   targets = [Target { mode: 1, hertz: 80.0 }, Target { mode: 5, hertz: 350.0 }]
   first = each(0..5)
   in_full = lines_of(sessions, targets).map(line => line.words().list().join(" "))

@@ -1,7 +1,7 @@
 // All that's known about a plate once its recordings have been heard.
 import ./matching { Snapshot }
 import ./modes { Name }
-import ./notebook { ModeNumber, Pointer, Target }
+import ./notebook { Entry, ModeNumber, Pointer, Target }
 import ./notes { Tuning }
 import ./peaks { Peak }
 import ./pointing
@@ -11,14 +11,13 @@ import ./tracks { Tracks }
 
 pub data RejectedTap { file: Text, rejection: Rejection }
 
+// What the notebook says of a session, and what was heard in its recordings.
 pub data Session {
-  label: Text,
-  grams: F64,
+  entry: Entry,
   sound: Spectrum,
   peaks: List<Peak>,
   uncharted: List<Peak>,  // the peaks around the band
   rejected: List<RejectedTap>,
-  pointers: List<Pointer> = [],
 }
 
 pub type Plate {
@@ -56,7 +55,7 @@ spec fn points_to(written: Pointer, session: Session, numbers: [Int], track: Int
 
 pub spec fn is_named(sessions: [Session], followed: Tracks, track: Int, mode: Int) -> Bool {
   any at, session in sessions {
-    any written in session.pointers {
+    any written in session.entry.pointers {
       written.purpose is :names(given)
         and given == mode
         and points_to(written, session, followed.numbers[at], track)
@@ -65,13 +64,13 @@ pub spec fn is_named(sessions: [Session], followed: Tracks, track: Int, mode: In
 }
 
 spec fn is_broken(session: Session, peak: Int) -> Bool {
-  any written in session.pointers {
+  any written in session.entry.pointers {
     written.purpose is :breaks and pointing.is_nearest(written.hertz, all_peaks(session), peak)
   }
 }
 
 spec fn is_snapshot_of(snapshot: Snapshot, session: Session) -> Bool {
-  snapshot.weight == notes.cents_between(1.0, session.grams)
+  snapshot.weight == notes.cents_between(1.0, session.entry.grams)
     and snapshot.pitches.size == session.peaks.size
     and every at, peak in session.peaks {
       snapshot.pitches[at] == notes.cents_between(1.0, peak.hertz)
@@ -86,13 +85,13 @@ spec fn is_snapshot_of(snapshot: Snapshot, session: Session) -> Bool {
 fn Session.broken_peaks(self) -> List<Int> {
   claim every at in 0..@peaks.size { result.has(at) == is_broken(self, at) }
 
-  breaks = @pointers.filter(written => written.purpose is :breaks)
+  breaks = @entry.pointers.filter(written => written.purpose is :breaks)
   breaks.filter_map(written => pointing.charted_peak(written.hertz, @peaks, @uncharted))
 }
 
 fn Session.snapshot(self) -> Snapshot {
   Snapshot {
-    weight: notes.cents_between(1.0, @grams),
+    weight: notes.cents_between(1.0, @entry.grams),
     pitches: @peaks.map(peak => notes.cents_between(1.0, peak.hertz)),
     uncharted: @uncharted.map(peak => notes.cents_between(1.0, peak.hertz)),
     broken: @broken_peaks(),
@@ -102,7 +101,9 @@ fn Session.snapshot(self) -> Snapshot {
 // Some line in the band has no single nearest peak within 3%.
 spec fn has_stray_line(sessions: [Session], band: Band) -> Bool {
   any session in sessions {
-    any written in session.pointers { pointing.is_stray(written.hertz, all_peaks(session), band) }
+    any written in session.entry.pointers {
+      pointing.is_stray(written.hertz, all_peaks(session), band)
+    }
   }
 }
 
@@ -125,7 +126,7 @@ fn check_lines(sessions: [Session], band: Band) {
   claim fails == has_stray_line(sessions, band)
 
   for session in sessions {
-    for written in session.pointers {
+    for written in session.entry.pointers {
       pointing.check(written, session.peaks, session.uncharted, band)
     }
   }
@@ -136,7 +137,7 @@ fn names_in(sessions: [Session], followed: Tracks) -> List<Name> {
 
   claim every name in result { is_named(sessions, followed, name.track, name.mode) }
   claim every at, session in sessions {
-    every written in session.pointers {
+    every written in session.entry.pointers {
       every track: Int {
         if written.purpose is :names(mode)
             and points_to(written, session, followed.numbers[at], track) {
@@ -148,7 +149,7 @@ fn names_in(sessions: [Session], followed: Tracks) -> List<Name> {
 
   var names = List<Name>()
   for at, session in sessions {
-    for written in session.pointers {
+    for written in session.entry.pointers {
       :names(mode) = written.purpose else continue
       peak = pointing.charted_peak(written.hertz, session.peaks, session.uncharted) else continue
       names.push(Name { written, mode, track: followed.numbers[at][peak] })
@@ -209,7 +210,8 @@ pub fn Plate.peak_of(self, mode: ModeNumber, session: Size) -> Peak? {
 
 // The modes that the notebook has a line for, in order, even if it names nothing.
 pub fn Plate.written_modes(self) -> List<ModeNumber> {
-  named = @sessions.flat_map(session => session.pointers.filter_map(written => written.mode()))
+  named =
+    @sessions.flat_map(session => session.entry.pointers.filter_map(written => written.mode()))
   Set.of(@targets.map(target => target.mode) + named).keys().sorted()
 }
 
@@ -231,7 +233,7 @@ pub fn Session.tap_summary(self) -> Text {
   if @rejected.is_empty() { total } else { "{@sound.tap_count} of {total}" }
 }
 
-pub fn Session.describe(self, tap: RejectedTap) -> Text { "{@label}: {tap.describe()}" }
+pub fn Session.describe(self, tap: RejectedTap) -> Text { "{@entry.label}: {tap.describe()}" }
 
 // One line for each rejected tap, in the order of the sessions.
 pub fn rejections_in(sessions: [Session]) -> List<Text> {

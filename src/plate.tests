@@ -1,7 +1,19 @@
 import random
+import ./notebook { Positive, Recorder }
 import ./notes { Hertz }
 
 const band = Band { low: 300.0, high: 420.0 }
+
+// An entry for a session that's made up whole, and so has no recordings.
+pub fn entry_of(label: Str, grams: F64, pointers: [Pointer] = []) -> Entry {
+  recorder = Recorder { rate: 8000, full_scale: 1.0 }
+  Entry { label, grams: Positive(grams), recorder, sources: [], pointers: copy pointers }
+}
+
+// A mode line for each mode and frequency.
+pub fn mode_lines(written: [(ModeNumber, Hertz)]) -> List<Pointer> {
+  written.map(((mode, hertz)) => Pointer { line: 1, purpose: :names(mode), hertz })
+}
 
 // Resonances drift, crowd each other, cross the band's edges and go unheard. All are whole hertz,
 // so that the plain reading below is exact.
@@ -21,13 +33,11 @@ fn drawn_sessions(edit rng: random.Rng) -> List<Session> {
     }
 
     sessions.push(Session {
-      label: "{at}",
-      grams: F64(80 - at),
+      entry: entry_of("{at}", F64(80 - at), pointers),
       sound: Spectrum { band, tap_count: 1, levels: [], noise: [], tap_noises: [] },
       peaks: peaks.filter(peak => band.has(peak.hertz)),
       uncharted: peaks.filter(peak => not band.has(peak.hertz)),
       rejected: [],
-      pointers,
     })
   }
 
@@ -57,7 +67,7 @@ fn plain_marks(followed: Tracks, named: Mark) -> List<Mark> {
 fn plain_naming(sessions: [Session], followed: Tracks) -> (List<Mark>, List<(Int, Text)>) {
   var marks = List<Mark>(), slips = List<(Int, Text)>()
   for at, session in sessions {
-    for written in session.pointers {
+    for written in session.entry.pointers {
       Pointer { line, purpose: :names(mode), hertz } = written else continue
       gaps = (session.peaks + session.uncharted).map(peak => (peak.hertz - hertz).abs())
       best = gaps.filter(gap => 100.0 * gap <= 3.0 * hertz and gaps.all(other => gap <= other))
@@ -126,10 +136,10 @@ test "a break line finds its peak as a mode line would, and removes just that pe
     (_, slips) = plain_naming(drawn, whole)
 
     // Each mode line becomes a break line.
-    sessions = drawn.map(session => Session {
-      ..session,
-      pointers: session.pointers.map(written => Pointer { ..written, purpose: :breaks }),
-    })
+    var sessions = drawn
+    for edit session in sessions {
+      for edit written in session.entry.pointers { written.purpose = :breaks }
+    }
 
     made = Plate("Tavola", tuning, band, sessions) catch slip {
       expect slips.first() is some((line, words))
@@ -141,7 +151,7 @@ test "a break line finds its peak as a mode line would, and removes just that pe
 
     var expected = joins_of(whole)
     for at, session in sessions {
-      for written in session.pointers {
+      for written in session.entry.pointers {
         gaps = (session.peaks + session.uncharted).map(peak => (peak.hertz - written.hertz).abs())
         peak = gaps.find_min_by(gap => gap) else continue
         is_single = gaps.count(gap => gap == gaps[peak]) == 1

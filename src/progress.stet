@@ -8,13 +8,13 @@ pub fn hertz_per_gram(plate: Plate, mode: ModeNumber, session: Size) -> F64? {
     == (session > 0
       and plate.peak_of(mode, session - 1) is not none
       and plate.peak_of(mode, session) is not none
-      and plate.sessions[session].grams < plate.sessions[session - 1].grams)
+      and plate.sessions[session].entry.grams < plate.sessions[session - 1].entry.grams)
 
   if session == 0 { return none }
   before = try plate.peak_of(mode, session - 1)
   after = try plate.peak_of(mode, session)
-  grams_before = plate.sessions[session - 1].grams
-  grams_after = plate.sessions[session].grams
+  grams_before = plate.sessions[session - 1].entry.grams
+  grams_after = plate.sessions[session].entry.grams
   if grams_after < grams_before {
     (before.hertz - after.hertz) / (grams_before - grams_after)
   } else {
@@ -58,6 +58,6 @@ pub fn balance(plate: Plate, session: Size) -> Balance? {
   mean = (second.hertz + fifth.hertz) / 2.0
   Balance {
     ratio: fifth.hertz / second.hertz,
-    stiffness: plate.sessions[session].grams * (mean * mean / 1e6),
+    stiffness: plate.sessions[session].entry.grams * (mean * mean / 1e6),
   }
 }

@@ -41,7 +41,7 @@ fn peak_table(plate: Plate, at: Size) -> Text {
 }
 
 fn heading(session: Session) -> Text {
-  "\n" + line("{session.label}: {session.grams} g, {session.tap_summary()}")
+  "\n" + line("{session.entry.label}: {session.entry.grams} g, {session.tap_summary()}")
 }
 
 fn rejection_line(tap: RejectedTap) -> Text { line("  rejected {tap.describe()}") }
