@@ -1,6 +1,7 @@
 // Reads a list of samples, and splits it into its taps.
-import ./blurring { has_blurred_top }
-import ./clipping { has_flat_top, is_inside_scale, is_unclipped, reaches_full_scale }
+import ./blurred_tops { has_blurred_top }
+import ./clipping { is_inside_scale, is_unclipped, reaches_full_scale }
+import ./flat_tops { has_flat_top }
 import ./notebook { Rate, Recorder }
 
 // One tap, from just before its strike until the next. Full scale is 1, and `start` is the

@@ -1,7 +1,8 @@
 // Sorts a recording's taps into the clean ones and those that are rejected.
-import ./blurring { has_blurred_top }
+import ./blurred_tops { has_blurred_top }
 import ./bounce { is_struck_twice }
-import ./clipping { has_flat_top, is_inside_scale, is_unclipped, reaches_full_scale }
+import ./clipping { is_inside_scale, is_unclipped, reaches_full_scale }
+import ./flat_tops { has_flat_top }
 import ./notebook { Rate }
 import ./recording { Tap, least_loudness }
 

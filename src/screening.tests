@@ -73,6 +73,14 @@ test "a flat top is found under the hiss that the recorder adds to it" {
   expect fault(tap_of(synth.with_noise(clipped, each(0.00002, 0.0002), edit rng))) == :flat_top
 }
 
+test "slight clipping is found under hiss, though it's too shallow for a blurred top" {
+  var rng = random.new(each(0..10))
+  sound = synth.ring([Mode { hertz: 90.3, amplitude: 0.55 }], 44_100, 11_025)
+  samples = synth.with_noise(sound.map(x => x.clamp(-0.5, 0.5)), 0.0001, edit rng)
+  expect not has_blurred_top(samples, 44_100)
+  expect fault(Tap { rate: 44_100, start: 0, samples }) == :flat_top
+}
+
 // Up to four resonances in any phase, scaled so that the loudest sample is 1.
 fn drawn_sound(tap_rate: Int, edit rng: random.Rng) -> List<F64> {
   modes = List.filled_by(1 + rng.below(4), _ => Mode {

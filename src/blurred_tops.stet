@@ -1,7 +1,8 @@
 // Finds flat tops that the sound input has blurred, since its filter tilts them and its hiss
 // roughens them. With the filter undone, they lie level again, and all at one ceiling.
+// clipping.stet says how this differs from flat_tops.stet.
 import math { tau }
-import ./clipping { finest_step }
+import ./crests { finest_step, most_swing_per_height, overstay, shoulder_depth }
 import ./notebook { Rate }
 import ./slowing { slowed }
 
@@ -17,9 +18,9 @@ const reach_ms = 100
 // A crest is at the ceiling if it has this share of the highest one's height.
 const ceiling_share = 0.98
 
-// How far a top may be from level, as shares of that height. Its shoulders reach eight times as
-// deep.
-const roughnesses = [0.015, 0.04]
+// How far a top may be from level. These are shares of that height, since each side of the wave is
+// judged by itself.
+const roughnesses_of_height = [0.015, 0.04]
 
 // The crests' flatness has to add up to this. That takes one sheer top of five samples, or two of
 // three.
@@ -46,31 +47,29 @@ fn crest_at(wave: [F64], summit: Size, depth: F64) -> [F64]? {
   if wave[start] > top { none } else { wave[start + 1..end] }
 }
 
-// This is 0 unless a crest stays within `depth` of its summit for over twice as long as it spends
-// on its shoulders, and it nears 1 for a long top with sheer sides. A round crest stays half as
-// long.
+// This is 0 unless a single crest overstays within `depth` of its summit, and it nears 1 for a long
+// top with sheer sides.
 fn flatness(wave: [F64], summit: Size, depth: F64) -> F64 {
-  crest = crest_at(wave, summit, 8.0 * depth) else return 0.0
+  crest = crest_at(wave, summit, shoulder_depth * depth) else return 0.0
   held = crest.count(sample => sample > wave[summit] - depth)
   shoulders = crest.size - held
 
   // Two samples can lie level on either side of a round crest, and a few more by chance.
-  F64(max(held - 2 - 2 * shoulders, 0)) / F64(crest.size + 3)
+  F64(max(overstay(held - 2, shoulders), 0)) / F64(crest.size + 3)
 }
 
 // Whether the wave's highest crests are flat. Rounding to `step` doesn't count as making them so.
 fn has_ceiling(wave: [F64], step: F64) -> Bool {
   height = wave.max_by(sample => sample) else return false
-
-  // Silence is no crest, though it's an extreme of a sound that only goes one way.
-  if wave.any(sample => sample <= -9.0 * height) { return false }
+  deepest_trough = (1.0 - most_swing_per_height) * height
+  if wave.any(sample => sample <= deepest_trough) { return false }
 
   var summits = List<Size>()
   for at in 1..wave.size {
     if wave[at] >= ceiling_share * height and wave[at] >= wave[at - 1] { summits.push(at) }
   }
 
-  roughnesses.any(roughness => {
+  roughnesses_of_height.any(roughness => {
     depth = max(roughness * height, step)
     math.sum_of(summits, summit => flatness(wave, summit, depth)) >= least_flatness
   })
