@@ -1,7 +1,6 @@
 // Reads a list of samples, and splits it into its taps.
 import ./blurred_tops { has_blurred_top }
-import ./clipping { is_inside_scale, is_unclipped, reaches_full_scale }
-import ./flat_tops { has_flat_top }
+import ./clipping { is_inside_scale, is_plainly_clipped }
 import ./notebook { Rate, Recorder }
 
 // One tap, from just before its strike until the next. Full scale is 1, and `start` is the
@@ -137,10 +136,10 @@ fn is_apart_from(strikes: Set<Size>, block: Size) -> Bool {
   strikes.all(strike => block < strike - building_blocks or block >= strike + remembered_blocks)
 }
 
-// A hum's crests can pass for blurred tops, but no strike would stand out over one that's this
-// loud.
-fn is_too_loud_for_hum(lead_in: [F64], recording: [F64]) -> Bool {
-  strike_rise * swing(lead_in) >= swing(recording)
+// Whether what comes before the first strike is quiet enough to be just the room's hum. A strike
+// has to stand out over that, so it's under a third of the recording's swing.
+fn may_be_hum(lead_in: [F64], recording: [F64]) -> Bool {
+  strike_rise * swing(lead_in) < swing(recording)
 }
 
 // Returns the sample at which each tap starts. A recording in which no strike stands out is taken
@@ -148,7 +147,8 @@ fn is_too_loud_for_hum(lead_in: [F64], recording: [F64]) -> Bool {
 fn find_starts(samples: [F64], rate: Rate) -> List<Size> {
   claim not result.is_empty() and every start in result { start <= samples.size }
   claim every at in 1..result.size { result[at - 1] <= result[at] }
-  claim is_unclipped(samples[..result[0]])
+  claim not is_plainly_clipped(samples[..result[0]])
+  claim may_be_hum(samples[..result[0]], samples) or not has_blurred_top(samples[..result[0]], rate)
 
   block_size = rate / blocks_per_second
   strikes = find_strikes(block_swings(samples, rate))
@@ -157,11 +157,7 @@ fn find_starts(samples: [F64], rate: Rate) -> List<Size> {
 
   // Noise can hide the strike of a clipped tap, and the maker still has to be told of that one.
   lead_in = samples[..first]
-  if reaches_full_scale(lead_in)
-      or has_flat_top(lead_in)
-      or (is_too_loud_for_hum(lead_in, samples) and has_blurred_top(lead_in, rate)) {
-    starts.insert(0, 0)
-  }
+  if clipping.find(lead_in, rate, may_be_hum(lead_in, samples)) is not none { starts.insert(0, 0) }
 
   starts
 }
@@ -174,8 +170,8 @@ pub fn split_taps(samples: [F64], rate: Rate) -> List<Tap> {
     tap.rate == rate and identical(tap.samples, samples[tap.start..tap.end()])
   }
 
-  // Nothing that's clipped is left out.
-  claim is_unclipped(samples[..result[0].start])
+  // Nothing that's plainly clipped is left out.
+  claim not is_plainly_clipped(samples[..result[0].start])
   claim every at, sample in samples {
     is_inside_scale(sample) or any tap in result { tap.start <= at < tap.end() }
   }

@@ -1,7 +1,7 @@
 // Sorts a recording's taps into the clean ones and those that are rejected.
 import ./blurred_tops { has_blurred_top }
 import ./bounce { is_struck_twice }
-import ./clipping { is_inside_scale, is_unclipped, reaches_full_scale }
+import ./clipping { is_inside_scale }
 import ./flat_tops { has_flat_top }
 import ./notebook { Rate }
 import ./recording { Tap, least_loudness }
@@ -53,8 +53,12 @@ pub spec fn Rejection.is_true_of(self, taps: [Tap]) -> Bool {
 fn fault(tap: Tap) -> Reason? {
   claim result == verdict(tap)
 
-  if reaches_full_scale(tap.samples) { return :full_scale }
-  if has_flat_top(tap.samples) or has_blurred_top(tap.samples, tap.rate) { return :flat_top }
+  match clipping.find(tap.samples, tap.rate, may_be_hum: false) {
+    some(:at_full_scale) => return :full_scale
+    some(:below_full_scale) => return :flat_top
+    none => {}
+  }
+
   if tap.samples.all(sample => sample == tap.samples[0]) { return :silent }
   if tap.samples.size < tap.rate * shortest_tap_ms / 1000 { return :too_short }
   if tap.loudness < least_loudness { return :too_faint }
