@@ -1,6 +1,6 @@
 // The chart's logarithmic frequency axis, and where its hertz and note labels go.
+import ./bands { Band }
 import ./notes { Note, Tuning }
-import ./spectrum { Band }
 
 // Hertz labels are at least this many pixels apart.
 const tick_spacing = 40.0

@@ -1,10 +1,11 @@
 import html
 import random
+import ./bands { Band }
 import ./notebook { ModeNumber, Target }
 import ./peaks { Peak }
 import ./plate { RejectedTap, Session, entry_of, mode_lines }
 import ./screening { Rejection }
-import ./spectrum { Band }
+import ./spectrum
 
 const band = Band { low: 100.0, high: 800.0 }
 

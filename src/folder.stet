@@ -1,13 +1,14 @@
 // Reads a plate's folder. Recordings are heard one at a time, and only a session's spectrum and
 // peaks outlast it.
 import io
+import ./bands { Band }
 import ./clipping
 import ./notebook { Entry, Notebook, Rate, Recorder }
 import ./peaks
 import ./plate { Plate, RejectedTap, Session, rejections_in }
 import ./recording
 import ./screening { Screened }
-import ./spectrum { Band }
+import ./spectrum
 
 pub const notebook_name = "notebook.txt"
 

@@ -1,7 +1,7 @@
 // Where things go on the chart, in pixels. Each session that's shown has a row.
 import ./axis { Axis }
+import ./bands { Band }
 import ./peaks { faintest_level }
-import ./spectrum { Band }
 
 pub const width = 1480
 pub const margin = 28.0

@@ -2,6 +2,7 @@
 import cli
 import io
 import system
+import ./bands { Band }
 import ./chart
 import ./demo
 import ./folder { BadInput }
@@ -10,7 +11,6 @@ import ./mode_report
 import ./notes { Hertz }
 import ./plate { Plate, rejections_in }
 import ./report
-import ./spectrum { Band }
 
 // Files are written in just two ways: the demo's new ones, and a chart whose place was checked.
 claim never uses files except [files.read, io.make_folders, io.save_new, save_chart]

@@ -1,7 +1,8 @@
+import ./bands { Band }
 import ./notes { Hertz, Tuning }
 import ./peaks { Peak }
 import ./plate { Session, entry_of, mode_lines }
-import ./spectrum { Band, Spectrum }
+import ./spectrum { Spectrum }
 
 const band = Band { low: 60.0, high: 1000.0 }
 

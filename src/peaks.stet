@@ -1,6 +1,7 @@
 // Picks the prominent resonances out of a spectrum.
 import math
-import ./spectrum { Average, Band, Spectrum, Strike, cents_per_point, points_per_octave }
+import ./bands { Band, cents_per_point, points_per_octave }
+import ./spectrum { Average, Spectrum, Strike }
 
 // `level` is in decibels from the strongest charted point of the same spectrum.
 pub data Peak { hertz: F64, level: F64 }

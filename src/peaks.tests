@@ -1,5 +1,6 @@
 import math { pi, tau }
 import random
+import ./bands { Band, points_per_octave }
 import ./notebook { Rate }
 import ./notes
 import ./recording { Tap }
@@ -265,6 +266,7 @@ test "peaks rise and stay inside a band that's low, narrow or ends beside a reso
 
   reach = (3.0 + center / 50.0) * each(0.3, 1.0, 3.0)
   narrow = Band { low: max(center - reach * rng.float(), 1.0), high: center + reach * rng.float() }
+
   peaks = peaks_in(narrow, [tap_of(synth.ring(modes, rate, rate))])
 
   readings = [F64(narrow.low)] + peaks.map(peak => peak.hertz) + [F64(narrow.high)]

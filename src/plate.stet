@@ -1,4 +1,5 @@
 // All that's known about a plate once its recordings have been heard.
+import ./bands { Band }
 import ./matching { Snapshot }
 import ./modes { Name }
 import ./notebook { Entry, ModeNumber, Pointer, Target }
@@ -6,7 +7,7 @@ import ./notes { Tuning }
 import ./peaks { Peak }
 import ./pointing
 import ./screening { Rejection }
-import ./spectrum { Band, Spectrum }
+import ./spectrum { Spectrum }
 import ./tracks { Tracks }
 
 pub data RejectedTap { file: Text, rejection: Rejection }

@@ -1,8 +1,8 @@
 // Finds the peak that a line such as "mode 5: 370" or "break: 349" points to.
+import ./bands { Band }
 import ./notebook { Pointer }
 import ./notes { Hertz }
 import ./peaks { Peak }
-import ./spectrum { Band }
 
 // A line's peak is at most this many hundredths of the line's own frequency away.
 const reach_percent = 3

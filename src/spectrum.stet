@@ -1,15 +1,12 @@
 // Averages the spectra of clean taps. They're compared at points that are evenly spaced in pitch,
 // so taps of any length and sample rate can be mixed.
 import math { pi }
+import ./bands { Band }
 import ./fft
 import ./notebook { Rate }
-import ./notes { Hertz }
 import ./recording { swing }
 import ./screening { CleanTap }
 import ./short_noise
-
-pub const cents_per_point = 5
-pub const points_per_octave = 1200 / cents_per_point
 
 // A plate has stopped ringing by then, and the rest of a tap would only add noise.
 const listening_seconds = 1
@@ -17,29 +14,6 @@ const listening_seconds = 1
 // Each point takes in the power this far to either side, which calms the noise. It's well under
 // the width of a wooden plate's resonance.
 const smoothing_cents = 10.0
-
-// The frequencies that are charted.
-pub data Band { low: Hertz, high: Hertz } where low < high
-
-// Points run from `low` up to the last one that isn't above `high`.
-pub fn Band.point_count(self) -> Size {
-  ((@high / @low).log2() * F64(points_per_octave)).to_int_clamped(0, 1 << 20) + 1
-}
-
-pub fn Band.hertz_at(self, point: F64) -> F64 { @low * (point / F64(points_per_octave)).exp2() }
-
-pub fn Band.has(self, hertz: F64) -> Bool { @low <= hertz <= @high }
-
-// A recording only holds frequencies below half of its sample rate.
-pub fn Band.fits(self, rate: Rate) -> Bool { 2.0 * @high < F64(rate) }
-
-// The band with an octave more on each side, as far as the recording has them, and the number of
-// points that this adds below it.
-fn Band.widened(self, rate: Rate) -> (Band, Size) {
-  added = (@low.log2() * F64(points_per_octave)).to_int_clamped(0, points_per_octave)
-  low = max(@hertz_at(-F64(added)), 1.0)
-  (Band { low, high: (0.49 * F64(rate)).clamp(@high, 2.0 * @high) }, added)
-}
 
 // The mean of the bins within `reach` of `center`, in which the nearer ones count for more.
 fn smoothed(bins: [F64], center: F64, reach: F64) -> F64 {

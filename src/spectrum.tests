@@ -48,11 +48,6 @@ test "a clipped tap changes nothing" {
   expect levels_of([tone(400.0, 3.0)]) == []
 }
 
-test "a band has to lie below half of the sample rate" {
-  expect band.fits(1601)
-  expect not band.fits(1600)
-}
-
 test "noise is measured at its true level, even if silence pads the tap" {
   var rng = random.new(1)
   taps = List.filled_by(20, _ => {
