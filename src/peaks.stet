@@ -1,7 +1,8 @@
 // Picks the prominent resonances out of a spectrum.
 import math
 import ./bands { Band, cents_per_point, points_per_octave }
-import ./spectrum { Average, Spectrum, Strike }
+import ./kept_tap { Strike }
+import ./spectrum { Average, Spectrum }
 
 // `level` is in decibels from the strongest charted point of the same spectrum.
 pub data Peak { hertz: F64, level: F64 }

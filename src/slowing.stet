@@ -1,4 +1,5 @@
-// Lowers a sound's sample rate.
+// Lowers a sound's sample rate, quickly and roughly. KeptTap.new does it more cleanly, and says
+// why.
 import math
 
 // Returns the mean of each `step` samples, without any constant offset.

@@ -3,10 +3,12 @@
 import math { pi }
 import ./bands { Band }
 import ./fft
+import ./kept_tap { Half, KeptTap, Strike }
 import ./notebook { Rate }
 import ./recording { swing }
 import ./screening { CleanTap }
 import ./short_noise
+import ./windows { fade_in_and_out, fade_out, shaped, smoothed }
 
 // A plate has stopped ringing by then, and the rest of a tap would only add noise.
 const listening_seconds = 1
@@ -14,26 +16,6 @@ const listening_seconds = 1
 // Each point takes in the power this far to either side, which calms the noise. It's well under
 // the width of a wooden plate's resonance.
 const smoothing_cents = 10.0
-
-// The mean of the bins within `reach` of `center`, in which the nearer ones count for more.
-fn smoothed(bins: [F64], center: F64, reach: F64) -> F64 {
-  first = (center - reach).ceil().to_int_clamped(0, bins.size - 1)
-  last = (center + reach).floor().to_int_clamped(0, bins.size - 1)
-  var total = 0.0, weights = 0.0
-  for bin in first..=last {
-    weight = 1.0 - (F64(bin) - center).abs() / reach
-    total += weight * bins[bin]
-    weights += weight
-  }
-
-  total / weights
-}
-
-// Removes any constant offset from the samples, and shapes them by `window`.
-fn shaped(samples: [F64], window: [F64]) -> List<F64> {
-  offset = math.dot(samples, window) / math.sum(window)
-  List.filled_by(samples.size, at => (samples[at] - offset) * window[at])
-}
 
 fn powers_of(samples: [F64], rate: Rate, band: Band, count: Size) -> List<F64> {
   // The padding puts bins at most half a hertz apart, however short the tap is.
@@ -43,24 +25,6 @@ fn powers_of(samples: [F64], rate: Rate, band: Band, count: Size) -> List<F64> {
   List.filled_by(count, point => {
     center = band.hertz_at(F64(point)) * F64(size) / F64(rate)
     smoothed(bins, center, max(center * spread, 2.0)) / F64(rate * rate)
-  })
-}
-
-// A tap is only faded out, since most of its sound is at the start.
-fn fade_out(count: Size) -> List<F64> {
-  List.filled_by(count, at => (0.5 * pi * F64(at) / F64(count)).cos().powi(2))
-}
-
-fn fade_in_and_out(count: Size) -> List<F64> {
-  List.filled_by(count, at => (pi * (F64(at) + 0.5) / F64(count)).sin().powi(2))
-}
-
-// Rises gently enough to mute the strike, but is fully open, at 1, by a third of the way, before a
-// damped resonance has died away.
-fn fade_in_early(count: Size) -> List<F64> {
-  List.filled_by(count, at => {
-    gone = (F64(at) + 0.5) / F64(count)
-    (6.75 * gone * (1.0 - gone) * (1.0 - gone)).powi(2)
   })
 }
 
@@ -83,64 +47,6 @@ fn cut_swing(sounding: [F64], window: [F64], rate: Rate) -> F64? {
   moment = rate / 50
   if window.size - sounding.size < moment { return none }
   window[sounding.size - 1] * swing(sounding.last_items(moment))
-}
-
-// The moments that may be a tap's strike: when it first tops the background and reaches this share
-// of its loudest. The first sound may be only a knock, and beats may put off the loudest until a
-// resonance has died.
-pub table Strike | share: F64 {
-  first_sound    | 0.1
-  loudest        | 1.0
-}
-
-// A tap that's kept to be listened to again. `strikes` has the position of each Strike.
-data KeptTap { rate: F64, samples: List<F64>, strikes: List<Size>, background: F64? }
-
-// The rate is lowered to save memory, but only to eight times the top of the band, or of a plate's
-// strong resonances if that's higher, so that what folds back into the band is faint.
-fn KeptTap.new(sound: [F64], rate: Rate, background: F64?, band: Band) -> KeptTap {
-  step = (F64(rate) / (8.0 * max(band.high, 1000.0))).to_int_clamped(1, rate)
-  count = sound.size.ceil_div(step)
-  samples = List.filled_by(count, at => smoothed(sound, F64(at * step), F64(step)))
-
-  offset = math.sum(samples) / F64(samples.size)
-  loudness = samples.map(sample => (sample - offset).abs())
-  loudest = loudness.max_by(each => each) else panic("a clean tap has samples")
-  strikes: List<Size> = Strike.all.map(strike => {
-    least = (background else 0.0).clamp(strike.share * loudest, loudest)
-    loudness.find_where(each => each >= least) else panic("the loudest sample is loud enough")
-  })
-
-  KeptTap { rate: F64(rate) / F64(step), samples, strikes, background }
-}
-
-fn KeptTap.from(self, strike: Strike) -> [F64] { @samples[@strikes[Int(strike)]..] }
-
-fn KeptTap.seconds(self) -> F64 { F64(@from(:first_sound).size) / @rate }
-
-fn KeptTap.ringing_power(self, hertz: F64, strike: Strike, seconds: F64) -> F64 {
-  rest = @from(strike)
-  heard = rest[..(seconds * @rate).to_int_clamped(1, rest.size)]
-  fft.power_at(shaped(heard, fade_in_early(heard.size)), hertz / @rate) / (@rate * @rate)
-}
-
-// Half of a tap, which starts so many quarters of the way through it.
-pub table Half | quarters: Int {
-  early        | 0
-  middle       | 1
-  late         | 2
-}
-
-fn KeptTap.half_power(self, half: Half, hertz: F64, extra_cycles: F64) -> F64 {
-  rest = @from(:first_sound)
-  heard = rest[rest.size * half.quarters / 4..][..rest.size.ceil_div(2)]
-  frequency = hertz / @rate + extra_cycles / F64(heard.size)
-  fft.power_at(shaped(heard, fade_in_and_out(heard.size)), frequency) / (@rate * @rate)
-}
-
-// A tone's amplitude comes out of `half_power` multiplied by an eighth of the tap's seconds.
-fn KeptTap.late_amplitude(self, hertz: F64) -> F64 {
-  8.0 * @half_power(:late, hertz, 0.0).sqrt() / @seconds()
 }
 
 // `levels` has the decibels at each point of the band, counted from the strongest that's charted,
