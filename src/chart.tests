@@ -14,7 +14,7 @@ fn session(label: Str, grams: F64, frequencies: [F64]) -> Session {
   levels = List.filled(band.point_count(), -20.0)
   Session {
     entry: entry_of(label, grams),
-    sound: Spectrum { band, tap_count: 2, levels, noise: levels, tap_noises: [levels, levels] },
+    sound: Spectrum { band, tap_count: 2, levels },
     peaks: frequencies.map(hertz => Peak { hertz, level: 0.0 }),
     uncharted: [],
     rejected: [],

@@ -10,7 +10,7 @@ const band = Band { low: 60.0, high: 1000.0 }
 fn session(grams: F64, named: [(ModeNumber, Hertz)], label: Str = "a") -> Session {
   Session {
     entry: entry_of(label, grams, mode_lines(named)),
-    sound: Spectrum { band, tap_count: 1, levels: [], noise: [], tap_noises: [] },
+    sound: Spectrum { band, tap_count: 1, levels: [] },
     peaks: named.map(((_, hertz)) => Peak { hertz, level: 0.0 }),
     uncharted: [],
     rejected: [],

@@ -2,7 +2,7 @@
 import math
 import ./bands { Band, cents_per_point, points_per_octave }
 import ./kept_tap { Strike }
-import ./spectrum { Average, Spectrum }
+import ./spectrum { Average, Noise, Spectrum }
 
 // `level` is in decibels from the strongest charted point of the same spectrum.
 pub data Peak { hertz: F64, level: F64 }
@@ -51,20 +51,20 @@ fn noise_margin(tap_count: F64) -> F64 { 6.0 + 13.0 / tap_count.sqrt() }
 
 // The lower quartile of the surrounding octave, which passes over resonances that were still
 // ringing when the noise was measured.
-fn noise_floor(noise: [F64], point: Size) -> F64 {
-  around = noise[max(point - points_per_octave / 2, 0)..].first_items(points_per_octave)
+fn noise_floor(levels: [F64], point: Size) -> F64 {
+  around = levels[max(point - points_per_octave / 2, 0)..].first_items(points_per_octave)
   around.sorted_by(level => level)[around.size / 4]
 }
 
 // How many equally noisy taps would average as well as these do near `point`. It's close to 1 if
 // one tap's noise drowns that of the others.
-fn even_tap_count(sound: Spectrum, point: Size) -> F64 {
-  total = noise_floor(sound.noise, point)
-  shares = sound.tap_noises.map(own => amplitude(noise_floor(own, point) - total).powi(2))
+fn even_tap_count(noise: Noise, point: Size) -> F64 {
+  total = noise_floor(noise.total, point)
+  shares = noise.by_tap.map(own => amplitude(noise_floor(own, point) - total).powi(2))
   measured = math.sum(shares).powi(2) / math.dot(shares, shares)
 
   // A single tap's floor is measured roughly, so even equal taps come out up to a third short.
-  min(1.0 + 1.5 * (measured - 1.0), F64(sound.tap_count))
+  min(1.0 + 1.5 * (measured - 1.0), F64(noise.by_tap.size))
 }
 
 // The higher of the two valleys that part a point from higher ground, or from the ends of the band.
@@ -102,7 +102,7 @@ spec fn is_summit(levels: [F64], point: Int) -> Bool {
       or levels[point] < -45.0)
 }
 
-fn is_prominent(sound: Spectrum, point: Size) -> Bool {
+fn is_prominent(sound: Spectrum, noise: Noise, point: Size) -> Bool {
   claim if result { is_summit(sound.levels, point) }
 
   summit = sound.levels[point]
@@ -110,7 +110,7 @@ fn is_prominent(sound: Spectrum, point: Size) -> Bool {
   if not (summit >= faintest_level and summit - base >= least_prominence) { return false }
 
   // Noise ripples the slopes of a strong resonance too, so it's the rise that has to clear it.
-  tallest_noise = noise_floor(sound.noise, point) + noise_margin(even_tap_count(sound, point))
+  tallest_noise = noise_floor(noise.total, point) + noise_margin(even_tap_count(noise, point))
   amplitude(summit) - amplitude(base) > amplitude(tallest_noise)
 }
 
@@ -210,14 +210,16 @@ fn refined(levels: [F64], point: Size, band: Band) -> Peak {
 }
 
 // Returns the points of the prominent summits, from the lowest frequency up.
-fn summits(sound: Spectrum) -> List<Size> {
+fn summits(sound: Spectrum, noise: Noise) -> List<Size> {
   claim every at in 1..result.size { result[at - 1] < result[at] }
   claim every point in result { is_summit(sound.levels, point) }
-  claim every point in 0..sound.levels.size { result.has(point) == is_prominent(sound, point) }
+  claim every point in 0..sound.levels.size {
+    result.has(point) == is_prominent(sound, noise, point)
+  }
 
   var points = List<Size>()
   for point in 0..sound.levels.size {
-    if is_prominent(sound, point) { points.push(point) }
+    if is_prominent(sound, noise, point) { points.push(point) }
   }
 
   points
@@ -233,7 +235,7 @@ fn search(average: Average) -> List<Peak> {
   // The tests for humps and steady tones only remove summits. Each reading comes from the spectrum
   // alone.
   spec heard = average.searched_spectrum()
-  spec kept = summits(heard).filter(point => is_resonance(average, heard, point))
+  spec kept = summits(heard, average.noise()).filter(point => is_resonance(average, heard, point))
   claim result.size == kept.size and every at, point in kept {
     identical(result[at], refined(heard.levels, point, heard.band))
       and identical(result[at].level, heard.levels[point])
@@ -243,7 +245,7 @@ fn search(average: Average) -> List<Peak> {
   claim rise_within(result, heard.band)
 
   sound = average.searched_spectrum()
-  ringing = summits(sound).filter(point => is_resonance(average, sound, point))
+  ringing = summits(sound, average.noise()).filter(point => is_resonance(average, sound, point))
   peaks = ringing.map(point => refined(sound.levels, point, sound.band))
   if not rise_within(peaks, sound.band) { panic("a summit is wider than its reading's rounding") }
   peaks

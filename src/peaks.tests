@@ -6,7 +6,7 @@ import ./notes
 import ./recording { Tap }
 import ./screening
 import ./sounds { hum, mixed, rounded, silence, waning_hum, with_hum }
-import ./spectrum { average_of }
+import ./spectrum { average_of, charted_noise }
 import ./synth { Mode }
 
 const band = Band { low: 60.0, high: 1000.0 }
@@ -28,8 +28,8 @@ fn peaks_heard(modes: [Mode], noise: F64, tap_count: Size, seed: Int) -> List<Pe
   peaks_in(band, List.filled_by(tap_count, _ => tap_with_hiss(sound, noise, edit rng)))
 }
 
-fn prominent(sound: Spectrum) -> List<Peak> {
-  summits(sound).map(point => refined(sound.levels, point, sound.band))
+fn prominent(sound: Spectrum, noise: Noise) -> List<Peak> {
+  summits(sound, noise).map(point => refined(sound.levels, point, sound.band))
 }
 
 fn expect_modes(peaks: [Peak], modes: [Mode], cents: Int) {
@@ -145,7 +145,7 @@ fn expect_true_peaks(handling: Handling, seed: Int, route: Route = :ready_cut) {
   expect strong.filter(mode => not peaks.any(peak => is_reading_of(peak, mode))) == []
 
   // However faint it is, a summit that's close to a resonance is kept, with its reading.
-  plain = prominent(average.spectrum()).filter(peak => {
+  plain = prominent(average.spectrum(), charted_noise(average)).filter(peak => {
     modes.any(mode => notes.cents_between(mode.hertz, peak.hertz).abs() <= 40)
   })
 
@@ -237,22 +237,23 @@ test "noise alone has no peaks" {
 
 test "there are no peaks without taps" { expect peaks_heard([], 0.0, 0, 0) == [] }
 
-fn floor_with(summits: [(Int, F64)]) -> Spectrum {
+// The prominent peaks of a level floor of noise that has these points raised.
+fn prominent_among(raised: [(Int, F64)]) -> List<Peak> {
   noise = List.filled(band.point_count(), -80.0)
   var levels = noise
-  for (point, level) in summits { levels[point] = level }
-  Spectrum { band, tap_count: 1, levels, noise, tap_noises: [noise] }
+  for (point, level) in raised { levels[point] = level }
+  prominent(Spectrum { band, tap_count: 1, levels }, Noise { total: noise, by_tap: [noise] })
 }
 
 test "a faint peak, a shoulder and the ends of the band aren't peaks" {
   ends = [(0, -3.0), (band.point_count() - 1, -3.0)]
   shoulder = [(240, 0.0), (241, -10.0), (242, -6.1), (239, -10.0), (238, -6.0)]
-  sound = floor_with(ends[..] + shoulder + [(480, -45.1), (720, -45.0)])
-  expect prominent(sound).map(peak => peak.level) == [-6.0, 0.0, -45.0]
+  peaks = prominent_among(ends[..] + shoulder + [(480, -45.1), (720, -45.0)])
+  expect peaks.map(peak => peak.level) == [-6.0, 0.0, -45.0]
 }
 
 test "two equal points make one peak, between them" {
-  expect prominent(floor_with([(480, 0.0), (481, 0.0)])) == [Peak { hertz: 240.3, level: 0.0 }]
+  expect prominent_among([(480, 0.0), (481, 0.0)]) == [Peak { hertz: 240.3, level: 0.0 }]
 }
 
 test "peaks rise and stay inside a band that's low, narrow or ends beside a resonance" {
@@ -348,7 +349,7 @@ test "a steady tone of any frequency is no peak, and the resonances keep their r
     .map(hertz => hum(hertz, 0.01 * rng.float(), start: hertz))
 
   average = heard_over(tones, modes, edit rng)
-  real = prominent(average.searched_spectrum())
+  real = prominent(average.searched_spectrum(), average.noise())
     .filter(peak => modes.any(mode => is_reading_of(peak, mode)))
   expect not real.is_empty()
   expect find(average) == Found { charted: real, uncharted: [] }
@@ -387,8 +388,8 @@ test "in a quiet room, resonances that ring for long aren't taken for hum where 
   taps = recording.split_taps(synth.with_noise(sound, 0.0001, edit rng), rate)
   average = average_of(taps, band, rate)
   searched = average.searched_spectrum()
-  expect not summits(searched).is_empty()
-  expect not summits(searched).any(point => is_steady(average, searched, point))
+  expect not summits(searched, average.noise()).is_empty()
+  expect not summits(searched, average.noise()).any(point => is_steady(average, searched, point))
 }
 
 // Where a tap that's cut short stands in its session.
@@ -466,7 +467,5 @@ test "a tap that fades into silence is never given more noise than its tail has"
 
   samples = synth.ring(modes, rate, rate).map(x => x.round() / 128.0)
   average = average_of([tap_of(samples)], band, rate)
-  for point, level in average.searched_spectrum().noise {
-    expect level <= average.tail_level(point)
-  }
+  for point, level in average.noise().total { expect level <= average.tail_level(point) }
 }

@@ -34,7 +34,7 @@ fn drawn_sessions(edit rng: random.Rng) -> List<Session> {
 
     sessions.push(Session {
       entry: entry_of("{at}", F64(80 - at), pointers),
-      sound: Spectrum { band, tap_count: 1, levels: [], noise: [], tap_noises: [] },
+      sound: Spectrum { band, tap_count: 1, levels: [] },
       peaks: peaks.filter(peak => band.has(peak.hertz)),
       uncharted: peaks.filter(peak => not band.has(peak.hertz)),
       rejected: [],

@@ -5,10 +5,9 @@ import ./bands { Band }
 import ./fft
 import ./kept_tap { Half, KeptTap, Strike }
 import ./notebook { Rate }
-import ./recording { swing }
 import ./screening { CleanTap }
-import ./short_noise
-import ./windows { fade_in_and_out, fade_out, shaped, smoothed }
+import ./tails { Tail, unpadded }
+import ./windows { fade_out, shaped, smoothed }
 
 // A plate has stopped ringing by then, and the rest of a tap would only add noise.
 const listening_seconds = 1
@@ -17,7 +16,8 @@ const listening_seconds = 1
 // the width of a wooden plate's resonance.
 const smoothing_cents = 10.0
 
-fn powers_of(samples: [F64], rate: Rate, band: Band, count: Size) -> List<F64> {
+// The power of the samples at the first `count` points of the band.
+pub fn powers_of(samples: [F64], rate: Rate, band: Band, count: Size) -> List<F64> {
   // The padding puts bins at most half a hertz apart, however short the tap is.
   size = fft.power_of_two_from(2 * rate * listening_seconds)
   bins = fft.powers(samples, size)
@@ -28,51 +28,24 @@ fn powers_of(samples: [F64], rate: Rate, band: Band, count: Size) -> List<F64> {
   })
 }
 
-// Leaves out any silence that pads the end of a tap.
-fn unpadded(samples: [F64]) -> [F64] {
-  padding = samples[samples.size - 1]
-  last_sound = samples.find_last_where(sample => sample != padding) else 0
-  samples[..last_sound + 1]
-}
+// `levels` has the decibels at each point of the band, counted from the strongest that's charted.
+// It's empty if there were no clean taps.
+pub data Spectrum { band: Band, tap_count: Size, levels: List<F64> }
 
-// The second half of a tap, which is mostly the noise of the room and the recorder. With its
-// padding, the recording would seem to have no noise.
-fn tail_of(samples: [F64]) -> [F64] {
-  sound = unpadded(samples)
-  sound[(sound.size - 1) / 2..]
-}
+// The levels that noise alone would give, on the same scale. Only the peak finder needs them.
+pub data Noise { total: List<F64>, by_tap: List<List<F64>> }
 
-// What `window` leaves of a sound's last 0.02 s, or none unless at least as much silence follows.
-fn cut_swing(sounding: [F64], window: [F64], rate: Rate) -> F64? {
-  moment = rate / 50
-  if window.size - sounding.size < moment { return none }
-  window[sounding.size - 1] * swing(sounding.last_items(moment))
-}
-
-// `levels` has the decibels at each point of the band, counted from the strongest that's charted,
-// and `noise` has what noise alone would give there. `tap_noises` has each tap's part of that. All
-// are empty if there were no clean taps.
-pub data Spectrum {
-  band: Band,
-  tap_count: Size,
-  levels: List<F64>,
-  noise: List<F64>,
-  tap_noises: List<List<F64>>,
-}
-
-// The total power of the taps that have been added, at each point of `searched`. That's wider than
-// the charted `band`, which starts at `first_charted`, since a peak is judged by what lies around
-// it. `tails` is that of their second halves, and `energy` is the area under the whole spectrum,
-// searched or not.
+// The taps that have been added. Its powers are at each point of `searched`. That's wider than the
+// charted `band`, which starts at `first_charted`, since a peak is judged by what lies around it.
 pub type Average {
   pub readonly band: Band,
   searched: Band,
   first_charted: Size,
   taps: List<KeptTap>,
-  sound: List<F64>,
-  tails: List<F64>,
-  tap_noises: List<List<F64>>,
-  energy: F64,
+  power: List<F64>,               // of all the taps together
+  tail_power: List<F64>,          // of their second halves, whether that's noise or a tone
+  noise_by_tap: List<List<F64>>,  // of each tap's noise alone
+  energy: F64,                    // the area under the whole spectrum, searched or not
 }
 
 pub spec fn Average.tap_count(self) -> Int { @taps.size }
@@ -90,9 +63,9 @@ pub fn Average.new(band: Band, rate: Rate) -> Average {
     searched,
     first_charted,
     taps: [],
-    sound: zeros,
-    tails: zeros,
-    tap_noises: [],
+    power: zeros,
+    tail_power: zeros,
+    noise_by_tap: [],
     energy: 0.0,
   }
 }
@@ -103,54 +76,40 @@ pub fn Average.add(edit self, tap: CleanTap) {
 
   heard = tap.samples.first_items(tap.rate * listening_seconds)
   window = fade_out(heard.size)
-  faded = shaped(heard, window)
-  for point, power in powers_of(faded, tap.rate, @searched, @sound.size) { @sound[point] += power }
-  @energy += math.dot(faded, faded) / F64(2 * tap.rate)
+  @add_sound(shaped(heard, window), tap.rate)
+  @add_tail(Tail(heard, window, tap.rate, @searched, @power.size))
+  @taps.push(KeptTap(unpadded(heard), tap.rate, tap.background, @band))
+}
 
-  tail = tail_of(heard)
-  tail_window = fade_in_and_out(tail.size)
-  scale = math.dot(window, window) / math.dot(tail_window, tail_window)
-  powers = powers_of(shaped(tail, tail_window), tap.rate, @searched, @sound.size)
-  var noise = powers.map(power => scale * power)
-  for point, power in noise { @tails[point] += power }
+fn Average.add_sound(edit self, faded: [F64], rate: Rate) {
+  for point, power in powers_of(faded, rate, @searched, @power.size) { @power[point] += power }
+  @energy += math.dot(faded, faded) / F64(2 * rate)
+}
 
-  sounding = unpadded(heard)
-  cut = cut_swing(sounding, window, tap.rate)
-  if short_noise.of(tail, tap.rate, math.dot(window, window), cut) is some(short) {
-    for point, edit power in noise {
-      power = short.power_at(@searched.hertz_at(F64(point)), power)
-    }
-  }
-
-  @tap_noises.push(noise)
-  @taps.push(KeptTap(sounding, tap.rate, tap.background, @band))
+fn Average.add_tail(edit self, take tail: Tail) {
+  for point, power in tail.power { @tail_power[point] += power }
+  @noise_by_tap.push(take tail.noise)
 }
 
 // A power of 0 has no logarithm.
 fn decibels(power: F64) -> F64 { 10.0 * max(power, F64.smallest_normal()).log10() }
 
 fn Average.strongest(self) -> F64 {
-  charted = @sound[@first_charted..@first_charted + @band.point_count()]
+  charted = @power[@first_charted..@first_charted + @band.point_count()]
   decibels(charted.max_by(power => power) else panic("a band has at least one point"))
+}
+
+// The levels of `band`, which starts at the searched point `first`. There are none without a tap.
+fn Average.levels(self, powers: [F64], band: Band, first: Size) -> List<F64> {
+  if @taps.is_empty() { return [] }
+  strongest = @strongest()
+  powers[first..first + band.point_count()].map(power => decibels(power) - strongest)
 }
 
 fn Average.part(self, band: Band, first: Size) -> Spectrum {
   claim result.tap_count == @tap_count()
 
-  if @taps.is_empty() {
-    return Spectrum { band, tap_count: 0, levels: [], noise: [], tap_noises: [] }
-  }
-
-  strongest = @strongest()
-  end = first + band.point_count()
-  noise = List.filled_by(@sound.size, point => math.sum_of(@tap_noises, own => own[point]))
-  Spectrum {
-    band,
-    tap_count: @taps.size,
-    levels: @sound[first..end].map(power => decibels(power) - strongest),
-    noise: noise[first..end].map(power => decibels(power) - strongest),
-    tap_noises: @tap_noises.map(own => own[first..end].map(power => decibels(power) - strongest)),
-  }
+  Spectrum { band, tap_count: @taps.size, levels: @levels(@power, band, first) }
 }
 
 // The spectrum that's charted.
@@ -162,8 +121,17 @@ pub fn Average.spectrum(self) -> Spectrum {
 
 pub fn Average.searched_spectrum(self) -> Spectrum { @part(@searched, 0) }
 
+// The noise at each point of the searched spectrum.
+pub fn Average.noise(self) -> Noise {
+  total = List.filled_by(@power.size, point => math.sum_of(@noise_by_tap, own => own[point]))
+  Noise {
+    total: @levels(total, @searched, 0),
+    by_tap: @noise_by_tap.map(own => @levels(own, @searched, 0)),
+  }
+}
+
 // The level of all that's still sounding in the taps' tails, at a point of the searched spectrum.
-pub fn Average.tail_level(self, point: Size) -> F64 { decibels(@tails[point]) - @strongest() }
+pub fn Average.tail_level(self, point: Size) -> F64 { decibels(@tail_power[point]) - @strongest() }
 
 // The level at `hertz` of the `seconds` after each tap's strike, faded in so that the strike itself
 // isn't heard. It's on the same scale as the spectrum's levels.
@@ -185,7 +153,7 @@ pub fn Average.begins_at_a_strike(self, hertz: F64) -> Bool {
 // The share of all the sound that a resonance would hold, if it had its summit at `point` and fell
 // to half of that power `half_width` hertz to either side.
 pub fn Average.share_at(self, point: Size, half_width: F64) -> F64 {
-  pi * half_width * @sound[point] / @energy
+  pi * half_width * @power[point] / @energy
 }
 
 // How long the longest tap sounds for, without the silence before and after it.

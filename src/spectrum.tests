@@ -17,9 +17,15 @@ pub fn average_of(taps: [Tap], charted: Band, rate: Rate) -> Average {
   average
 }
 
-fn spectrum_of(taps: [Tap]) -> Spectrum { average_of(taps, band, 2000).spectrum() }
+// The part of the noise that lies in the charted band.
+pub fn charted_noise(average: Average) -> Noise {
+  first = average.first_charted
+  end = first + average.band.point_count()
+  Noise { total, by_tap } = average.noise()
+  Noise { total: copy total[first..end], by_tap: by_tap.map(own => copy own[first..end]) }
+}
 
-fn levels_of(taps: [Tap]) -> List<F64> { spectrum_of(taps).levels }
+fn levels_of(taps: [Tap]) -> List<F64> { average_of(taps, band, 2000).spectrum().levels }
 
 test "a resonance is strongest at its own frequency, at any sample rate" {
   (hertz, point) = each((100.0, 240), (200.0, 480), (400.0, 720))
@@ -55,21 +61,22 @@ test "noise is measured at its true level, even if silence pads the tap" {
     Tap { rate: 2000, start: 0, samples: hiss + silence(500) }
   })
 
-  found = spectrum_of(taps)
-  expect (math.sum(found.levels) - math.sum(found.noise)).abs() / 961.0 < 1.0
+  found = average_of(taps, band, 2000)
+  expect (math.sum(found.spectrum().levels) - math.sum(charted_noise(found).total)).abs() / 961.0
+    < 1.0
 }
 
 test "a bare click has a spectrum" {
   click = Tap { rate: 2000, start: 0, samples: List.filled(1, 0.5) + silence(999) }
-  found = spectrum_of([click])
-  expect found.levels.all(level => -1.0 < level <= 0.0)
-  expect found.noise.all(level => level.is_finite())
+  found = average_of([click], band, 2000)
+  expect found.spectrum().levels.all(level => -1.0 < level <= 0.0)
+  expect charted_noise(found).total.all(level => level.is_finite())
 }
 
 test "any band that a recording holds is charted whole" (shown: Band, tap_rate: Rate) {
   if not shown.fits(tap_rate) { return }
   average = Average(shown, tap_rate)
   expect average.searched.fits(tap_rate)
-  expect average.first_charted + shown.point_count() <= average.sound.size
+  expect average.first_charted + shown.point_count() <= average.power.size
   expect (average.searched.hertz_at(F64(average.first_charted)) / shown.low - 1.0).abs() < 1e-12
 }
