@@ -1,11 +1,11 @@
 import html
 import random
+import ./averaging { Average }
 import ./bands { Band }
 import ./notebook { ModeNumber, Target }
 import ./peaks { Peak }
 import ./plate { RejectedTap, Session, entry_of, mode_lines }
 import ./screening { Rejection }
-import ./spectrum
 
 const band = Band { low: 100.0, high: 800.0 }
 
@@ -76,7 +76,7 @@ test "a session of clipped taps keeps its row, and they're listed" {
   svg = chart_of([
     Session {
       ..session("marzo", 70.0, []),
-      sound: spectrum.Average(band, 8000).spectrum(),
+      sound: Average(band, 8000).spectrum(),
       rejected: [RejectedTap { file: "a.txt", rejection }],
     },
   ])

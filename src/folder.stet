@@ -1,6 +1,7 @@
 // Reads a plate's folder. Recordings are heard one at a time, and only a session's spectrum and
 // peaks outlast it.
 import io
+import ./averaging { Average }
 import ./bands { Band }
 import ./clipping
 import ./notebook { Entry, Notebook, Rate, Recorder }
@@ -8,7 +9,6 @@ import ./peaks
 import ./plate { Plate, RejectedTap, Session, rejections_in }
 import ./recording
 import ./screening { Screened }
-import ./spectrum
 
 pub const notebook_name = "notebook.txt"
 
@@ -136,7 +136,7 @@ spec fn clean_count() -> Int {
 }
 
 // A session's taps so far.
-data Heard { average: spectrum.Average, rejected: List<RejectedTap> }
+data Heard { average: Average, rejected: List<RejectedTap> }
 
 fn Heard.add(edit self, file: Str, screened: Screened) {
   claim identical(@average.band, old @average.band)
@@ -204,7 +204,7 @@ fn read_session(folder: Path, entry: Entry, band: Band) -> Session {
     }
   }
 
-  var heard = Heard { average: spectrum.Average(band, rate), rejected: [] }
+  var heard = Heard { average: Average(band, rate), rejected: [] }
   heard.read(folder, recordings_of(folder, entry), entry.recorder)
 
   Heard { average, rejected } = take heard

@@ -1,8 +1,9 @@
 // Picks the prominent resonances out of a spectrum.
 import math
+import ./averaging { Average, Noise }
 import ./bands { Band, cents_per_point, points_per_octave }
 import ./kept_tap { Strike }
-import ./spectrum { Average, Noise, Spectrum }
+import ./spectrum { Spectrum }
 
 // `level` is in decibels from the strongest charted point of the same spectrum.
 pub data Peak { hertz: F64, level: F64 }

@@ -1,12 +1,12 @@
 import math { pi, tau }
 import random
+import ./averaging { average_of, charted_noise }
 import ./bands { Band, points_per_octave }
 import ./notebook { Rate }
 import ./notes
 import ./recording { Tap }
 import ./screening
 import ./sounds { hum, mixed, rounded, silence, waning_hum, with_hum }
-import ./spectrum { average_of, charted_noise }
 import ./synth { Mode }
 
 const band = Band { low: 60.0, high: 1000.0 }
