@@ -132,6 +132,7 @@ fn is_ringing(average: Average, sound: Spectrum, point: Size) -> Bool {
   width = half_width(sound, point)
   if average.share_at(point, width) >= sure_share { return true }
 
+  // Any one tap may have been cut off, and the shortest would make the widest ripples.
   may_be_ripple = width * average.shortest_seconds() < least_width_times_seconds
   hertz = sound.band.hertz_at(F64(point))
   seconds = 2.0 / width
@@ -157,6 +158,7 @@ fn is_lasting(average: Average, sound: Spectrum, point: Size) -> Bool {
 
 // The frequency of the tone that lasts at a summit. It may be a hertz and a point or so away.
 fn lasting_hertz(average: Average, summit: F64) -> F64 {
+  // The longest tap gives the tone its narrowest summit, which the steps mustn't pass over.
   seconds = average.longest_seconds()
   steps = ((1.0 + 0.004 * summit) * seconds).to_int() else panic("a frequency is finite")
   tried = List.filled_by(2 * steps + 1, step => summit + F64(step - steps) / seconds)
@@ -183,6 +185,9 @@ fn is_steady(average: Average, sound: Spectrum, point: Size) -> Bool {
   early = average.half_level(:early, hertz)
   middle = average.half_level(:middle, hertz)
   late = average.half_level(:late, hertz)
+
+  // Those levels come mostly from the taps in which the tone is strong, so it's their length that
+  // says how long it had to fade. The late half starts half of that after the early one.
   seconds = average.heard_seconds(hertz) / 2.0
   highest = max(early, max(middle, late))
   lowest = min(early, min(middle, late))
