@@ -211,7 +211,7 @@ fn picture(plate: Plate, first: Size) -> Html {
 }
 
 // Has rows for the sessions from `first` on.
-pub fn draw(plate: Plate, first: Size = 0) -> Text { picture(plate, first).xml() }
+pub fn draw(plate: Plate, first: Size) -> Text { picture(plate, first).xml() }
 
 pub const opening = `<svg xmlns="http://www.w3.org/2000/svg" width="1480" height="`
 

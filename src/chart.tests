@@ -22,7 +22,7 @@ fn session(label: Str, grams: F64, frequencies: [F64]) -> Session {
 }
 
 fn chart_of(sessions: [Session], pitch: notes.Hertz = 440.0) -> Text {
-  draw(Plate("Tavola", Tuning { pitch, naming: :italian }, band, copy sessions))
+  draw(Plate("Tavola", Tuning { pitch, naming: :italian }, band, copy sessions), 0)
 }
 
 // An element of the picture, with the text that follows its opening tag.
@@ -258,7 +258,10 @@ test "the break of a faint peak isn't covered by a label in the row below" {
 
 test "the keys, the label and the tooltip all name a peak by the maker's tuning" {
   (naming, name) = each((notes.Naming.italian, "La3"), (notes.Naming.english, "A4"))
-  svg = draw(Plate("Tavola", Tuning { pitch: 415.0, naming }, band, [session("a", 70.0, [415.0])]))
+  svg = draw(
+    Plate("Tavola", Tuning { pitch: 415.0, naming }, band, [session("a", 70.0, [415.0])]),
+    0,
+  )
   x = marks(svg, "peak first")[0].number("cx")
   expect marks(svg, "note").filter(key => key.number("x") == x).map(key => key.words)
     == [name, name]
@@ -310,7 +313,7 @@ test "two modes differ in color, even if their numbers and their tracks are nine
 fn chart_toward(goals: [(ModeNumber, notes.Hertz)], sessions: [Session]) -> Text {
   tuning = Tuning { pitch: 440.0, naming: :italian }
   wanted = goals.map(((mode, hertz)) => Target { mode, hertz })
-  draw(Plate("Tavola", tuning, band, copy sessions, wanted))
+  draw(Plate("Tavola", tuning, band, copy sessions, wanted), 0)
 }
 
 test "each target in the band is a dashed line through every row, in its mode's color" {

@@ -129,6 +129,29 @@ fn log_rejections(rejections: [Text]) {
   }
 }
 
+// What a command makes of a plate.
+type View = chart(out: Path?) | report | modes
+
+fn print_text(text: Str) { io.with_stdout(add => add(text)) }
+
+fn show(options: Options, place: Path, view: View) {
+  plate = read_plate(place, Band { low: options.low, high: options.high })
+  first = options.first_shown(plate)
+  {
+    match view {
+      :chart(out) => write_chart(place, plate, first, out)
+      :report => print_text(report.write(plate, first))
+      :modes => print_text(mode_report.write(plate, first))
+    }
+  } catch io.Error(e) {
+    fail not_written(e)
+  }
+
+  // The report has already listed the rejected taps of the sessions that it shows.
+  end = if view is :report { first } else { plate.sessions.size }
+  log_rejections(rejections_in(plate.sessions[..end]))
+}
+
 fn run(options: Options) {
   // What's printed or saved is made from the plate that was read.
   claim if succeeds and options.command is :report(_) {
@@ -155,30 +178,10 @@ fn run(options: Options) {
     }
   }
 
-  band = Band { low: options.low, high: options.high }
   match options.command {
-    :chart(place, wanted) => {
-      plate = read_plate(place.path(), band)
-      first = options.first_shown(plate)
-      write_chart(place.path(), plate, first, wanted.out?.path()) catch io.Error(e) {
-        fail not_written(e)
-      }
-
-      log_rejections(rejections_in(plate.sessions))
-    }
-    :report(place) => {
-      plate = read_plate(place.path(), band)
-      first = options.first_shown(plate)
-      text = report.write(plate, first)
-      io.with_stdout(add => add(text)) catch e { fail not_written(e) }
-      log_rejections(rejections_in(plate.sessions[..first]))
-    }
-    :modes(place) => {
-      plate = read_plate(place.path(), band)
-      text = mode_report.write(plate, options.first_shown(plate))
-      io.with_stdout(add => add(text)) catch e { fail not_written(e) }
-      log_rejections(rejections_in(plate.sessions))
-    }
+    :chart(place, wanted) => show(options, place.path(), :chart(wanted.out?.path()))
+    :report(place) => show(options, place.path(), :report)
+    :modes(place) => show(options, place.path(), :modes)
     :demo(wanted) => save_demo(wanted.out.path()) catch e { fail not_written(e) }
   }
 }
