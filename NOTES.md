@@ -38,6 +38,9 @@ None.
 - A top that's tilted or rough is flat too if it's level, to 4% of its height, once a filter of up
   to 30 Hz is undone. It has to be among the highest crests, within 0.1 s of the tap's loudest
   moment. Before the first strike, it counts only in a sound that's a third as loud as the loudest.
+- A tap is struck twice if a sudden new sound comes that its ringing didn't foretell, so tones that
+  beat don't count. A second strike that's 0.1 s later or more, and three times as loud as what came
+  before, is split off as a tap of its own instead.
 - Rejected taps don't change the exit code.
 
 ### Peaks
@@ -56,7 +59,7 @@ None.
 - A steady tone, at any frequency, is a summit which is mostly still sounding in the second half of
   the taps, and fades by less than 1.5 dB a second. Where noise or a neighbor blurs it, it may seem
   to fade by up to 9, unless it plainly began with a strike. One that swells or dips, as a beat
-  does, isn't steady.
+  does, isn't steady. A resonance over a much weaker hum is still a peak.
 
 ### Matches
 - A resonance is expected to move by anything from nothing up to the weight's own proportion. Two
@@ -67,6 +70,8 @@ None.
 - An octave on each side of the band is searched too, as far as the sample rate allows, and a peak
   there is a rival for a match. It's never shown or joined, so the track of a resonance that leaves
   the band ends as if it had gone unheard. The band has to end below half of the sample rate.
+- A hump or a steady tone is no rival, even from outside the band. A peak that a `break` line has
+  broken off still is one.
 - A session with no clean taps keeps its row and breaks every track.
 
 ### `mode`, `break` and `target` lines
@@ -90,6 +95,9 @@ None.
 - A crowded peak's label shrinks to its frequency, or is left to its tooltip and the report. No
   label covers a break from the row above. Long titles and session names are cut short on the chart.
 - The N of `--last` is written in digits alone, and can be of any size. `demo` refuses the option.
+- With `--last`, the first session shown keeps its change of weight and its rate, and every mode
+  keeps its section and its target. The chart's caption says `last 3 of 20 sessions`, and a peak in
+  its top row has a hollow dot only if its track begins there.
 - With `--last`, the top row's labels keep their places, even one that made way for a break that's
   no longer drawn. If only earlier sessions have rejected taps, the chart says `No taps were
   rejected in the sessions shown.`

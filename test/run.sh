@@ -56,6 +56,37 @@ test "$(grep -c ' stiffness ' out)" = 7
 expect_text out 'target 350.0 Hz: 11.9 Hz above'
 test "$(grep -c '^tapchart: rejected' err)" = 3
 
+# README.md shows these two.
+"$PROGRAM" report tavola --last 1 > out 2> err
+cmp - out <<END
+Tavola armonica in abete (La3 = 442 Hz)
+
+2 febbraio, catena: 72.6 g, 4 taps
+  M1   85.8 Hz  Fa1 −38    −9 dB
+  M2  170.9 Hz  Fa2 −45    −1 dB
+  c   245.6 Hz  Si2 −17   −13 dB
+  M5  361.9 Hz  Fa♯3 −46    0 dB
+  h   451.6 Hz  La3 +37   −16 dB
+  i   500.0 Hz  Si3 +13   −13 dB
+END
+"$PROGRAM" modes tavola --last 1 > out 2> err
+cmp - out <<END
+Tavola armonica in abete (La3 = 442 Hz)
+
+mode 1
+  2 febbraio, catena  72.6 g  85.8 Hz  Fa1 −38
+
+mode 2
+  2 febbraio, catena  72.6 g  170.9 Hz  Fa2 −45
+
+mode 5
+  2 febbraio, catena  72.6 g  361.9 Hz  Fa♯3 −46
+  target 350.0 Hz: 11.9 Hz above
+
+modes 2 and 5
+  2 febbraio, catena  ratio  2.12  stiffness  5.15
+END
+
 # A break line takes one join away, and mode 5's name stops there.
 cp -R tavola rotta
 echo 'break: 362' >> rotta/notebook.txt
